@@ -1,0 +1,1 @@
+// Chooses where mobile clinics should stop.

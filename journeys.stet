@@ -1,0 +1,78 @@
+// What's known so far of the journey from each village to each site. This is the only module that
+// calls the travel models.
+
+pub type Seconds = u32
+
+// The caller's bus and road models. Villages and sites are numbered from 0.
+pub port Travel {
+  // Returns a time that the journey can't beat. It's asked once for every village and site, so it
+  // has to be quick. The closer it is to the exact time, the fewer exact times are needed.
+  lower_bound(village: Size, site: Size) readonly -> Seconds
+
+  // Returns how long the journey takes, or none if there's no route. It's asked at most once for a
+  // village and a site.
+  exact_time(village: Size, site: Size) readonly -> Seconds?
+}
+
+// A journey turned out to be quicker than its lower bound. Other journeys were ruled out by their
+// bounds alone, so the plan couldn't be trusted.
+pub data BoundTooHigh { village: Size, site: Size, bound: Seconds, exact: Seconds }
+
+pub BoundTooHigh is Shown {
+  fn text(self) -> Text {
+    "village {@village} is {@exact} s from site {@site}, but its lower bound was {@bound} s"
+  }
+}
+
+// A journey's time, or else a lower bound on it. All journeys that reach the cutoff are equally
+// useless, so they count as taking exactly that long.
+pub data Estimate { seconds: Seconds, is_exact: Bool }
+
+pub type Journeys { pub readonly cutoff: Seconds, pub readonly by_site: List<List<Estimate>> }
+
+// Gets a lower bound for every journey.
+pub fn Journeys.new(village_count: Size, site_count: Size, cutoff: Seconds) -> Journeys {
+  by_site = List.filled_by(site_count, site => List.filled_by(village_count, village => {
+    bound = Travel.lower_bound(village, site)
+    Estimate { seconds: min(bound, cutoff), is_exact: bound >= cutoff }
+  }))
+
+  Journeys { cutoff, by_site }
+}
+
+pub fn Journeys.get(self, village: Size, site: Size) -> Estimate { @by_site[site][village] }
+
+// Replaces a journey's lower bound with its exact time.
+pub fn Journeys.make_exact(edit self, village: Size, site: Size) {
+  require not @get(village, site).is_exact
+
+  bound = @get(village, site).seconds
+  exact = Travel.exact_time(village, site) else @cutoff
+  if exact < bound { fail BoundTooHigh { village, site, bound, exact } }
+  @by_site[site][village] = Estimate { seconds: min(exact, @cutoff), is_exact: true }
+}
+
+// A village's nearest stop, and the exact time of the journey there.
+pub data Assignment { site: Size, seconds: Seconds }
+
+// Returns the village's nearest stop, or none if no stop is nearer than the cutoff. It asks for an
+// exact time only while that stop is the one that looks nearest.
+pub fn Journeys.assign(edit self, village: Size, stops: [Size]) -> Assignment? {
+  loop {
+    site = try @likely_nearest(village, stops)
+    estimate = @get(village, site)
+    if estimate.is_exact { return Assignment { site, seconds: estimate.seconds } }
+    @make_exact(village, site)
+  }
+}
+
+// Returns the first of the stops with the lowest estimate, if that's under the cutoff.
+pub fn Journeys.likely_nearest(self, village: Size, stops: [Size]) -> Size? {
+  var nearest: Size? = none, lowest = @cutoff
+  for site in stops {
+    seconds = @get(village, site).seconds
+    if seconds < lowest { (nearest, lowest) = (site, seconds) }
+  }
+
+  nearest
+}
