@@ -1,6 +1,7 @@
-// Travel models for tests.
+// Travel models and requests for tests.
 
 import ./journeys { Seconds, Travel }
+import ./request { Request, Site }
 
 pub data Route { bound: Seconds, time: Seconds? }
 
@@ -12,4 +13,14 @@ pub data Timetable { routes: List<List<Route>> }
 pub Timetable is Travel {
   fn lower_bound(self, village: Size, site: Size) -> Seconds { @routes[village][site].bound }
   fn exact_time(self, village: Size, site: Size) -> Seconds? { @routes[village][site].time }
+}
+
+// Makes a timetable from exact times, with bounds of half as much.
+pub fn timetable(times: [List<Seconds?>]) -> Timetable {
+  Timetable { routes: times.map(row => row.map(time => route((time else 0) / 2, time))) }
+}
+
+// Has a target of 30 s and a cutoff of 100 s.
+pub fn request_for(residents: [u32], sites: [Site], max_stops: Size) -> Request {
+  Request { residents, sites, max_stops, target: 30, cutoff: 100 }
 }

@@ -1,0 +1,48 @@
+import ./helpers { request_for, timetable }
+import ./journeys { Assignment, Travel }
+import ./report { Stop }
+import ./request { Score }
+
+test "each resident is counted at the nearest stop or as unserved"
+    with Travel = timetable([[10, 0, 50], [31, 0, 30], [31, 0, 90], [none, 0, 100]]) {
+  found = plan(request_for([1, 20, 300, 4000], [:required, :candidate, :required], 2))
+  expect found.stops == [Stop { site: 0, residents: 301 }, Stop { site: 2, residents: 20 }]
+  expect found.nearest == [
+    Assignment { site: 0, seconds: 10 },
+    Assignment { site: 2, seconds: 30 },
+    Assignment { site: 0, seconds: 31 },
+    none,
+  ]
+  expect found.unserved_residents == 4000
+  expect found.villages_beyond_target == [2, 3]
+  expect found.score == Score { total_seconds: 10 + 600 + 9300 + 400_000, beyond_target: 4300 }
+}
+
+test "with no stops, everyone is unserved" with Travel = timetable([[0], [0]]) {
+  found = plan(request_for([5, 0], [:candidate], 0))
+  expect found.stops.is_empty() and found.nearest == [none, none]
+  expect found.unserved_residents == 5 and found.villages_beyond_target == [0, 1]
+  expect Travel.exact_time never called
+}
+
+test "required stops remain even with no villages" with Travel = timetable([]) {
+  expect plan(request_for([], [:candidate, :required], 2)).stops == [Stop { site: 1, residents: 0 }]
+}
+
+test "a request that can't be met is refused before any travel time is asked for"
+    with Travel = timetable([[1, 1]]) {
+  request = request_for([1], [:required, :required], 2)
+  expect plan(Request { ..request, max_stops: 1 }) fails BadRequest.too_many_required
+  expect plan(Request { ..request, cutoff: 30 }) fails BadRequest.cutoff_within_target
+  expect Travel.lower_bound never called
+  expect plan(Request { ..request, cutoff: 31 }) succeeds
+}
+
+const most: u32 = 4_294_967_295
+
+test "the largest populations and times add up exactly"
+    with Travel = timetable([[most - 1], [most - 1], [none]]) {
+  found = plan(Request { ..request_for([most, most, most], [:required], 1), cutoff: most })
+  expect found.score.total_seconds == i128(most) * (3 * i128(most) - 2)
+  expect found.stops == [Stop { site: 0, residents: 2 * Int(most) }]
+}

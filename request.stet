@@ -1,0 +1,70 @@
+// What the health service asks for, and how a set of stops is scored against it.
+
+import ./journeys { Seconds }
+
+// A place where a clinic could stop. A required one is in every plan.
+pub type Site = candidate | required
+
+pub data Request {
+  // How many people live in each village.
+  residents: List<u32>,
+  sites: List<Site>,
+  // How many stops can be funded, including the required ones.
+  max_stops: Size,
+  // A village is beyond the target if its journey takes longer than this.
+  target: Seconds,
+  // A journey this long is as bad as having no clinic. A village with no stop nearer than this is
+  // unserved, and counts in the total at this time. It has to be longer than the target.
+  cutoff: Seconds,
+}
+
+pub type BadRequest = too_many_required | cutoff_within_target
+
+pub BadRequest is Shown {
+  fn text(self) -> Text {
+    match self {
+      :too_many_required => "more stops are required than can be funded"
+      :cutoff_within_target => "the cutoff has to be longer than the target"
+    }
+  }
+}
+
+pub fn Request.validate(self) {
+  if @required_stops().size > @max_stops { fail BadRequest.too_many_required }
+
+  // Otherwise people with no clinic would count as being within the target.
+  if @cutoff <= @target { fail BadRequest.cutoff_within_target }
+}
+
+pub fn Request.required_stops(self) -> List<Size> {
+  var stops = List<Size>()
+  for site, kind in @sites {
+    if kind is :required { stops.push(site) }
+  }
+
+  stops
+}
+
+pub data Score {
+  // The sum of every resident's journey time, with the cutoff for those who are unserved.
+  total_seconds: i128,
+  // How many residents are beyond the target, including those who are unserved.
+  beyond_target: Int,
+}
+
+pub fn Request.is_beyond_target(self, seconds: Seconds) -> Bool { seconds > @target }
+
+// Scores a journey time for each village.
+pub fn Request.score(self, times: [Seconds]) -> Score {
+  require times.size == @residents.size
+
+  var total_seconds: i128 = 0, beyond_target = 0
+  for village, seconds in times {
+    total_seconds += person_seconds(@residents[village], seconds)
+    if @is_beyond_target(seconds) { beyond_target += @residents[village] }
+  }
+
+  Score { total_seconds, beyond_target }
+}
+
+pub fn person_seconds(residents: u32, seconds: Seconds) -> i128 { u64(residents) * u64(seconds) }
