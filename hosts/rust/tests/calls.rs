@@ -1,0 +1,68 @@
+//! Checks what crosses between Rust and the library: data, failures and the caller's own errors.
+use stet_clinics::stet::{BoxError, Error};
+use stet_clinics::{plan, Assignment, BadRequest, PlanFailure, Request, Site, Travel};
+
+/// Gives the same answers for every journey.
+struct Uniform {
+    bound: u32,
+    exact: Result<Option<u32>, &'static str>,
+}
+
+impl Travel for Uniform {
+    fn lower_bound(&self, _village: usize, _site: usize) -> Result<u32, BoxError> {
+        Ok(self.bound)
+    }
+
+    fn exact_time(&self, _village: usize, _site: usize) -> Result<Option<u32>, BoxError> {
+        Ok(self.exact?)
+    }
+}
+
+fn request() -> Request {
+    Request {
+        residents: vec![120],
+        sites: vec![Site::Required],
+        max_stops: 1,
+        target: 1800,
+        cutoff: 7200,
+    }
+}
+
+#[test]
+fn a_plan_has_the_exact_time_and_not_the_bound() {
+    let found = plan(&request(), &Uniform { bound: 900, exact: Ok(Some(2000)) }).unwrap();
+    assert_eq!(found.nearest, [Some(Assignment { site: 0, seconds: 2000 })]);
+    assert_eq!(found.villages_beyond_target, [0]);
+    assert_eq!(found.score.total_seconds, 240_000);
+}
+
+#[test]
+fn a_village_with_no_route_is_unserved() {
+    let found = plan(&request(), &Uniform { bound: 900, exact: Ok(None) }).unwrap();
+    assert_eq!((found.nearest, found.unserved_residents), (vec![None], 120));
+}
+
+#[test]
+fn a_bad_request_arrives_as_its_own_type() {
+    let result =
+        plan(&Request { max_stops: 0, ..request() }, &Uniform { bound: 0, exact: Ok(None) });
+    assert!(matches!(
+        result,
+        Err(Error::Failed(PlanFailure::BadRequest(BadRequest::TooManyRequired)))
+    ));
+}
+
+#[test]
+fn a_wrong_bound_is_named() {
+    let error = plan(&request(), &Uniform { bound: 900, exact: Ok(Some(800)) }).unwrap_err();
+    assert_eq!(error.to_string(), "village 0 is 800 s from site 0, but its lower bound was 900 s");
+}
+
+#[test]
+fn an_error_in_a_travel_model_ends_the_call_and_comes_back() {
+    let result = plan(&request(), &Uniform { bound: 900, exact: Err("the timetable is missing") });
+    let Err(Error::Call(error)) = result else {
+        panic!("expected an aborted call, got {result:?}")
+    };
+    assert_eq!(error.cause.unwrap().to_string(), "the timetable is missing");
+}
