@@ -28,6 +28,12 @@ pub BoundTooHigh is Shown {
 // useless, so they count as taking exactly that long.
 pub data Estimate { seconds: Seconds, is_exact: Bool }
 
+// Returns what's known of the quicker of two journeys. An exact time wins a tie, since the other
+// journey can't beat it.
+pub fn quicker(a: Estimate, b: Estimate) -> Estimate {
+  if b.seconds < a.seconds or (b.seconds == a.seconds and b.is_exact) { b } else { a }
+}
+
 pub type Journeys { pub readonly cutoff: Seconds, pub readonly by_site: List<List<Estimate>> }
 
 // Gets a lower bound for every journey.
@@ -43,13 +49,30 @@ pub fn Journeys.new(village_count: Size, site_count: Size, cutoff: Seconds) -> J
 pub fn Journeys.get(self, village: Size, site: Size) -> Estimate { @by_site[site][village] }
 
 // Replaces a journey's lower bound with its exact time.
-pub fn Journeys.make_exact(edit self, village: Size, site: Size) {
+fn Journeys.make_exact(edit self, village: Size, site: Size) {
   require not @get(village, site).is_exact
 
   bound = @get(village, site).seconds
   exact = Travel.exact_time(village, site) else @cutoff
   if exact < bound { fail BoundTooHigh { village, site, bound, exact } }
   @by_site[site][village] = Estimate { seconds: min(exact, @cutoff), is_exact: true }
+}
+
+// Returns what's known of the village's journey to its nearest stop.
+pub fn Journeys.shortest(self, village: Size, stops: [Size]) -> Estimate {
+  var best = Estimate { seconds: @cutoff, is_exact: true }
+  for site in stops { best = quicker(best, @get(village, site)) }
+  best
+}
+
+// Does the same, but asks for one exact time first if the answer would only be a bound.
+pub fn Journeys.refine_shortest(edit self, village: Size, stops: [Size]) -> Estimate {
+  known = @shortest(village, stops)
+  if known.is_exact { return known }
+
+  site = @likely_nearest(village, stops) else panic("a bound is always under the cutoff")
+  @make_exact(village, site)
+  @shortest(village, stops)
 }
 
 // A village's nearest stop, and the exact time of the journey there.
@@ -67,7 +90,7 @@ pub fn Journeys.assign(edit self, village: Size, stops: [Size]) -> Assignment? {
 }
 
 // Returns the first of the stops with the lowest estimate, if that's under the cutoff.
-pub fn Journeys.likely_nearest(self, village: Size, stops: [Size]) -> Size? {
+fn Journeys.likely_nearest(self, village: Size, stops: [Size]) -> Size? {
   var nearest: Size? = none, lowest = @cutoff
   for site in stops {
     seconds = @get(village, site).seconds

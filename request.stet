@@ -52,19 +52,41 @@ pub data Score {
   beyond_target: Int,
 }
 
+pub fn Score.plus(self, other: Score) -> Score {
+  Score {
+    total_seconds: @total_seconds + other.total_seconds,
+    beyond_target: @beyond_target + other.beyond_target,
+  }
+}
+
+pub fn Score.minus(self, other: Score) -> Score {
+  Score {
+    total_seconds: @total_seconds - other.total_seconds,
+    beyond_target: @beyond_target - other.beyond_target,
+  }
+}
+
+pub fn Score.is_within(self, limit: Score) -> Bool {
+  @total_seconds <= limit.total_seconds and @beyond_target <= limit.beyond_target
+}
+
 pub fn Request.is_beyond_target(self, seconds: Seconds) -> Bool { seconds > @target }
 
 // Scores a journey time for each village.
 pub fn Request.score(self, times: [Seconds]) -> Score {
   require times.size == @residents.size
 
-  var total_seconds: i128 = 0, beyond_target = 0
-  for village, seconds in times {
-    total_seconds += person_seconds(@residents[village], seconds)
-    if @is_beyond_target(seconds) { beyond_target += @residents[village] }
-  }
+  var score = Score { total_seconds: 0, beyond_target: 0 }
+  for village, seconds in times { score = score.plus(@village_score(village, seconds)) }
+  score
+}
 
-  Score { total_seconds, beyond_target }
+pub fn Request.village_score(self, village: Size, seconds: Seconds) -> Score {
+  residents = @residents[village]
+  Score {
+    total_seconds: person_seconds(residents, seconds),
+    beyond_target: if @is_beyond_target(seconds) { residents } else { 0 },
+  }
 }
 
 pub fn person_seconds(residents: u32, seconds: Seconds) -> i128 { u64(residents) * u64(seconds) }

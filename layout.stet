@@ -1,0 +1,67 @@
+// Scores a set of stops from what's known of the journeys, and asks for exact times only while the
+// score may still be good enough.
+
+import ./journeys { Estimate, Journeys, quicker }
+import ./request { Request, Score, person_seconds }
+
+// A set of stops, with each village's time to the nearest. Some of those times may be bounds, so
+// the true score may be worse than `score`, but never better. A layout is *settled* when every
+// village with residents has an exact time.
+pub type Layout {
+  pub readonly stops: List<Size>,
+  pub readonly times: List<Estimate>,
+  pub readonly score: Score,
+}
+
+pub fn Layout.new(take stops: List<Size>, request: Request, journeys: Journeys) -> Layout {
+  times = List.filled_by(request.residents.size, village => journeys.shortest(village, stops))
+  Layout { stops, times, score: request.score(times.map(time => time.seconds)) }
+}
+
+// Returns the layout with one more stop.
+pub fn Layout.with_stop(self, site: Size, request: Request, journeys: Journeys) -> Layout {
+  var next = Layout { ..self, stops: @stops + [site] }
+  for village, time in @times {
+    next.set_time(village, quicker(time, journeys.get(village, site)), request)
+  }
+
+  next
+}
+
+// Asks for exact times until the layout is settled, and returns true. But it gives up and returns
+// false as soon as the score is known to be over the limit.
+pub fn Layout.settle(edit self, limit: Score?, request: Request, edit journeys: Journeys) -> Bool {
+  for village in @doubtful_villages(request) {
+    while not @times[village].is_exact {
+      if @is_over(limit) { return false }
+      @set_time(village, journeys.refine_shortest(village, @stops), request)
+    }
+  }
+
+  not @is_over(limit)
+}
+
+fn Layout.is_over(self, limit: Score?) -> Bool {
+  limit is some(most) and not @score.is_within(most)
+}
+
+// Lists the villages whose bounds count toward the score. Those that weigh most come first, since
+// their exact times are the likeliest to rule the layout out.
+fn Layout.doubtful_villages(self, request: Request) -> List<Size> {
+  var villages = List<Size>()
+  for village, time in @times {
+    if not time.is_exact and request.residents[village] > 0 { villages.push(village) }
+  }
+
+  villages.sort_by(village => -person_seconds(request.residents[village], @times[village].seconds))
+  villages
+}
+
+fn Layout.set_time(edit self, village: Size, time: Estimate, request: Request) {
+  was = @times[village].seconds
+  @times[village] = time
+  if time.seconds != was {
+    others = @score.minus(request.village_score(village, was))
+    @score = others.plus(request.village_score(village, time.seconds))
+  }
+}
