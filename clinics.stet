@@ -3,10 +3,13 @@
 import ./journeys { BoundTooHigh, Journeys }
 import ./report { Plan, report }
 import ./request { BadRequest, Request }
+import ./search { Search }
 
-// Says how well the required stops serve each village.
+// Chooses the stops, and says how well they serve each village.
 export fn plan(request: Request) -> Plan fails BadRequest | BoundTooHigh {
   request.validate()
   var journeys = Journeys.new(request.residents.size, request.sites.size, request.cutoff)
-  report(request, edit journeys, request.required_stops())
+  var search = Search.new(request, edit journeys)
+  search.add_stops(request, edit journeys)
+  report(request, edit journeys, search.layout.stops.sorted(), search.steps)
 }

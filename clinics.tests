@@ -46,3 +46,26 @@ test "the largest populations and times add up exactly"
   expect found.score.total_seconds == i128(most) * (3 * i128(most) - 2)
   expect found.stops == [Stop { site: 0, residents: 2 * Int(most) }]
 }
+
+fn sites_of(found: Plan) -> List<Size> { found.stops.map(stop => stop.site) }
+
+test "time saved is weighted by population" with Travel = timetable([[0, 90], [20, 0]]) {
+  expect sites_of(plan(request_for([1, 4], [:candidate, :candidate], 1))) == [0]
+  expect sites_of(plan(request_for([1, 5], [:candidate, :candidate], 1))) == [1]
+}
+
+test "the runner-up is rechecked once its neighbor is a stop"
+    with Travel = timetable([[0, 1, none], [none, none, 0]]) {
+  found = plan(request_for([10, 1], [:candidate, :candidate, :candidate], 2))
+  expect found.steps.map(step => step.added) == [0, 2]
+}
+
+test "a stop that would save no time isn't funded" with Travel = timetable([[5, 5, 6]]) {
+  expect sites_of(plan(request_for([10], [:candidate, :candidate, :candidate], 3))) == [0]
+}
+
+test "a site that can't win even by its bounds is never asked about"
+    with Travel = timetable([[80, 10], [20, 30]]) {
+  expect sites_of(plan(request_for([1, 1], [:candidate, :candidate], 1))) == [1]
+  expect Travel.exact_time(site: 0) never called
+}

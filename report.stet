@@ -2,6 +2,7 @@
 
 import ./journeys { Assignment, Journeys }
 import ./request { Request, Score }
+import ./search { Step }
 
 // A stop, and how many residents have it as their nearest.
 pub data Stop { site: Size, residents: Int }
@@ -15,9 +16,11 @@ pub data Plan {
   // The villages that are beyond the target, in order, including those that are unserved.
   villages_beyond_target: List<Size>,
   score: Score,
+  // How the stops were chosen, starting from the required ones.
+  steps: List<Step>,
 }
 
-pub fn report(request: Request, edit journeys: Journeys, sites: [Size]) -> Plan {
+pub fn report(request: Request, edit journeys: Journeys, sites: [Size], steps: [Step]) -> Plan {
   var nearest = List<Assignment?>()
   for village in 0..request.residents.size { nearest.push(journeys.assign(village, sites)) }
 
@@ -37,5 +40,12 @@ pub fn report(request: Request, edit journeys: Journeys, sites: [Size]) -> Plan 
     if request.is_beyond_target(seconds) { villages_beyond_target.push(village) }
   }
 
-  Plan { stops, nearest, unserved_residents, villages_beyond_target, score: request.score(times) }
+  Plan {
+    stops,
+    nearest,
+    unserved_residents,
+    villages_beyond_target,
+    score: request.score(times),
+    steps,
+  }
 }

@@ -1,0 +1,121 @@
+// Compares the library with a plain planner, which knows every exact time and tries every choice.
+// The planner is written from the spec, and shares only data types with the library.
+
+import random
+import ./clinics
+import ./helpers { Route, Timetable }
+import ./journeys { Assignment, Travel }
+import ./report { Plan, Stop }
+import ./request { Request, Score, Site }
+import ./search { Step }
+
+data Region { request: Request, timetable: Timetable }
+
+fn Region.nearest(self, village: Size, stops: [Size]) -> Assignment? {
+  routes = @timetable.routes[village]
+  stops
+    .filter_map(site => routes[site].time.map(seconds => Assignment { site, seconds }))
+    .filter(way => way.seconds < @request.cutoff)
+    .min_by(way => (way.seconds, way.site))
+}
+
+fn Region.is_beyond(self, village: Size, stops: [Size]) -> Bool {
+  way = @nearest(village, stops) else return true
+  way.seconds > @request.target
+}
+
+fn Region.score(self, stops: [Size]) -> Score {
+  var total_seconds: i128 = 0, beyond_target = 0
+  for village, residents in @request.residents {
+    seconds = @nearest(village, stops)?.seconds else @request.cutoff
+    total_seconds += i128(residents) * i128(seconds)
+    if @is_beyond(village, stops) { beyond_target += residents }
+  }
+
+  Score { total_seconds, beyond_target }
+}
+
+fn numbers_below(count: Size) -> List<Size> { List.filled_by(count, number => number) }
+
+fn Region.best_addition(self, stops: [Size]) -> Step? {
+  now = @score(stops)
+  numbers_below(@request.sites.size)
+    .map(added => Step { added, score: @score(stops + [added]) })
+    .filter(step => step.score.total_seconds < now.total_seconds)
+    .min_by(step => (step.score.total_seconds, step.added))
+}
+
+fn Region.residents_at(self, site: Size?, stops: [Size]) -> Int {
+  numbers_below(@request.residents.size)
+    .filter(village => @nearest(village, stops)?.site == site)
+    .sum(village => Int(@request.residents[village]))
+}
+
+fn Region.plain_plan(self) -> Plan {
+  var stops = numbers_below(@request.sites.size).filter(site => @request.sites[site] is :required)
+  var steps = List<Step>()
+  while stops.size < @request.max_stops and @best_addition(stops) is some(step) {
+    stops.push(step.added)
+    steps.push(step)
+  }
+
+  villages = numbers_below(@request.residents.size)
+  Plan {
+    stops: stops.sorted().map(site => Stop { site, residents: @residents_at(site, stops) }),
+    nearest: villages.map(village => @nearest(village, stops)),
+    unserved_residents: @residents_at(none, stops),
+    villages_beyond_target: villages.filter(village => @is_beyond(village, stops)),
+    score: @score(stops),
+    steps,
+  }
+}
+
+// Times are drawn below `longest`, so a small one makes many ties. Some villages are empty, some
+// routes are missing, and a bound is anything from zero to the exact time.
+fn random_region(edit rng: random.Rng, longest: Int) -> Region {
+  residents = List.filled_by(rng.below(13), _ => u32(rng.below(6)))
+  sites =
+    List.filled_by(rng.below(10), _ => if rng.below(8) == 0 { Site.required } else { :candidate })
+  routes = residents.map(_ => sites.map(_ => {
+    time = rng.below(longest)
+    bound = [0, rng.below(time + 1), time][rng.below(3)]
+    Route { bound: u32(bound), time: if rng.below(10) == 0 { none } else { u32(time) } }
+  }))
+
+  max_stops = sites.count(site => site is :required) + rng.below(5)
+  target = rng.below(longest / 2)
+  cutoff = target + 1 + rng.below(2 * longest)
+  request = Request { residents, sites, max_stops, target: u32(target), cutoff: u32(cutoff) }
+  Region { request, timetable: Timetable { routes } }
+}
+
+test "the plan is the one that knowing every exact time would give" (seed: u32) {
+  var rng = random.new(seed)
+  for _ in 0..10 {
+    for longest in [6, 100] {
+      region = random_region(edit rng, longest)
+      with Travel = region.timetable { expect clinics.plan(region.request) == region.plain_plan() }
+    }
+  }
+}
+
+test "no exact time is asked for twice, or when its bound makes it pointless" (seed: u32) {
+  var rng = random.new(seed)
+  region = random_region(edit rng, each(6, 100))
+  request = region.request
+  required = numbers_below(request.sites.size).filter(site => request.sites[site] is :required)
+  with Travel = region.timetable {
+    found = clinics.plan(request)
+    var asked = Set<(Size, Size)>()
+    for call in Travel.exact_time.calls {
+      (village, site) = (call.args.village, call.args.site)
+      expect not asked.has((village, site))
+      asked.add((village, site))
+
+      bound = region.timetable.routes[village][site].bound
+      expect bound < request.cutoff
+      if region.nearest(village, required) is some(way) { expect bound <= way.seconds }
+      if request.residents[village] == 0 { expect found.stops.any(stop => stop.site == site) }
+    }
+  }
+}

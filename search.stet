@@ -1,0 +1,83 @@
+// Chooses the stops, by adding the one that saves the most time until the budget is spent.
+
+import ./journeys { Journeys }
+import ./layout { Layout }
+import ./request { Request, Score }
+
+// A stop that was added, and the score once it had been.
+pub data Step { added: Size, score: Score }
+
+// A settled layout, and the steps that led to it from the required stops.
+pub type Search { pub readonly layout: Layout, pub readonly steps: List<Step> }
+
+pub fn Search.new(request: Request, edit journeys: Journeys) -> Search {
+  var layout = Layout.new(request.required_stops(), request, journeys)
+  _ = layout.settle(none, request, edit journeys)
+  Search { layout, steps: [] }
+}
+
+// Adds stops until the budget is spent, or no site would save anyone any time.
+pub fn Search.add_stops(edit self, request: Request, edit journeys: Journeys) {
+  // One queue serves every round. What a site would save only shrinks as other stops are added, so
+  // its old figure is still an upper bound.
+  everything = @layout.score.total_seconds
+  sites = List.filled_by(request.sites.size, site => Candidate { site, saving: everything })
+  var queue = Heap.of(sites, ranks_before)
+
+  while @layout.stops.size < request.max_stops {
+    choice = choose(edit queue, @layout, request, edit journeys) else return
+    @accept(choice)
+  }
+}
+
+fn Search.accept(edit self, take choice: Choice) {
+  @steps.push(Step { added: choice.candidate.site, score: choice.layout.score })
+  @layout = choice.layout
+}
+
+// A site, and the most that it could take off the total.
+data Candidate { site: Size, saving: i128 }
+
+fn ranks_before(a: Candidate, b: Candidate) -> Bool { (-a.saving, a.site) < (-b.saving, b.site) }
+
+// A candidate whose saving is exact, and the settled layout that it leads to.
+data Choice { candidate: Candidate, layout: Layout }
+
+// Returns the least that a candidate has to save to be chosen over the best one so far.
+fn saving_needed(candidate: Candidate, best: Choice?) -> i128 {
+  rival = best?.candidate else return 1
+  wins_tie = ranks_before(Candidate { ..candidate, saving: rival.saving }, rival)
+  if wins_tie { rival.saving } else { rival.saving + 1 }
+}
+
+// Returns the candidate that saves the most, or none if none saves anything. It only rechecks those
+// that could beat the best so far, and puts them back in the queue with tighter bounds.
+fn choose(
+  edit queue: Heap<Candidate>,
+  layout: Layout,
+  request: Request,
+  edit journeys: Journeys,
+) -> Choice? {
+  now = layout.score
+  var best: Choice? = none
+  while queue.peek() is some(top) {
+    candidate = copy top
+    needed = saving_needed(candidate, best)
+    if candidate.saving < needed { break }
+    queue.pop(ranks_before)
+    if layout.stops.has(candidate.site) { continue }
+
+    // If the bounds alone now show a smaller saving, another candidate may lead, so this one goes
+    // back in the queue before any exact time is spent on it.
+    var trial = layout.with_stop(candidate.site, request, journeys)
+    is_fresh = now.total_seconds - trial.score.total_seconds >= candidate.saving
+    limit = Score { ..now, total_seconds: now.total_seconds - needed }
+    wins = is_fresh and trial.settle(limit, request, edit journeys)
+
+    rechecked = Candidate { ..candidate, saving: now.total_seconds - trial.score.total_seconds }
+    queue.push(rechecked, ranks_before)
+    if wins { best = Choice { candidate: rechecked, layout: trial } }
+  }
+
+  best
+}
