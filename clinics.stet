@@ -11,5 +11,6 @@ export fn plan(request: Request) -> Plan fails BadRequest | BoundTooHigh {
   var journeys = Journeys.new(request.residents.size, request.sites.size, request.cutoff)
   var search = Search.new(request, edit journeys)
   search.add_stops(request, edit journeys)
+  search.swap_stops(request, edit journeys)
   report(request, edit journeys, search.layout.stops.sorted(), search.steps)
 }

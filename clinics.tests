@@ -1,7 +1,8 @@
-import ./helpers { request_for, timetable }
-import ./journeys { Assignment, Travel }
+import ./helpers { Timetable, request_for, timetable }
+import ./journeys { Assignment, Seconds, Travel }
+import ./layout { Move }
 import ./report { Stop }
-import ./request { Score }
+import ./request { Score, Site }
 
 test "each resident is counted at the nearest stop or as unserved"
     with Travel = timetable([[10, 0, 50], [31, 0, 30], [31, 0, 90], [none, 0, 100]]) {
@@ -57,7 +58,7 @@ test "time saved is weighted by population" with Travel = timetable([[0, 90], [2
 test "the runner-up is rechecked once its neighbor is a stop"
     with Travel = timetable([[0, 1, none], [none, none, 0]]) {
   found = plan(request_for([10, 1], [:candidate, :candidate, :candidate], 2))
-  expect found.steps.map(step => step.added) == [0, 2]
+  expect found.steps.map(step => step.move.added) == [0, 2]
 }
 
 test "a stop that would save no time isn't funded" with Travel = timetable([[5, 5, 6]]) {
@@ -68,4 +69,41 @@ test "a site that can't win even by its bounds is never asked about"
     with Travel = timetable([[80, 10], [20, 30]]) {
   expect sites_of(plan(request_for([1, 1], [:candidate, :candidate], 1))) == [1]
   expect Travel.exact_time(site: 0) never called
+}
+
+// Site 1 is the best single stop, halfway between two towns. Once one town has its own stop, moving
+// the middle one to the other town saves time, but takes it away from the third village.
+fn two_towns(third_village: [Seconds?]) -> Timetable {
+  timetable([[0, 20, 90], [90, 20, 0], third_village])
+}
+
+const three_sites: List<Site> = [:candidate, :candidate, :candidate]
+
+test "a swap undoes an early choice" with Travel = two_towns([30, 0, 90]) {
+  found = plan(request_for([100, 100, 1], three_sites, 2))
+  expect found.steps.map(step => step.move) == [
+    Move { added: 1, removed: none },
+    Move { added: 0, removed: none },
+    Move { added: 2, removed: 1 },
+  ]
+  expect sites_of(found) == [0, 2]
+  expect found.score == Score { total_seconds: 30, beyond_target: 0 }
+}
+
+test "a swap that leaves one more person beyond the target is refused, whatever it saves"
+    with Travel = two_towns([each(31, none), 0, 90]) {
+  found = plan(request_for([100, 100, 1], three_sites, 2))
+  expect sites_of(found) == [0, 1] and found.score.beyond_target == 0
+}
+
+test "a required stop is never swapped out" with Travel = two_towns([30, 0, 90]) {
+  expect sites_of(plan(request_for([100, 100, 1], [:candidate, :required, :candidate], 2)))
+    == [0, 1]
+}
+
+test "a swap may change who's beyond the target, if there are no more of them"
+    with Travel = timetable([[0, 20, 90], [90, 20, 0], [31, 0, 90], [40, 40, 30]]) {
+  found = plan(request_for([101, 100, 1, 1], three_sites, 2))
+  expect found.steps.map(step => step.score.beyond_target) == [1, 1, 1]
+  expect sites_of(found) == [0, 2] and found.villages_beyond_target == [2]
 }

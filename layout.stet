@@ -18,11 +18,30 @@ pub fn Layout.new(take stops: List<Size>, request: Request, journeys: Journeys) 
   Layout { stops, times, score: request.score(times.map(time => time.seconds)) }
 }
 
-// Returns the layout with one more stop.
-pub fn Layout.with_stop(self, site: Size, request: Request, journeys: Journeys) -> Layout {
-  var next = Layout { ..self, stops: @stops + [site] }
+// Adds a stop at a site, either as an extra one or in place of one that's removed.
+pub data Move { added: Size, removed: Size? }
+
+pub fn Layout.allows(self, move: Move, request: Request) -> Bool {
+  if move.added >= request.sites.size or @stops.has(move.added) { return false }
+  removed = move.removed else return @stops.size < request.max_stops
+  @stops.has(removed) and request.sites[removed] is :candidate
+}
+
+// Returns the layout that a move would lead to, without asking for any exact time.
+pub fn Layout.after(self, move: Move, request: Request, journeys: Journeys) -> Layout {
+  require @allows(move, request)
+
+  var next = Layout { ..self, stops: @stops.filter(stop => stop != move.removed) + [move.added] }
   for village, time in @times {
-    next.set_time(village, quicker(time, journeys.get(village, site)), request)
+    may_lose_stop =
+      move.removed is some(stop) and journeys.get(village, stop).seconds <= time.seconds
+    next_time = if may_lose_stop {
+      journeys.shortest(village, next.stops)
+    } else {
+      quicker(time, journeys.get(village, move.added))
+    }
+
+    next.set_time(village, next_time, request)
   }
 
   next

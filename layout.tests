@@ -56,7 +56,7 @@ test "a new stop is only asked about where it could shorten someone's journey"
   var first = Layout.new([0], request, journeys)
   expect first.settle(none, request, edit journeys)
 
-  var second = first.with_stop(1, request, journeys)
+  var second = first.after(Move { added: 1, removed: none }, request, journeys)
   expect second.score.total_seconds == 39
   expect second.settle(none, request, edit journeys) and second.score.total_seconds == 40
   expect asked() == [(0, 0), (1, 0), (0, 1)]

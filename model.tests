@@ -5,6 +5,7 @@ import random
 import ./clinics
 import ./helpers { Route, Timetable }
 import ./journeys { Assignment, Travel }
+import ./layout { Move }
 import ./report { Plan, Stop }
 import ./request { Request, Score, Site }
 import ./search { Step }
@@ -40,9 +41,25 @@ fn numbers_below(count: Size) -> List<Size> { List.filled_by(count, number => nu
 fn Region.best_addition(self, stops: [Size]) -> Step? {
   now = @score(stops)
   numbers_below(@request.sites.size)
-    .map(added => Step { added, score: @score(stops + [added]) })
+    .map(added => Step { move: Move { added, removed: none }, score: @score(stops + [added]) })
     .filter(step => step.score.total_seconds < now.total_seconds)
-    .min_by(step => (step.score.total_seconds, step.added))
+    .min_by(step => (step.score.total_seconds, step.move.added))
+}
+
+fn swapped(stops: [Size], move: Move) -> List<Size> {
+  stops.map(stop => if stop == move.removed { move.added } else { stop })
+}
+
+// The swaps are listed in the order that breaks ties, and min_by returns the first of equals.
+fn Region.best_swap(self, stops: [Size]) -> Step? {
+  now = @score(stops)
+  removable = stops.sorted().filter(stop => @request.sites[stop] is not :required)
+  numbers_below(@request.sites.size)
+    .flat_map(added => removable.map(removed => Move { added, removed }))
+    .map(move => Step { move, score: @score(swapped(stops, move)) })
+    .filter(step => step.score.total_seconds < now.total_seconds)
+    .filter(step => step.score.beyond_target <= now.beyond_target)
+    .min_by(step => step.score.total_seconds)
 }
 
 fn Region.residents_at(self, site: Size?, stops: [Size]) -> Int {
@@ -55,7 +72,12 @@ fn Region.plain_plan(self) -> Plan {
   var stops = numbers_below(@request.sites.size).filter(site => @request.sites[site] is :required)
   var steps = List<Step>()
   while stops.size < @request.max_stops and @best_addition(stops) is some(step) {
-    stops.push(step.added)
+    stops.push(step.move.added)
+    steps.push(step)
+  }
+
+  while @best_swap(stops) is some(step) {
+    stops = swapped(stops, step.move)
     steps.push(step)
   }
 
@@ -70,20 +92,23 @@ fn Region.plain_plan(self) -> Plan {
   }
 }
 
-// Times are drawn below `longest`, so a small one makes many ties. Some villages are empty, some
-// routes are missing, and a bound is anything from zero to the exact time.
+// Places lie along a road, which misleads the first choices as a real map does, and some journeys
+// have a delay. The times depend on `longest`, so a small one makes many ties. Some villages are
+// empty, some routes are missing, and a bound is anything from zero to the exact time.
 fn random_region(edit rng: random.Rng, longest: Int) -> Region {
-  residents = List.filled_by(rng.below(13), _ => u32(rng.below(6)))
+  residents = List.filled_by(rng.below(25), _ => u32(rng.below(6)))
   sites =
-    List.filled_by(rng.below(10), _ => if rng.below(8) == 0 { Site.required } else { :candidate })
-  routes = residents.map(_ => sites.map(_ => {
-    time = rng.below(longest)
+    List.filled_by(rng.below(14), _ => if rng.below(12) == 0 { Site.required } else { :candidate })
+  village_places = residents.map(_ => rng.below(longest))
+  site_places = sites.map(_ => rng.below(longest))
+  routes = village_places.map(from => site_places.map(to => {
+    time = (to - from).abs() + if rng.below(4) == 0 { rng.below(longest) } else { 0 }
     bound = [0, rng.below(time + 1), time][rng.below(3)]
     Route { bound: u32(bound), time: if rng.below(10) == 0 { none } else { u32(time) } }
   }))
 
-  max_stops = sites.count(site => site is :required) + rng.below(5)
-  target = rng.below(longest / 2)
+  max_stops = sites.count(site => site is :required) + rng.below(6)
+  target = rng.below(longest / 3)
   cutoff = target + 1 + rng.below(2 * longest)
   request = Request { residents, sites, max_stops, target: u32(target), cutoff: u32(cutoff) }
   Region { request, timetable: Timetable { routes } }
@@ -92,16 +117,32 @@ fn random_region(edit rng: random.Rng, longest: Int) -> Region {
 test "the plan is the one that knowing every exact time would give" (seed: u32) {
   var rng = random.new(seed)
   for _ in 0..10 {
-    for longest in [6, 100] {
+    for longest in [9, 100] {
       region = random_region(edit rng, longest)
       with Travel = region.timetable { expect clinics.plan(region.request) == region.plain_plan() }
     }
   }
 }
 
+// Few random regions need a swap, so this checks that enough of them do.
+test "the plans agree in regions that need swaps" {
+  set_time_limit(120s)
+  var rng = random.new(1), swap_count = 0
+  for _ in 0..4000 {
+    for longest in [9, 100] {
+      region = random_region(edit rng, longest)
+      expected = region.plain_plan()
+      swap_count += expected.steps.count(step => step.move.removed is not none)
+      with Travel = region.timetable { expect clinics.plan(region.request) == expected }
+    }
+  }
+
+  expect swap_count >= 300
+}
+
 test "no exact time is asked for twice, or when its bound makes it pointless" (seed: u32) {
   var rng = random.new(seed)
-  region = random_region(edit rng, each(6, 100))
+  region = random_region(edit rng, each(9, 100))
   request = region.request
   required = numbers_below(request.sites.size).filter(site => request.sites[site] is :required)
   with Travel = region.timetable {

@@ -1,11 +1,13 @@
-// Chooses the stops, by adding the one that saves the most time until the budget is spent.
+// Chooses the stops, by making the best addition until the budget is spent, and then the best swap
+// until none helps.
 
+import ./candidates { Candidate, ranks_before }
 import ./journeys { Journeys }
-import ./layout { Layout }
+import ./layout { Layout, Move }
 import ./request { Request, Score }
 
-// A stop that was added, and the score once it had been.
-pub data Step { added: Size, score: Score }
+// A move that was made, and the score after it.
+pub data Step { move: Move, score: Score }
 
 // A settled layout, and the steps that led to it from the required stops.
 pub type Search { pub readonly layout: Layout, pub readonly steps: List<Step> }
@@ -20,25 +22,28 @@ pub fn Search.new(request: Request, edit journeys: Journeys) -> Search {
 pub fn Search.add_stops(edit self, request: Request, edit journeys: Journeys) {
   // One queue serves every round. What a site would save only shrinks as other stops are added, so
   // its old figure is still an upper bound.
-  everything = @layout.score.total_seconds
-  sites = List.filled_by(request.sites.size, site => Candidate { site, saving: everything })
-  var queue = Heap.of(sites, ranks_before)
-
+  var queue = Heap.of(candidates.additions(@layout, request), ranks_before)
   while @layout.stops.size < request.max_stops {
     choice = choose(edit queue, @layout, request, edit journeys) else return
     @accept(choice)
   }
 }
 
-fn Search.accept(edit self, take choice: Choice) {
-  @steps.push(Step { added: choice.candidate.site, score: choice.layout.score })
-  @layout = choice.layout
+// Swaps stops for other sites while that lowers the total without leaving more people beyond the
+// target.
+pub fn Search.swap_stops(edit self, request: Request, edit journeys: Journeys) {
+  loop {
+    // Removing a stop can make any other site more useful, so each round needs a new queue.
+    var queue = Heap.of(candidates.swaps(@layout, request, journeys), ranks_before)
+    choice = choose(edit queue, @layout, request, edit journeys) else return
+    @accept(choice)
+  }
 }
 
-// A site, and the most that it could take off the total.
-data Candidate { site: Size, saving: i128 }
-
-fn ranks_before(a: Candidate, b: Candidate) -> Bool { (-a.saving, a.site) < (-b.saving, b.site) }
+fn Search.accept(edit self, take choice: Choice) {
+  @steps.push(Step { move: choice.candidate.move, score: choice.layout.score })
+  @layout = choice.layout
+}
 
 // A candidate whose saving is exact, and the settled layout that it leads to.
 data Choice { candidate: Candidate, layout: Layout }
@@ -50,8 +55,9 @@ fn saving_needed(candidate: Candidate, best: Choice?) -> i128 {
   if wins_tie { rival.saving } else { rival.saving + 1 }
 }
 
-// Returns the candidate that saves the most, or none if none saves anything. It only rechecks those
-// that could beat the best so far, and puts them back in the queue with tighter bounds.
+// Returns the candidate that saves the most without leaving more people beyond the target, or none
+// if there's none that saves anything. It only rechecks those that could beat the best so far, and
+// puts them back in the queue with tighter bounds.
 fn choose(
   edit queue: Heap<Candidate>,
   layout: Layout,
@@ -65,14 +71,15 @@ fn choose(
     needed = saving_needed(candidate, best)
     if candidate.saving < needed { break }
     queue.pop(ranks_before)
-    if layout.stops.has(candidate.site) { continue }
+    if not layout.allows(candidate.move, request) { continue }
 
     // If the bounds alone now show a smaller saving, another candidate may lead, so this one goes
     // back in the queue before any exact time is spent on it.
-    var trial = layout.with_stop(candidate.site, request, journeys)
+    var trial = layout.after(candidate.move, request, journeys)
     is_fresh = now.total_seconds - trial.score.total_seconds >= candidate.saving
     limit = Score { ..now, total_seconds: now.total_seconds - needed }
     wins = is_fresh and trial.settle(limit, request, edit journeys)
+    if trial.score.beyond_target > now.beyond_target { continue }
 
     rechecked = Candidate { ..candidate, saving: now.total_seconds - trial.score.total_seconds }
     queue.push(rechecked, ranks_before)
