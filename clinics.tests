@@ -58,7 +58,7 @@ test "time saved is weighted by population" with Travel = timetable([[0, 90], [2
 test "the runner-up is rechecked once its neighbor is a stop"
     with Travel = timetable([[0, 1, none], [none, none, 0]]) {
   found = plan(request_for([10, 1], [:candidate, :candidate, :candidate], 2))
-  expect found.steps.map(step => step.move.added) == [0, 2]
+  expect found.steps.map(step => step.change.added) == [0, 2]
 }
 
 test "a stop that would save no time isn't funded" with Travel = timetable([[5, 5, 6]]) {
@@ -81,7 +81,7 @@ const three_sites: List<Site> = [:candidate, :candidate, :candidate]
 
 test "a swap undoes an early choice" with Travel = two_towns([30, 0, 90]) {
   found = plan(request_for([100, 100, 1], three_sites, 2))
-  expect found.steps.map(step => step.move) == [
+  expect found.steps.map(step => step.change) == [
     Move { added: 1, removed: none },
     Move { added: 0, removed: none },
     Move { added: 2, removed: 1 },

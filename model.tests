@@ -41,9 +41,9 @@ fn numbers_below(count: Size) -> List<Size> { List.filled_by(count, number => nu
 fn Region.best_addition(self, stops: [Size]) -> Step? {
   now = @score(stops)
   numbers_below(@request.sites.size)
-    .map(added => Step { move: Move { added, removed: none }, score: @score(stops + [added]) })
+    .map(added => Step { change: Move { added, removed: none }, score: @score(stops + [added]) })
     .filter(step => step.score.total_seconds < now.total_seconds)
-    .min_by(step => (step.score.total_seconds, step.move.added))
+    .min_by(step => (step.score.total_seconds, step.change.added))
 }
 
 fn swapped(stops: [Size], move: Move) -> List<Size> {
@@ -56,7 +56,7 @@ fn Region.best_swap(self, stops: [Size]) -> Step? {
   removable = stops.sorted().filter(stop => @request.sites[stop] is not :required)
   numbers_below(@request.sites.size)
     .flat_map(added => removable.map(removed => Move { added, removed }))
-    .map(move => Step { move, score: @score(swapped(stops, move)) })
+    .map(move => Step { change: move, score: @score(swapped(stops, move)) })
     .filter(step => step.score.total_seconds < now.total_seconds)
     .filter(step => step.score.beyond_target <= now.beyond_target)
     .min_by(step => step.score.total_seconds)
@@ -72,12 +72,12 @@ fn Region.plain_plan(self) -> Plan {
   var stops = numbers_below(@request.sites.size).filter(site => @request.sites[site] is :required)
   var steps = List<Step>()
   while stops.size < @request.max_stops and @best_addition(stops) is some(step) {
-    stops.push(step.move.added)
+    stops.push(step.change.added)
     steps.push(step)
   }
 
   while @best_swap(stops) is some(step) {
-    stops = swapped(stops, step.move)
+    stops = swapped(stops, step.change)
     steps.push(step)
   }
 
@@ -132,7 +132,7 @@ test "the plans agree in regions that need swaps" {
     for longest in [9, 100] {
       region = random_region(edit rng, longest)
       expected = region.plain_plan()
-      swap_count += expected.steps.count(step => step.move.removed is not none)
+      swap_count += expected.steps.count(step => step.change.removed is not none)
       with Travel = region.timetable { expect clinics.plan(region.request) == expected }
     }
   }

@@ -7,7 +7,7 @@ import ./layout { Layout, Move }
 import ./request { Request, Score }
 
 // A move that was made, and the score after it.
-pub data Step { move: Move, score: Score }
+pub data Step { change: Move, score: Score }
 
 // A settled layout, and the steps that led to it from the required stops.
 pub type Search { pub readonly layout: Layout, pub readonly steps: List<Step> }
@@ -41,7 +41,7 @@ pub fn Search.swap_stops(edit self, request: Request, edit journeys: Journeys) {
 }
 
 fn Search.accept(edit self, take choice: Choice) {
-  @steps.push(Step { move: choice.candidate.move, score: choice.layout.score })
+  @steps.push(Step { change: choice.candidate.move, score: choice.layout.score })
   @layout = choice.layout
 }
 
