@@ -1,0 +1,84 @@
+//! Plans for generated regions, and checks the plans against the travel models themselves.
+use planner::Region;
+use std::process::Command;
+use stet_clinics::{plan, stet::BoxError, Assignment, Plan, Request, Site, Travel};
+
+fn check(region: &Region, request: &Request, found: &Plan) {
+    let stops: Vec<usize> = found.stops.iter().map(|stop| stop.site).collect();
+    let required = request.sites.iter().position(|site| *site == Site::Required).unwrap();
+    assert!(stops.contains(&required));
+    assert_eq!(stops.len(), request.max_stops);
+
+    let mut beyond = Vec::new();
+    for village in 0..request.residents.len() {
+        let nearest = stops
+            .iter()
+            .filter(|&&site| region.lower_bound(village, site).unwrap() < request.cutoff)
+            .filter_map(|&site| Some((region.journey_seconds(village, site)?, site)))
+            .filter(|&(seconds, _)| seconds < request.cutoff)
+            .min()
+            .map(|(seconds, site)| Assignment { site, seconds });
+        assert_eq!(found.nearest[village], nearest);
+        if nearest.is_none_or(|way| way.seconds > request.target) {
+            beyond.push(village);
+        }
+    }
+    assert_eq!(found.villages_beyond_target, beyond);
+
+    let served: i64 = found.stops.iter().map(|stop| stop.residents).sum();
+    let everyone: i64 = request.residents.iter().map(|&count| i64::from(count)).sum();
+    assert_eq!(served + found.unserved_residents, everyone);
+
+    assert_eq!(found.steps.last().unwrap().score, found.score);
+    for pair in found.steps.windows(2) {
+        assert!(pair[1].score.total_seconds < pair[0].score.total_seconds);
+        assert!(pair[1].score.beyond_target <= pair[0].score.beyond_target);
+    }
+}
+
+/// Gives every exact time as its bound.
+struct Eager<'a>(&'a Region);
+
+impl Travel for Eager<'_> {
+    fn lower_bound(&self, village: usize, site: usize) -> Result<u32, BoxError> {
+        Ok(self.0.journey_seconds(village, site).unwrap_or(u32::MAX))
+    }
+
+    fn exact_time(&self, village: usize, site: usize) -> Result<Option<u32>, BoxError> {
+        Ok(self.0.journey_seconds(village, site))
+    }
+}
+
+#[test]
+fn rough_bounds_give_the_same_plan_as_exact_ones() {
+    for seed in 0..10 {
+        let region = Region::generate(150, seed);
+        let request = region.request(6);
+        let found = plan(&request, &region).unwrap();
+        check(&region, &request, &found);
+        assert_eq!(found, plan(&request, &Eager(&region)).unwrap());
+    }
+}
+
+/// Castile and León has 2,248 municipalities, the most of any Spanish region.
+#[test]
+fn the_largest_region_needs_few_exact_times() {
+    let region = Region::generate(2248, 1);
+    let request = region.request(20);
+    let found = plan(&request, &region).unwrap();
+    check(&region, &request, &found);
+    assert!(found.steps.iter().any(|step| step.change.removed.is_some()));
+    assert!(region.exact_times_asked() < 2248 * 2248 * 11 / 100);
+}
+
+#[test]
+fn the_command_prints_a_plan_or_says_why_not() {
+    let run =
+        |args: [&str; 2]| Command::new(env!("CARGO_BIN_EXE_planner")).args(args).output().unwrap();
+    let printed = String::from_utf8(run(["100", "4"]).stdout).unwrap();
+    assert_eq!(printed.lines().filter(|line| line.starts_with("stop at ")).count(), 4);
+
+    let refused = run(["100", "0"]);
+    assert_eq!(refused.status.code(), Some(1));
+    assert_eq!(refused.stderr, b"more stops are required than can be funded\n");
+}
