@@ -1,4 +1,4 @@
-import ./helpers { Timetable, request_for, timetable }
+import ./helpers { Timetable, request_for, route, timetable }
 import ./journeys { Assignment, Seconds, Travel }
 import ./layout { Move }
 import ./report { Stop }
@@ -106,4 +106,10 @@ test "a swap may change who's beyond the target, if there are no more of them"
   found = plan(request_for([101, 100, 1, 1], three_sites, 2))
   expect found.steps.map(step => step.score.beyond_target) == [1, 1, 1]
   expect sites_of(found) == [0, 2] and found.villages_beyond_target == [2]
+}
+
+test "a site that only looked best is put aside as soon as that's clear"
+    with Travel = Timetable { routes: List.filled(4, [route(10, 95), route(20, 20)]) } {
+  expect sites_of(plan(request_for([1, 1, 1, 1], [:candidate, :candidate], 1))) == [1]
+  expect Travel.exact_time.calls.count(call => call.args.site == 0) == 1
 }

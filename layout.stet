@@ -1,7 +1,7 @@
 // Scores a set of stops from what's known of the journeys, and asks for exact times only while the
 // score may still be good enough.
 
-import ./journeys { Estimate, Journeys, quicker }
+import ./journeys { Estimate, Journeys, Seconds, quicker }
 import ./request { Request, Score, person_seconds }
 
 // A set of stops, with each village's time to the nearest. Some of those times may be bounds, so
@@ -50,30 +50,38 @@ pub fn Layout.after(self, move: Move, request: Request, journeys: Journeys) -> L
 // Asks for exact times until the layout is settled, and returns true. But it gives up and returns
 // false as soon as the score is known to be over the limit.
 pub fn Layout.settle(edit self, limit: Score?, request: Request, edit journeys: Journeys) -> Bool {
+  if @is_over(limit) { return false }
+
   for village in @doubtful_villages(request) {
     while not @times[village].is_exact {
-      if @is_over(limit) { return false }
       @set_time(village, journeys.refine_shortest(village, @stops), request)
+      if @is_over(limit) { return false }
     }
   }
 
-  not @is_over(limit)
+  true
 }
 
 fn Layout.is_over(self, limit: Score?) -> Bool {
   limit is some(most) and not @score.is_within(most)
 }
 
-// Lists the villages whose bounds count toward the score. Those that weigh most come first, since
-// their exact times are the likeliest to rule the layout out.
+// Lists the villages whose bounds count toward the score, starting with those whose exact times are
+// likeliest to rule the layout out.
 fn Layout.doubtful_villages(self, request: Request) -> List<Size> {
   var villages = List<Size>()
   for village, time in @times {
     if not time.is_exact and request.residents[village] > 0 { villages.push(village) }
   }
 
-  villages.sort_by(village => -person_seconds(request.residents[village], @times[village].seconds))
+  villages.sort_by(village => -likely_rise(village, @times[village].seconds, request))
   villages
+}
+
+// Guesses how much a village's exact time will add to the total. A bound's error tends to grow with
+// the journey, but can't take it past the cutoff.
+fn likely_rise(village: Size, bound: Seconds, request: Request) -> i128 {
+  person_seconds(request.residents[village], min(bound, request.cutoff - bound))
 }
 
 fn Layout.set_time(edit self, village: Size, time: Estimate, request: Request) {

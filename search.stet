@@ -73,12 +73,13 @@ fn choose(
     queue.pop(ranks_before)
     if not layout.allows(candidate.move, request) { continue }
 
-    // If the bounds alone now show a smaller saving, another candidate may lead, so this one goes
-    // back in the queue before any exact time is spent on it.
+    // Once the saving has shrunk by an eighth, another candidate probably leads, so this one goes
+    // back in the queue before more exact times are spent on it. Going back at every small change
+    // would save few more of them, and each return costs a pass over the villages.
+    wanted = max(needed, candidate.saving - candidate.saving / 8)
+    limit = Score { ..now, total_seconds: now.total_seconds - wanted }
     var trial = layout.after(candidate.move, request, journeys)
-    is_fresh = now.total_seconds - trial.score.total_seconds >= candidate.saving
-    limit = Score { ..now, total_seconds: now.total_seconds - needed }
-    wins = is_fresh and trial.settle(limit, request, edit journeys)
+    wins = trial.settle(limit, request, edit journeys)
     if trial.score.beyond_target > now.beyond_target { continue }
 
     rechecked = Candidate { ..candidate, saving: now.total_seconds - trial.score.total_seconds }
