@@ -35,9 +35,44 @@ pub fn quicker(a: Estimate, b: Estimate) -> Estimate {
 }
 
 pub type Journeys { pub readonly cutoff: Seconds, pub readonly by_site: List<List<Estimate>> }
+  claim every row in @by_site {
+    every time in row { time.seconds <= @cutoff }
+  }
+
+// The same as `get`, for claims. A journey that isn't in the table is useless.
+pub spec fn Journeys.known(self, village: Int, site: Int) -> Estimate {
+  is_listed = 0 <= site < @by_site.size and 0 <= village < @by_site[site].size
+  if is_listed { @by_site[site][village] } else { Estimate { seconds: @cutoff, is_exact: true } }
+}
+
+// Since `earlier`, no exact time has changed and no bound has fallen.
+pub spec fn Journeys.refines(self, earlier: Journeys) -> Bool {
+  @cutoff == earlier.cutoff and every village: Int, site: Int {
+    was = earlier.known(village, site)
+    now = @known(village, site)
+    if was.is_exact { now == was } else { now.seconds >= was.seconds }
+  }
+}
+
+// No stop can be nearer to the village than `time`. If that's exact, then some stop is known to be
+// just that near, or else it's the cutoff.
+pub spec fn Journeys.supports(self, village: Int, stops: [Size], time: Estimate) -> Bool {
+  time.seconds <= @cutoff
+    and (every stop in stops { time.seconds <= @known(village, stop).seconds })
+    and (not time.is_exact
+      or time.seconds == @cutoff
+      or any stop in stops { @known(village, stop) == time })
+}
 
 // Gets a lower bound for every journey.
 pub fn Journeys.new(village_count: Size, site_count: Size, cutoff: Seconds) -> Journeys {
+  claim result.cutoff == cutoff
+
+  // A bound never passes for the exact time of a useful journey.
+  claim every village: Int, site: Int {
+    if result.known(village, site).is_exact { result.known(village, site).seconds == cutoff }
+  }
+
   by_site = List.filled_by(site_count, site => List.filled_by(village_count, village => {
     bound = Travel.lower_bound(village, site)
     Estimate { seconds: min(bound, cutoff), is_exact: bound >= cutoff }
@@ -51,6 +86,18 @@ pub fn Journeys.get(self, village: Size, site: Size) -> Estimate { @by_site[site
 // Replaces a journey's lower bound with its exact time.
 fn Journeys.make_exact(edit self, village: Size, site: Size) {
   require not @get(village, site).is_exact
+  claim @refines(old self)
+  claim Travel.exact_time.calls.size <= 1
+  claim if succeeds {
+    last Travel.exact_time(village, site) returned answer
+      and @known(village, site)
+        == Estimate { seconds: min(answer else @cutoff, @cutoff), is_exact: true }
+  }
+
+  claim every other_village: Int, other_site: Int {
+    (other_village == village and other_site == site)
+      or @known(other_village, other_site) == (old self).known(other_village, other_site)
+  }
 
   bound = @get(village, site).seconds
   exact = Travel.exact_time(village, site) else @cutoff
@@ -60,6 +107,8 @@ fn Journeys.make_exact(edit self, village: Size, site: Size) {
 
 // Returns what's known of the village's journey to its nearest stop.
 pub fn Journeys.shortest(self, village: Size, stops: [Size]) -> Estimate {
+  claim @supports(village, stops, result)
+
   var best = Estimate { seconds: @cutoff, is_exact: true }
   for site in stops { best = quicker(best, @get(village, site)) }
   best
@@ -67,8 +116,11 @@ pub fn Journeys.shortest(self, village: Size, stops: [Size]) -> Estimate {
 
 // Does the same, but asks for one exact time first if the answer would only be a bound.
 pub fn Journeys.refine_shortest(edit self, village: Size, stops: [Size]) -> Estimate {
-  known = @shortest(village, stops)
-  if known.is_exact { return known }
+  claim @refines(old self)
+  claim if succeeds { @supports(village, stops, result) }
+
+  time = @shortest(village, stops)
+  if time.is_exact { return time }
 
   site = @likely_nearest(village, stops) else panic("a bound is always under the cutoff")
   @make_exact(village, site)
@@ -78,10 +130,30 @@ pub fn Journeys.refine_shortest(edit self, village: Size, stops: [Size]) -> Esti
 // A village's nearest stop, and the exact time of the journey there.
 pub data Assignment { site: Size, seconds: Seconds }
 
+// The assignment is to a stop, with an exact time under the cutoff, and no stop can be nearer. Or
+// else there's no assignment, and no stop can be nearer than the cutoff.
+pub spec fn Journeys.is_nearest(
+  self,
+  village: Int,
+  stops: [Size],
+  assignment: Assignment?,
+) -> Bool {
+  found = assignment else return every stop in stops { @known(village, stop).seconds >= @cutoff }
+  stops.has(found.site)
+    and found.seconds < @cutoff
+    and @known(village, found.site) == Estimate { seconds: found.seconds, is_exact: true }
+    and every stop in stops { found.seconds <= @known(village, stop).seconds }
+}
+
 // Returns the village's nearest stop, or none if no stop is nearer than the cutoff. It asks for an
 // exact time only while that stop is the one that looks nearest.
 pub fn Journeys.assign(edit self, village: Size, stops: [Size]) -> Assignment? {
+  claim @refines(old self)
+  claim if succeeds { @is_nearest(village, stops, result) }
+
   loop {
+    invariant @refines(old self)
+
     site = try @likely_nearest(village, stops)
     estimate = @get(village, site)
     if estimate.is_exact { return Assignment { site, seconds: estimate.seconds } }
@@ -91,8 +163,22 @@ pub fn Journeys.assign(edit self, village: Size, stops: [Size]) -> Assignment? {
 
 // Returns the first of the stops with the lowest estimate, if that's under the cutoff.
 fn Journeys.likely_nearest(self, village: Size, stops: [Size]) -> Size? {
+  claim if result is some(site) { stops.has(site) and @known(village, site).seconds < @cutoff }
+  claim every stop in stops {
+    @known(village, stop).seconds
+      >= if result is some(site) { @known(village, site).seconds } else { @cutoff }
+  }
+
   var nearest: Size? = none, lowest = @cutoff
-  for site in stops {
+  for at, site in stops {
+    invariant if nearest is some(best) {
+      stops.has(best) and lowest == @known(village, best).seconds and lowest < @cutoff
+    } else {
+      lowest == @cutoff
+    }
+
+    invariant every stop in stops[..at] { lowest <= @known(village, stop).seconds }
+
     seconds = @get(village, site).seconds
     if seconds < lowest { (nearest, lowest) = (site, seconds) }
   }
