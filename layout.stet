@@ -13,7 +13,23 @@ pub type Layout {
   pub readonly score: Score,
 }
 
+// Each time follows from what's known of the journeys, and the score follows from the times.
+pub spec fn Layout.is_sound(self, request: Request, journeys: Journeys) -> Bool {
+  @is_scored(request) and every village, time in @times { journeys.supports(village, @stops, time) }
+}
+
+spec fn Layout.is_scored(self, request: Request) -> Bool {
+  request.is_score_of(@times.map(time => time.seconds), @score)
+}
+
+pub spec fn Layout.is_settled(self, request: Request) -> Bool {
+  @times.size == request.residents.size
+    and every village, time in @times { time.is_exact or request.residents[village] == 0 }
+}
+
 pub fn Layout.new(take stops: List<Size>, request: Request, journeys: Journeys) -> Layout {
+  claim result.stops == stops and result.is_sound(request, journeys)
+
   times = List.filled_by(request.residents.size, village => journeys.shortest(village, stops))
   Layout { stops, times, score: request.score(times.map(time => time.seconds)) }
 }
@@ -30,9 +46,16 @@ pub fn Layout.allows(self, move: Move, request: Request) -> Bool {
 // Returns the layout that a move would lead to, without asking for any exact time.
 pub fn Layout.after(self, move: Move, request: Request, journeys: Journeys) -> Layout {
   require @allows(move, request)
+  claim if @is_sound(request, journeys) { result.is_sound(request, journeys) }
 
   var next = Layout { ..self, stops: @stops.filter(stop => stop != move.removed) + [move.added] }
   for village, time in @times {
+    invariant next.times.size == @times.size
+    invariant if @is_scored(request) { next.is_scored(request) }
+    invariant if @is_sound(request, journeys) {
+      every done in 0..village { journeys.supports(done, next.stops, next.times[done]) }
+    }
+
     may_lose_stop =
       move.removed is some(stop) and journeys.get(village, stop).seconds <= time.seconds
     next_time = if may_lose_stop {
@@ -50,10 +73,35 @@ pub fn Layout.after(self, move: Move, request: Request, journeys: Journeys) -> L
 // Asks for exact times until the layout is settled, and returns true. But it gives up and returns
 // false as soon as the score is known to be over the limit.
 pub fn Layout.settle(edit self, limit: Score?, request: Request, edit journeys: Journeys) -> Bool {
+  proved require @is_sound(request, journeys)
+  claim @stops == old @stops and journeys.refines(old journeys)
+  claim if succeeds {
+    @is_sound(request, journeys) and result == not @is_over(limit)
+  }
+
+  claim if succeeds {
+    if result { @is_settled(request) }
+  }
+
   if @is_over(limit) { return false }
 
-  for village in @doubtful_villages(request) {
+  doubtful = @doubtful_villages(request)
+  for at, village in doubtful {
+    invariant @is_sound(request, journeys)
+      and journeys.refines(old journeys)
+      and not @is_over(limit)
+    invariant every other, time in @times {
+      time.is_exact or request.residents[other] == 0 or doubtful[at..].has(other)
+    }
+
     while not @times[village].is_exact {
+      invariant @is_sound(request, journeys)
+        and journeys.refines(old journeys)
+        and not @is_over(limit)
+      invariant every other, time in @times {
+        time.is_exact or request.residents[other] == 0 or doubtful[at..].has(other)
+      }
+
       @set_time(village, journeys.refine_shortest(village, @stops), request)
       if @is_over(limit) { return false }
     }
@@ -69,8 +117,17 @@ fn Layout.is_over(self, limit: Score?) -> Bool {
 // Lists the villages whose bounds count toward the score, starting with those whose exact times are
 // likeliest to rule the layout out.
 fn Layout.doubtful_villages(self, request: Request) -> List<Size> {
+  proved require @times.size == request.residents.size
+  claim every village, time in @times {
+    time.is_exact or request.residents[village] == 0 or result.has(village)
+  }
+
   var villages = List<Size>()
   for village, time in @times {
+    invariant every done in 0..village {
+      @times[done].is_exact or request.residents[done] == 0 or villages.has(done)
+    }
+
     if not time.is_exact and request.residents[village] > 0 { villages.push(village) }
   }
 
@@ -85,6 +142,10 @@ fn likely_rise(village: Size, bound: Seconds, request: Request) -> i128 {
 }
 
 fn Layout.set_time(edit self, village: Size, time: Estimate, request: Request) {
+  require village < @times.size
+  claim @stops == old @stops and @times == (old @times).with_item_at(village, time)
+  claim if (old self).is_scored(request) { @is_scored(request) }
+
   was = @times[village].seconds
   @times[village] = time
   if time.seconds != was {

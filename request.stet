@@ -72,12 +72,33 @@ pub fn Score.is_within(self, limit: Score) -> Bool {
 
 pub fn Request.is_beyond_target(self, seconds: Seconds) -> Bool { seconds > @target }
 
+// The score is right for these times, one for each village.
+pub spec fn Request.is_score_of(self, times: [Seconds], score: Score) -> Bool {
+  villages = range_list(0, @residents.size)
+  times.size == @residents.size
+    and score.total_seconds == villages.sum(village => @residents[village] * times[village])
+    and score.beyond_target == villages.sum(village => if times[village] > @target {
+      Int(@residents[village])
+    } else {
+      0
+    })
+}
+
 // Scores a journey time for each village.
 pub fn Request.score(self, times: [Seconds]) -> Score {
   require times.size == @residents.size
+  claim @is_score_of(times, result)
 
   var score = Score { total_seconds: 0, beyond_target: 0 }
-  for village, seconds in times { score = score.plus(@village_score(village, seconds)) }
+  for village, seconds in times {
+    invariant score.total_seconds
+      == range_list(0, village).sum(done => @residents[done] * times[done])
+    invariant score.beyond_target == range_list(0, village)
+      .sum(done => if times[done] > @target { Int(@residents[done]) } else { 0 })
+
+    score = score.plus(@village_score(village, seconds))
+  }
+
   score
 }
 
