@@ -46,6 +46,7 @@ pub fn Layout.allows(self, move: Move, request: Request) -> Bool {
 // Returns the layout that a move would lead to, without asking for any exact time.
 pub fn Layout.after(self, move: Move, request: Request, journeys: Journeys) -> Layout {
   require @allows(move, request)
+  claim if request.permits(@stops) { request.permits(result.stops) }
   claim if @is_sound(request, journeys) { result.is_sound(request, journeys) }
 
   var next = Layout { ..self, stops: @stops.filter(stop => stop != move.removed) + [move.added] }

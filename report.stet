@@ -21,6 +21,8 @@ pub data Plan {
 }
 
 pub fn report(request: Request, edit journeys: Journeys, sites: [Size], steps: [Step]) -> Plan {
+  claim if succeeds { result.stops.map(stop => stop.site) == sites }
+
   var nearest = List<Assignment?>()
   for village in 0..request.residents.size { nearest.push(journeys.assign(village, sites)) }
 

@@ -29,7 +29,16 @@ pub BadRequest is Shown {
   }
 }
 
+// The stops are different sites, they can all be funded, and they include every required one.
+pub spec fn Request.permits(self, stops: [Size]) -> Bool {
+  stops.size <= @max_stops
+    and (every stop in stops { stop < @sites.size and stops.count_of(stop) == 1 })
+    and every site, kind in @sites { kind is :candidate or stops.has(site) }
+}
+
 pub fn Request.validate(self) {
+  claim succeeds == (@sites.count(kind => kind is :required) <= @max_stops and @target < @cutoff)
+
   if @required_stops().size > @max_stops { fail BadRequest.too_many_required }
 
   // Otherwise people with no clinic would count as being within the target.
@@ -37,8 +46,15 @@ pub fn Request.validate(self) {
 }
 
 pub fn Request.required_stops(self) -> List<Size> {
+  claim result.size == @sites.count(kind => kind is :required)
+  claim if result.size <= @max_stops { @permits(result) }
+
   var stops = List<Size>()
   for site, kind in @sites {
+    invariant stops.size == @sites[..site].count(done => done is :required)
+    invariant every stop in stops { stop < site and stops.count_of(stop) == 1 }
+    invariant every done in 0..site { @sites[done] is :candidate or stops.has(done) }
+
     if kind is :required { stops.push(site) }
   }
 

@@ -12,10 +12,11 @@ pub data Step { change: Move, score: Score }
 // A settled layout, and the steps that led to it from the required stops.
 pub type Search { pub readonly layout: Layout, pub readonly steps: List<Step> }
 
-// The score is the true one for the stops, every step improved on the one before, and the last of
-// them led here.
+// The stops are permitted, the score is their true one, every step improved on the one before, and
+// the last of them led here.
 pub spec fn Search.is_sound(self, request: Request, journeys: Journeys) -> Bool {
-  @layout.is_sound(request, journeys)
+  request.permits(@layout.stops)
+    and @layout.is_sound(request, journeys)
     and @layout.is_settled(request)
     and only_improves(@steps)
     and (@steps.is_empty() or @steps[@steps.size - 1].score == @layout.score)
@@ -30,6 +31,7 @@ pub spec fn improves(score: Score, earlier: Score) -> Bool {
 }
 
 pub fn Search.new(request: Request, edit journeys: Journeys) -> Search {
+  proved require request.sites.count(kind => kind is :required) <= request.max_stops
   claim journeys.refines(old journeys)
   claim if succeeds { result.is_sound(request, journeys) }
 
@@ -83,7 +85,8 @@ fn Search.accept(edit self, take choice: Choice) {
 data Choice { candidate: Candidate, layout: Layout }
 
 spec fn Choice.can_follow(self, layout: Layout, request: Request, journeys: Journeys) -> Bool {
-  @layout.is_sound(request, journeys)
+  request.permits(@layout.stops)
+    and @layout.is_sound(request, journeys)
     and @layout.is_settled(request)
     and improves(@layout.score, layout.score)
 }
@@ -104,7 +107,7 @@ fn choose(
   request: Request,
   edit journeys: Journeys,
 ) -> Choice? {
-  proved require layout.is_sound(request, journeys)
+  proved require request.permits(layout.stops) and layout.is_sound(request, journeys)
   claim journeys.refines(old journeys)
   claim if succeeds {
     if result is some(choice) { choice.can_follow(layout, request, journeys) }
