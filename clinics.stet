@@ -1,18 +1,47 @@
 // Chooses where mobile clinics should stop.
 
 import ./journeys { BoundTooHigh, Journeys }
+import ./layout { Layout }
 import ./report { Plan, report }
 import ./request { BadRequest, Request }
-import ./search { Search }
+import ./search { Search, only_improves }
 
 // Chooses the stops, and says how well they serve each village.
 export fn plan(request: Request) -> Plan fails BadRequest | BoundTooHigh {
-  claim if succeeds { request.permits(result.stops.map(stop => stop.site)) }
+  claim (fails BadRequest) == not request.is_valid()
+  claim if succeeds { request.permits(result.sites()) }
+  claim if succeeds { result.counts_everyone_once(request) }
+  claim if succeeds { result.lists_everyone_beyond(request) }
+  claim if succeeds { request.is_score_of(result.times(request), result.score) }
+  claim if succeeds { only_improves(result.steps) }
+  claim if succeeds {
+    result.steps.is_empty() or result.steps[result.steps.size - 1].score == result.score
+  }
 
   request.validate()
   var journeys = Journeys.new(request.residents.size, request.sites.size, request.cutoff)
   var search = Search.new(request, edit journeys)
   search.add_stops(request, edit journeys)
   search.swap_stops(request, edit journeys)
-  report(request, edit journeys, search.layout.stops.sorted(), search.steps)
+  spec chosen = search.layout
+  found = report(request, edit journeys, search.layout.stops.sorted(), search.steps)
+  proof scores_agree(found, chosen, request, journeys)
+  found
+}
+
+// The report finds each village's time afresh, and comes to the score that the search went by.
+proof fn scores_agree(found: Plan, layout: Layout, request: Request, journeys: Journeys) {
+  require journeys.cutoff == request.cutoff
+  require layout.is_sound(request, journeys) and layout.is_settled(request)
+  require request.is_score_of(found.times(request), found.score)
+  require is_permutation(found.sites(), layout.stops)
+  require every village, assignment in found.nearest {
+    journeys.is_nearest(village, found.sites(), assignment)
+  }
+
+  claim found.score == layout.score
+
+  prove every village, time in layout.times {
+    request.residents[village] == 0 or found.times(request)[village] == time.seconds
+  }
 }

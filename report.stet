@@ -1,6 +1,6 @@
 // Works out what a set of stops means for each village.
 
-import ./journeys { Assignment, Journeys }
+import ./journeys { Assignment, Journeys, Seconds }
 import ./request { Request, Score }
 import ./search { Step }
 
@@ -20,34 +20,120 @@ pub data Plan {
   steps: List<Step>,
 }
 
+pub spec fn Plan.sites(self) -> List<Size> { @stops.map(stop => stop.site) }
+
+// Each village's time as the score counts it.
+pub spec fn Plan.times(self, request: Request) -> List<Seconds> {
+  @nearest.map(assignment => assignment?.seconds else request.cutoff)
+}
+
+// Each resident is counted where their village is assigned, and the counts add up to everyone.
+pub spec fn Plan.counts_everyone_once(self, request: Request) -> Bool {
+  villages = request.residents.size
+  @nearest.size == villages
+    and (every stop in @stops {
+      stop.residents == residents_at(stop.site, request, @nearest, villages)
+    })
+    and @unserved_residents == residents_at(none, request, @nearest, villages)
+    and @stops.sum(stop => stop.residents) + @unserved_residents == request.residents.sum()
+}
+
+// How many residents of the first `count` villages are assigned to a site, or to none.
+spec fn residents_at(site: Size?, request: Request, nearest: [Assignment?], count: Int) -> Int {
+  if count > nearest.size or count > request.residents.size { return 0 }
+  range_list(0, count).sum(village => if nearest[village]?.site == site {
+    Int(request.residents[village])
+  } else {
+    0
+  })
+}
+
+// A village is listed exactly when it has no stop within the target time.
+pub spec fn Plan.lists_everyone_beyond(self, request: Request) -> Bool {
+  every village, assignment in @nearest {
+    is_within = assignment is some(found) and found.seconds <= request.target
+    @villages_beyond_target.has(village) == not is_within
+  }
+}
+
 pub fn report(request: Request, edit journeys: Journeys, sites: [Size], steps: [Step]) -> Plan {
-  claim if succeeds { result.stops.map(stop => stop.site) == sites }
+  proved require request.target < request.cutoff
+    and every site in sites { sites.count_of(site) == 1 }
+  claim journeys.refines(old journeys)
+  claim if succeeds {
+    result.sites() == sites
+      and result.steps == steps
+      and result.counts_everyone_once(request)
+      and result.lists_everyone_beyond(request)
+      and request.is_score_of(result.times(request), result.score)
+      and every village, assignment in result.nearest {
+        journeys.is_nearest(village, sites, assignment)
+      }
+  }
 
   var nearest = List<Assignment?>()
-  for village in 0..request.residents.size { nearest.push(journeys.assign(village, sites)) }
+  for village in 0..request.residents.size {
+    invariant nearest.size == village and journeys.refines(old journeys)
+    invariant every done, assignment in nearest { journeys.is_nearest(done, sites, assignment) }
 
-  var stops = sites.map(site => Stop { site, residents: 0 }), unserved_residents = 0
-  for village, assignment in nearest {
-    if assignment is some(found) {
-      at = sites.find(found.site) else panic("a village is only assigned to a stop")
-      stops[at].residents += request.residents[village]
-    } else {
-      unserved_residents += request.residents[village]
-    }
+    nearest.push(journeys.assign(village, sites))
   }
 
+  (stops, unserved_residents) = count_residents(request, sites, nearest)
   times = nearest.map(assignment => assignment?.seconds else request.cutoff)
-  var villages_beyond_target = List<Size>()
-  for village, seconds in times {
-    if request.is_beyond_target(seconds) { villages_beyond_target.push(village) }
-  }
-
   Plan {
     stops,
     nearest,
     unserved_residents,
-    villages_beyond_target,
+    villages_beyond_target: villages_beyond_target(request, times),
     score: request.score(times),
     steps,
   }
+}
+
+// Returns each stop with its residents, and how many are unserved.
+fn count_residents(request: Request, sites: [Size], nearest: [Assignment?]) -> (List<Stop>, Int) {
+  require nearest.size == request.residents.size
+  proved require every site in sites { sites.count_of(site) == 1 }
+  claim result.0.map(stop => stop.site) == sites
+  claim every stop in result.0 {
+    stop.residents == residents_at(stop.site, request, nearest, nearest.size)
+  }
+
+  claim result.1 == residents_at(none, request, nearest, nearest.size)
+  claim result.0.sum(stop => stop.residents) + result.1 == request.residents.sum()
+
+  var stops = sites.map(site => Stop { site, residents: 0 }), unserved = 0
+  for village, assignment in nearest {
+    invariant stops.size == sites.size and every at, stop in stops { stop.site == sites[at] }
+    invariant every stop in stops {
+      stop.residents == residents_at(stop.site, request, nearest, village)
+    }
+
+    invariant unserved == residents_at(none, request, nearest, village)
+    invariant stops.sum(stop => stop.residents) + unserved == request.residents[..village].sum()
+
+    if assignment is some(found) {
+      at = sites.find(found.site) else panic("a village is only assigned to a stop")
+      stops[at].residents += request.residents[village]
+    } else {
+      unserved += request.residents[village]
+    }
+  }
+
+  (stops, unserved)
+}
+
+fn villages_beyond_target(request: Request, times: [Seconds]) -> List<Size> {
+  claim every village, seconds in times { result.has(village) == (seconds > request.target) }
+
+  var villages = List<Size>()
+  for village, seconds in times {
+    invariant every listed in villages { listed < village }
+    invariant every done in 0..village { villages.has(done) == (times[done] > request.target) }
+
+    if request.is_beyond_target(seconds) { villages.push(village) }
+  }
+
+  villages
 }

@@ -36,8 +36,12 @@ pub spec fn Request.permits(self, stops: [Size]) -> Bool {
     and every site, kind in @sites { kind is :candidate or stops.has(site) }
 }
 
+pub spec fn Request.is_valid(self) -> Bool {
+  @sites.count(kind => kind is :required) <= @max_stops and @target < @cutoff
+}
+
 pub fn Request.validate(self) {
-  claim succeeds == (@sites.count(kind => kind is :required) <= @max_stops and @target < @cutoff)
+  claim succeeds == @is_valid()
 
   if @required_stops().size > @max_stops { fail BadRequest.too_many_required }
 

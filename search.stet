@@ -31,7 +31,7 @@ pub spec fn improves(score: Score, earlier: Score) -> Bool {
 }
 
 pub fn Search.new(request: Request, edit journeys: Journeys) -> Search {
-  proved require request.sites.count(kind => kind is :required) <= request.max_stops
+  proved require request.is_valid()
   claim journeys.refines(old journeys)
   claim if succeeds { result.is_sound(request, journeys) }
 
