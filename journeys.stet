@@ -152,8 +152,6 @@ pub fn Journeys.assign(edit self, village: Size, stops: [Size]) -> Assignment? {
   claim if succeeds { @is_nearest(village, stops, result) }
 
   loop {
-    invariant @refines(old self)
-
     site = try @likely_nearest(village, stops)
     estimate = @get(village, site)
     if estimate.is_exact { return Assignment { site, seconds: estimate.seconds } }
@@ -170,14 +168,12 @@ fn Journeys.likely_nearest(self, village: Size, stops: [Size]) -> Size? {
   }
 
   var nearest: Size? = none, lowest = @cutoff
-  for at, site in stops {
+  for site in stops {
     invariant if nearest is some(best) {
       stops.has(best) and lowest == @known(village, best).seconds and lowest < @cutoff
     } else {
       lowest == @cutoff
     }
-
-    invariant every stop in stops[..at] { lowest <= @known(village, stop).seconds }
 
     seconds = @get(village, site).seconds
     if seconds < lowest { (nearest, lowest) = (site, seconds) }

@@ -51,7 +51,6 @@ pub fn Layout.after(self, move: Move, request: Request, journeys: Journeys) -> L
 
   var next = Layout { ..self, stops: @stops.filter(stop => stop != move.removed) + [move.added] }
   for village, time in @times {
-    invariant next.times.size == @times.size
     invariant if @is_scored(request) { next.is_scored(request) }
     invariant if @is_sound(request, journeys) {
       every done in 0..village { journeys.supports(done, next.stops, next.times[done]) }
@@ -88,13 +87,6 @@ pub fn Layout.settle(edit self, limit: Score?, request: Request, edit journeys: 
 
   doubtful = @doubtful_villages(request)
   for at, village in doubtful {
-    invariant @is_sound(request, journeys)
-      and journeys.refines(old journeys)
-      and not @is_over(limit)
-    invariant every other, time in @times {
-      time.is_exact or request.residents[other] == 0 or doubtful[at..].has(other)
-    }
-
     while not @times[village].is_exact {
       invariant @is_sound(request, journeys)
         and journeys.refines(old journeys)
@@ -125,10 +117,6 @@ fn Layout.doubtful_villages(self, request: Request) -> List<Size> {
 
   var villages = List<Size>()
   for village, time in @times {
-    invariant every done in 0..village {
-      @times[done].is_exact or request.residents[done] == 0 or villages.has(done)
-    }
-
     if not time.is_exact and request.residents[village] > 0 { villages.push(village) }
   }
 

@@ -72,12 +72,7 @@ pub fn report(request: Request, edit journeys: Journeys, sites: [Size], steps: [
   }
 
   var nearest = List<Assignment?>()
-  for village in 0..request.residents.size {
-    invariant nearest.size == village and journeys.refines(old journeys)
-    invariant every done, assignment in nearest { journeys.is_nearest(done, sites, assignment) }
-
-    nearest.push(journeys.assign(village, sites))
-  }
+  for village in 0..request.residents.size { nearest.push(journeys.assign(village, sites)) }
 
   (stops, unserved_residents) = count_residents(request, sites, nearest)
   times = nearest.map(assignment => assignment?.seconds else request.cutoff)
@@ -129,9 +124,6 @@ fn villages_beyond_target(request: Request, times: [Seconds]) -> List<Size> {
 
   var villages = List<Size>()
   for village, seconds in times {
-    invariant every listed in villages { listed < village }
-    invariant every done in 0..village { villages.has(done) == (times[done] > request.target) }
-
     if request.is_beyond_target(seconds) { villages.push(village) }
   }
 

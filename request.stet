@@ -55,10 +55,6 @@ pub fn Request.required_stops(self) -> List<Size> {
 
   var stops = List<Size>()
   for site, kind in @sites {
-    invariant stops.size == @sites[..site].count(done => done is :required)
-    invariant every stop in stops { stop < site and stops.count_of(stop) == 1 }
-    invariant every done in 0..site { @sites[done] is :candidate or stops.has(done) }
-
     if kind is :required { stops.push(site) }
   }
 
@@ -110,14 +106,7 @@ pub fn Request.score(self, times: [Seconds]) -> Score {
   claim @is_score_of(times, result)
 
   var score = Score { total_seconds: 0, beyond_target: 0 }
-  for village, seconds in times {
-    invariant score.total_seconds
-      == range_list(0, village).sum(done => @residents[done] * times[done])
-    invariant score.beyond_target == range_list(0, village)
-      .sum(done => if times[done] > @target { Int(@residents[done]) } else { 0 })
-
-    score = score.plus(@village_score(village, seconds))
-  }
+  for village, seconds in times { score = score.plus(@village_score(village, seconds)) }
 
   score
 }

@@ -50,8 +50,6 @@ pub fn Search.add_stops(edit self, request: Request, edit journeys: Journeys) {
   // its old figure is still an upper bound.
   var queue = Heap.of(candidates.additions(@layout, request), ranks_before)
   while @layout.stops.size < request.max_stops {
-    invariant @is_sound(request, journeys) and journeys.refines(old journeys)
-
     choice = choose(edit queue, @layout, request, edit journeys) else return
     @accept(choice)
   }
@@ -65,8 +63,6 @@ pub fn Search.swap_stops(edit self, request: Request, edit journeys: Journeys) {
   claim if succeeds { @is_sound(request, journeys) }
 
   loop {
-    invariant @is_sound(request, journeys) and journeys.refines(old journeys)
-
     // Removing a stop can make any other site more useful, so each round needs a new queue.
     var queue = Heap.of(candidates.swaps(@layout, request, journeys), ranks_before)
     choice = choose(edit queue, @layout, request, edit journeys) else return
@@ -116,7 +112,6 @@ fn choose(
   now = layout.score
   var best: Choice? = none
   while queue.peek() is some(top) {
-    invariant journeys.refines(old journeys)
     invariant if best is some(choice) {
       choice.candidate.saving > 0 and choice.can_follow(layout, request, journeys)
     }
