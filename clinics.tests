@@ -113,3 +113,13 @@ test "a site that only looked best is put aside as soon as that's clear"
   expect sites_of(plan(request_for([1, 1, 1, 1], [:candidate, :candidate], 1))) == [1]
   expect Travel.exact_time.calls.count(call => call.args.site == 0) == 1
 }
+
+test "a bound that's too high stops the search"
+    with Travel = Timetable { routes: [[route(21, 20)]] } {
+  expect plan(request_for([1], [each(Site.all)], 1)) fails BoundTooHigh {
+    village: 0,
+    site: 0,
+    bound: 21,
+    exact: 20,
+  }
+}
