@@ -48,6 +48,12 @@ test "the largest populations and times add up exactly"
   expect found.stops == [Stop { site: 0, residents: 2 * Int(most) }]
 }
 
+test "a village that's days away is listed once"
+    with Travel = timetable([[most - 1], [5], [none]]) {
+  found = plan(Request { ..request_for([1, 1, 1], [:required], 1), cutoff: most })
+  expect found.villages_beyond_target == [0, 2]
+}
+
 fn sites_of(found: Plan) -> List<Size> { found.stops.map(stop => stop.site) }
 
 test "time saved is weighted by population" with Travel = timetable([[0, 90], [20, 0]]) {
@@ -88,6 +94,13 @@ test "a swap undoes an early choice" with Travel = two_towns([30, 0, 90]) {
   ]
   expect sites_of(found) == [0, 2]
   expect found.score == Score { total_seconds: 30, beyond_target: 0 }
+}
+
+test "a swap's gain counts every resident of a city" with Travel = two_towns([30, 0, 90]) {
+  // The swap saves 20 s for each of the second town, and costs 30 s for each of the third.
+  second = each(2_999_999, 3_000_000, 3_000_001)
+  found = plan(request_for([4_000_000, u32(second), 2_000_000], three_sites, 2))
+  expect sites_of(found) == if second > 3_000_000 { [0, 2] } else { [0, 1] }
 }
 
 test "a swap that leaves one more person beyond the target is refused, whatever it saves"

@@ -92,11 +92,31 @@ fn Region.plain_plan(self) -> Plan {
   }
 }
 
+// The limits on a drawn region. A small `longest` makes many ties.
+data Scale {
+  // Each village's population is drawn below one of these.
+  populations: List<Int> = [6],
+  longest: Int,
+}
+
+const small: List<Scale> = [Scale { longest: 9 }, Scale { longest: 100 }]
+
+// Hamlets to cities with journeys of hours, and then the largest numbers that a request can hold.
+const large: List<Scale> = [
+  Scale { populations: [500, 100_000, 4_000_000], longest: 4 * 60 * 60 },
+  Scale { populations: [1 << 32], longest: 1_800_000_000 },
+]
+
 // Places lie along a road, which misleads the first choices as a real map does, and some journeys
-// have a delay. The times depend on `longest`, so a small one makes many ties. Some villages are
-// empty, some routes are missing, and a bound is anything from zero to the exact time.
-fn random_region(edit rng: random.Rng, longest: Int) -> Region {
-  residents = List.filled_by(rng.below(25), _ => u32(rng.below(6)))
+// have a delay. Some villages are empty, some routes are missing, and a bound is anything from zero
+// to the exact time.
+fn random_region(edit rng: random.Rng, scale: Scale) -> Region {
+  longest = scale.longest
+  residents = List.filled_by(rng.below(25), _ => {
+    most = scale.populations[rng.below(scale.populations.size)]
+    u32(rng.below(most))
+  })
+
   sites =
     List.filled_by(rng.below(14), _ => if rng.below(12) == 0 { Site.required } else { :candidate })
   village_places = residents.map(_ => rng.below(longest))
@@ -114,13 +134,17 @@ fn random_region(edit rng: random.Rng, longest: Int) -> Region {
   Region { request, timetable: Timetable { routes } }
 }
 
+// Checks the library's plan against the plain one, and returns how many swaps they have.
+fn Region.compare_plans(self) -> Int {
+  expected = @plain_plan()
+  with Travel = @timetable { expect clinics.plan(@request) == expected }
+  expected.steps.count(step => step.change.removed is not none)
+}
+
 test "the plan is the one that knowing every exact time would give" (seed: u32) {
   var rng = random.new(seed)
   for _ in 0..10 {
-    for longest in [9, 100] {
-      region = random_region(edit rng, longest)
-      with Travel = region.timetable { expect clinics.plan(region.request) == region.plain_plan() }
-    }
+    for scale in small + large { _ = random_region(edit rng, scale).compare_plans() }
   }
 }
 
@@ -129,20 +153,23 @@ test "the plans agree in regions that need swaps" {
   set_time_limit(120s)
   var rng = random.new(1), swap_count = 0
   for _ in 0..4000 {
-    for longest in [9, 100] {
-      region = random_region(edit rng, longest)
-      expected = region.plain_plan()
-      swap_count += expected.steps.count(step => step.change.removed is not none)
-      with Travel = region.timetable { expect clinics.plan(region.request) == expected }
-    }
+    for scale in small { swap_count += random_region(edit rng, scale).compare_plans() }
   }
 
   expect swap_count >= 300
 }
 
+test "the plans agree for large towns and long journeys" {
+  set_time_limit(120s)
+  scale = each(large)
+  var rng = random.new(2), swap_count = 0
+  for _ in 0..3000 { swap_count += random_region(edit rng, scale).compare_plans() }
+  expect swap_count >= 100
+}
+
 test "no exact time is asked for twice, or when its bound makes it pointless" (seed: u32) {
   var rng = random.new(seed)
-  region = random_region(edit rng, each(9, 100))
+  region = random_region(edit rng, each(small))
   request = region.request
   required = numbers_below(request.sites.size).filter(site => request.sites[site] is :required)
   with Travel = region.timetable {
