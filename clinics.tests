@@ -96,6 +96,29 @@ test "a swap undoes an early choice" with Travel = two_towns([30, 0, 90]) {
   expect found.score == Score { total_seconds: 30, beyond_target: 0 }
 }
 
+// Has any number of copies of the two towns and their village, with no routes between copies.
+data Valleys {}
+
+Valleys is Travel {
+  fn lower_bound(self, village: Size, site: Size) -> Seconds {
+    (@exact_time(village, site) else 200) / 2
+  }
+
+  fn exact_time(self, village: Size, site: Size) -> Seconds? {
+    if village / 3 != site / 3 { return none }
+    two_towns([30, 0, 90]).routes[village % 3][site % 3].time
+  }
+}
+
+test "a swap is made in each of many valleys" with Travel = Valleys {} {
+  valleys = 70
+  residents = List.filled_by(3 * valleys, village => if village % 3 == 2 { u32(1) } else { 100 })
+  found = plan(request_for(residents, List.filled(3 * valleys, Site.candidate), 2 * valleys))
+  expect sites_of(found) == List.filled_by(3 * valleys, site => site).filter(site => site % 3 != 1)
+  expect found.steps.size == 3 * valleys
+  expect found.score == Score { total_seconds: 30 * valleys, beyond_target: 0 }
+}
+
 test "a swap's gain counts every resident of a city" with Travel = two_towns([30, 0, 90]) {
   // The swap saves 20 s for each of the second town, and costs 30 s for each of the third.
   second = each(2_999_999, 3_000_000, 3_000_001)

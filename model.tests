@@ -94,6 +94,10 @@ fn Region.plain_plan(self) -> Plan {
 
 // The limits on a drawn region. A small `longest` makes many ties.
 data Scale {
+  villages: Int = 25,
+  sites: Int = 14,
+  // How many stops are funded besides the required ones.
+  extra_stops: Int = 6,
   // Each village's population is drawn below one of these.
   populations: List<Int> = [6],
   longest: Int,
@@ -112,13 +116,17 @@ const large: List<Scale> = [
 // to the exact time.
 fn random_region(edit rng: random.Rng, scale: Scale) -> Region {
   longest = scale.longest
-  residents = List.filled_by(rng.below(25), _ => {
+  residents = List.filled_by(rng.below(scale.villages), _ => {
     most = scale.populations[rng.below(scale.populations.size)]
     u32(rng.below(most))
   })
 
-  sites =
-    List.filled_by(rng.below(14), _ => if rng.below(12) == 0 { Site.required } else { :candidate })
+  sites = List.filled_by(rng.below(scale.sites), _ => if rng.below(12) == 0 {
+    Site.required
+  } else {
+    :candidate
+  })
+
   village_places = residents.map(_ => rng.below(longest))
   site_places = sites.map(_ => rng.below(longest))
   routes = village_places.map(from => site_places.map(to => {
@@ -127,7 +135,7 @@ fn random_region(edit rng: random.Rng, scale: Scale) -> Region {
     Route { bound: u32(bound), time: if rng.below(10) == 0 { none } else { u32(time) } }
   }))
 
-  max_stops = sites.count(site => site is :required) + rng.below(6)
+  max_stops = sites.count(site => site is :required) + rng.below(scale.extra_stops)
   target = rng.below(longest / 3)
   cutoff = target + 1 + rng.below(2 * longest)
   request = Request { residents, sites, max_stops, target: u32(target), cutoff: u32(cutoff) }
@@ -165,6 +173,18 @@ test "the plans agree for large towns and long journeys" {
   var rng = random.new(2), swap_count = 0
   for _ in 0..3000 { swap_count += random_region(edit rng, scale).compare_plans() }
   expect swap_count >= 100
+}
+
+test "the plans agree when there are many stops" {
+  set_time_limit(120s)
+  scale = Scale { villages: 90, sites: 70, extra_stops: 40, populations: [5000], longest: 7200 }
+  var rng = random.new(3), swap_count = 0
+  for _ in 0..40 {
+    region = random_region(edit rng, scale)
+    if region.request.max_stops > 25 { swap_count += region.compare_plans() }
+  }
+
+  expect swap_count >= 10
 }
 
 test "no exact time is asked for twice, or when its bound makes it pointless" (seed: u32) {
