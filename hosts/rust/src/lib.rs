@@ -71,14 +71,17 @@ impl Region {
         self.exact_times_asked.get()
     }
 
-    /// Finds the quickest way by Dijkstra's algorithm, riding where there's a bus and else walking.
     pub fn journey_seconds(&self, from: usize, to: usize) -> Option<u32> {
+        self.journeys_from(from).find(|&(at, _)| at == to).map(|(_, seconds)| seconds)
+    }
+
+    /// Lists the villages that can be reached and how long each takes, nearest first. It's
+    /// Dijkstra's algorithm, riding where there's a bus and else walking.
+    pub fn journeys_from(&self, from: usize) -> impl Iterator<Item = (usize, u32)> + '_ {
         let mut is_done = vec![false; self.villages.len()];
-        let mut queue = BinaryHeap::from([Reverse((wait_seconds(from, to), from))]);
-        while let Some(Reverse((seconds, at))) = queue.pop() {
-            if at == to {
-                return Some(seconds);
-            }
+        let mut queue = BinaryHeap::from([Reverse((0, from))]);
+        std::iter::from_fn(move || loop {
+            let Reverse((seconds, at)) = queue.pop()?;
             if std::mem::replace(&mut is_done[at], true) {
                 continue;
             }
@@ -87,8 +90,8 @@ impl Region {
                     if road.has_bus { BUS_METERS_PER_SECOND } else { WALKING_METERS_PER_SECOND };
                 queue.push(Reverse((seconds + (road.meters / speed).ceil() as u32, road.to)));
             }
-        }
-        None
+            return Some((at, wait_seconds(from, at) + seconds));
+        })
     }
 
     fn straight_meters(&self, from: usize, to: usize) -> f64 {

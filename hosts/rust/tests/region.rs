@@ -1,4 +1,6 @@
 //! Plans for generated regions, and checks the plans against the travel models themselves.
+mod plain;
+
 use planner::Region;
 use std::process::Command;
 use stet_clinics::{plan, stet::BoxError, Assignment, Plan, Request, Site, Travel};
@@ -29,6 +31,7 @@ fn check(region: &Region, request: &Request, found: &Plan) {
     let everyone: i64 = request.residents.iter().map(|&count| i64::from(count)).sum();
     assert_eq!(served + found.unserved_residents, everyone);
 
+    assert_eq!(found.steps, plain::steps(region, request));
     assert_eq!(found.steps.last().unwrap().score, found.score);
     for pair in found.steps.windows(2) {
         assert!(pair[1].score.total_seconds < pair[0].score.total_seconds);
@@ -58,6 +61,16 @@ fn rough_bounds_give_the_same_plan_as_exact_ones() {
         check(&region, &request, &found);
         assert_eq!(found, plan(&request, &Eager(&region)).unwrap());
     }
+}
+
+#[test]
+fn cities_with_many_stops_get_the_plain_plan() {
+    let region = Region::generate(500, 1);
+    let mut request = region.request(80);
+    request.residents.iter_mut().for_each(|residents| *residents *= 2000);
+    let found = plan(&request, &region).unwrap();
+    check(&region, &request, &found);
+    assert!(found.steps.iter().any(|step| step.change.removed.is_some()));
 }
 
 /// Castile and León has 2,248 municipalities, the most of any Spanish region.
