@@ -63,8 +63,8 @@ cargo run --release --manifest-path hosts/rust/Cargo.toml -- 300 6
 
 | Villages, each a site | Stops | Exact times asked for | Time | Memory |
 |-|-|-|-|-|
-| 2,248 | 20 | 387,889 of 5 million | 14 s | 27 MB |
-| 6,000 | 50 | 1,144,658 of 36 million | 48 s | 175 MB |
+| 2,248 | 20 | 372,347 of 5 million | 13 s | 28 MB |
+| 6,000 | 50 | 1,089,067 of 36 million | 50 s | 179 MB |
 
 About nine tenths of the first run is spent in the demo's own route finding. Tighter bounds and a shorter cutoff need fewer exact times. Memory is about 5 bytes for each pair of a village and a site.
 

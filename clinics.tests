@@ -150,6 +150,20 @@ test "a site that only looked best is put aside as soon as that's clear"
   expect Travel.exact_time.calls.count(call => call.args.site == 0) == 1
 }
 
+// Site 0 is known to save at least 500 s by the time that site 1 has faded from 530 s to 480 s.
+test "a site isn't asked about once another is sure to beat it"
+    with Travel = Timetable {
+      routes: [
+        [route(10, 50), route(100, none)],
+        [route(99, 99), route(100, none)],
+        [route(100, none), route(50, 55)],
+        [route(100, none), route(70, 70)],
+      ],
+    } {
+  expect sites_of(plan(request_for([10, 1, 10, 1], [:candidate, :candidate], 1))) == [0]
+  expect Travel.exact_time(village: 3) never called
+}
+
 test "a bound that's too high stops the search"
     with Travel = Timetable { routes: [[route(21, 20)]] } {
   expect plan(request_for([1], [each(Site.all)], 1)) fails BoundTooHigh {

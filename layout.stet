@@ -103,13 +103,30 @@ pub fn Layout.settle(edit self, limit: Score?, request: Request, edit journeys: 
   true
 }
 
+// Asks for the exact time from a village to a site, and returns how much less an extra stop there
+// would save than its bound suggested.
+pub fn Layout.shortfall(
+  self,
+  village: Size,
+  site: Size,
+  request: Request,
+  edit journeys: Journeys,
+) -> i128 {
+  claim journeys.refines(old journeys)
+
+  now = @times[village].seconds
+  bound = journeys.get(village, site).seconds
+  exact = journeys.refine_shortest(village, [site]).seconds
+  person_seconds(request.residents[village], min(exact, now) - min(bound, now))
+}
+
 fn Layout.is_over(self, limit: Score?) -> Bool {
   limit is some(most) and not @score.is_within(most)
 }
 
 // Lists the villages whose bounds count toward the score, starting with those whose exact times are
 // likeliest to rule the layout out.
-fn Layout.doubtful_villages(self, request: Request) -> List<Size> {
+pub fn Layout.doubtful_villages(self, request: Request) -> List<Size> {
   proved require @times.size == request.residents.size
   claim every village, time in @times {
     time.is_exact or request.residents[village] == 0 or result.has(village)

@@ -207,3 +207,49 @@ test "no exact time is asked for twice, or when its bound makes it pointless" (s
     }
   }
 }
+
+// Supposes that the journeys which haven't been asked about take just as long as their bounds,
+// except that one village has no route for any of them.
+fn Region.as_far_as_known(self, asked: Set<(Size, Size)>, cut_off: Size) -> Region {
+  var supposed = copy self
+  for village, routes in @timetable.routes {
+    for site, way in routes {
+      if asked.has((village, site)) { continue }
+      supposed.timetable.routes[village][site].time = if village == cut_off {
+        none
+      } else {
+        way.bound
+      }
+    }
+  }
+
+  supposed
+}
+
+// A time can matter if two regions agree with every answer so far, differ only in that journey, and
+// have different plans. This finds such a pair for each time that the library asks for.
+fn Region.expect_every_time_matters(self) {
+  with Travel = @timetable {
+    earlier = Travel.exact_time.calls.size
+    _ = clinics.plan(@request)
+    var asked = Set<(Size, Size)>()
+    for call in Travel.exact_time.calls[earlier..] {
+      (village, site) = (call.args.village, call.args.site)
+      without_route = @as_far_as_known(asked, village)
+      var with_route = copy without_route
+      with_route.timetable.routes[village][site].time = @timetable.routes[village][site].bound
+      expect not asked.has((village, site))
+        and with_route.plain_plan() != without_route.plain_plan()
+      asked.add((village, site))
+    }
+  }
+}
+
+test "every exact time could have changed the plan when it was asked for" {
+  set_time_limit(120s)
+  scale = each(small + large)
+
+  // One run can only record so many calls, so the regions are spread over several.
+  var rng = random.new(u32(each(0..4)))
+  for _ in 0..50 { random_region(edit rng, scale).expect_every_time_matters() }
+}

@@ -73,12 +73,12 @@ pub fn Search.swap_stops(edit self, request: Request, edit journeys: Journeys) {
 fn Search.accept(edit self, take choice: Choice) {
   proved require improves(choice.layout.score, @layout.score)
 
-  @steps.push(Step { change: choice.candidate.move, score: choice.layout.score })
+  @steps.push(Step { change: choice.move, score: choice.layout.score })
   @layout = choice.layout
 }
 
-// A candidate whose saving is exact, and the settled layout that it leads to.
-data Choice { candidate: Candidate, layout: Layout }
+// A move, and the settled layout that it leads to.
+data Choice { move: Move, layout: Layout }
 
 spec fn Choice.can_follow(self, layout: Layout, request: Request, journeys: Journeys) -> Bool {
   request.permits(@layout.stops)
@@ -87,16 +87,22 @@ spec fn Choice.can_follow(self, layout: Layout, request: Request, journeys: Jour
     and improves(@layout.score, layout.score)
 }
 
-// Returns the least that a candidate has to save to be chosen over the best one so far.
-fn saving_needed(candidate: Candidate, best: Choice?) -> i128 {
-  rival = best?.candidate else return 1
+// Returns the least that a candidate has to save to be worth making, and to stay ahead of the next.
+fn saving_needed(candidate: Candidate, next: Candidate?) -> i128 {
+  rival = next else return 1
   wins_tie = ranks_before(Candidate { ..candidate, saving: rival.saving }, rival)
-  if wins_tie { rival.saving } else { rival.saving + 1 }
+  max(1, if wins_tie { rival.saving } else { rival.saving + 1 })
 }
 
+// How many villages are kept for a site to ask about before it's rechecked in full. This only
+// trades memory for speed.
+const shortlist_size = 64
+
 // Returns the candidate that saves the most without leaving more people beyond the target, or none
-// if there's none that saves anything. It only rechecks those that could beat the best so far, and
-// puts them back in the queue with tighter bounds.
+// if there's none that saves anything.
+//
+// It only asks about the candidate that would win if every bound were exact, since any other may
+// already be sure to lose. One that loses the lead goes back in the queue with a tighter bound.
 fn choose(
   edit queue: Heap<Candidate>,
   layout: Layout,
@@ -109,32 +115,37 @@ fn choose(
     if result is some(choice) { choice.can_follow(layout, request, journeys) }
   }
 
+  // The lead changes at almost every exact time, and a recheck costs a pass over the villages. So
+  // an addition keeps a list of the villages to ask about next, with the first of them last. A swap
+  // can't, because its saving also falls when other swaps are asked about.
+  var shortlists = List.filled(request.sites.size, List<Size>())
+
   now = layout.score
-  var best: Choice? = none
-  while queue.peek() is some(top) {
-    invariant if best is some(choice) {
-      choice.candidate.saving > 0 and choice.can_follow(layout, request, journeys)
+  while queue.pop(ranks_before) is some(candidate) and candidate.saving > 0 {
+    move = candidate.move
+    if not layout.allows(move, request) { continue }
+    if move.removed is none and shortlists[move.added].pop() is some(village) {
+      shortfall = layout.shortfall(village, move.added, request, edit journeys)
+      queue.push(Candidate { move, saving: candidate.saving - shortfall }, ranks_before)
+      continue
     }
 
-    candidate = copy top
-    needed = saving_needed(candidate, best)
-    if candidate.saving < needed { break }
-    queue.pop(ranks_before)
-    if not layout.allows(candidate.move, request) { continue }
+    needed = saving_needed(candidate, copy queue.peek())
+    limit = Score { ..now, total_seconds: now.total_seconds - needed }
+    var trial = layout.after(move, request, journeys)
+    if move.removed is none and trial.score.is_within(limit) {
+      shortlists[move.added] =
+        trial.doubtful_villages(request).first_items(shortlist_size).reversed()
+    }
 
-    // Once the saving has shrunk by an eighth, another candidate probably leads, so this one goes
-    // back in the queue before more exact times are spent on it. Going back at every small change
-    // would save few more of them, and each return costs a pass over the villages.
-    wanted = max(needed, candidate.saving - candidate.saving / 8)
-    limit = Score { ..now, total_seconds: now.total_seconds - wanted }
-    var trial = layout.after(candidate.move, request, journeys)
-    wins = trial.settle(limit, request, edit journeys)
+    if shortlists[move.added].is_empty() and trial.settle(limit, request, edit journeys) {
+      return Choice { move, layout: trial }
+    }
+
     if trial.score.beyond_target > now.beyond_target { continue }
-
-    rechecked = Candidate { ..candidate, saving: now.total_seconds - trial.score.total_seconds }
-    queue.push(rechecked, ranks_before)
-    if wins { best = Choice { candidate: rechecked, layout: trial } }
+    saving = now.total_seconds - trial.score.total_seconds
+    queue.push(Candidate { move, saving }, ranks_before)
   }
 
-  best
+  none
 }
