@@ -2,7 +2,7 @@
 
 import ./journeys { BoundTooHigh, Journeys }
 import ./layout { Layout }
-import ./report { Plan, report }
+import ./report { Plan, ascends_below, report }
 import ./request { BadRequest, Request }
 import ./search { Search, only_improves }
 
@@ -12,6 +12,11 @@ export fn plan(request: Request) -> Plan fails BadRequest | BoundTooHigh {
   claim if succeeds { request.permits(result.sites()) }
   claim if succeeds { result.counts_everyone_once(request) }
   claim if succeeds { result.lists_everyone_beyond(request) }
+  claim if succeeds {
+    ascends_below(result.villages_beyond_target, request.residents.size)
+  }
+
+  claim if succeeds { ascends_below(result.sites(), request.sites.size) }
   claim if succeeds { request.is_score_of(result.times(request), result.score) }
   claim if succeeds { only_improves(result.steps) }
   claim if succeeds {
@@ -26,6 +31,7 @@ export fn plan(request: Request) -> Plan fails BadRequest | BoundTooHigh {
   spec chosen = search.layout
   found = report(request, edit journeys, search.layout.stops.sorted(), search.steps)
   proof scores_agree(found, chosen, request, journeys)
+  proof sorted_stops_ascend(found.sites(), request)
   found
 }
 
@@ -43,5 +49,16 @@ proof fn scores_agree(found: Plan, layout: Layout, request: Request, journeys: J
 
   prove every village, time in layout.times {
     request.residents[village] == 0 or found.times(request)[village] == time.seconds
+  }
+}
+
+proof fn sorted_stops_ascend(stops: [Size], request: Request) {
+  require request.permits(stops) and stops.is_sorted()
+  claim ascends_below(stops, request.sites.size)
+
+  prove every at, stop in stops {
+    every earlier in 0..at { stops[earlier] != stop }
+  } by {
+    prove stops == stops[..at] + stops[at..]
   }
 }

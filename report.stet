@@ -56,6 +56,13 @@ pub spec fn Plan.lists_everyone_beyond(self, request: Request) -> Bool {
   }
 }
 
+// The numbers are all under the limit, and are in order with no repeats.
+pub spec fn ascends_below(numbers: [Size], limit: Int) -> Bool {
+  every at, number in numbers {
+    number < limit and every earlier in 0..at { numbers[earlier] < number }
+  }
+}
+
 pub fn report(request: Request, edit journeys: Journeys, sites: [Size], steps: [Step]) -> Plan {
   proved require request.target < request.cutoff
     and every site in sites { sites.count_of(site) == 1 }
@@ -65,6 +72,7 @@ pub fn report(request: Request, edit journeys: Journeys, sites: [Size], steps: [
       and result.steps == steps
       and result.counts_everyone_once(request)
       and result.lists_everyone_beyond(request)
+      and ascends_below(result.villages_beyond_target, request.residents.size)
       and request.is_score_of(result.times(request), result.score)
       and every village, assignment in result.nearest {
         journeys.is_nearest(village, sites, assignment)
@@ -121,6 +129,7 @@ fn count_residents(request: Request, sites: [Size], nearest: [Assignment?]) -> (
 
 fn villages_beyond_target(request: Request, times: [Seconds]) -> List<Size> {
   claim every village, seconds in times { result.has(village) == (seconds > request.target) }
+  claim ascends_below(result, times.size)
 
   var villages = List<Size>()
   for village, seconds in times {
