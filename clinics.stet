@@ -1,6 +1,6 @@
 // Chooses where mobile clinics should stop.
 
-import ./journeys { BoundTooHigh, Journeys }
+import ./journeys { BoundTooHigh, Journeys, was_timed }
 import ./layout { Layout }
 import ./report { Plan, ascends_below, report }
 import ./request { BadRequest, Request }
@@ -23,6 +23,13 @@ export fn plan(request: Request) -> Plan fails BadRequest | BoundTooHigh {
     result.steps.is_empty() or result.steps[result.steps.size - 1].score == result.score
   }
 
+  claim if succeeds { result.shows_exact_times() }
+  claim if succeeds {
+    every truth: Journeys {
+      if is_truth(truth, request) { result.assigns_nearest(truth) }
+    }
+  }
+
   request.validate()
   var journeys = Journeys.new(request.residents.size, request.sites.size, request.cutoff)
   var search = Search.new(request, edit journeys)
@@ -32,7 +39,23 @@ export fn plan(request: Request) -> Plan fails BadRequest | BoundTooHigh {
   found = report(request, edit journeys, search.layout.stops.sorted(), search.steps)
   proof scores_agree(found, chosen, request, journeys)
   proof sorted_stops_ascend(found.sites(), request)
+  prove every village: Int, site: Int {
+    time = journeys.known(village, site)
+    if time.is_exact and time.seconds < request.cutoff { was_timed(village, site, time.seconds) }
+  }
+
+  prove every truth: Journeys {
+    if is_truth(truth, request) { truth.refines(journeys) }
+  }
+
   found
+}
+
+// The table has every journey of the request, and fits all that the models have answered.
+spec fn is_truth(truth: Journeys, request: Request) -> Bool {
+  truth.cutoff == request.cutoff
+    and truth.has_size(request.residents.size, request.sites.size)
+    and truth.could_be_true()
 }
 
 // The report finds each village's time afresh, and comes to the score that the search went by.
@@ -41,9 +64,7 @@ proof fn scores_agree(found: Plan, layout: Layout, request: Request, journeys: J
   require layout.is_sound(request, journeys) and layout.is_settled(request)
   require request.is_score_of(found.times(request), found.score)
   require is_permutation(found.sites(), layout.stops)
-  require every village, assignment in found.nearest {
-    journeys.is_nearest(village, found.sites(), assignment)
-  }
+  require found.assigns_nearest(journeys)
 
   claim found.score == layout.score
 

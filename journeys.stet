@@ -54,6 +54,59 @@ pub spec fn Journeys.refines(self, earlier: Journeys) -> Bool {
   }
 }
 
+// The table has just what `lower_bound` answered, up to the cutoff.
+pub spec fn Journeys.records_bounds(self) -> Bool {
+  every site, row in @by_site {
+    every village, time in row {
+      any Travel.lower_bound(from, to) returned bound {
+        from == village
+          and to == site
+          and time == Estimate { seconds: min(bound, @cutoff), is_exact: bound >= @cutoff }
+      }
+    }
+  }
+}
+
+// Since `earlier`, each answer from `exact_time` has replaced a bound, and nothing else has
+// changed.
+pub spec fn Journeys.records_answers(self, earlier: Journeys) -> Bool {
+  (every Travel.exact_time(village, site) returned answer {
+    not earlier.known(village, site).is_exact and @known(village, site) == @exactly(answer)
+  })
+    and every village: Int, site: Int {
+      @known(village, site) == earlier.known(village, site)
+        or any Travel.exact_time(from, to) returned _ { from == village and to == site }
+    }
+}
+
+// `exact_time` has given this time for the journey.
+pub spec fn was_timed(village: Int, site: Int, seconds: Seconds) -> Bool {
+  any Travel.exact_time(from, to) returned answer {
+    from == village and to == site and answer == seconds
+  }
+}
+
+spec fn Journeys.exactly(self, answer: Seconds?) -> Estimate {
+  Estimate { seconds: min(answer else @cutoff, @cutoff), is_exact: true }
+}
+
+pub spec fn Journeys.has_size(self, village_count: Int, site_count: Int) -> Bool {
+  @by_site.size == site_count and every row in @by_site { row.size == village_count }
+}
+
+// The table has an exact time for every journey, and the models have been right about it: no bound
+// was above the time here, and each exact time was the same. If the caller's bounds are right, this
+// is true of the table that working out every time would give.
+pub spec fn Journeys.could_be_true(self) -> Bool {
+  (every village: Int, site: Int { @known(village, site).is_exact })
+    and (every Travel.lower_bound(village, site) returned bound {
+      min(bound, @cutoff) <= @known(village, site).seconds
+    })
+    and every Travel.exact_time(village, site) returned answer {
+      @known(village, site) == @exactly(answer)
+    }
+}
+
 // No stop can be nearer to the village than `time`. If that's exact, then some stop is known to be
 // just that near, or else it's the cutoff.
 pub spec fn Journeys.supports(self, village: Int, stops: [Size], time: Estimate) -> Bool {
@@ -67,6 +120,7 @@ pub spec fn Journeys.supports(self, village: Int, stops: [Size], time: Estimate)
 // Gets a lower bound for every journey.
 pub fn Journeys.new(village_count: Size, site_count: Size, cutoff: Seconds) -> Journeys {
   claim result.cutoff == cutoff
+  claim result.has_size(village_count, site_count) and result.records_bounds()
 
   // A bound never passes for the exact time of a useful journey.
   claim every village: Int, site: Int {
@@ -87,11 +141,11 @@ pub fn Journeys.get(self, village: Size, site: Size) -> Estimate { @by_site[site
 fn Journeys.make_exact(edit self, village: Size, site: Size) {
   require not @get(village, site).is_exact
   claim @refines(old self)
+  claim if succeeds { @records_answers(old self) }
   claim Travel.exact_time.calls.size <= 1
   claim if succeeds {
     last Travel.exact_time(village, site) returned answer
-      and @known(village, site)
-        == Estimate { seconds: min(answer else @cutoff, @cutoff), is_exact: true }
+      and @known(village, site) == @exactly(answer)
   }
 
   claim every other_village: Int, other_site: Int {
@@ -117,6 +171,7 @@ pub fn Journeys.shortest(self, village: Size, stops: [Size]) -> Estimate {
 // Does the same, but asks for one exact time first if the answer would only be a bound.
 pub fn Journeys.refine_shortest(edit self, village: Size, stops: [Size]) -> Estimate {
   claim @refines(old self)
+  claim if succeeds { @records_answers(old self) }
   claim if succeeds { @supports(village, stops, result) }
 
   time = @shortest(village, stops)
@@ -130,8 +185,9 @@ pub fn Journeys.refine_shortest(edit self, village: Size, stops: [Size]) -> Esti
 // A village's nearest stop, and the exact time of the journey there.
 pub data Assignment { site: Size, seconds: Seconds }
 
-// The assignment is to a stop, with an exact time under the cutoff, and no stop can be nearer. Or
-// else there's no assignment, and no stop can be nearer than the cutoff.
+// The assignment is to a stop, with an exact time under the cutoff. No stop can be nearer, or as
+// near with a lower number. Or else there's no assignment, and no stop can be nearer than the
+// cutoff.
 pub spec fn Journeys.is_nearest(
   self,
   village: Int,
@@ -142,13 +198,17 @@ pub spec fn Journeys.is_nearest(
   stops.has(found.site)
     and found.seconds < @cutoff
     and @known(village, found.site) == Estimate { seconds: found.seconds, is_exact: true }
-    and every stop in stops { found.seconds <= @known(village, stop).seconds }
+    and every stop in stops {
+      (found.seconds, found.site) <= (@known(village, stop).seconds, stop)
+    }
 }
 
 // Returns the village's nearest stop, or none if no stop is nearer than the cutoff. It asks for an
 // exact time only while that stop is the one that looks nearest.
 pub fn Journeys.assign(edit self, village: Size, stops: [Size]) -> Assignment? {
+  proved require stops.is_sorted()
   claim @refines(old self)
+  claim if succeeds { @records_answers(old self) }
   claim if succeeds { @is_nearest(village, stops, result) }
 
   loop {
@@ -165,6 +225,12 @@ fn Journeys.likely_nearest(self, village: Size, stops: [Size]) -> Size? {
   claim every stop in stops {
     @known(village, stop).seconds
       >= if result is some(site) { @known(village, site).seconds } else { @cutoff }
+  }
+
+  claim if stops.is_sorted() and result is some(site) {
+    every stop in stops {
+      stop >= site or @known(village, stop).seconds > @known(village, site).seconds
+    }
   }
 
   var nearest: Size? = none, lowest = @cutoff

@@ -75,6 +75,7 @@ pub fn Layout.after(self, move: Move, request: Request, journeys: Journeys) -> L
 pub fn Layout.settle(edit self, limit: Score?, request: Request, edit journeys: Journeys) -> Bool {
   proved require @is_sound(request, journeys)
   claim @stops == old @stops and journeys.refines(old journeys)
+  claim if succeeds { journeys.records_answers(old journeys) }
   claim if succeeds {
     @is_sound(request, journeys) and result == not @is_over(limit)
   }
@@ -113,6 +114,7 @@ pub fn Layout.shortfall(
   edit journeys: Journeys,
 ) -> i128 {
   claim journeys.refines(old journeys)
+  claim if succeeds { journeys.records_answers(old journeys) }
 
   now = @times[village].seconds
   bound = journeys.get(village, site).seconds

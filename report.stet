@@ -1,6 +1,6 @@
 // Works out what a set of stops means for each village.
 
-import ./journeys { Assignment, Journeys, Seconds }
+import ./journeys { Assignment, Journeys, Seconds, was_timed }
 import ./request { Request, Score }
 import ./search { Step }
 
@@ -56,6 +56,18 @@ pub spec fn Plan.lists_everyone_beyond(self, request: Request) -> Bool {
   }
 }
 
+// Each village has its nearest stop, by the times in the table.
+pub spec fn Plan.assigns_nearest(self, journeys: Journeys) -> Bool {
+  every village, assignment in @nearest { journeys.is_nearest(village, @sites(), assignment) }
+}
+
+// Each time that's shown is one that `exact_time` gave for that very journey.
+pub spec fn Plan.shows_exact_times(self) -> Bool {
+  every village, assignment in @nearest {
+    if assignment is some(found) { was_timed(village, found.site, found.seconds) }
+  }
+}
+
 // The numbers are all under the limit, and are in order with no repeats.
 pub spec fn ascends_below(numbers: [Size], limit: Int) -> Bool {
   every at, number in numbers {
@@ -65,8 +77,10 @@ pub spec fn ascends_below(numbers: [Size], limit: Int) -> Bool {
 
 pub fn report(request: Request, edit journeys: Journeys, sites: [Size], steps: [Step]) -> Plan {
   proved require request.target < request.cutoff
+    and sites.is_sorted()
     and every site in sites { sites.count_of(site) == 1 }
   claim journeys.refines(old journeys)
+  claim if succeeds { journeys.records_answers(old journeys) }
   claim if succeeds {
     result.sites() == sites
       and result.steps == steps
@@ -74,9 +88,7 @@ pub fn report(request: Request, edit journeys: Journeys, sites: [Size], steps: [
       and result.lists_everyone_beyond(request)
       and ascends_below(result.villages_beyond_target, request.residents.size)
       and request.is_score_of(result.times(request), result.score)
-      and every village, assignment in result.nearest {
-        journeys.is_nearest(village, sites, assignment)
-      }
+      and result.assigns_nearest(journeys)
   }
 
   var nearest = List<Assignment?>()

@@ -33,6 +33,7 @@ pub spec fn improves(score: Score, earlier: Score) -> Bool {
 pub fn Search.new(request: Request, edit journeys: Journeys) -> Search {
   proved require request.is_valid()
   claim journeys.refines(old journeys)
+  claim if succeeds { journeys.records_answers(old journeys) }
   claim if succeeds { result.is_sound(request, journeys) }
 
   var layout = Layout.new(request.required_stops(), request, journeys)
@@ -44,6 +45,7 @@ pub fn Search.new(request: Request, edit journeys: Journeys) -> Search {
 pub fn Search.add_stops(edit self, request: Request, edit journeys: Journeys) {
   proved require @is_sound(request, journeys)
   claim journeys.refines(old journeys)
+  claim if succeeds { journeys.records_answers(old journeys) }
   claim if succeeds { @is_sound(request, journeys) }
 
   // One queue serves every round. What a site would save only shrinks as other stops are added, so
@@ -60,6 +62,7 @@ pub fn Search.add_stops(edit self, request: Request, edit journeys: Journeys) {
 pub fn Search.swap_stops(edit self, request: Request, edit journeys: Journeys) {
   proved require @is_sound(request, journeys)
   claim journeys.refines(old journeys)
+  claim if succeeds { journeys.records_answers(old journeys) }
   claim if succeeds { @is_sound(request, journeys) }
 
   loop {
@@ -111,6 +114,7 @@ fn choose(
 ) -> Choice? {
   proved require request.permits(layout.stops) and layout.is_sound(request, journeys)
   claim journeys.refines(old journeys)
+  claim if succeeds { journeys.records_answers(old journeys) }
   claim if succeeds {
     if result is some(choice) { choice.can_follow(layout, request, journeys) }
   }
