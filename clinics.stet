@@ -1,6 +1,6 @@
 // Chooses where mobile clinics should stop.
 
-import ./journeys { BoundTooHigh, Journeys, was_timed }
+import ./journeys { BoundTooHigh, Journeys, no_bound_was_beaten, was_timed }
 import ./layout { Layout }
 import ./report { Plan, ascends_below, report }
 import ./request { BadRequest, Request }
@@ -9,6 +9,8 @@ import ./search { Search, only_improves }
 // Chooses the stops, and says how well they serve each village.
 export fn plan(request: Request) -> Plan fails BadRequest | BoundTooHigh {
   claim (fails BadRequest) == not request.is_valid()
+  claim if fails BoundTooHigh(wrong) { wrong.is_real() }
+  claim if succeeds { no_bound_was_beaten() }
   claim if succeeds { request.permits(result.sites()) }
   claim if succeeds { result.counts_everyone_once(request) }
   claim if succeeds { result.lists_everyone_beyond(request) }

@@ -24,6 +24,24 @@ pub BoundTooHigh is Shown {
   }
 }
 
+// The models gave both of these times for the journey, and the bound is the higher.
+pub spec fn BoundTooHigh.is_real(self) -> Bool {
+  @exact < @bound
+    and was_timed(@village, @site, @exact)
+    and any Travel.lower_bound(village, site) returned bound {
+      village == @village and site == @site and bound == @bound
+    }
+}
+
+// Each exact time so far has been at least its journey's bound.
+pub spec fn no_bound_was_beaten() -> Bool {
+  every Travel.exact_time(village, site) returned answer {
+    not any Travel.lower_bound(from, to) returned bound {
+      from == village and to == site and bound > (answer else bound)
+    }
+  }
+}
+
 // A journey's time, or else a lower bound on it. All journeys that reach the cutoff are equally
 // useless, so they count as taking exactly that long.
 pub data Estimate { seconds: Seconds, is_exact: Bool }
@@ -45,26 +63,29 @@ pub spec fn Journeys.known(self, village: Int, site: Int) -> Estimate {
   if is_listed { @by_site[site][village] } else { Estimate { seconds: @cutoff, is_exact: true } }
 }
 
-// Since `earlier`, no exact time has changed and no bound has fallen.
+// Since `earlier`, the only changes are bounds that became exact times, and none of those is lower.
 pub spec fn Journeys.refines(self, earlier: Journeys) -> Bool {
   @cutoff == earlier.cutoff and every village: Int, site: Int {
     was = earlier.known(village, site)
     now = @known(village, site)
-    if was.is_exact { now == was } else { now.seconds >= was.seconds }
+    now == was or (not was.is_exact and now.is_exact and now.seconds >= was.seconds)
   }
 }
 
 // The table has just what `lower_bound` answered, up to the cutoff.
 pub spec fn Journeys.records_bounds(self) -> Bool {
-  every site, row in @by_site {
-    every village, time in row {
-      any Travel.lower_bound(from, to) returned bound {
-        from == village
-          and to == site
-          and time == Estimate { seconds: min(bound, @cutoff), is_exact: bound >= @cutoff }
-      }
+  (every site, row in @by_site {
+    every village in 0..row.size {
+      any Travel.lower_bound(from, to) returned _ { from == village and to == site }
     }
-  }
+  })
+    and every Travel.lower_bound(village, site) returned bound {
+      @known(village, site) == bounded(bound, @cutoff)
+    }
+}
+
+spec fn bounded(bound: Seconds, cutoff: Seconds) -> Estimate {
+  Estimate { seconds: min(bound, cutoff), is_exact: bound >= cutoff }
 }
 
 // Since `earlier`, each answer from `exact_time` has replaced a bound, and nothing else has
@@ -84,6 +105,13 @@ pub spec fn was_timed(village: Int, site: Int, seconds: Seconds) -> Bool {
   any Travel.exact_time(from, to) returned answer {
     from == village and to == site and answer == seconds
   }
+}
+
+// The table has the journey's bound, and `exact_time` has given a lower time.
+pub spec fn Journeys.confirms(self, wrong: BoundTooHigh) -> Bool {
+  wrong.exact < wrong.bound
+    and @known(wrong.village, wrong.site) == Estimate { seconds: wrong.bound, is_exact: false }
+    and was_timed(wrong.village, wrong.site, wrong.exact)
 }
 
 spec fn Journeys.exactly(self, answer: Seconds?) -> Estimate {
@@ -127,10 +155,29 @@ pub fn Journeys.new(village_count: Size, site_count: Size, cutoff: Seconds) -> J
     if result.known(village, site).is_exact { result.known(village, site).seconds == cutoff }
   }
 
-  by_site = List.filled_by(site_count, site => List.filled_by(village_count, village => {
-    bound = Travel.lower_bound(village, site)
-    Estimate { seconds: min(bound, cutoff), is_exact: bound >= cutoff }
-  }))
+  var by_site = List<List<Estimate>>()
+  for site in 0..site_count {
+    invariant every Travel.lower_bound(from, to) returned bound {
+      to < site and from < village_count and by_site[to][from] == bounded(bound, cutoff)
+    }
+
+    var row = List<Estimate>()
+    row.reserve(village_count)
+    for village in 0..village_count {
+      invariant every Travel.lower_bound(from, to) returned bound {
+        if to == site {
+          from < village and row[from] == bounded(bound, cutoff)
+        } else {
+          to < site and from < village_count and by_site[to][from] == bounded(bound, cutoff)
+        }
+      }
+
+      bound = Travel.lower_bound(village, site)
+      row.push(Estimate { seconds: min(bound, cutoff), is_exact: bound >= cutoff })
+    }
+
+    by_site.push(row)
+  }
 
   Journeys { cutoff, by_site }
 }
@@ -142,6 +189,7 @@ fn Journeys.make_exact(edit self, village: Size, site: Size) {
   require not @get(village, site).is_exact
   claim @refines(old self)
   claim if succeeds { @records_answers(old self) }
+  claim if fails wrong { @confirms(wrong) }
   claim Travel.exact_time.calls.size <= 1
   claim if succeeds {
     last Travel.exact_time(village, site) returned answer
@@ -172,6 +220,7 @@ pub fn Journeys.shortest(self, village: Size, stops: [Size]) -> Estimate {
 pub fn Journeys.refine_shortest(edit self, village: Size, stops: [Size]) -> Estimate {
   claim @refines(old self)
   claim if succeeds { @records_answers(old self) }
+  claim if fails wrong { @confirms(wrong) }
   claim if succeeds { @supports(village, stops, result) }
 
   time = @shortest(village, stops)
@@ -209,6 +258,7 @@ pub fn Journeys.assign(edit self, village: Size, stops: [Size]) -> Assignment? {
   proved require stops.is_sorted()
   claim @refines(old self)
   claim if succeeds { @records_answers(old self) }
+  claim if fails wrong { @confirms(wrong) }
   claim if succeeds { @is_nearest(village, stops, result) }
 
   loop {

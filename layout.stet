@@ -76,6 +76,7 @@ pub fn Layout.settle(edit self, limit: Score?, request: Request, edit journeys: 
   proved require @is_sound(request, journeys)
   claim @stops == old @stops and journeys.refines(old journeys)
   claim if succeeds { journeys.records_answers(old journeys) }
+  claim if fails wrong { journeys.confirms(wrong) }
   claim if succeeds {
     @is_sound(request, journeys) and result == not @is_over(limit)
   }
@@ -115,6 +116,7 @@ pub fn Layout.shortfall(
 ) -> i128 {
   claim journeys.refines(old journeys)
   claim if succeeds { journeys.records_answers(old journeys) }
+  claim if fails wrong { journeys.confirms(wrong) }
 
   now = @times[village].seconds
   bound = journeys.get(village, site).seconds

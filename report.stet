@@ -81,6 +81,7 @@ pub fn report(request: Request, edit journeys: Journeys, sites: [Size], steps: [
     and every site in sites { sites.count_of(site) == 1 }
   claim journeys.refines(old journeys)
   claim if succeeds { journeys.records_answers(old journeys) }
+  claim if fails wrong { journeys.confirms(wrong) }
   claim if succeeds {
     result.sites() == sites
       and result.steps == steps

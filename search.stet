@@ -34,6 +34,7 @@ pub fn Search.new(request: Request, edit journeys: Journeys) -> Search {
   proved require request.is_valid()
   claim journeys.refines(old journeys)
   claim if succeeds { journeys.records_answers(old journeys) }
+  claim if fails wrong { journeys.confirms(wrong) }
   claim if succeeds { result.is_sound(request, journeys) }
 
   var layout = Layout.new(request.required_stops(), request, journeys)
@@ -46,6 +47,7 @@ pub fn Search.add_stops(edit self, request: Request, edit journeys: Journeys) {
   proved require @is_sound(request, journeys)
   claim journeys.refines(old journeys)
   claim if succeeds { journeys.records_answers(old journeys) }
+  claim if fails wrong { journeys.confirms(wrong) }
   claim if succeeds { @is_sound(request, journeys) }
 
   // One queue serves every round. What a site would save only shrinks as other stops are added, so
@@ -63,6 +65,7 @@ pub fn Search.swap_stops(edit self, request: Request, edit journeys: Journeys) {
   proved require @is_sound(request, journeys)
   claim journeys.refines(old journeys)
   claim if succeeds { journeys.records_answers(old journeys) }
+  claim if fails wrong { journeys.confirms(wrong) }
   claim if succeeds { @is_sound(request, journeys) }
 
   loop {
@@ -115,6 +118,7 @@ fn choose(
   proved require request.permits(layout.stops) and layout.is_sound(request, journeys)
   claim journeys.refines(old journeys)
   claim if succeeds { journeys.records_answers(old journeys) }
+  claim if fails wrong { journeys.confirms(wrong) }
   claim if succeeds {
     if result is some(choice) { choice.can_follow(layout, request, journeys) }
   }
