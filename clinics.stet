@@ -1,10 +1,13 @@
 // Chooses where mobile clinics should stop.
 
-import ./journeys { BoundTooHigh, Journeys, no_bound_was_beaten, was_timed }
+import ./journeys { BoundTooHigh, Journeys, Travel, no_bound_was_beaten, was_timed }
 import ./layout { Layout }
 import ./report { Plan, ascends_below, report }
 import ./request { BadRequest, Request }
 import ./search { Search, only_improves }
+
+// Another export could go around the rules on what `plan` asks.
+claim never uses Travel except [plan]
 
 // Chooses the stops, and says how well they serve each village.
 export fn plan(request: Request) -> Plan fails BadRequest | BoundTooHigh {
@@ -30,6 +33,15 @@ export fn plan(request: Request) -> Plan fails BadRequest | BoundTooHigh {
     every truth: Journeys {
       if is_truth(truth, request) { result.assigns_nearest(truth) }
     }
+  }
+
+  // The models are only asked about real journeys, and never twice about the same one.
+  claim before Travel.lower_bound(village, site) {
+    request.has_journey(village, site) and Travel.lower_bound(village, site) never called
+  }
+
+  claim before Travel.exact_time(village, site) {
+    request.has_journey(village, site) and Travel.exact_time(village, site) never called
   }
 
   request.validate()

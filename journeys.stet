@@ -1,5 +1,8 @@
 // What's known so far of the journey from each village to each site. This is the only module that
 // calls the travel models.
+//
+// Every function that can ask for an exact time passes the same four claims up to `plan`. They're
+// those of `refines`, `records_answers`, `confirms` and `may_ask`.
 
 pub type Seconds = u32
 
@@ -114,6 +117,11 @@ pub spec fn Journeys.confirms(self, wrong: BoundTooHigh) -> Bool {
     and was_timed(wrong.village, wrong.site, wrong.exact)
 }
 
+// The table has only a bound for the journey, and `exact_time` hasn't been asked about it since.
+pub spec fn Journeys.may_ask(self, village: Size, site: Size) -> Bool {
+  not @known(village, site).is_exact and Travel.exact_time(village, site) never called
+}
+
 spec fn Journeys.exactly(self, answer: Seconds?) -> Estimate {
   Estimate { seconds: min(answer else @cutoff, @cutoff), is_exact: true }
 }
@@ -190,6 +198,7 @@ fn Journeys.make_exact(edit self, village: Size, site: Size) {
   claim @refines(old self)
   claim if succeeds { @records_answers(old self) }
   claim if fails wrong { @confirms(wrong) }
+  claim before Travel.exact_time(from, to) { (old self).may_ask(from, to) }
   claim Travel.exact_time.calls.size <= 1
   claim if succeeds {
     last Travel.exact_time(village, site) returned answer
@@ -221,6 +230,7 @@ pub fn Journeys.refine_shortest(edit self, village: Size, stops: [Size]) -> Esti
   claim @refines(old self)
   claim if succeeds { @records_answers(old self) }
   claim if fails wrong { @confirms(wrong) }
+  claim before Travel.exact_time(from, to) { (old self).may_ask(from, to) }
   claim if succeeds { @supports(village, stops, result) }
 
   time = @shortest(village, stops)
@@ -259,6 +269,7 @@ pub fn Journeys.assign(edit self, village: Size, stops: [Size]) -> Assignment? {
   claim @refines(old self)
   claim if succeeds { @records_answers(old self) }
   claim if fails wrong { @confirms(wrong) }
+  claim before Travel.exact_time(from, to) { (old self).may_ask(from, to) }
   claim if succeeds { @is_nearest(village, stops, result) }
 
   loop {

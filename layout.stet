@@ -1,7 +1,7 @@
 // Scores a set of stops from what's known of the journeys, and asks for exact times only while the
 // score may still be good enough.
 
-import ./journeys { Estimate, Journeys, Seconds, quicker }
+import ./journeys { Estimate, Journeys, Seconds, Travel, quicker }
 import ./request { Request, Score, person_seconds }
 
 // A set of stops, with each village's time to the nearest. Some of those times may be bounds, so
@@ -77,6 +77,7 @@ pub fn Layout.settle(edit self, limit: Score?, request: Request, edit journeys: 
   claim @stops == old @stops and journeys.refines(old journeys)
   claim if succeeds { journeys.records_answers(old journeys) }
   claim if fails wrong { journeys.confirms(wrong) }
+  claim before Travel.exact_time(from, to) { (old journeys).may_ask(from, to) }
   claim if succeeds {
     @is_sound(request, journeys) and result == not @is_over(limit)
   }
@@ -117,6 +118,7 @@ pub fn Layout.shortfall(
   claim journeys.refines(old journeys)
   claim if succeeds { journeys.records_answers(old journeys) }
   claim if fails wrong { journeys.confirms(wrong) }
+  claim before Travel.exact_time(from, to) { (old journeys).may_ask(from, to) }
 
   now = @times[village].seconds
   bound = journeys.get(village, site).seconds

@@ -1,6 +1,6 @@
 // Works out what a set of stops means for each village.
 
-import ./journeys { Assignment, Journeys, Seconds, was_timed }
+import ./journeys { Assignment, Journeys, Seconds, Travel, was_timed }
 import ./request { Request, Score }
 import ./search { Step }
 
@@ -82,6 +82,7 @@ pub fn report(request: Request, edit journeys: Journeys, sites: [Size], steps: [
   claim journeys.refines(old journeys)
   claim if succeeds { journeys.records_answers(old journeys) }
   claim if fails wrong { journeys.confirms(wrong) }
+  claim before Travel.exact_time(from, to) { (old journeys).may_ask(from, to) }
   claim if succeeds {
     result.sites() == sites
       and result.steps == steps

@@ -36,6 +36,10 @@ pub spec fn Request.permits(self, stops: [Size]) -> Bool {
     and every site, kind in @sites { kind is :candidate or stops.has(site) }
 }
 
+pub spec fn Request.has_journey(self, village: Size, site: Size) -> Bool {
+  village < @residents.size and site < @sites.size
+}
+
 pub spec fn Request.is_valid(self) -> Bool {
   @sites.count(kind => kind is :required) <= @max_stops and @target < @cutoff
 }

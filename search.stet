@@ -2,7 +2,7 @@
 // until none helps.
 
 import ./candidates { Candidate, ranks_before }
-import ./journeys { Journeys }
+import ./journeys { Journeys, Travel }
 import ./layout { Layout, Move }
 import ./request { Request, Score }
 
@@ -35,6 +35,7 @@ pub fn Search.new(request: Request, edit journeys: Journeys) -> Search {
   claim journeys.refines(old journeys)
   claim if succeeds { journeys.records_answers(old journeys) }
   claim if fails wrong { journeys.confirms(wrong) }
+  claim before Travel.exact_time(from, to) { (old journeys).may_ask(from, to) }
   claim if succeeds { result.is_sound(request, journeys) }
 
   var layout = Layout.new(request.required_stops(), request, journeys)
@@ -48,6 +49,7 @@ pub fn Search.add_stops(edit self, request: Request, edit journeys: Journeys) {
   claim journeys.refines(old journeys)
   claim if succeeds { journeys.records_answers(old journeys) }
   claim if fails wrong { journeys.confirms(wrong) }
+  claim before Travel.exact_time(from, to) { (old journeys).may_ask(from, to) }
   claim if succeeds { @is_sound(request, journeys) }
 
   // One queue serves every round. What a site would save only shrinks as other stops are added, so
@@ -66,6 +68,7 @@ pub fn Search.swap_stops(edit self, request: Request, edit journeys: Journeys) {
   claim journeys.refines(old journeys)
   claim if succeeds { journeys.records_answers(old journeys) }
   claim if fails wrong { journeys.confirms(wrong) }
+  claim before Travel.exact_time(from, to) { (old journeys).may_ask(from, to) }
   claim if succeeds { @is_sound(request, journeys) }
 
   loop {
@@ -119,6 +122,7 @@ fn choose(
   claim journeys.refines(old journeys)
   claim if succeeds { journeys.records_answers(old journeys) }
   claim if fails wrong { journeys.confirms(wrong) }
+  claim before Travel.exact_time(from, to) { (old journeys).may_ask(from, to) }
   claim if succeeds {
     if result is some(choice) { choice.can_follow(layout, request, journeys) }
   }
