@@ -4,6 +4,7 @@ import ./journeys { BoundTooHigh, Journeys, Travel, no_bound_was_beaten, was_tim
 import ./layout { Layout }
 import ./report { Plan, ascends_below, report }
 import ./request { BadRequest, Request }
+import ./rules { are_allowed, stops_after }
 import ./search { Search, only_improves }
 
 // Another export could go around the rules on what `plan` asks.
@@ -23,6 +24,11 @@ export fn plan(request: Request) -> Plan fails BadRequest | BoundTooHigh {
 
   claim if succeeds { ascends_below(result.sites(), request.sites.size) }
   claim if succeeds { request.is_score_of(result.times(request), result.score) }
+  claim if succeeds { are_allowed(request, result.steps) }
+  claim if succeeds {
+    is_permutation(result.sites(), stops_after(request, result.steps))
+  }
+
   claim if succeeds { only_improves(result.steps) }
   claim if succeeds {
     result.steps.is_empty() or result.steps[result.steps.size - 1].score == result.score

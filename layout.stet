@@ -3,6 +3,7 @@
 
 import ./journeys { Estimate, Journeys, Seconds, Travel, quicker }
 import ./request { Request, Score, person_seconds }
+import ./rules { is_allowed, moved }
 
 // A set of stops, with each village's time to the nearest. Some of those times may be bounds, so
 // the true score may be worse than `score`, but never better. A layout is *settled* when every
@@ -38,6 +39,8 @@ pub fn Layout.new(take stops: List<Size>, request: Request, journeys: Journeys) 
 pub data Move { added: Size, removed: Size? }
 
 pub fn Layout.allows(self, move: Move, request: Request) -> Bool {
+  claim result == is_allowed(request, @stops, move)
+
   if move.added >= request.sites.size or @stops.has(move.added) { return false }
   removed = move.removed else return @stops.size < request.max_stops
   @stops.has(removed) and request.sites[removed] is :candidate
@@ -46,6 +49,7 @@ pub fn Layout.allows(self, move: Move, request: Request) -> Bool {
 // Returns the layout that a move would lead to, without asking for any exact time.
 pub fn Layout.after(self, move: Move, request: Request, journeys: Journeys) -> Layout {
   require @allows(move, request)
+  claim result.stops == moved(@stops, move)
   claim if request.permits(@stops) { request.permits(result.stops) }
   claim if @is_sound(request, journeys) { result.is_sound(request, journeys) }
 

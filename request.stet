@@ -1,6 +1,7 @@
 // What the health service asks for, and how a set of stops is scored against it.
 
 import ./journeys { Seconds }
+import ./rules { required_among }
 
 // A place where a clinic could stop. A required one is in every plan.
 pub type Site = candidate | required
@@ -54,6 +55,7 @@ pub fn Request.validate(self) {
 }
 
 pub fn Request.required_stops(self) -> List<Size> {
+  claim result == required_among(self, @sites.size)
   claim result.size == @sites.count(kind => kind is :required)
   claim if result.size <= @max_stops { @permits(result) }
 

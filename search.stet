@@ -5,6 +5,7 @@ import ./candidates { Candidate, ranks_before }
 import ./journeys { Journeys, Travel }
 import ./layout { Layout, Move }
 import ./request { Request, Score }
+import ./rules { are_allowed, is_allowed, moved, stops_after }
 
 // A move that was made, and the score after it.
 pub data Step { change: Move, score: Score }
@@ -18,6 +19,8 @@ pub spec fn Search.is_sound(self, request: Request, journeys: Journeys) -> Bool 
   request.permits(@layout.stops)
     and @layout.is_sound(request, journeys)
     and @layout.is_settled(request)
+    and @layout.stops == stops_after(request, @steps)
+    and are_allowed(request, @steps)
     and only_improves(@steps)
     and (@steps.is_empty() or @steps[@steps.size - 1].score == @layout.score)
 }
@@ -93,6 +96,8 @@ spec fn Choice.can_follow(self, layout: Layout, request: Request, journeys: Jour
   request.permits(@layout.stops)
     and @layout.is_sound(request, journeys)
     and @layout.is_settled(request)
+    and is_allowed(request, layout.stops, @move)
+    and @layout.stops == moved(layout.stops, @move)
     and improves(@layout.score, layout.score)
 }
 
