@@ -4,7 +4,7 @@ import ./journeys { BoundTooHigh, Journeys, Travel, no_bound_was_beaten, was_tim
 import ./layout { Layout }
 import ./report { Plan, ascends_below, report }
 import ./request { BadRequest, Request }
-import ./rules { are_allowed, stops_after }
+import ./rules { are_allowed, follow_the_rules, stops_after }
 import ./search { Search, only_improves }
 
 // Another export could go around the rules on what `plan` asks.
@@ -37,7 +37,9 @@ export fn plan(request: Request) -> Plan fails BadRequest | BoundTooHigh {
   claim if succeeds { result.shows_exact_times() }
   claim if succeeds {
     every truth: Journeys {
-      if is_truth(truth, request) { result.assigns_nearest(truth) }
+      if is_truth(truth, request) {
+        result.assigns_nearest(truth) and follow_the_rules(request, truth, result.steps)
+      }
     }
   }
 

@@ -75,6 +75,11 @@ pub spec fn Journeys.refines(self, earlier: Journeys) -> Bool {
   }
 }
 
+proof fn refining_twice(first: Journeys, second: Journeys, third: Journeys) {
+  about second.refines(first), third.refines(second)
+  claim if second.refines(first) and third.refines(second) { third.refines(first) }
+}
+
 // The table has just what `lower_bound` answered, up to the cutoff.
 pub spec fn Journeys.records_bounds(self) -> Bool {
   (every site, row in @by_site {

@@ -1,7 +1,8 @@
 // Says which steps the search has to take, in words that share no code with it.
 
+import ./journeys { Journeys, Seconds }
 import ./layout { Move }
-import ./request { Request }
+import ./request { Request, Score }
 import ./search { Step }
 
 pub spec fn moved(stops: [Size], move: Move) -> [Size] {
@@ -36,5 +37,55 @@ pub spec fn required_among(request: Request, count: Size) -> [Size] {
 pub spec fn are_allowed(request: Request, steps: [Step]) -> Bool {
   every at, step in steps {
     is_allowed(request, stops_after(request, steps[..at]), step.change)
+  }
+}
+
+// A village's time to its nearest stop, or the cutoff if that's less.
+pub spec fn time_to(table: Journeys, village: Int, stops: [Size]) -> Seconds {
+  claim result <= table.cutoff
+  claim every stop in stops { result <= table.known(village, stop).seconds }
+  claim result == table.cutoff or any stop in stops { result == table.known(village, stop).seconds }
+
+  last = stops.last() else return table.cutoff
+  min(time_to(table, village, stops[..stops.size - 1]), table.known(village, last).seconds)
+}
+
+pub spec fn total(request: Request, table: Journeys, stops: [Size]) -> Int {
+  opaque
+  range_list(0, request.residents.size)
+    .sum(village => request.residents[village] * time_to(table, village, stops))
+}
+
+pub spec fn beyond(request: Request, table: Journeys, stops: [Size]) -> Int {
+  opaque
+  range_list(0, request.residents.size)
+    .sum(village => if time_to(table, village, stops) > request.target {
+      Int(request.residents[village])
+    } else {
+      0
+    })
+}
+
+pub spec fn has_score(request: Request, table: Journeys, stops: [Size], score: Score) -> Bool {
+  score.total_seconds == total(request, table, stops)
+    and score.beyond_target == beyond(request, table, stops)
+}
+
+// The move is allowed, lowers the total, and leaves no more people beyond the target.
+pub spec fn helps(request: Request, table: Journeys, stops: [Size], move: Move) -> Bool {
+  is_allowed(request, stops, move)
+    and total(request, table, moved(stops, move)) < total(request, table, stops)
+    and beyond(request, table, moved(stops, move)) <= beyond(request, table, stops)
+}
+
+// The step's move helps, and its score is that of the stops that it leads to.
+pub spec fn is_next_step(request: Request, table: Journeys, stops: [Size], step: Step) -> Bool {
+  helps(request, table, stops, step.change)
+    and has_score(request, table, moved(stops, step.change), step.score)
+}
+
+pub spec fn follow_the_rules(request: Request, table: Journeys, steps: [Step]) -> Bool {
+  every at, step in steps {
+    is_next_step(request, table, stops_after(request, steps[..at]), step)
   }
 }

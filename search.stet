@@ -4,8 +4,9 @@
 import ./candidates { Candidate, ranks_before }
 import ./journeys { Journeys, Travel }
 import ./layout { Layout, Move }
+import ./proofs/scores { settled_score }
 import ./request { Request, Score }
-import ./rules { are_allowed, is_allowed, moved, stops_after }
+import ./rules { are_allowed, follow_the_rules, is_allowed, is_next_step, moved, stops_after }
 
 // A move that was made, and the score after it.
 pub data Step { change: Move, score: Score }
@@ -23,6 +24,30 @@ pub spec fn Search.is_sound(self, request: Request, journeys: Journeys) -> Bool 
     and are_allowed(request, @steps)
     and only_improves(@steps)
     and (@steps.is_empty() or @steps[@steps.size - 1].score == @layout.score)
+    and are_certain(@steps, request, journeys)
+}
+
+// The steps follow the rules, whatever the times that haven't been asked for turn out to be.
+pub spec fn are_certain(steps: [Step], request: Request, journeys: Journeys) -> Bool {
+  opaque
+  every later: Journeys {
+    if later.refines(journeys) { follow_the_rules(request, later, steps) }
+  }
+}
+
+pub proof fn steps_stay_certain(
+  steps: [Step],
+  request: Request,
+  earlier: Journeys,
+  journeys: Journeys,
+) {
+  about are_certain(steps, request, earlier), journeys.refines(earlier)
+  claim if are_certain(steps, request, earlier) and journeys.refines(earlier) {
+    are_certain(steps, request, journeys) and follow_the_rules(request, journeys, steps)
+  }
+
+  unfold are_certain(steps, request, earlier)
+  unfold are_certain(steps, request, journeys)
 }
 
 pub spec fn only_improves(steps: [Step]) -> Bool {
@@ -59,8 +84,11 @@ pub fn Search.add_stops(edit self, request: Request, edit journeys: Journeys) {
   // its old figure is still an upper bound.
   var queue = Heap.of(candidates.additions(@layout, request), ranks_before)
   while @layout.stops.size < request.max_stops {
+    invariant journeys.refines(old journeys) and journeys.records_answers(old journeys)
+    invariant @is_sound(request, journeys)
+
     choice = choose(edit queue, @layout, request, edit journeys) else return
-    @accept(choice)
+    @accept(choice, request, journeys)
   }
 }
 
@@ -75,17 +103,30 @@ pub fn Search.swap_stops(edit self, request: Request, edit journeys: Journeys) {
   claim if succeeds { @is_sound(request, journeys) }
 
   loop {
+    invariant journeys.refines(old journeys) and journeys.records_answers(old journeys)
+    invariant @is_sound(request, journeys)
+
     // Removing a stop can make any other site more useful, so each round needs a new queue.
     var queue = Heap.of(candidates.swaps(@layout, request, journeys), ranks_before)
     choice = choose(edit queue, @layout, request, edit journeys) else return
-    @accept(choice)
+    @accept(choice, request, journeys)
   }
 }
 
-fn Search.accept(edit self, take choice: Choice) {
-  proved require improves(choice.layout.score, @layout.score)
+fn Search.accept(edit self, take choice: Choice, request: Request, journeys: Journeys) {
+  proved require @is_sound(request, journeys) and choice.can_follow(@layout, request, journeys)
+  claim @is_sound(request, journeys) and @layout == choice.layout
 
-  @steps.push(Step { change: choice.move, score: choice.layout.score })
+  step = Step { change: choice.move, score: choice.layout.score }
+  prove every later: Journeys {
+    if later.refines(journeys) { follow_the_rules(request, later, @steps + [step]) }
+  } by {
+    settled_score(@layout, request, journeys, later)
+    settled_score(choice.layout, request, journeys, later)
+    prove is_next_step(request, later, @layout.stops, step)
+  }
+
+  @steps.push(step)
   @layout = choice.layout
 }
 
