@@ -1,11 +1,40 @@
 // Lists the moves that are worth a look, each with the most that it could save.
 
+part proofs/candidates
+
 import ./journeys { Journeys, Seconds }
 import ./layout { Layout, Move }
 import ./request { Request, person_seconds }
+import ./rules { Kind, helps, kind_of, moved, saving, time_to, total }
 
 // A move, and the most that it could take off the total.
 pub data Candidate { move: Move, saving: i128 }
+
+// The candidates are all of one kind, and no move of that kind is missing or underrated.
+pub spec fn covers(
+  candidates: [Candidate],
+  kind: Kind,
+  stops: [Size],
+  request: Request,
+  journeys: Journeys,
+) -> Bool {
+  (every candidate in candidates { kind_of(candidate.move) == kind }) and every move: Move {
+    if kind_of(move) == kind { is_covered(move, candidates, stops, request, journeys) }
+  }
+}
+
+// If the move may help, it's among the candidates, with at least what it may save.
+pub spec fn is_covered(
+  move: Move,
+  candidates: [Candidate],
+  stops: [Size],
+  request: Request,
+  journeys: Journeys,
+) -> Bool {
+  not helps(request, journeys, stops, move) or any candidate in candidates {
+    candidate.move == move and candidate.saving >= saving(request, journeys, stops, move)
+  }
+}
 
 pub fn ranks_before(a: Candidate, b: Candidate) -> Bool {
   if a.saving != b.saving { return a.saving > b.saving }
@@ -15,6 +44,11 @@ pub fn ranks_before(a: Candidate, b: Candidate) -> Bool {
 
 // Lists every site, as if it could save the whole total. Its first recheck finds a real bound.
 pub fn additions(layout: Layout, request: Request) -> List<Candidate> {
+  claim result.size == request.sites.size and every site, candidate in result {
+    candidate.move == Move { added: site, removed: none }
+      and candidate.saving == layout.score.total_seconds
+  }
+
   List.filled_by(request.sites.size, site => Candidate {
     move: Move { added: site, removed: none },
     saving: layout.score.total_seconds,
@@ -22,31 +56,34 @@ pub fn additions(layout: Layout, request: Request) -> List<Candidate> {
 }
 
 // Lists the swaps that may lower the total, without asking for any exact time.
-//
-// A swap saves what its new site gains, less what's lost by the villages that used the old stop.
-// Each village uses only one stop, so a single pass finds a site's loss against every stop.
 pub fn swaps(layout: Layout, request: Request, journeys: Journeys) -> List<Candidate> {
+  claim covers(result, :swap, layout.stops, request, journeys)
+
   var found = List<Candidate>()
   if layout.stops.all(stop => request.sites[stop] is :required) { return found }
 
   options =
     List.filled_by(request.residents.size, village => two_nearest(village, layout, journeys))
-  for site, row in journeys.by_site {
-    var gain: i128 = 0, losses = List.filled(layout.stops.size, i128(0))
-    for village, option in options {
-      residents = request.residents[village]
-      seconds = row[village].seconds
-      if seconds < option.first {
-        gain += person_seconds(residents, option.first - seconds)
-      } else {
-        losses[option.at] += person_seconds(residents, min(seconds, option.second) - option.first)
+  for site in 0..request.sites.size {
+    invariant every candidate in found { candidate.move.removed is not none }
+    invariant every move: Move {
+      if move.removed is not none and move.added < site {
+        is_covered(move, found, layout.stops, request, journeys)
       }
     }
 
+    savings = swap_savings(site, options, layout, request, journeys)
+    spec earlier = found
     for at, stop in layout.stops {
+      invariant every candidate in found { candidate.move.removed is not none }
+      invariant every candidate in earlier { found.has(candidate) }
+      invariant every done in layout.stops[..at] {
+        is_covered(Move { added: site, removed: done }, found, layout.stops, request, journeys)
+      }
+
       move = Move { added: site, removed: stop }
-      if gain > losses[at] and layout.allows(move, request) {
-        found.push(Candidate { move, saving: gain - losses[at] })
+      if savings[at] > 0 and layout.allows(move, request) {
+        found.push(Candidate { move, saving: savings[at] })
       }
     }
   }
@@ -54,13 +91,84 @@ pub fn swaps(layout: Layout, request: Request, journeys: Journeys) -> List<Candi
   found
 }
 
+// Returns the most that a site could save in place of each stop.
+//
+// A swap saves what its new site gains, less what's lost by the villages that used the old stop.
+// Each village uses only one stop, so a single pass finds a site's loss against every stop.
+fn swap_savings(
+  site: Size,
+  options: [TwoNearest],
+  layout: Layout,
+  request: Request,
+  journeys: Journeys,
+) -> List<i128> {
+  proved require options.size == request.residents.size
+    and every village, option in options { option.is_right(village, layout.stops, journeys) }
+  claim result.size == layout.stops.size
+  claim every at, stop in layout.stops {
+    result[at] >= saving(request, journeys, layout.stops, Move { added: site, removed: stop })
+  }
+
+  row = journeys.by_site[site]
+  var gain: i128 = 0, losses = List.filled(layout.stops.size, i128(0))
+  for village, option in options {
+    invariant losses.size == layout.stops.size and every at, stop in layout.stops {
+      gain - losses[at] >= saving_among(village, request, journeys, layout.stops, Move {
+        added: site,
+        removed: stop,
+      })
+    }
+
+    residents = request.residents[village]
+    seconds = row[village].seconds
+    if seconds < option.first {
+      gain += person_seconds(residents, option.first - seconds)
+    } else {
+      losses[option.at] += person_seconds(residents, min(seconds, option.second) - option.first)
+    }
+
+    prove every at, stop in layout.stops {
+      gain - losses[at] >= saving_among(village + 1, request, journeys, layout.stops, Move {
+        added: site,
+        removed: stop,
+      })
+    } by {
+      one_village_swaps(village, option, site, at, layout.stops, request, journeys)
+    }
+  }
+
+  prove every stop in layout.stops {
+    saving(request, journeys, layout.stops, Move { added: site, removed: stop })
+      == saving_among(options.size, request, journeys, layout.stops, Move {
+        added: site,
+        removed: stop,
+      })
+  } by {
+    saving_adds_up(request, journeys, layout.stops, Move { added: site, removed: stop })
+  }
+
+  losses.map(loss => gain - loss)
+}
+
 // A village's times to its nearest stop and to the next, as far as they're known. `at` is the
 // nearest one's position in the layout. If no stop is any use, both times are the cutoff.
 data TwoNearest { at: Size, first: Seconds, second: Seconds }
 
+spec fn TwoNearest.is_right(self, village: Int, stops: [Size], journeys: Journeys) -> Bool {
+  @first == time_to(journeys, village, stops)
+    and @first <= @second <= journeys.cutoff
+    and every at, stop in stops {
+      at == @at or @second <= journeys.known(village, stop).seconds
+    }
+}
+
 fn two_nearest(village: Size, layout: Layout, journeys: Journeys) -> TwoNearest {
+  claim result.is_right(village, layout.stops, journeys)
+
   var best = TwoNearest { at: 0, first: journeys.cutoff, second: journeys.cutoff }
   for at, stop in layout.stops {
+    invariant best.is_right(village, layout.stops[..at], journeys)
+
     seconds = journeys.get(village, stop).seconds
     if seconds < best.first {
       best = TwoNearest { at, first: seconds, second: best.first }

@@ -5,6 +5,12 @@ import ./layout { Move }
 import ./request { Request, Score }
 import ./search { Step }
 
+pub spec type Kind = addition | swap
+
+pub spec fn kind_of(move: Move) -> Kind {
+  if move.removed is none { :addition } else { :swap }
+}
+
 pub spec fn moved(stops: [Size], move: Move) -> [Size] {
   stops.filter(stop => stop != move.removed) + [move.added]
 }
@@ -71,10 +77,14 @@ pub spec fn has_score(request: Request, table: Journeys, stops: [Size], score: S
     and score.beyond_target == beyond(request, table, stops)
 }
 
+pub spec fn saving(request: Request, table: Journeys, stops: [Size], move: Move) -> Int {
+  total(request, table, stops) - total(request, table, moved(stops, move))
+}
+
 // The move is allowed, lowers the total, and leaves no more people beyond the target.
 pub spec fn helps(request: Request, table: Journeys, stops: [Size], move: Move) -> Bool {
   is_allowed(request, stops, move)
-    and total(request, table, moved(stops, move)) < total(request, table, stops)
+    and saving(request, table, stops, move) > 0
     and beyond(request, table, moved(stops, move)) <= beyond(request, table, stops)
 }
 
