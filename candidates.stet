@@ -39,7 +39,7 @@ pub spec fn is_covered(
 pub fn ranks_before(a: Candidate, b: Candidate) -> Bool {
   if a.saving != b.saving { return a.saving > b.saving }
   if a.move.added != b.move.added { return a.move.added < b.move.added }
-  a.move.removed is some(first) and b.move.removed is some(second) and first < second
+  (a.move.removed else 0) < (b.move.removed else 0)
 }
 
 // Lists every site, as if it could save the whole total. Its first recheck finds a real bound.

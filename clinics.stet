@@ -4,8 +4,8 @@ import ./journeys { BoundTooHigh, Journeys, Travel, no_bound_was_beaten, was_tim
 import ./layout { Layout }
 import ./report { Plan, ascends_below, report }
 import ./request { BadRequest, Request }
-import ./rules { are_allowed, follow_the_rules, stops_after }
-import ./search { Search, only_improves }
+import ./rules { are_allowed, is_plain_search, stops_after }
+import ./search { Search, only_improves, search_is_plain }
 
 // Another export could go around the rules on what `plan` asks.
 claim never uses Travel except [plan]
@@ -38,7 +38,7 @@ export fn plan(request: Request) -> Plan fails BadRequest | BoundTooHigh {
   claim if succeeds {
     every truth: Journeys {
       if is_truth(truth, request) {
-        result.assigns_nearest(truth) and follow_the_rules(request, truth, result.steps)
+        result.assigns_nearest(truth) and is_plain_search(request, truth, result.steps)
       }
     }
   }
@@ -57,9 +57,10 @@ export fn plan(request: Request) -> Plan fails BadRequest | BoundTooHigh {
   var search = Search.new(request, edit journeys)
   search.add_stops(request, edit journeys)
   search.swap_stops(request, edit journeys)
-  spec chosen = search.layout
+  spec chosen = search
+  spec searched = journeys
   found = report(request, edit journeys, search.layout.stops.sorted(), search.steps)
-  proof scores_agree(found, chosen, request, journeys)
+  proof scores_agree(found, chosen.layout, request, journeys)
   proof sorted_stops_ascend(found.sites(), request)
   prove every village: Int, site: Int {
     time = journeys.known(village, site)
@@ -68,6 +69,12 @@ export fn plan(request: Request) -> Plan fails BadRequest | BoundTooHigh {
 
   prove every truth: Journeys {
     if is_truth(truth, request) { truth.refines(journeys) }
+  }
+
+  prove every truth: Journeys {
+    if truth.refines(searched) { is_plain_search(request, truth, found.steps) }
+  } by {
+    search_is_plain(chosen, request, searched, truth)
   }
 
   found

@@ -2,8 +2,9 @@
 // score may still be good enough.
 
 import ./journeys { Estimate, Journeys, Seconds, Travel, quicker }
+import ./proofs/scores { adding, layout_score, settled_score, time_after_adding, total_rises }
 import ./request { Request, Score, person_seconds }
-import ./rules { is_allowed, moved }
+import ./rules { is_allowed, moved, saving, time_to }
 
 // A set of stops, with each village's time to the nearest. Some of those times may be bounds, so
 // the true score may be worse than `score`, but never better. A layout is *settled* when every
@@ -119,14 +120,30 @@ pub fn Layout.shortfall(
   request: Request,
   edit journeys: Journeys,
 ) -> i128 {
+  proved require @is_sound(request, journeys) and @is_settled(request)
   claim journeys.refines(old journeys)
   claim if succeeds { journeys.records_answers(old journeys) }
   claim if fails wrong { journeys.confirms(wrong) }
   claim before Travel.exact_time(from, to) { (old journeys).may_ask(from, to) }
+  claim if succeeds {
+    saving(request, journeys, @stops, adding(site))
+      <= saving(request, old journeys, @stops, adding(site)) - result
+  }
 
   now = @times[village].seconds
   bound = journeys.get(village, site).seconds
   exact = journeys.refine_shortest(village, [site]).seconds
+  proof {
+    layout_score(self, request, old journeys)
+    settled_score(self, request, old journeys, journeys)
+    time_after_adding(site, old journeys, @stops)
+    time_after_adding(site, journeys, @stops)
+    total_rises(village, request, old journeys, journeys, moved(@stops, adding(site)))
+    prove request.residents[village] == 0
+      or (now == time_to(old journeys, village, @stops)
+        and now == time_to(journeys, village, @stops))
+  }
+
   person_seconds(request.residents[village], min(exact, now) - min(bound, now))
 }
 

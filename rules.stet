@@ -88,9 +88,35 @@ pub spec fn helps(request: Request, table: Journeys, stops: [Size], move: Move) 
     and beyond(request, table, moved(stops, move)) <= beyond(request, table, stops)
 }
 
-// The step's move helps, and its score is that of the stops that it leads to.
+pub spec fn none_helps(kind: Kind, request: Request, table: Journeys, stops: [Size]) -> Bool {
+  every move: Move {
+    kind_of(move) != kind or not helps(request, table, stops, move)
+  }
+}
+
+// Additions come before swaps. Then the greater saving wins, and then the lower site numbers.
+pub spec fn is_preferred(
+  move: Move,
+  other: Move,
+  request: Request,
+  table: Journeys,
+  stops: [Size],
+) -> Bool {
+  lead = saving(request, table, stops, move) - saving(request, table, stops, other)
+  if kind_of(move) != kind_of(other) { return kind_of(move) is :addition }
+  if lead != 0 { return lead > 0 }
+  (move.added, move.removed else 0) <= (other.added, other.removed else 0)
+}
+
+pub spec fn is_best(move: Move, request: Request, table: Journeys, stops: [Size]) -> Bool {
+  helps(request, table, stops, move) and every other: Move {
+    if helps(request, table, stops, other) { is_preferred(move, other, request, table, stops) }
+  }
+}
+
+// The step makes the best move, and its score is that of the stops that it leads to.
 pub spec fn is_next_step(request: Request, table: Journeys, stops: [Size], step: Step) -> Bool {
-  helps(request, table, stops, step.change)
+  is_best(step.change, request, table, stops)
     and has_score(request, table, moved(stops, step.change), step.score)
 }
 
@@ -98,4 +124,11 @@ pub spec fn follow_the_rules(request: Request, table: Journeys, steps: [Step]) -
   every at, step in steps {
     is_next_step(request, table, stops_after(request, steps[..at]), step)
   }
+}
+
+// These are the steps of a planner that has all of the table's times from the start. It makes the
+// best move again and again, until none helps.
+pub spec fn is_plain_search(request: Request, table: Journeys, steps: [Step]) -> Bool {
+  follow_the_rules(request, table, steps)
+    and every move: Move { not helps(request, table, stops_after(request, steps), move) }
 }

@@ -1,12 +1,20 @@
 // Chooses the stops, by making the best addition until the budget is spent, and then the best swap
 // until none helps.
 
-import ./candidates { Candidate, ranks_before }
+part proofs/search
+
+import ./candidates { Candidate, covers, is_covered, ranks_before }
 import ./journeys { Journeys, Travel }
 import ./layout { Layout, Move }
-import ./proofs/scores { settled_score }
+import ./proofs/scores {
+  adding, hopes_only_fall, layout_score, returns_diminish, settled_score, still_none_helps,
+  swap_needs_full_budget,
+}
 import ./request { Request, Score }
-import ./rules { are_allowed, follow_the_rules, is_allowed, is_next_step, moved, stops_after }
+import ./rules {
+  Kind, are_allowed, follow_the_rules, helps, is_allowed, is_best, is_next_step, is_plain_search,
+  is_preferred, kind_of, moved, none_helps, stops_after, total,
+}
 
 // A move that was made, and the score after it.
 pub data Step { change: Move, score: Score }
@@ -27,27 +35,17 @@ pub spec fn Search.is_sound(self, request: Request, journeys: Journeys) -> Bool 
     and are_certain(@steps, request, journeys)
 }
 
+pub spec fn Search.is_finished(self, request: Request, journeys: Journeys) -> Bool {
+  none_helps(:addition, request, journeys, @layout.stops)
+    and none_helps(:swap, request, journeys, @layout.stops)
+}
+
 // The steps follow the rules, whatever the times that haven't been asked for turn out to be.
 pub spec fn are_certain(steps: [Step], request: Request, journeys: Journeys) -> Bool {
   opaque
   every later: Journeys {
     if later.refines(journeys) { follow_the_rules(request, later, steps) }
   }
-}
-
-pub proof fn steps_stay_certain(
-  steps: [Step],
-  request: Request,
-  earlier: Journeys,
-  journeys: Journeys,
-) {
-  about are_certain(steps, request, earlier), journeys.refines(earlier)
-  claim if are_certain(steps, request, earlier) and journeys.refines(earlier) {
-    are_certain(steps, request, journeys) and follow_the_rules(request, journeys, steps)
-  }
-
-  unfold are_certain(steps, request, earlier)
-  unfold are_certain(steps, request, journeys)
 }
 
 pub spec fn only_improves(steps: [Step]) -> Bool {
@@ -79,15 +77,19 @@ pub fn Search.add_stops(edit self, request: Request, edit journeys: Journeys) {
   claim if fails wrong { journeys.confirms(wrong) }
   claim before Travel.exact_time(from, to) { (old journeys).may_ask(from, to) }
   claim if succeeds { @is_sound(request, journeys) }
+  claim if succeeds { none_helps(:addition, request, journeys, @layout.stops) }
 
   // One queue serves every round. What a site would save only shrinks as other stops are added, so
   // its old figure is still an upper bound.
   var queue = Heap.of(candidates.additions(@layout, request), ranks_before)
+  proof additions_cover(queue.items(), @layout, request, journeys)
   while @layout.stops.size < request.max_stops {
     invariant journeys.refines(old journeys) and journeys.records_answers(old journeys)
     invariant @is_sound(request, journeys)
+      and is_ready(queue, :addition, @layout, request, journeys)
 
-    choice = choose(edit queue, @layout, request, edit journeys) else return
+    choice = choose(edit queue, proof_only(:addition), @layout, request, edit journeys) else return
+    proof additions_stay_covered(choice, queue.items(), @layout, request, journeys)
     @accept(choice, request, journeys)
   }
 }
@@ -96,37 +98,37 @@ pub fn Search.add_stops(edit self, request: Request, edit journeys: Journeys) {
 // target.
 pub fn Search.swap_stops(edit self, request: Request, edit journeys: Journeys) {
   proved require @is_sound(request, journeys)
+    and none_helps(:addition, request, journeys, @layout.stops)
   claim journeys.refines(old journeys)
   claim if succeeds { journeys.records_answers(old journeys) }
   claim if fails wrong { journeys.confirms(wrong) }
   claim before Travel.exact_time(from, to) { (old journeys).may_ask(from, to) }
   claim if succeeds { @is_sound(request, journeys) }
+  claim if succeeds { @is_finished(request, journeys) }
 
   loop {
     invariant journeys.refines(old journeys) and journeys.records_answers(old journeys)
     invariant @is_sound(request, journeys)
+      and none_helps(:addition, request, journeys, @layout.stops)
 
     // Removing a stop can make any other site more useful, so each round needs a new queue.
     var queue = Heap.of(candidates.swaps(@layout, request, journeys), ranks_before)
-    choice = choose(edit queue, @layout, request, edit journeys) else return
+    spec earlier = journeys
+    best = choose(edit queue, proof_only(:swap), @layout, request, edit journeys)
+    proof still_none_helps(:addition, @layout, request, earlier, journeys)
+    choice = best else return
+    proof swap_leaves_no_room(choice.move, request, journeys, @layout.stops)
     @accept(choice, request, journeys)
   }
 }
 
 fn Search.accept(edit self, take choice: Choice, request: Request, journeys: Journeys) {
   proved require @is_sound(request, journeys) and choice.can_follow(@layout, request, journeys)
+  proved require is_best(choice.move, request, journeys, @layout.stops)
   claim @is_sound(request, journeys) and @layout == choice.layout
 
-  step = Step { change: choice.move, score: choice.layout.score }
-  prove every later: Journeys {
-    if later.refines(journeys) { follow_the_rules(request, later, @steps + [step]) }
-  } by {
-    settled_score(@layout, request, journeys, later)
-    settled_score(choice.layout, request, journeys, later)
-    prove is_next_step(request, later, @layout.stops, step)
-  }
-
-  @steps.push(step)
+  proof best_step_is_certain(self, choice, request, journeys)
+  @steps.push(Step { change: choice.move, score: choice.layout.score })
   @layout = choice.layout
 }
 
@@ -142,10 +144,18 @@ spec fn Choice.can_follow(self, layout: Layout, request: Request, journeys: Jour
     and improves(@layout.score, layout.score)
 }
 
-// Returns the least that a candidate has to save to be worth making, and to stay ahead of the next.
-fn saving_needed(candidate: Candidate, next: Candidate?) -> i128 {
+spec fn is_best_of_kind(move: Move, request: Request, journeys: Journeys, stops: [Size]) -> Bool {
+  helps(request, journeys, stops, move) and every other: Move {
+    if kind_of(other) == kind_of(move) and helps(request, journeys, stops, other) {
+      is_preferred(move, other, request, journeys, stops)
+    }
+  }
+}
+
+// Returns the least that a move has to save to be worth making, and to stay ahead of the next.
+fn saving_needed(move: Move, next: Candidate?) -> i128 {
   rival = next else return 1
-  wins_tie = ranks_before(Candidate { ..candidate, saving: rival.saving }, rival)
+  wins_tie = ranks_before(Candidate { move, saving: rival.saving }, rival)
   max(1, if wins_tie { rival.saving } else { rival.saving + 1 })
 }
 
@@ -160,17 +170,28 @@ const shortlist_size = 64
 // already be sure to lose. One that loses the lead goes back in the queue with a tighter bound.
 fn choose(
   edit queue: Heap<Candidate>,
+  kind: ProofOnly<Kind>,
   layout: Layout,
   request: Request,
   edit journeys: Journeys,
 ) -> Choice? {
   proved require request.permits(layout.stops) and layout.is_sound(request, journeys)
+  proved require layout.is_settled(request) and is_ready(queue, kind, layout, request, journeys)
   claim journeys.refines(old journeys)
   claim if succeeds { journeys.records_answers(old journeys) }
   claim if fails wrong { journeys.confirms(wrong) }
   claim before Travel.exact_time(from, to) { (old journeys).may_ask(from, to) }
   claim if succeeds {
-    if result is some(choice) { choice.can_follow(layout, request, journeys) }
+    if result is some(choice) {
+      choice.can_follow(layout, request, journeys)
+        and kind_of(choice.move) == kind
+        and is_best_of_kind(choice.move, request, journeys, layout.stops)
+        and is_heap(queue.items(), ranks_before)
+        and covers_all_but(choice.move, queue.items(), layout, request, journeys)
+        and every candidate in queue.items() { kind_of(candidate.move) == kind }
+    } else {
+      none_helps(kind, request, journeys, layout.stops)
+    }
   }
 
   // The lead changes at almost every exact time, and a recheck costs a pass over the villages. So
@@ -179,16 +200,38 @@ fn choose(
   var shortlists = List.filled(request.sites.size, List<Size>())
 
   now = layout.score
-  while queue.pop(ranks_before) is some(candidate) and candidate.saving > 0 {
+  loop {
+    invariant journeys.refines(old journeys) and journeys.records_answers(old journeys)
+    invariant layout.is_sound(request, journeys)
+      and is_ready(queue, kind, layout, request, journeys)
+
+    spec waiting = queue.items()
+    spec earlier = journeys
+    candidate = try queue.pop(ranks_before)
+    if candidate.saving <= 0 { return none }
+
     move = candidate.move
     if not layout.allows(move, request) { continue }
     if move.removed is none and shortlists[move.added].pop() is some(village) {
       shortfall = layout.shortfall(village, move.added, request, edit journeys)
       queue.push(Candidate { move, saving: candidate.saving - shortfall }, ranks_before)
+      proof others_stay_covered(
+        candidate,
+        waiting,
+        queue.items(),
+        layout,
+        request,
+        earlier,
+        journeys,
+      )
+      proof hopes_only_fall(move, layout, request, earlier, journeys)
+      prove move == adding(move.added)
+      prove is_covered(move, queue.items(), layout.stops, request, journeys)
       continue
     }
 
-    needed = saving_needed(candidate, copy queue.peek())
+    needed = saving_needed(move, copy queue.peek())
+    prove leads(move, needed, queue.items())
     limit = Score { ..now, total_seconds: now.total_seconds - needed }
     var trial = layout.after(move, request, journeys)
     if move.removed is none and trial.score.is_within(limit) {
@@ -196,14 +239,20 @@ fn choose(
         trial.doubtful_villages(request).first_items(shortlist_size).reversed()
     }
 
-    if shortlists[move.added].is_empty() and trial.settle(limit, request, edit journeys) {
-      return Choice { move, layout: trial }
+    wins = shortlists[move.added].is_empty() and trial.settle(limit, request, edit journeys)
+    proof others_stay_covered(candidate, waiting, queue.items(), layout, request, earlier, journeys)
+    if wins {
+      choice = Choice { move, layout: trial }
+      proof leader_is_best(choice, queue.items(), layout, request, journeys)
+      return choice
     }
 
+    proof layout_score(layout, request, journeys)
+    proof layout_score(trial, request, journeys)
     if trial.score.beyond_target > now.beyond_target { continue }
-    saving = now.total_seconds - trial.score.total_seconds
-    queue.push(Candidate { move, saving }, ranks_before)
+    rechecked = Candidate { move, saving: now.total_seconds - trial.score.total_seconds }
+    queue.push(rechecked, ranks_before)
+    proof others_stay_covered(candidate, waiting, queue.items(), layout, request, earlier, journeys)
+    prove is_covered(move, queue.items(), layout.stops, request, journeys)
   }
-
-  none
 }

@@ -1,9 +1,11 @@
 // Lemmas on how a set of stops scores, by what's known now and by what may be learned later.
 
 import ../journeys { Journeys }
-import ../layout { Layout }
+import ../layout { Layout, Move }
 import ../request { Request }
-import ../rules { beyond, has_score, time_to, total }
+import ../rules {
+  Kind, beyond, has_score, helps, kind_of, moved, none_helps, saving, time_to, total,
+}
 
 // A layout's score is never worse than the table's, and is the same once the layout is settled.
 pub proof fn layout_score(layout: Layout, request: Request, journeys: Journeys) {
@@ -28,4 +30,158 @@ pub proof fn settled_score(layout: Layout, request: Request, journeys: Journeys,
   claim has_score(request, later, layout.stops, layout.score)
 
   layout_score(layout, request, later)
+}
+
+// If no village's time is lower, nor is the score.
+proof fn slower_is_worse(
+  request: Request,
+  quick: Journeys,
+  quick_stops: [Size],
+  slow: Journeys,
+  slow_stops: [Size],
+) {
+  require every village in 0..request.residents.size {
+    time_to(quick, village, quick_stops) <= time_to(slow, village, slow_stops)
+  }
+
+  claim total(request, quick, quick_stops) <= total(request, slow, slow_stops)
+  claim beyond(request, quick, quick_stops) <= beyond(request, slow, slow_stops)
+
+  unfold total(request, quick, quick_stops)
+  unfold total(request, slow, slow_stops)
+  unfold beyond(request, quick, quick_stops)
+  unfold beyond(request, slow, slow_stops)
+}
+
+// Learning an exact time never makes a move look better.
+pub proof fn hopes_only_fall(
+  move: Move,
+  layout: Layout,
+  request: Request,
+  journeys: Journeys,
+  later: Journeys,
+) {
+  require layout.is_sound(request, journeys)
+    and layout.is_settled(request)
+    and later.refines(journeys)
+  claim saving(request, later, layout.stops, move) <= saving(request, journeys, layout.stops, move)
+  claim if helps(request, later, layout.stops, move) {
+    helps(request, journeys, layout.stops, move)
+  }
+
+  layout_score(layout, request, journeys)
+  settled_score(layout, request, journeys, later)
+  slower_is_worse(request, journeys, moved(layout.stops, move), later, moved(layout.stops, move))
+}
+
+pub spec fn adding(site: Size) -> Move { Move { added: site, removed: none } }
+
+pub proof fn time_after_adding(site: Size, journeys: Journeys, stops: [Size]) {
+  claim every village: Int {
+    time_to(journeys, village, moved(stops, adding(site)))
+      == min(time_to(journeys, village, stops), journeys.known(village, site).seconds)
+  }
+
+  prove moved(stops, adding(site)) == stops + [site]
+}
+
+// When one village's time rises, the total rises by at least that village's share.
+pub proof fn total_rises(
+  village: Size,
+  request: Request,
+  journeys: Journeys,
+  later: Journeys,
+  stops: [Size],
+) {
+  require village < request.residents.size and later.refines(journeys)
+
+  spec rise = request.residents[village] * time_to(later, village, stops)
+    - request.residents[village] * time_to(journeys, village, stops)
+  claim total(request, journeys, stops) + rise <= total(request, later, stops)
+
+  unfold total(request, journeys, stops)
+  unfold total(request, later, stops)
+  villages = range_list(0, request.residents.size)
+  prove every other in villages {
+    time_to(journeys, other, stops) <= time_to(later, other, stops)
+  }
+
+  sum_without(
+    villages,
+    village,
+    other => request.residents[other] * time_to(journeys, other, stops),
+  )
+  sum_without(villages, village, other => request.residents[other] * time_to(later, other, stops))
+  sum_le(
+    villages.without(village),
+    other => request.residents[other] * time_to(journeys, other, stops),
+    other => request.residents[other] * time_to(later, other, stops),
+  )
+}
+
+// What a site would save only shrinks as other stops are added.
+pub proof fn returns_diminish(
+  site: Size,
+  first: Size,
+  request: Request,
+  journeys: Journeys,
+  stops: [Size],
+) {
+  spec more = moved(stops, adding(first))
+  claim saving(request, journeys, more, adding(site))
+    <= saving(request, journeys, stops, adding(site))
+  claim if helps(request, journeys, more, adding(site)) {
+    helps(request, journeys, stops, adding(site))
+  }
+
+  time_after_adding(first, journeys, stops)
+  time_after_adding(site, journeys, stops)
+  time_after_adding(site, journeys, more)
+  slower_is_worse(request, journeys, moved(stops, adding(site)), journeys, stops)
+  prove more == stops + [first]
+  unfold total(request, journeys, stops)
+  unfold total(request, journeys, more)
+  unfold total(request, journeys, moved(stops, adding(site)))
+  unfold total(request, journeys, moved(more, adding(site)))
+  prove every village in 0..request.residents.size {
+    request.residents[village] * time_to(journeys, village, more)
+        + request.residents[village] * time_to(journeys, village, moved(stops, adding(site)))
+      <= request.residents[village] * time_to(journeys, village, stops)
+        + request.residents[village] * time_to(journeys, village, moved(more, adding(site)))
+  }
+}
+
+// If a swap helps and there's room in the budget, then just adding its site helps too.
+pub proof fn swap_needs_full_budget(
+  swap: Move,
+  request: Request,
+  journeys: Journeys,
+  stops: [Size],
+) {
+  require helps(request, journeys, stops, swap)
+  claim stops.size >= request.max_stops or helps(request, journeys, stops, adding(swap.added))
+
+  prove every stop in moved(stops, swap) { moved(stops, adding(swap.added)).has(stop) }
+
+  slower_is_worse(request, journeys, moved(stops, adding(swap.added)), journeys, moved(stops, swap))
+}
+
+pub proof fn still_none_helps(
+  kind: Kind,
+  layout: Layout,
+  request: Request,
+  journeys: Journeys,
+  later: Journeys,
+) {
+  require layout.is_sound(request, journeys)
+    and layout.is_settled(request)
+    and later.refines(journeys)
+  require none_helps(kind, request, journeys, layout.stops)
+  claim none_helps(kind, request, later, layout.stops)
+
+  prove every move: Move {
+    kind_of(move) != kind or not helps(request, later, layout.stops, move)
+  } by {
+    hopes_only_fall(move, layout, request, journeys, later)
+  }
 }

@@ -1,0 +1,211 @@
+// Lemmas on the queue of candidates, and on why its leader is the best move.
+
+part of search
+
+pub proof fn steps_stay_certain(
+  steps: [Step],
+  request: Request,
+  earlier: Journeys,
+  journeys: Journeys,
+) {
+  about are_certain(steps, request, earlier), journeys.refines(earlier)
+  claim if are_certain(steps, request, earlier) and journeys.refines(earlier) {
+    are_certain(steps, request, journeys) and follow_the_rules(request, journeys, steps)
+  }
+
+  unfold are_certain(steps, request, earlier)
+  unfold are_certain(steps, request, journeys)
+}
+
+// The queue is in order, and has every move of its kind that may help.
+spec fn is_ready(
+  queue: Heap<Candidate>,
+  kind: Kind,
+  layout: Layout,
+  request: Request,
+  journeys: Journeys,
+) -> Bool {
+  is_heap(queue.items(), ranks_before)
+    and covers(queue.items(), kind, layout.stops, request, journeys)
+}
+
+spec fn covers_all_but(
+  taken: Move,
+  candidates: [Candidate],
+  layout: Layout,
+  request: Request,
+  journeys: Journeys,
+) -> Bool {
+  every move: Move {
+    if kind_of(move) == kind_of(taken) and move != taken {
+      is_covered(move, candidates, layout.stops, request, journeys)
+    }
+  }
+}
+
+// No site can save more than the whole total.
+proof fn additions_cover(
+  candidates: [Candidate],
+  layout: Layout,
+  request: Request,
+  journeys: Journeys,
+) {
+  require layout.is_sound(request, journeys) and layout.is_settled(request)
+  require every site in 0..request.sites.size {
+    candidates.has(Candidate { move: adding(site), saving: layout.score.total_seconds })
+  }
+
+  require every candidate in candidates { candidate.move.removed is none }
+  claim covers(candidates, :addition, layout.stops, request, journeys)
+
+  layout_score(layout, request, journeys)
+  prove every move: Move {
+    if move.removed is none {
+      is_covered(move, candidates, layout.stops, request, journeys)
+    }
+  } by {
+    unfold total(request, journeys, moved(layout.stops, move))
+    prove total(request, journeys, moved(layout.stops, move)) >= 0
+    prove move == adding(move.added)
+  }
+}
+
+// The candidates that stay in the queue are still upper bounds, whatever is learned.
+proof fn others_stay_covered(
+  taken: Candidate,
+  was: [Candidate],
+  now: [Candidate],
+  layout: Layout,
+  request: Request,
+  earlier: Journeys,
+  journeys: Journeys,
+) {
+  require layout.is_sound(request, earlier)
+    and layout.is_settled(request)
+    and journeys.refines(earlier)
+  require covers(was, kind_of(taken.move), layout.stops, request, earlier)
+  require every candidate in was { candidate == taken or now.has(candidate) }
+  claim covers_all_but(taken.move, now, layout, request, journeys)
+
+  prove every move: Move {
+    if kind_of(move) == kind_of(taken.move) and move != taken.move {
+      is_covered(move, now, layout.stops, request, journeys)
+    }
+  } by {
+    hopes_only_fall(move, layout, request, earlier, journeys)
+  }
+}
+
+// With this saving, the move would rank before every rival.
+spec fn leads(move: Move, saved: Int, rivals: [Candidate]) -> Bool {
+  every rival in rivals {
+    wins_tie = (move.added, move.removed else 0) <= (rival.move.added, rival.move.removed else 0)
+    saved > rival.saving or (saved == rival.saving and wins_tie)
+  }
+}
+
+// A move whose real saving leads every bound in the queue is the best of its kind.
+proof fn leader_is_best(
+  choice: Choice,
+  rest: [Candidate],
+  layout: Layout,
+  request: Request,
+  journeys: Journeys,
+) {
+  require layout.is_sound(request, journeys) and layout.is_settled(request)
+  require choice.can_follow(layout, request, journeys)
+    and covers_all_but(choice.move, rest, layout, request, journeys)
+  require leads(choice.move, layout.score.total_seconds - choice.layout.score.total_seconds, rest)
+  claim is_best_of_kind(choice.move, request, journeys, layout.stops)
+
+  layout_score(layout, request, journeys)
+  layout_score(choice.layout, request, journeys)
+}
+
+// One queue of additions serves every round.
+proof fn additions_stay_covered(
+  choice: Choice,
+  rest: [Candidate],
+  layout: Layout,
+  request: Request,
+  journeys: Journeys,
+) {
+  require choice.move.removed is none and choice.layout.stops == moved(layout.stops, choice.move)
+  require covers_all_but(choice.move, rest, layout, request, journeys)
+  require every candidate in rest { candidate.move.removed is none }
+  claim covers(rest, :addition, choice.layout.stops, request, journeys)
+
+  prove every move: Move {
+    if move.removed is none {
+      is_covered(move, rest, choice.layout.stops, request, journeys)
+    }
+  } by {
+    returns_diminish(move.added, choice.move.added, request, journeys, layout.stops)
+    prove move == adding(move.added) and choice.move == adding(choice.move.added)
+  }
+}
+
+// A step that's the best by what's known now is the best whatever is learned later.
+proof fn best_step_is_certain(
+  search: Search,
+  choice: Choice,
+  request: Request,
+  journeys: Journeys,
+) {
+  require search.is_sound(request, journeys) and choice.can_follow(search.layout, request, journeys)
+  require is_best(choice.move, request, journeys, search.layout.stops)
+
+  spec step = Step { change: choice.move, score: choice.layout.score }
+  claim are_certain(search.steps + [step], request, journeys)
+
+  stops = search.layout.stops
+  unfold are_certain(search.steps, request, journeys)
+  unfold are_certain(search.steps + [step], request, journeys)
+  layout_score(search.layout, request, journeys)
+  layout_score(choice.layout, request, journeys)
+  prove every later: Journeys {
+    if later.refines(journeys) { follow_the_rules(request, later, search.steps + [step]) }
+  } by {
+    settled_score(search.layout, request, journeys, later)
+    settled_score(choice.layout, request, journeys, later)
+    prove every other: Move {
+      if helps(request, later, stops, other) {
+        is_preferred(choice.move, other, request, later, stops)
+      }
+    } by {
+      hopes_only_fall(other, search.layout, request, journeys, later)
+    }
+
+    prove is_next_step(request, later, stops, step)
+  }
+}
+
+// A swap is only made when the budget is spent, and leaves it spent.
+proof fn swap_leaves_no_room(swap: Move, request: Request, journeys: Journeys, stops: [Size]) {
+  require request.permits(stops)
+    and helps(request, journeys, stops, swap)
+    and none_helps(:addition, request, journeys, stops)
+  claim none_helps(:addition, request, journeys, moved(stops, swap))
+
+  swap_needs_full_budget(swap, request, journeys, stops)
+  prove stops.filter(stop => stop != swap.removed).size + stops.count_of(swap.removed else 0)
+    == stops.size
+  prove moved(stops, swap).size >= request.max_stops
+}
+
+// Whatever the times that weren't asked for, a planner that knew them all would have done the same.
+pub proof fn search_is_plain(
+  search: Search,
+  request: Request,
+  journeys: Journeys,
+  truth: Journeys,
+) {
+  require search.is_sound(request, journeys)
+    and search.is_finished(request, journeys)
+    and truth.refines(journeys)
+  claim is_plain_search(request, truth, search.steps)
+
+  steps_stay_certain(search.steps, request, journeys, truth)
+  still_none_helps(:addition, search.layout, request, journeys, truth)
+  still_none_helps(:swap, search.layout, request, journeys, truth)
+}
