@@ -65,7 +65,6 @@ pub fn swaps(layout: Layout, request: Request, journeys: Journeys) -> List<Candi
   options =
     List.filled_by(request.residents.size, village => two_nearest(village, layout, journeys))
   for site in 0..request.sites.size {
-    invariant every candidate in found { candidate.move.removed is not none }
     invariant every move: Move {
       if move.removed is not none and move.added < site {
         is_covered(move, found, layout.stops, request, journeys)
@@ -73,10 +72,8 @@ pub fn swaps(layout: Layout, request: Request, journeys: Journeys) -> List<Candi
     }
 
     savings = swap_savings(site, options, layout, request, journeys)
-    spec earlier = found
     for at, stop in layout.stops {
       invariant every candidate in found { candidate.move.removed is not none }
-      invariant every candidate in earlier { found.has(candidate) }
       invariant every done in layout.stops[..at] {
         is_covered(Move { added: site, removed: done }, found, layout.stops, request, journeys)
       }
@@ -167,8 +164,6 @@ fn two_nearest(village: Size, layout: Layout, journeys: Journeys) -> TwoNearest 
 
   var best = TwoNearest { at: 0, first: journeys.cutoff, second: journeys.cutoff }
   for at, stop in layout.stops {
-    invariant best.is_right(village, layout.stops[..at], journeys)
-
     seconds = journeys.get(village, stop).seconds
     if seconds < best.first {
       best = TwoNearest { at, first: seconds, second: best.first }

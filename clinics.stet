@@ -108,7 +108,5 @@ proof fn sorted_stops_ascend(stops: [Size], request: Request) {
 
   prove every at, stop in stops {
     every earlier in 0..at { stops[earlier] != stop }
-  } by {
-    prove stops == stops[..at] + stops[at..]
   }
 }

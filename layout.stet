@@ -136,7 +136,6 @@ pub fn Layout.shortfall(
   proof {
     layout_score(self, request, old journeys)
     settled_score(self, request, old journeys, journeys)
-    time_after_adding(site, old journeys, @stops)
     time_after_adding(site, journeys, @stops)
     total_rises(village, request, old journeys, journeys, moved(@stops, adding(site)))
     prove request.residents[village] == 0

@@ -225,13 +225,11 @@ fn choose(
         journeys,
       )
       proof hopes_only_fall(move, layout, request, earlier, journeys)
-      prove move == adding(move.added)
       prove is_covered(move, queue.items(), layout.stops, request, journeys)
       continue
     }
 
     needed = saving_needed(move, copy queue.peek())
-    prove leads(move, needed, queue.items())
     limit = Score { ..now, total_seconds: now.total_seconds - needed }
     var trial = layout.after(move, request, journeys)
     if move.removed is none and trial.score.is_within(limit) {

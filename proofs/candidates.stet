@@ -24,10 +24,6 @@ spec fn saving_among(
 proof fn saving_adds_up(request: Request, journeys: Journeys, stops: [Size], move: Move) {
   claim saving(request, journeys, stops, move)
     == saving_among(request.residents.size, request, journeys, stops, move)
-
-  unfold total(request, journeys, stops)
-  unfold total(request, journeys, moved(stops, move))
-  unfold saving_among(request.residents.size, request, journeys, stops, move)
 }
 
 // After a swap, a village has the new site, and its second nearest stop if the nearest was removed.
@@ -54,7 +50,5 @@ proof fn one_village_swaps(
       + request.residents[village] * (option.first - least)
 
   prove every stop in moved(stops, move) { least <= journeys.known(village, stop).seconds }
-  prove least <= time_to(journeys, village, moved(stops, move))
-  unfold saving_among(village + 1, request, journeys, stops, move)
   unfold saving_among(village, request, journeys, stops, move)
 }

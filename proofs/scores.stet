@@ -14,8 +14,6 @@ pub proof fn layout_score(layout: Layout, request: Request, journeys: Journeys) 
   claim layout.score.beyond_target <= beyond(request, journeys, layout.stops)
   claim if layout.is_settled(request) { has_score(request, journeys, layout.stops, layout.score) }
 
-  unfold total(request, journeys, layout.stops)
-  unfold beyond(request, journeys, layout.stops)
   prove every village, time in layout.times {
     time.seconds <= time_to(journeys, village, layout.stops)
       and (not time.is_exact or time.seconds == time_to(journeys, village, layout.stops))
@@ -46,11 +44,6 @@ proof fn slower_is_worse(
 
   claim total(request, quick, quick_stops) <= total(request, slow, slow_stops)
   claim beyond(request, quick, quick_stops) <= beyond(request, slow, slow_stops)
-
-  unfold total(request, quick, quick_stops)
-  unfold total(request, slow, slow_stops)
-  unfold beyond(request, quick, quick_stops)
-  unfold beyond(request, slow, slow_stops)
 }
 
 // Learning an exact time never makes a move look better.
@@ -81,8 +74,6 @@ pub proof fn time_after_adding(site: Size, journeys: Journeys, stops: [Size]) {
     time_to(journeys, village, moved(stops, adding(site)))
       == min(time_to(journeys, village, stops), journeys.known(village, site).seconds)
   }
-
-  prove moved(stops, adding(site)) == stops + [site]
 }
 
 // When one village's time rises, the total rises by at least that village's share.
@@ -99,19 +90,13 @@ pub proof fn total_rises(
     - request.residents[village] * time_to(journeys, village, stops)
   claim total(request, journeys, stops) + rise <= total(request, later, stops)
 
-  unfold total(request, journeys, stops)
-  unfold total(request, later, stops)
   villages = range_list(0, request.residents.size)
-  prove every other in villages {
-    time_to(journeys, other, stops) <= time_to(later, other, stops)
-  }
 
   sum_without(
     villages,
     village,
     other => request.residents[other] * time_to(journeys, other, stops),
   )
-  sum_without(villages, village, other => request.residents[other] * time_to(later, other, stops))
   sum_le(
     villages.without(village),
     other => request.residents[other] * time_to(journeys, other, stops),
@@ -160,8 +145,6 @@ pub proof fn swap_needs_full_budget(
 ) {
   require helps(request, journeys, stops, swap)
   claim stops.size >= request.max_stops or helps(request, journeys, stops, adding(swap.added))
-
-  prove every stop in moved(stops, swap) { moved(stops, adding(swap.added)).has(stop) }
 
   slower_is_worse(request, journeys, moved(stops, adding(swap.added)), journeys, moved(stops, swap))
 }

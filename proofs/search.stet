@@ -12,9 +12,6 @@ pub proof fn steps_stay_certain(
   claim if are_certain(steps, request, earlier) and journeys.refines(earlier) {
     are_certain(steps, request, journeys) and follow_the_rules(request, journeys, steps)
   }
-
-  unfold are_certain(steps, request, earlier)
-  unfold are_certain(steps, request, journeys)
 }
 
 // The queue is in order, and has every move of its kind that may help.
@@ -64,8 +61,6 @@ proof fn additions_cover(
       is_covered(move, candidates, layout.stops, request, journeys)
     }
   } by {
-    unfold total(request, journeys, moved(layout.stops, move))
-    prove total(request, journeys, moved(layout.stops, move)) >= 0
     prove move == adding(move.added)
   }
 }
@@ -141,7 +136,6 @@ proof fn additions_stay_covered(
     }
   } by {
     returns_diminish(move.added, choice.move.added, request, journeys, layout.stops)
-    prove move == adding(move.added) and choice.move == adding(choice.move.added)
   }
 }
 
@@ -159,8 +153,6 @@ proof fn best_step_is_certain(
   claim are_certain(search.steps + [step], request, journeys)
 
   stops = search.layout.stops
-  unfold are_certain(search.steps, request, journeys)
-  unfold are_certain(search.steps + [step], request, journeys)
   layout_score(search.layout, request, journeys)
   layout_score(choice.layout, request, journeys)
   prove every later: Journeys {
@@ -175,8 +167,6 @@ proof fn best_step_is_certain(
     } by {
       hopes_only_fall(other, search.layout, request, journeys, later)
     }
-
-    prove is_next_step(request, later, stops, step)
   }
 }
 
@@ -190,7 +180,6 @@ proof fn swap_leaves_no_room(swap: Move, request: Request, journeys: Journeys, s
   swap_needs_full_budget(swap, request, journeys, stops)
   prove stops.filter(stop => stop != swap.removed).size + stops.count_of(swap.removed else 0)
     == stops.size
-  prove moved(stops, swap).size >= request.max_stops
 }
 
 // Whatever the times that weren't asked for, a planner that knew them all would have done the same.
@@ -205,7 +194,6 @@ pub proof fn search_is_plain(
     and truth.refines(journeys)
   claim is_plain_search(request, truth, search.steps)
 
-  steps_stay_certain(search.steps, request, journeys, truth)
   still_none_helps(:addition, search.layout, request, journeys, truth)
   still_none_helps(:swap, search.layout, request, journeys, truth)
 }
