@@ -1,5 +1,7 @@
 // Chooses where mobile clinics should stop.
 
+part proofs/clinics
+
 import ./journeys { BoundTooHigh, Journeys, Travel, no_bound_was_beaten, was_timed }
 import ./layout { Layout }
 import ./report { Plan, ascends_below, report }
@@ -12,9 +14,12 @@ claim never uses Travel except [plan]
 
 // Chooses the stops, and says how well they serve each village.
 export fn plan(request: Request) -> Plan fails BadRequest | BoundTooHigh {
+  // When it fails.
   claim (fails BadRequest) == not request.is_valid()
   claim if fails BoundTooHigh(wrong) { wrong.is_real() }
   claim if succeeds { no_bound_was_beaten() }
+
+  // What the plan says of the stops and the villages.
   claim if succeeds { request.permits(result.sites()) }
   claim if succeeds { result.counts_everyone_once(request) }
   claim if succeeds { result.lists_everyone_beyond(request) }
@@ -24,6 +29,8 @@ export fn plan(request: Request) -> Plan fails BadRequest | BoundTooHigh {
 
   claim if succeeds { ascends_below(result.sites(), request.sites.size) }
   claim if succeeds { request.is_score_of(result.times(request), result.score) }
+
+  // How the steps lead to it.
   claim if succeeds { are_allowed(request, result.steps) }
   claim if succeeds {
     is_permutation(result.sites(), stops_after(request, result.steps))
@@ -34,6 +41,7 @@ export fn plan(request: Request) -> Plan fails BadRequest | BoundTooHigh {
     result.steps.is_empty() or result.steps[result.steps.size - 1].score == result.score
   }
 
+  // How it stands to the caller's models.
   claim if succeeds { result.shows_exact_times() }
   claim if succeeds {
     every truth: Journeys {
@@ -54,6 +62,7 @@ export fn plan(request: Request) -> Plan fails BadRequest | BoundTooHigh {
 
   request.validate()
   var journeys = Journeys.new(request.residents.size, request.sites.size, request.cutoff)
+  spec bounds = journeys
   var search = Search.new(request, edit journeys)
   search.add_stops(request, edit journeys)
   search.swap_stops(request, edit journeys)
@@ -62,9 +71,17 @@ export fn plan(request: Request) -> Plan fails BadRequest | BoundTooHigh {
   found = report(request, edit journeys, search.layout.stops.sorted(), search.steps)
   proof scores_agree(found, chosen.layout, request, journeys)
   proof sorted_stops_ascend(found.sites(), request)
+
+  // The table is the bounds with the exact answers written over them, so the truth refines it.
+  prove journeys.refines(bounds) and journeys.records_answers(bounds)
   prove every village: Int, site: Int {
     time = journeys.known(village, site)
     if time.is_exact and time.seconds < request.cutoff { was_timed(village, site, time.seconds) }
+  }
+
+  // The first of these makes the second a short search.
+  prove every truth: Journeys {
+    if is_truth(truth, request) { truth.refines(bounds) }
   }
 
   prove every truth: Journeys {
@@ -80,33 +97,10 @@ export fn plan(request: Request) -> Plan fails BadRequest | BoundTooHigh {
   found
 }
 
-// The table has every journey of the request, and fits all that the models have answered.
+// The table has an exact time for every journey of the request, and fits all that the models have
+// answered. So a claim about every such table is about the real times, if the bounds are right.
 spec fn is_truth(truth: Journeys, request: Request) -> Bool {
   truth.cutoff == request.cutoff
     and truth.has_size(request.residents.size, request.sites.size)
     and truth.could_be_true()
-}
-
-// The report finds each village's time afresh, and comes to the score that the search went by.
-proof fn scores_agree(found: Plan, layout: Layout, request: Request, journeys: Journeys) {
-  require journeys.cutoff == request.cutoff
-  require layout.is_sound(request, journeys) and layout.is_settled(request)
-  require request.is_score_of(found.times(request), found.score)
-  require is_permutation(found.sites(), layout.stops)
-  require found.assigns_nearest(journeys)
-
-  claim found.score == layout.score
-
-  prove every village, time in layout.times {
-    request.residents[village] == 0 or found.times(request)[village] == time.seconds
-  }
-}
-
-proof fn sorted_stops_ascend(stops: [Size], request: Request) {
-  require request.permits(stops) and stops.is_sorted()
-  claim ascends_below(stops, request.sites.size)
-
-  prove every at, stop in stops {
-    every earlier in 0..at { stops[earlier] != stop }
-  }
 }
