@@ -253,3 +253,11 @@ test "every exact time could have changed the plan when it was asked for" {
   var rng = random.new(u32(each(0..4)))
   for _ in 0..50 { random_region(edit rng, scale).expect_every_time_matters() }
 }
+
+// Here a site has more villages in doubt than its shortlist holds.
+test "every exact time could have changed the plan, among many villages" {
+  set_time_limit(120s)
+  var rng = random.new(u32(each(0..4)))
+  scale = Scale { villages: 300, sites: 6, populations: [5000], longest: 7200 }
+  for _ in 0..2 { random_region(edit rng, scale).expect_every_time_matters() }
+}

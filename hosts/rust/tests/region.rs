@@ -81,7 +81,7 @@ fn the_largest_region_needs_few_exact_times() {
     let found = plan(&request, &region).unwrap();
     check(&region, &request, &found);
     assert!(found.steps.iter().any(|step| step.change.removed.is_some()));
-    assert!(region.exact_times_asked() < 2248 * 2248 * 8 / 100);
+    assert!(region.exact_times_asked() < 2248 * 2248 * 75 / 1000);
 }
 
 #[test]
