@@ -69,17 +69,29 @@ cargo run --release --manifest-path hosts/rust/Cargo.toml -- 300 6
 About nine tenths of the first run is spent in the demo's own route finding. Tighter bounds and a shorter cutoff need fewer exact times. Memory is about 5 bytes for each pair of a village and a site.
 
 ## What's proved
-For any plan that's returned:
-- It has every required stop, no site twice, and no more stops than are funded.
-- Each resident is counted once, at their village's stop or as unserved, and the counts add up to the population.
-- A village's time is one that the library holds as exact, and no other stop has a lower time or bound. A village is unserved only if no stop has a time or bound under the cutoff. So if your bounds are right, its stop is the nearest.
-- The one function that stores an exact time stores your model's answer for that journey, up to the cutoff. That no other code passes a bound off as exact is only tested.
-- Each addition and swap lowers the total, and leaves no more people beyond the target, both by exact times. The plan's score is right for its villages' times, and is the last step's score.
-- A village is listed as beyond the target exactly when it has no stop within the target.
+These are the claims on `plan` in clinics.stet, for requests of any size. rules.stet says what the best step is.
 
-A request is refused as bad for the two reasons above and no others.
+For any plan that's returned, whatever your models answer:
+- It has every required stop, and no more stops than are funded. They're real sites, in order, with no repeats.
+- Each resident is counted once, at their village's stop or as unserved, and the counts add up to the population.
+- Each village's time is the one that your `exact_time` gave for that village and its stop.
+- A village is listed as beyond the target exactly when the plan gives it no stop within the target. The list has only real villages, in order, with no repeats.
+- The listed steps lead from the required stops to the plan's stops, and none removes a required stop or goes over the budget.
+- The plan's score is right for its villages' times, and is the last step's score.
+
+If no lower bound is above its exact time, then by your exact times, including those that weren't asked for:
+- Each village has its nearest stop, and a tie goes to the lowest site. It's unserved only if no stop is nearer than the cutoff.
+- Each step lowers the total, leaves no more people beyond the target, and shows the right score.
+- Each step is the best such addition, or the best such swap once no addition is left, with ties going to the lowest sites. At the end there's no such addition or swap. So the plan is the one that working out every time first would give.
+
+For any call:
+- Your models are only asked about real villages and sites, and neither is asked about the same journey twice.
+- A request is refused as bad exactly when one of the two reasons above holds.
+- If it fails for a wrong bound, your models gave the two times that it names, and the bound is the higher. If any exact time came back under its bound, no plan is returned.
+
+The proofs don't say that a call returns, and stop where the Rust binding begins. Nothing can check a bound whose exact time is never asked for.
 
 ## What's only tested
-- That each step is the best one, that no helpful step is left, that the listed steps lead to the stops, and that the search ends. Whole plans are compared with those of a plain planner that knows every exact time, on 8,000 small regions with ties, missing routes and empty villages.
-- That exact times are asked for sparingly. That none is asked for twice is also checked at run time.
-- The Rust binding and the demo, up to 2,248 villages.
+- That the search ends, without a panic. Some indexes and sums are checked at run time, where a bug would end the call with an error. Whole plans are compared with a plain planner's on 14,000 small regions with ties, missing routes and empty villages, with populations and times up to the billions, and on some with dozens of stops.
+- That no exact time is asked for unless it could change the plan. For each one that's asked for in 800 regions, the test finds two sets of times that fit the answers so far, differ only in that journey, and give different plans. That doesn't make the number of exact times the least possible.
+- The Rust binding and the demo. Each step is compared with a plain planner's in Rust, for 2,248 villages with 20 stops, and for 500 cities with 80.
