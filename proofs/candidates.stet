@@ -50,5 +50,4 @@ proof fn one_village_swaps(
       + request.residents[village] * (option.first - least)
 
   prove every stop in moved(stops, move) { least <= journeys.known(village, stop).seconds }
-  unfold saving_among(village, request, journeys, stops, move)
 }

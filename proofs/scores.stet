@@ -92,11 +92,6 @@ pub proof fn total_rises(
 
   villages = range_list(0, request.residents.size)
 
-  sum_without(
-    villages,
-    village,
-    other => request.residents[other] * time_to(journeys, other, stops),
-  )
   sum_le(
     villages.without(village),
     other => request.residents[other] * time_to(journeys, other, stops),
