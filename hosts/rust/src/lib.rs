@@ -122,10 +122,10 @@ fn wait_seconds(from: usize, to: usize) -> u32 {
 }
 
 /// A linear congruential generator, so that a seed always gives the same region.
-struct Rng(u64);
+pub struct Rng(pub u64);
 
 impl Rng {
-    fn fraction(&mut self) -> f64 {
+    pub fn fraction(&mut self) -> f64 {
         self.0 = self.0.wrapping_mul(6364136223846793005).wrapping_add(1442695040888963407);
         (self.0 >> 11) as f64 / (1u64 << 53) as f64
     }
