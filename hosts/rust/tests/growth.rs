@@ -27,6 +27,16 @@ impl Plateau {
         Plateau { villages, sites: (0..sites).map(place).collect(), tightness, request }
     }
 
+    /// Each place is there several times over, which is no harder to choose among.
+    fn repeated(&self, villages: usize, sites: usize) -> Plateau {
+        let mut copy = self.clone();
+        copy.villages = self.villages.repeat(villages);
+        copy.request.residents = self.request.residents.repeat(villages);
+        copy.sites = self.sites.repeat(sites);
+        copy.request.sites.resize(copy.sites.len(), Site::Candidate);
+        copy
+    }
+
     fn seconds(&self, village: usize, site: usize) -> f64 {
         let (from, to) = (self.villages[village], self.sites[site]);
         (from.0 - to.0).abs() + (from.1 - to.1).abs()
@@ -54,4 +64,34 @@ impl Travel for Plateau {
 fn a_region_of_many_hamlets_is_planned_in_seconds() {
     let took = Plateau::generate(30_000, 30, 0.75, &mut Rng(1)).time_to_plan();
     assert!(took < Duration::from_secs(10), "it took {took:?}");
+}
+
+/// One region of 16 times the size should take about as long as 16 small ones, and would take 16
+/// times that if the work grew with the square. A busy machine can spoil a timing, so it has three
+/// tries to come within 4 times.
+fn grows_in_step(small: &Plateau, large: &Plateau) -> bool {
+    (0..3).any(|_| {
+        let separately: Duration = (0..16).map(|_| small.time_to_plan()).sum();
+        large.time_to_plan() < 4 * separately
+    })
+}
+
+#[test]
+fn the_work_grows_in_step_with_the_villages_and_with_the_sites() {
+    let mut rng = Rng(2);
+    let mut too_slow = Vec::new();
+    for tightness in [0.0, 0.5, 0.75, 0.9, 1.0] {
+        for (required, max_stops) in [(0, 1), (0, 2), (1, 4), (0, 8)] {
+            let mut small = Plateau::generate(600, 20, tightness, &mut rng);
+            small.request.sites[..required].fill(Site::Required);
+            small.request.max_stops = max_stops;
+            small.request.cutoff = 7200 + (40_000.0 * rng.fraction()) as u32;
+            for (what, villages, sites) in [("villages", 16, 1), ("sites", 1, 16)] {
+                if !grows_in_step(&small, &small.repeated(villages, sites)) {
+                    too_slow.push(format!("{what}, for {max_stops} stops at {tightness}"));
+                }
+            }
+        }
+    }
+    assert!(too_slow.is_empty(), "the work outgrew the {too_slow:#?}");
 }
