@@ -150,6 +150,29 @@ test "a site that only looked best is put aside as soon as that's clear"
   expect Travel.exact_time.calls.count(call => call.args.site == 0) == 1
 }
 
+test "a site may only tie with the next, but its last exact time can still lose it the lead" {
+  rival = u32(each(19, 20))
+  with Travel = Timetable { routes: [[route(10, 20), route(rival, rival)]] } {
+    expect sites_of(plan(request_for([1], [:candidate, :candidate], 1)))
+      == if rival == 20 { [0] } else { [1] }
+  }
+}
+
+// The swap from the middle would send the last two villages to site 0, which is beyond the target.
+test "a swap is put aside at the first exact time that leaves more people beyond the target"
+    with Travel = Timetable {
+      routes: [
+        [route(0, 0), route(20, 20), route(90, 90)],
+        [route(90, 90), route(20, 20), route(0, 0)],
+        [route(20, 31), route(0, 0), route(90, 90)],
+        [route(20, 31), route(0, 0), route(90, 90)],
+      ],
+    } {
+  expect sites_of(plan(request_for([100, 100, 1, 2], three_sites, 2))) == [0, 1]
+  expect Travel.exact_time(village: 3, site: 0) called
+  expect Travel.exact_time(village: 2, site: 0) never called
+}
+
 // Site 0 is known to save at least 500 s by the time that site 1 has faded from 530 s to 480 s.
 test "a site isn't asked about once another is sure to beat it"
     with Travel = Timetable {

@@ -198,7 +198,7 @@ pub fn Journeys.new(village_count: Size, site_count: Size, cutoff: Seconds) -> J
 pub fn Journeys.get(self, village: Size, site: Size) -> Estimate { @by_site[site][village] }
 
 // Replaces a journey's lower bound with its exact time.
-fn Journeys.make_exact(edit self, village: Size, site: Size) {
+pub fn Journeys.make_exact(edit self, village: Size, site: Size) {
   require not @get(village, site).is_exact
   claim @refines(old self)
   claim if succeeds { @records_answers(old self) }

@@ -1,10 +1,8 @@
-// Scores a set of stops from what's known of the journeys, and asks for exact times only while the
-// score may still be good enough.
+// Scores a set of stops from what's known of the journeys.
 
 import ./journeys { Estimate, Journeys, Seconds, Travel, quicker }
-import ./proofs/scores { adding, layout_score, settled_score, time_after_adding, total_rises }
 import ./request { Request, Score, person_seconds }
-import ./rules { is_allowed, moved, saving, time_to }
+import ./rules { is_allowed, moved }
 
 // A set of stops, with each village's time to the nearest. Some of those times may be bounds, so
 // the true score may be worse than `score`, but never better. A layout is *settled* when every
@@ -55,99 +53,63 @@ pub fn Layout.after(self, move: Move, request: Request, journeys: Journeys) -> L
   claim if @is_sound(request, journeys) { result.is_sound(request, journeys) }
 
   var next = Layout { ..self, stops: @stops.filter(stop => stop != move.removed) + [move.added] }
-  for village, time in @times {
+  for village in 0..@times.size {
     invariant if @is_scored(request) { next.is_scored(request) }
     invariant if @is_sound(request, journeys) {
       every done in 0..village { journeys.supports(done, next.stops, next.times[done]) }
     }
 
-    may_lose_stop =
-      move.removed is some(stop) and journeys.get(village, stop).seconds <= time.seconds
-    next_time = if may_lose_stop {
-      journeys.shortest(village, next.stops)
-    } else {
-      quicker(time, journeys.get(village, move.added))
-    }
-
-    next.set_time(village, next_time, request)
+    next.set_time(village, @time_after(village, move, journeys), request)
   }
 
   next
 }
 
-// Asks for exact times until the layout is settled, and returns true. But it gives up and returns
-// false as soon as the score is known to be over the limit.
-pub fn Layout.settle(edit self, limit: Score?, request: Request, edit journeys: Journeys) -> Bool {
+// Returns what's known of one village's time after a move.
+pub fn Layout.time_after(self, village: Size, move: Move, journeys: Journeys) -> Estimate {
+  claim if journeys.supports(village, @stops, @times[village]) {
+    journeys.supports(village, moved(@stops, move), result)
+  }
+
+  var kept = @times[village]
+  if move.removed is some(removed)
+      and journeys.get(village, removed).seconds <= kept.seconds < journeys.cutoff {
+    kept = journeys.shortest(village, @stops.filter(stop => stop != removed))
+  }
+
+  quicker(kept, journeys.get(village, move.added))
+}
+
+// Returns the stop that looks nearest to a village after a move, if that time is only a bound.
+pub fn Layout.doubtful_stop(self, village: Size, move: Move, journeys: Journeys) -> Size {
+  claim moved(@stops, move).has(result)
+
+  time = @time_after(village, move, journeys)
+  if journeys.get(village, move.added) == time { return move.added }
+  @stops.first_where(stop => stop != move.removed and journeys.get(village, stop) == time)
+    else panic("a bound comes from one of the stops")
+}
+
+// Asks for exact times until the layout is settled.
+pub fn Layout.settle(edit self, request: Request, edit journeys: Journeys) {
   proved require @is_sound(request, journeys)
   claim @stops == old @stops and journeys.refines(old journeys)
   claim if succeeds { journeys.records_answers(old journeys) }
   claim if fails wrong { journeys.confirms(wrong) }
   claim before Travel.exact_time(from, to) { (old journeys).may_ask(from, to) }
-  claim if succeeds {
-    @is_sound(request, journeys) and result == not @is_over(limit)
-  }
-
-  claim if succeeds {
-    if result { @is_settled(request) }
-  }
-
-  if @is_over(limit) { return false }
+  claim if succeeds { @is_sound(request, journeys) and @is_settled(request) }
 
   doubtful = @doubtful_villages(request)
   for at, village in doubtful {
     while not @times[village].is_exact {
-      invariant @is_sound(request, journeys)
-        and journeys.refines(old journeys)
-        and not @is_over(limit)
+      invariant @is_sound(request, journeys) and journeys.refines(old journeys)
       invariant every other, time in @times {
         time.is_exact or request.residents[other] == 0 or doubtful[at..].has(other)
       }
 
       @set_time(village, journeys.refine_shortest(village, @stops), request)
-      if @is_over(limit) { return false }
     }
   }
-
-  true
-}
-
-// Asks for the exact time from a village to a site, and returns how much less an extra stop there
-// would save than its bound suggested.
-pub fn Layout.shortfall(
-  self,
-  village: Size,
-  site: Size,
-  request: Request,
-  edit journeys: Journeys,
-) -> i128 {
-  proved require @is_sound(request, journeys) and @is_settled(request)
-  claim journeys.refines(old journeys)
-  claim if succeeds { journeys.records_answers(old journeys) }
-  claim if fails wrong { journeys.confirms(wrong) }
-  claim before Travel.exact_time(from, to) { (old journeys).may_ask(from, to) }
-  claim if succeeds {
-    saving(request, journeys, @stops, adding(site))
-      <= saving(request, old journeys, @stops, adding(site)) - result
-  }
-
-  now = @times[village].seconds
-  bound = journeys.get(village, site).seconds
-  exact = journeys.refine_shortest(village, [site]).seconds
-  proof {
-    layout_score(self, request, old journeys)
-    settled_score(self, request, old journeys, journeys)
-    time_after_adding(site, journeys, @stops)
-    total_rises(village, request, old journeys, journeys, moved(@stops, adding(site)))
-    prove request.residents[village] == 0
-      or (now == time_to(old journeys, village, @stops)
-        and now == time_to(journeys, village, @stops))
-  }
-
-  person_seconds(request.residents[village], min(exact, now) - min(bound, now))
-}
-
-fn Layout.is_over(self, limit: Score?) -> Bool {
-  limit is some(most) and not @score.is_within(most)
 }
 
 // Lists the villages whose bounds count toward the score, starting with those whose exact times are
@@ -157,6 +119,8 @@ pub fn Layout.doubtful_villages(self, request: Request) -> List<Size> {
   claim every village, time in @times {
     time.is_exact or request.residents[village] == 0 or result.has(village)
   }
+
+  claim if result.is_empty() { @is_settled(request) }
 
   var villages = List<Size>()
   for village, time in @times {

@@ -15,32 +15,9 @@ test "a layout is scored by bounds until it's settled"
   var layout = Layout.new([0, 1], request, journeys)
   expect layout.score == Score { total_seconds: 210, beyond_target: 0 } and asked().is_empty()
 
-  expect layout.settle(none, request, edit journeys)
+  layout.settle(request, edit journeys)
   expect layout.score == Score { total_seconds: 420, beyond_target: 10 }
   expect asked() == [(1, 0), (0, 0)]
-}
-
-test "settling stops at the first exact time that breaks either limit"
-    with Travel = timetable([[20, 90], [40, 90]]) {
-  request = request_for([1, 10], two_sites, 2)
-  limit = each(
-    Score { total_seconds: 409, beyond_target: 11 },
-    Score { total_seconds: 1000, beyond_target: 9 },
-  )
-  var journeys = Journeys.new(2, 2, 100)
-  var layout = Layout.new([0], request, journeys)
-  expect not layout.settle(limit, request, edit journeys)
-  expect asked() == [(1, 0)]
-}
-
-test "a score may equal its limit, but the last exact time can still break it"
-    with Travel = timetable([[20, 90]]) {
-  request = request_for([1], two_sites, 2)
-  most = each(19, 20)
-  var journeys = Journeys.new(1, 2, 100)
-  var layout = Layout.new([0], request, journeys)
-  limit = Score { total_seconds: most, beyond_target: 0 }
-  expect layout.settle(limit, request, edit journeys) == (most == 20)
 }
 
 test "a new stop is only asked about where it could shorten someone's journey"
@@ -54,10 +31,11 @@ test "a new stop is only asked about where it could shorten someone's journey"
   request = request_for([1, 1, 0], two_sites, 2)
   var journeys = Journeys.new(3, 2, 100)
   var first = Layout.new([0], request, journeys)
-  expect first.settle(none, request, edit journeys)
+  first.settle(request, edit journeys)
 
   var second = first.after(Move { added: 1, removed: none }, request, journeys)
   expect second.score.total_seconds == 39
-  expect second.settle(none, request, edit journeys) and second.score.total_seconds == 40
+  second.settle(request, edit journeys)
+  expect second.score.total_seconds == 40
   expect asked() == [(0, 0), (1, 0), (0, 1)]
 }

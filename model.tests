@@ -254,7 +254,7 @@ test "every exact time could have changed the plan when it was asked for" {
   for _ in 0..50 { random_region(edit rng, scale).expect_every_time_matters() }
 }
 
-// Here a site has more villages in doubt than its shortlist holds.
+// Here a shortlist holds many villages, but a site has more than that in doubt.
 test "every exact time could have changed the plan, among many villages" {
   set_time_limit(120s)
   var rng = random.new(u32(each(0..4)))

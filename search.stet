@@ -10,6 +10,7 @@ import ./proofs/scores {
   adding, hopes_only_fall, layout_score, returns_diminish, settled_score, still_none_helps,
   swap_needs_full_budget,
 }
+import ./prospects { Prospects }
 import ./request { Request, Score }
 import ./rules {
   Kind, are_allowed, follow_the_rules, helps, is_allowed, is_best, is_next_step, is_plain_search,
@@ -65,7 +66,7 @@ pub fn Search.new(request: Request, edit journeys: Journeys) -> Search {
   claim if succeeds { result.is_sound(request, journeys) }
 
   var layout = Layout.new(request.required_stops(), request, journeys)
-  _ = layout.settle(none, request, edit journeys)
+  layout.settle(request, edit journeys)
   Search { layout, steps: [] }
 }
 
@@ -159,10 +160,6 @@ fn saving_needed(move: Move, next: Candidate?) -> i128 {
   max(1, if wins_tie { rival.saving } else { rival.saving + 1 })
 }
 
-// How many villages are kept for a site to ask about before it's rechecked in full. This only
-// trades memory for speed.
-const shortlist_size = 64
-
 // Returns the candidate that saves the most without leaving more people beyond the target, or none
 // if there's none that saves anything.
 //
@@ -194,16 +191,13 @@ fn choose(
     }
   }
 
-  // The lead changes at almost every exact time, and a recheck costs a pass over the villages. So
-  // an addition keeps a list of the villages to ask about next, with the first of them last. A swap
-  // can't, because its saving also falls when other swaps are asked about.
-  var shortlists = List.filled(request.sites.size, List<Size>())
-
+  var prospects = Prospects.new()
   now = layout.score
   loop {
     invariant journeys.refines(old journeys) and journeys.records_answers(old journeys)
     invariant layout.is_sound(request, journeys)
       and is_ready(queue, kind, layout, request, journeys)
+    invariant prospects.is_sound(layout, request, journeys)
 
     spec waiting = queue.items()
     spec earlier = journeys
@@ -212,44 +206,41 @@ fn choose(
 
     move = candidate.move
     if not layout.allows(move, request) { continue }
-    if move.removed is none and shortlists[move.added].pop() is some(village) {
-      shortfall = layout.shortfall(village, move.added, request, edit journeys)
-      queue.push(Candidate { move, saving: candidate.saving - shortfall }, ranks_before)
-      proof others_stay_covered(
-        candidate,
-        waiting,
-        queue.items(),
-        layout,
-        request,
-        earlier,
-        journeys,
-      )
-      proof hopes_only_fall(move, layout, request, earlier, journeys)
-      prove is_covered(move, queue.items(), layout.stops, request, journeys)
-      continue
-    }
 
     needed = saving_needed(move, copy queue.peek())
     limit = Score { ..now, total_seconds: now.total_seconds - needed }
-    var trial = layout.after(move, request, journeys)
-    if move.removed is none and trial.score.is_within(limit) {
-      shortlists[move.added] =
-        trial.doubtful_villages(request).first_items(shortlist_size).reversed()
+    if prospects.needs_recheck(move, limit, layout, journeys) {
+      trial = layout.after(move, request, journeys)
+      is_leader = trial.score.is_within(limit)
+      doubtful = if is_leader { trial.doubtful_villages(request) } else { [] }
+      if is_leader and doubtful.is_empty() {
+        choice = Choice { move, layout: trial }
+        proof others_stay_covered(
+          candidate,
+          waiting,
+          queue.items(),
+          layout,
+          request,
+          earlier,
+          journeys,
+        )
+        proof leader_is_best(choice, queue.items(), layout, request, journeys)
+        return choice
+      }
+
+      proof layout_score(trial, request, journeys)
+      prospects.record(move, trial.score, doubtful, request)
     }
 
-    wins = shortlists[move.added].is_empty() and trial.settle(limit, request, edit journeys)
+    if prospects.score(move).is_within(limit) {
+      prospects.ask(move, layout, request, edit journeys)
+    }
+
+    score = prospects.score(move)
     proof others_stay_covered(candidate, waiting, queue.items(), layout, request, earlier, journeys)
-    if wins {
-      choice = Choice { move, layout: trial }
-      proof leader_is_best(choice, queue.items(), layout, request, journeys)
-      return choice
-    }
-
     proof layout_score(layout, request, journeys)
-    proof layout_score(trial, request, journeys)
-    if trial.score.beyond_target > now.beyond_target { continue }
-    rechecked = Candidate { move, saving: now.total_seconds - trial.score.total_seconds }
-    queue.push(rechecked, ranks_before)
+    if score.beyond_target > now.beyond_target { continue }
+    queue.push(Candidate { move, saving: now.total_seconds - score.total_seconds }, ranks_before)
     proof others_stay_covered(candidate, waiting, queue.items(), layout, request, earlier, journeys)
     prove is_covered(move, queue.items(), layout.stops, request, journeys)
   }

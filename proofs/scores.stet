@@ -1,6 +1,6 @@
 // Lemmas on how a set of stops scores, by what's known now and by what may be learned later.
 
-import ../journeys { Journeys }
+import ../journeys { Journeys, Seconds }
 import ../layout { Layout, Move }
 import ../request { Request }
 import ../rules {
@@ -31,7 +31,7 @@ pub proof fn settled_score(layout: Layout, request: Request, journeys: Journeys,
 }
 
 // If no village's time is lower, nor is the score.
-proof fn slower_is_worse(
+pub proof fn slower_is_worse(
   request: Request,
   quick: Journeys,
   quick_stops: [Size],
@@ -69,33 +69,53 @@ pub proof fn hopes_only_fall(
 
 pub spec fn adding(site: Size) -> Move { Move { added: site, removed: none } }
 
-pub proof fn time_after_adding(site: Size, journeys: Journeys, stops: [Size]) {
+proof fn time_after_adding(site: Size, journeys: Journeys, stops: [Size]) {
   claim every village: Int {
     time_to(journeys, village, moved(stops, adding(site)))
       == min(time_to(journeys, village, stops), journeys.known(village, site).seconds)
   }
 }
 
-// When one village's time rises, the total rises by at least that village's share.
-pub proof fn total_rises(
+// When one village's time rises from at most `was` to at least `now`, the score rises by at least
+// that village's share.
+pub proof fn score_rises(
   village: Size,
+  was: Seconds,
+  now: Seconds,
   request: Request,
   journeys: Journeys,
   later: Journeys,
   stops: [Size],
 ) {
   require village < request.residents.size and later.refines(journeys)
+  require was == now
+    or (time_to(journeys, village, stops) <= was <= now <= time_to(later, village, stops))
 
-  spec rise = request.residents[village] * time_to(later, village, stops)
-    - request.residents[village] * time_to(journeys, village, stops)
-  claim total(request, journeys, stops) + rise <= total(request, later, stops)
+  spec residents = Int(request.residents[village])
+  spec newly_beyond = if was <= request.target < now { residents } else { 0 }
+  claim total(request, journeys, stops) - residents * was
+    <= total(request, later, stops) - residents * now
+  claim beyond(request, journeys, stops) + newly_beyond <= beyond(request, later, stops)
 
-  villages = range_list(0, request.residents.size)
+  others = range_list(0, request.residents.size).without(village)
 
   sum_le(
-    villages.without(village),
+    others,
     other => request.residents[other] * time_to(journeys, other, stops),
     other => request.residents[other] * time_to(later, other, stops),
+  )
+  sum_le(
+    others,
+    other => if time_to(journeys, other, stops) > request.target {
+      Int(request.residents[other])
+    } else {
+      0
+    },
+    other => if time_to(later, other, stops) > request.target {
+      Int(request.residents[other])
+    } else {
+      0
+    },
   )
 }
 

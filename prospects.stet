@@ -1,0 +1,139 @@
+// Keeps up with how each move would score, as exact times come in during one choice.
+//
+// The lead changes at almost every exact time, and a recheck costs a pass over the villages. So a
+// move that's been rechecked keeps its score, which each answer corrects for just one village, and
+// a shortlist of the villages to ask about next.
+
+part proofs/prospects
+
+import ./journeys { Journeys, Travel }
+import ./layout { Layout, Move }
+import ./proofs/scores { score_rises, slower_is_worse }
+import ./request { Request, Score }
+import ./rules { beyond, moved, total }
+
+// It's for one settled layout, which each method has to be given.
+pub type Prospects { by_move: Map<Move, Prospect> }
+
+// The shortlist has its first village last.
+data Prospect { score: Score, shortlist: List<Size> }
+
+// No move is made to look worse than it is.
+pub spec fn Prospects.is_sound(self, layout: Layout, request: Request, journeys: Journeys) -> Bool {
+  every move, prospect in @by_move { is_hopeful(prospect.score, move, layout, request, journeys) }
+}
+
+pub spec fn is_hopeful(
+  score: Score,
+  move: Move,
+  layout: Layout,
+  request: Request,
+  journeys: Journeys,
+) -> Bool {
+  score.total_seconds <= total(request, journeys, moved(layout.stops, move))
+    and score.beyond_target <= beyond(request, journeys, moved(layout.stops, move))
+}
+
+pub fn Prospects.new() -> Prospects { Prospects { by_move: Map() } }
+
+// Returns the score that a rechecked move would have if every bound were exact.
+pub fn Prospects.score(self, move: Move) -> Score { @by_move[move].score }
+
+// A move needs a recheck if it's had none, or if it's within the limit with nothing left to ask.
+// If it's within the limit and needs none, this leaves a village that's in doubt next on its list.
+pub fn Prospects.needs_recheck(
+  edit self,
+  move: Move,
+  limit: Score,
+  layout: Layout,
+  journeys: Journeys,
+) -> Bool {
+  edit prospect = @by_move.get(move) else return true
+  if not prospect.score.is_within(limit) { return false }
+
+  while prospect.shortlist.last() is some(village) {
+    if not layout.time_after(village, move, journeys).is_exact { return false }
+    _ = prospect.shortlist.pop()
+  }
+
+  true
+}
+
+// A shortlist has room for a fixed share of the villages, so the number of rechecks doesn't grow
+// with them. A larger share only trades memory for speed.
+const villages_per_place = 16
+
+// Records what a recheck found.
+pub fn Prospects.record(edit self, move: Move, score: Score, doubtful: [Size], request: Request) {
+  places = request.residents.size.ceil_div(villages_per_place)
+  @by_move[move] = Prospect { score, shortlist: doubtful.first_items(places).reversed() }
+}
+
+// Asks for one exact time for the next village on a move's shortlist, and corrects every score that
+// counted on its bound.
+pub fn Prospects.ask(
+  edit self,
+  move: Move,
+  layout: Layout,
+  request: Request,
+  edit journeys: Journeys,
+) {
+  proved require request.permits(layout.stops) and layout.is_sound(request, journeys)
+  proved require @is_sound(layout, request, journeys)
+  claim journeys.refines(old journeys)
+  claim if succeeds { journeys.records_answers(old journeys) }
+  claim if fails wrong { journeys.confirms(wrong) }
+  claim before Travel.exact_time(from, to) { (old journeys).may_ask(from, to) }
+  claim if succeeds { @is_sound(layout, request, journeys) }
+
+  village = @by_move[move].shortlist.last() else panic("a recheck fills an empty shortlist")
+  site = layout.doubtful_stop(village, move, journeys)
+  bound = journeys.get(village, site).seconds
+  journeys.make_exact(village, site)
+
+  affected = moves_relying_on(site, move, layout, request)
+  prove @is_sound(layout, request, journeys) by {
+    still_sound(self, layout, request, old journeys, journeys)
+  }
+
+  for at, other in affected {
+    invariant @is_sound(layout, request, journeys)
+    invariant every waiting in affected[at..] {
+      if @by_move.get(waiting) is some(prospect) {
+        is_hopeful(prospect.score, waiting, layout, request, old journeys)
+      }
+    }
+
+    edit prospect = @by_move.get(other) else continue
+    seconds = layout.time_after(village, other, journeys).seconds
+    proof score_rises(
+      village,
+      min(seconds, bound),
+      seconds,
+      request,
+      old journeys,
+      journeys,
+      moved(layout.stops, other),
+    )
+
+    // Only one journey has changed, so the village's time was this or else that journey's bound.
+    was = request.village_score(village, min(seconds, bound))
+    prospect.score = prospect.score.minus(was).plus(request.village_score(village, seconds))
+  }
+}
+
+// Lists the moves that could send a village to the same site as this one does. If that's already a
+// stop, they're those that take away the village's nearest.
+fn moves_relying_on(site: Size, move: Move, layout: Layout, request: Request) -> List<Move> {
+  proved require request.permits(layout.stops) and moved(layout.stops, move).has(site)
+  claim every at, other in result {
+    moved(layout.stops, other).has(site) and every earlier in 0..at { result[earlier] != other }
+  }
+
+  if move.removed is none { return [move] }
+  if site == move.added {
+    return layout.stops.map(stop => Move { ..move, removed: stop })
+  }
+
+  List.filled_by(request.sites.size, added => Move { ..move, added })
+}

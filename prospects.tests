@@ -1,0 +1,44 @@
+import random
+import ./helpers { Timetable, request_for, route }
+import ./request { Site }
+
+// The proofs only say that a kept score is never too bad. One that's too good would have the search
+// pay for exact times for a move that has already lost.
+test "each kept score is what a recheck would find, after any exact times" (seed: u32) {
+  var rng = random.new(seed)
+  residents = List.filled_by(12, _ => u32(rng.below(4)))
+  request = request_for(residents, List.filled(6, Site.candidate), 4)
+
+  // Times come in steps of 10 s, to make ties with each other, the target and the cutoff.
+  routes = residents.map(_ => request.sites.map(_ => {
+    tens = rng.below(12)
+    route(u32(10 * rng.below(tens + 1)), u32(10 * tens))
+  }))
+
+  removals: List<Size?> = each([none], [0, 2, 4])
+  moves = removals.flat_map(removed => [1, 3, 5].map(added => Move { added, removed }))
+  with Travel = Timetable { routes } {
+    var journeys = Journeys.new(12, 6, request.cutoff)
+    var layout = Layout.new([4, 0, 2], request, journeys)
+    layout.settle(request, edit journeys)
+
+    var prospects = Prospects.new()
+    for move in moves {
+      prospects.record(move, layout.after(move, request, journeys).score, [], request)
+    }
+
+    for _ in 0..40 {
+      move = moves[rng.below(moves.size)]
+      if prospects.needs_recheck(move, prospects.score(move), layout, journeys) {
+        doubtful = layout.after(move, request, journeys).doubtful_villages(request)
+        if doubtful.is_empty() { continue }
+        prospects.record(move, prospects.score(move), doubtful, request)
+      }
+
+      prospects.ask(move, layout, request, edit journeys)
+      for other in moves {
+        expect prospects.score(other) == layout.after(other, request, journeys).score
+      }
+    }
+  }
+}
