@@ -85,13 +85,14 @@ If no lower bound is above its exact time, then by your exact times, including t
 - Each step is the best such addition, or the best such swap once no addition is left, with ties going to the lowest sites. At the end there's no such addition or swap. So the plan is the one that working out every time first would give.
 
 For any call:
+- It ends, as long as your models answer. That says nothing of how soon.
 - Your models are only asked about real villages and sites, and neither is asked about the same journey twice.
 - A request is refused as bad exactly when one of the two reasons above holds.
 - If it fails for a wrong bound, your models gave the two times that it names, and the bound is the higher. If any exact time came back under its bound, no plan is returned.
 
-The proofs don't say that a call returns, and stop where the Rust binding begins. Nothing can check a bound whose exact time is never asked for.
+The proofs don't rule out a panic, and they stop where the Rust binding begins. Nothing can check a bound whose exact time is never asked for.
 
 ## What's only tested
-- That the search ends, without a panic. Some indexes and sums are checked at run time, where a bug would end the call with an error. Whole plans are compared with a plain planner's on 14,000 small regions with ties, missing routes and empty villages, with populations and times up to the billions, and on some with dozens of stops.
+- That the search ends without a panic. Some indexes and sums are checked at run time, where a bug would end the call with an error. Whole plans are compared with a plain planner's on 14,000 small regions with ties, missing routes and empty villages, with populations and times up to the billions, and on some with dozens of stops.
 - That no exact time is asked for unless it could change the plan. For each one that's asked for in 800 regions, the test finds two sets of times that fit the answers so far, differ only in that journey, and give different plans. That doesn't make the number of exact times the least possible.
 - The Rust binding and the demo. Each step is compared with a plain planner's in Rust, for 2,248 villages with 20 stops, and for 500 cities with 80.

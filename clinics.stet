@@ -14,7 +14,8 @@ claim never uses Travel except [plan]
 
 // Chooses the stops, and says how well they serve each village.
 export fn plan(request: Request) -> Plan fails BadRequest | BoundTooHigh {
-  // When it fails.
+  // How it ends.
+  claim terminates
   claim (fails BadRequest) == not request.is_valid()
   claim if fails BoundTooHigh(wrong) { wrong.is_real() }
   claim if succeeds { no_bound_was_beaten() }

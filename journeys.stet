@@ -131,6 +131,15 @@ spec fn Journeys.exactly(self, answer: Seconds?) -> Estimate {
   Estimate { seconds: min(answer else @cutoff, @cutoff), is_exact: true }
 }
 
+// How many journeys could still be asked about.
+pub spec fn Journeys.bounds_left(self) -> Int {
+  opaque
+
+  claim result >= 0
+
+  @by_site.sum(row => row.count(time => not time.is_exact))
+}
+
 pub spec fn Journeys.has_size(self, village_count: Int, site_count: Int) -> Bool {
   @by_site.size == site_count and every row in @by_site { row.size == village_count }
 }
@@ -205,6 +214,7 @@ pub fn Journeys.make_exact(edit self, village: Size, site: Size) {
   claim if fails wrong { @confirms(wrong) }
   claim before Travel.exact_time(from, to) { (old self).may_ask(from, to) }
   claim Travel.exact_time.calls.size <= 1
+  claim if succeeds { @bounds_left() < (old self).bounds_left() }
   claim if succeeds {
     last Travel.exact_time(village, site) returned answer
       and @known(village, site) == @exactly(answer)
@@ -237,6 +247,9 @@ pub fn Journeys.refine_shortest(edit self, village: Size, stops: [Size]) -> Esti
   claim if fails wrong { @confirms(wrong) }
   claim before Travel.exact_time(from, to) { (old self).may_ask(from, to) }
   claim if succeeds { @supports(village, stops, result) }
+  claim if succeeds {
+    @bounds_left() < (old self).bounds_left() or (result.is_exact and self == old self)
+  }
 
   time = @shortest(village, stops)
   if time.is_exact { return time }
@@ -278,6 +291,8 @@ pub fn Journeys.assign(edit self, village: Size, stops: [Size]) -> Assignment? {
   claim if succeeds { @is_nearest(village, stops, result) }
 
   loop {
+    decreases @bounds_left()
+
     site = try @likely_nearest(village, stops)
     estimate = @get(village, site)
     if estimate.is_exact { return Assignment { site, seconds: estimate.seconds } }

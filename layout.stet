@@ -102,6 +102,7 @@ pub fn Layout.settle(edit self, request: Request, edit journeys: Journeys) {
   doubtful = @doubtful_villages(request)
   for at, village in doubtful {
     while not @times[village].is_exact {
+      decreases (journeys.bounds_left(), if @times[village].is_exact { 0 } else { 1 })
       invariant @is_sound(request, journeys) and journeys.refines(old journeys)
       invariant every other, time in @times {
         time.is_exact or request.residents[other] == 0 or doubtful[at..].has(other)

@@ -85,6 +85,7 @@ pub fn Prospects.ask(
   claim if fails wrong { journeys.confirms(wrong) }
   claim before Travel.exact_time(from, to) { (old journeys).may_ask(from, to) }
   claim if succeeds { @is_sound(layout, request, journeys) }
+  claim if succeeds { journeys.bounds_left() < (old journeys).bounds_left() }
 
   village = @by_move[move].shortlist.last() else panic("a recheck fills an empty shortlist")
   site = layout.doubtful_stop(village, move, journeys)

@@ -85,12 +85,14 @@ pub fn Search.add_stops(edit self, request: Request, edit journeys: Journeys) {
   var queue = Heap.of(candidates.additions(@layout, request), ranks_before)
   proof additions_cover(queue.items(), @layout, request, journeys)
   while @layout.stops.size < request.max_stops {
+    decreases request.max_stops - @layout.stops.size
     invariant journeys.refines(old journeys) and journeys.records_answers(old journeys)
     invariant @is_sound(request, journeys)
       and is_ready(queue, :addition, @layout, request, journeys)
 
     choice = choose(edit queue, proof_only(:addition), @layout, request, edit journeys) else return
     proof additions_stay_covered(choice, queue.items(), @layout, request, journeys)
+    prove choice.layout.stops == @layout.stops + [choice.move.added]
     @accept(choice, request, journeys)
   }
 }
@@ -108,6 +110,7 @@ pub fn Search.swap_stops(edit self, request: Request, edit journeys: Journeys) {
   claim if succeeds { @is_finished(request, journeys) }
 
   loop {
+    decreases @layout.score.total_seconds
     invariant journeys.refines(old journeys) and journeys.records_answers(old journeys)
     invariant @is_sound(request, journeys)
       and none_helps(:addition, request, journeys, @layout.stops)
@@ -156,7 +159,7 @@ spec fn is_best_of_kind(move: Move, request: Request, journeys: Journeys, stops:
 // Returns the least that a move has to save to be worth making, and to stay ahead of the next.
 fn saving_needed(move: Move, next: Candidate?) -> i128 {
   rival = next else return 1
-  wins_tie = ranks_before(Candidate { move, saving: rival.saving }, rival)
+  wins_tie = not ranks_before(rival, Candidate { move, saving: rival.saving })
   max(1, if wins_tie { rival.saving } else { rival.saving + 1 })
 }
 
@@ -194,6 +197,8 @@ fn choose(
   var prospects = Prospects.new()
   now = layout.score
   loop {
+    // A pass that asks for nothing drops its candidate, or puts it back with a lower saving.
+    decreases (journeys.bounds_left(), queue.items().sum(queued => max(queued.saving, 0)))
     invariant journeys.refines(old journeys) and journeys.records_answers(old journeys)
     invariant layout.is_sound(request, journeys)
       and is_ready(queue, kind, layout, request, journeys)
@@ -208,6 +213,7 @@ fn choose(
     if not layout.allows(move, request) { continue }
 
     needed = saving_needed(move, copy queue.peek())
+    prove needed <= candidate.saving
     limit = Score { ..now, total_seconds: now.total_seconds - needed }
     if prospects.needs_recheck(move, limit, layout, journeys) {
       trial = layout.after(move, request, journeys)
