@@ -2,7 +2,7 @@
 mod plain;
 
 use planner::Region;
-use std::process::Command;
+use std::{ffi::OsStr, fs::File, os::unix::ffi::OsStrExt, process::Command};
 use stet_clinics::{plan, stet::BoxError, Assignment, Plan, Request, Site, Travel};
 
 fn check(region: &Region, request: &Request, found: &Plan) {
@@ -94,4 +94,21 @@ fn the_command_prints_a_plan_or_says_why_not() {
     let refused = run(["100", "0"]);
     assert_eq!(refused.status.code(), Some(1));
     assert_eq!(refused.stderr, b"more stops are required than can be funded\n");
+}
+
+#[test]
+fn the_command_says_when_its_plan_cannot_be_written() {
+    let mut command = Command::new(env!("CARGO_BIN_EXE_planner"));
+    let full_disk = File::create("/dev/full").unwrap();
+    let failed = command.args(["100", "4"]).stdout(full_disk).output().unwrap();
+    assert_eq!(failed.status.code(), Some(1));
+    assert_eq!(failed.stderr, b"No space left on device (os error 28)\n");
+}
+
+#[test]
+fn the_command_gives_its_usage_for_an_argument_that_is_not_text() {
+    let mut command = Command::new(env!("CARGO_BIN_EXE_planner"));
+    let refused = command.arg(OsStr::from_bytes(b"\xff")).arg("4").output().unwrap();
+    assert_eq!(refused.status.code(), Some(1));
+    assert_eq!(refused.stderr, b"usage: planner VILLAGES STOPS\n");
 }
