@@ -1,6 +1,6 @@
 //! Plans the stops for a made-up region, and prints the plan.
 use planner::Region;
-use std::{error::Error, process::ExitCode};
+use std::{error::Error, io::Write, process::ExitCode};
 
 fn main() -> ExitCode {
     match run() {
@@ -13,8 +13,9 @@ fn main() -> ExitCode {
 }
 
 fn run() -> Result<(), Box<dyn Error>> {
-    let numbers: Result<Vec<usize>, _> = std::env::args().skip(1).map(|arg| arg.parse()).collect();
-    let Ok(&[village_count, max_stops]) = numbers.as_deref() else {
+    let numbers: Option<Vec<usize>> =
+        std::env::args_os().skip(1).map(|arg| arg.to_str()?.parse().ok()).collect();
+    let Some(&[village_count, max_stops]) = numbers.as_deref() else {
         return Err("usage: planner VILLAGES STOPS".into());
     };
 
@@ -22,19 +23,25 @@ fn run() -> Result<(), Box<dyn Error>> {
     let request = region.request(max_stops);
     let plan = stet_clinics::plan(&request, &region)?;
 
+    let mut out = std::io::stdout().lock();
     for step in &plan.steps {
         let action = match step.change.removed {
             Some(removed) => format!("swap {removed} for {}", step.change.added),
             None => format!("add {}", step.change.added),
         };
         let (hours, beyond) = (step.score.total_seconds / 3600, step.score.beyond_target);
-        println!("{action}: {hours} hours of travel, {beyond} people beyond the target");
+        writeln!(out, "{action}: {hours} hours of travel, {beyond} people beyond the target")?;
     }
     for stop in &plan.stops {
-        println!("stop at {}: {} people", stop.site, stop.residents);
+        writeln!(out, "stop at {}: {} people", stop.site, stop.residents)?;
     }
-    println!("unserved: {} people", plan.unserved_residents);
-    println!("villages beyond the target: {:?}", plan.villages_beyond_target);
-    println!("exact times: {} of {}", region.exact_times_asked(), village_count * village_count);
+    writeln!(out, "unserved: {} people", plan.unserved_residents)?;
+    writeln!(out, "villages beyond the target: {:?}", plan.villages_beyond_target)?;
+    writeln!(
+        out,
+        "exact times: {} of {}",
+        region.exact_times_asked(),
+        village_count * village_count
+    )?;
     Ok(())
 }
