@@ -74,7 +74,7 @@ These are the claims on `plan` in clinics.stet, for requests of any size. rules.
 For any plan that's returned, whatever your models answer:
 - It has every required stop, and no more stops than are funded. They're real sites, in order, with no repeats.
 - Each resident is counted once, at their village's stop or as unserved, and the counts add up to the population.
-- Each village's time is the one that your `exact_time` gave for that village and its stop.
+- A village that's served is sent to one of those stops. Its time is the one that your `exact_time` gave for that journey, and is under the cutoff.
 - A village is listed as beyond the target exactly when the plan gives it no stop within the target. The list has only real villages, in order, with no repeats.
 - The listed steps lead from the required stops to the plan's stops, and none removes a required stop or goes over the budget.
 - The plan's score is right for its villages' times, and is the last step's score.
@@ -87,7 +87,7 @@ If no lower bound is above its exact time, then by your exact times, including t
 For any call:
 - It ends, as long as your models answer. That says nothing of how soon.
 - Your models are only asked about real villages and sites, and neither is asked about the same journey twice.
-- A request is refused as bad exactly when one of the two reasons above holds.
+- A request is refused as bad exactly when one of the two reasons above holds, and the reason that's given is true.
 - If it fails for a wrong bound, your models gave the two times that it names, and the bound is the higher. If any exact time came back under its bound, no plan is returned.
 
 The proofs don't rule out a panic, and they stop where the Rust binding begins. Nothing can check a bound whose exact time is never asked for.

@@ -17,12 +17,14 @@ export fn plan(request: Request) -> Plan fails BadRequest | BoundTooHigh {
   // How it ends.
   claim terminates
   claim (fails BadRequest) == not request.is_valid()
+  claim if fails BadRequest(reason) { reason.is_true_of(request) }
   claim if fails BoundTooHigh(wrong) { wrong.is_real() }
   claim if succeeds { no_bound_was_beaten() }
 
   // What the plan says of the stops and the villages.
   claim if succeeds { request.permits(result.sites()) }
   claim if succeeds { result.counts_everyone_once(request) }
+  claim if succeeds { result.assigns_only_stops(request) }
   claim if succeeds { result.lists_everyone_beyond(request) }
   claim if succeeds {
     ascends_below(result.villages_beyond_target, request.residents.size)

@@ -48,6 +48,13 @@ spec fn residents_at(site: Size?, request: Request, nearest: [Assignment?], coun
   })
 }
 
+// A village is only sent to one of the plan's stops, and only if that's nearer than the cutoff.
+pub spec fn Plan.assigns_only_stops(self, request: Request) -> Bool {
+  every assignment in @nearest {
+    if assignment is some(found) { @sites().has(found.site) and found.seconds < request.cutoff }
+  }
+}
+
 // A village is listed exactly when it has no stop within the target time.
 pub spec fn Plan.lists_everyone_beyond(self, request: Request) -> Bool {
   every village, assignment in @nearest {

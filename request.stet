@@ -45,8 +45,16 @@ pub spec fn Request.is_valid(self) -> Bool {
   @sites.count(kind => kind is :required) <= @max_stops and @target < @cutoff
 }
 
+pub spec fn BadRequest.is_true_of(self, request: Request) -> Bool {
+  match self {
+    :too_many_required => request.sites.count(kind => kind is :required) > request.max_stops
+    :cutoff_within_target => request.cutoff <= request.target
+  }
+}
+
 pub fn Request.validate(self) {
   claim succeeds == @is_valid()
+  claim if fails reason { reason.is_true_of(self) }
 
   if @required_stops().size > @max_stops { fail BadRequest.too_many_required }
 
