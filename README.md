@@ -51,7 +51,8 @@ fn main() -> Result<(), Box<dyn std::error::Error>> {
 - Times are in seconds. Villages and sites are numbered separately, by their places in the request.
 - The `cutoff` is the journey time that's as bad as having no clinic. A village with no stop nearer than that is unserved, and counts in the total at the cutoff.
 - The plan also has the unserved residents, the total time, and each addition and swap with the score after it.
-- `plan` fails if more stops are required than funded, or if the cutoff isn't longer than the target. An error from your model ends the call, and comes back to you.
+- `plan` fails if more stops are required than funded, or if the cutoff isn't longer than the target. An error or a panic in your model ends the call, and comes back to you.
+- For no limit on the stops, set `max_stops` to the number of sites. The binding rejects one above 2^56, such as `usize::MAX`.
 - **A lower bound must never be above the exact time.** If the library sees one that is, it fails and names the journey. It can't see that in a journey that the bound ruled out, and may then miss a better or nearer stop.
 
 ## The demo

@@ -1,4 +1,5 @@
 //! Checks what crosses between Rust and the library: data, failures and the caller's own errors.
+use planner::Region;
 use stet_clinics::stet::{BoxError, Error};
 use stet_clinics::{plan, Assignment, BadRequest, PlanFailure, Request, Site, Travel};
 
@@ -65,4 +66,44 @@ fn an_error_in_a_travel_model_ends_the_call_and_comes_back() {
         panic!("expected an aborted call, got {result:?}")
     };
     assert_eq!(error.cause.unwrap().to_string(), "the timetable is missing");
+}
+
+struct Broken;
+
+impl Travel for Broken {
+    fn lower_bound(&self, _village: usize, _site: usize) -> Result<u32, BoxError> {
+        Ok(0)
+    }
+
+    fn exact_time(&self, _village: usize, _site: usize) -> Result<Option<u32>, BoxError> {
+        panic!("a bug in the bus model")
+    }
+}
+
+#[test]
+fn a_panic_in_a_travel_model_reaches_the_caller_and_spoils_no_later_call() {
+    let panic = std::panic::catch_unwind(|| plan(&request(), &Broken)).unwrap_err();
+    assert_eq!(panic.downcast_ref(), Some(&"a bug in the bus model"));
+    let found = plan(&request(), &Uniform { bound: 0, exact: Ok(Some(10)) }).unwrap();
+    assert_eq!(found.score.total_seconds, 1200);
+}
+
+#[test]
+fn a_budget_may_be_far_above_the_number_of_sites_but_not_usize_max() {
+    let travel = Uniform { bound: 0, exact: Ok(Some(10)) };
+    let with_budget = |max_stops| plan(&Request { max_stops, ..request() }, &travel);
+    assert_eq!(with_budget(1 << 56).unwrap(), with_budget(1).unwrap());
+    assert!(with_budget(usize::MAX).unwrap_err().to_string().contains("request.max_stops"));
+}
+
+#[test]
+fn calls_on_several_threads_get_their_own_plans() {
+    let plan_for = |seed| {
+        let region = Region::generate(200, seed);
+        plan(&region.request(5), &region).unwrap()
+    };
+    let threads: Vec<_> = (0..8).map(|seed| std::thread::spawn(move || plan_for(seed))).collect();
+    for (seed, thread) in (0..).zip(threads) {
+        assert_eq!(thread.join().unwrap(), plan_for(seed));
+    }
 }
