@@ -1,10 +1,11 @@
 # Notes
 
 ## Open questions about the spec
-- **Time saved against what?** Before the first stop there's no journey to shorten, and some villages may have no route to a stop. So the caller gives a *cutoff*, which is the journey time that's as bad as having no clinic. A village whose nearest stop is that far or further, or has no route, is *unserved*, and its residents count in the total at the cutoff. A huge cutoff puts reaching everybody before shortening anybody's journey.
+- **Time saved against what?** Before the first stop there's no journey to shorten, and some villages may have no route to a stop. So the caller gives a *cutoff*, which is the journey time that's as bad as having no clinic. A village whose nearest stop is that far or further, or has no route, is *unserved*, and its residents count in the total at the cutoff. A longer cutoff gives more weight to reaching people, but none puts that first: at the longest, an hour saved for 1.2 million people outweighs reaching one.
 - **Is someone beyond the target unserved?** Not for that alone. They're counted at their nearest stop, and their village is listed as beyond the target. Unserved villages are on that list too.
+- **May a swap leave a village with no clinic at all?** It may, if the total falls and no more people are beyond the target, as when the village was beyond it already. The alternative is to refuse any swap that leaves more people unserved.
 - **Does "more people beyond the target" mean the count?** We took it so. A swap may move one village beyond the target if it brings at least as many people within it. Each swap's count is compared with the count just before it.
-- **When can an exact time matter?** We judge it when it's asked for. It matters if, given the answers so far, its answer could still change something in the plan, including a village's time or a step's score. It may turn out not to.
+- **When can an exact time matter?** We judge it when it's asked for. It matters if, given the answers so far, its answer could still change something in the plan, including a village's time or a step's score. It may turn out not to. The spec says "could change the choice", which is stricter: we pay for some times that can only change the order or the scores of the steps, and not the final stops or anyone's nearest. The alternative is to drop the steps from the plan. In the demo's 2,248 villages, 2.4% of the exact times are for journeys to a chosen site that the village doesn't end up using.
 
 ## Rules that must always hold
 1. A stop that we require is always in the plan, and the plan never has more stops than we can fund.

@@ -1,7 +1,7 @@
 # clinics
 A library that chooses where mobile clinics should stop, for a planning program in Rust. Your program keeps the bus and road models, and gives a quick lower bound or a slow exact time for any journey.
 
-Starting from the required stops, the library adds the stop that saves the most population-weighted time, until the budget is spent or no stop would help. Then it makes the best swap, for as long as one lowers the total without leaving more people beyond the target. It rechecks only the promising candidates, and asks for an exact time only while that could change the choice. The plan can't be bettered by one such swap, but it may not be the best of all.
+Starting from the required stops, the library adds the stop that saves the most population-weighted time, until the budget is spent or no stop would help. Then it makes the best swap, for as long as one lowers the total without leaving more people beyond the target. It rechecks only the promising candidates, and asks for an exact time only while that could change the plan, which includes each step and its score. The plan can't be bettered by one such swap, but it may not be the best of all.
 
 ## Using it
 Build the crate, and add `stet_clinics = { path = "dist/rust" }` to your dependencies.

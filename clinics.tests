@@ -144,6 +144,20 @@ test "a swap may change who's beyond the target, if there are no more of them"
   expect sites_of(found) == [0, 2] and found.villages_beyond_target == [2]
 }
 
+test "a swap may leave a village unserved, if it was already beyond the target"
+    with Travel = two_towns([none, 40, none]) {
+  found = plan(request_for([100, 100, 1], three_sites, 2))
+  expect found.steps.map(step => step.change.removed) == [none, none, 1]
+  expect sites_of(found) == [0, 2] and found.unserved_residents == 1
+}
+
+test "even the longest cutoff can be outweighed by an hour saved for a city"
+    with Travel = timetable([[0, 3600], [none, 0]]) {
+  city = u32(each(1_100_000, 1_200_000))
+  found = plan(Request { ..request_for([city, 1], [:candidate, :candidate], 1), cutoff: most })
+  expect found.unserved_residents == if city == 1_200_000 { 1 } else { 0 }
+}
+
 test "a site that only looked best is put aside as soon as that's clear"
     with Travel = Timetable { routes: List.filled(4, [route(10, 95), route(20, 20)]) } {
   expect sites_of(plan(request_for([1, 1, 1, 1], [:candidate, :candidate], 1))) == [1]
