@@ -6,11 +6,11 @@
 
 part proofs/prospects
 
-import ./journeys { Journeys, Travel }
+import ./journeys { Journeys, Seconds, Travel }
 import ./layout { Layout, Move }
-import ./proofs/scores { score_rises, slower_is_worse }
+import ./proofs/scores { score_rises }
 import ./request { Request, Score }
-import ./rules { beyond, moved, total }
+import ./rules { beyond, moved, time_to, total }
 
 // It's for one settled layout, which each method has to be given.
 pub type Prospects { by_move: Map<Move, Prospect> }
@@ -20,6 +20,7 @@ data Prospect { score: Score, shortlist: List<Size> }
 
 // No move is made to look worse than it is.
 pub spec fn Prospects.is_sound(self, layout: Layout, request: Request, journeys: Journeys) -> Bool {
+  opaque
   every move, prospect in @by_move { is_hopeful(prospect.score, move, layout, request, journeys) }
 }
 
@@ -37,7 +38,13 @@ pub spec fn is_hopeful(
 pub fn Prospects.new() -> Prospects { Prospects { by_move: Map() } }
 
 // Returns the score that a rechecked move would have if every bound were exact.
-pub fn Prospects.score(self, move: Move) -> Score { @by_move[move].score }
+pub fn Prospects.score(self, move: Move) -> Score {
+  claim every layout: Layout, request: Request, journeys: Journeys {
+    if @is_sound(layout, request, journeys) { is_hopeful(result, move, layout, request, journeys) }
+  }
+
+  @by_move[move].score
+}
 
 // A move needs a recheck if it's had none, or if it's within the limit with nothing left to ask.
 // If it's within the limit and needs none, this leaves a village that's in doubt next on its list.
@@ -48,6 +55,10 @@ pub fn Prospects.needs_recheck(
   layout: Layout,
   journeys: Journeys,
 ) -> Bool {
+  claim every request: Request {
+    if (old self).is_sound(layout, request, journeys) { @is_sound(layout, request, journeys) }
+  }
+
   edit prospect = @by_move.get(move) else return true
   if not prospect.score.is_within(limit) { return false }
 
@@ -65,6 +76,13 @@ const villages_per_place = 16
 
 // Records what a recheck found.
 pub fn Prospects.record(edit self, move: Move, score: Score, doubtful: [Size], request: Request) {
+  claim every layout: Layout, journeys: Journeys {
+    if (old self).is_sound(layout, request, journeys)
+        and is_hopeful(score, move, layout, request, journeys) {
+      @is_sound(layout, request, journeys)
+    }
+  }
+
   places = request.residents.size.ceil_div(villages_per_place)
   @by_move[move] = Prospect { score, shortlist: doubtful.first_items(places).reversed() }
 }
@@ -93,33 +111,49 @@ pub fn Prospects.ask(
   journeys.make_exact(village, site)
 
   affected = moves_relying_on(site, move, layout, request)
-  prove @is_sound(layout, request, journeys) by {
-    still_sound(self, layout, request, old journeys, journeys)
+  @correct(affected, village, bound, layout, request, proof_only(old journeys), journeys)
+}
+
+// Corrects the scores of some moves, each of which could count on a village's journey taking no
+// longer than its bound.
+fn Prospects.correct(
+  edit self,
+  moves: [Move],
+  village: Size,
+  bound: Seconds,
+  layout: Layout,
+  request: Request,
+  earlier: ProofOnly<Journeys>,
+  journeys: Journeys,
+) {
+  proved require @is_sound(layout, request, earlier)
+    and journeys.refines(earlier)
+    and layout.is_sound(request, journeys)
+  proved require every at, move in moves {
+    time_to(earlier, village, moved(layout.stops, move)) <= bound
+      and every done in 0..at { moves[done] != move }
   }
 
-  for at, other in affected {
+  claim @is_sound(layout, request, journeys)
+
+  proof still_sound(self, layout, request, earlier, journeys)
+  for at, move in moves {
     invariant @is_sound(layout, request, journeys)
-    invariant every waiting in affected[at..] {
+    invariant every waiting in moves[at..] {
       if @by_move.get(waiting) is some(prospect) {
-        is_hopeful(prospect.score, waiting, layout, request, old journeys)
+        is_hopeful(prospect.score, waiting, layout, request, earlier)
       }
     }
 
-    edit prospect = @by_move.get(other) else continue
-    seconds = layout.time_after(village, other, journeys).seconds
-    proof score_rises(
-      village,
-      min(seconds, bound),
-      seconds,
-      request,
-      old journeys,
-      journeys,
-      moved(layout.stops, other),
-    )
+    edit prospect = @by_move.get(move) else continue
 
-    // Only one journey has changed, so the village's time was this or else that journey's bound.
-    was = request.village_score(village, min(seconds, bound))
-    prospect.score = prospect.score.minus(was).plus(request.village_score(village, seconds))
+    // Only one journey has changed, so the village's time was the same or else that journey's
+    // bound.
+    now = layout.time_after(village, move, journeys).seconds
+    was = min(now, bound)
+    prospect.score = prospect.score.minus(request.village_score(village, was))
+      .plus(request.village_score(village, now))
+    proof score_rises(village, was, now, request, earlier, journeys, moved(layout.stops, move))
   }
 }
 

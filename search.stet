@@ -212,6 +212,10 @@ fn choose(
     move = candidate.move
     if not layout.allows(move, request) { continue }
 
+    // These make the lemmas below short searches.
+    prove kind_of(move) == kind
+    proof others_stay_covered(candidate, waiting, queue.items(), layout, request, earlier, journeys)
+
     needed = saving_needed(move, copy queue.peek())
     prove needed <= candidate.saving
     limit = Score { ..now, total_seconds: now.total_seconds - needed }
@@ -221,15 +225,6 @@ fn choose(
       doubtful = if is_leader { trial.doubtful_villages(request) } else { [] }
       if is_leader and doubtful.is_empty() {
         choice = Choice { move, layout: trial }
-        proof others_stay_covered(
-          candidate,
-          waiting,
-          queue.items(),
-          layout,
-          request,
-          earlier,
-          journeys,
-        )
         proof leader_is_best(choice, queue.items(), layout, request, journeys)
         return choice
       }

@@ -12,10 +12,4 @@ proof fn still_sound(
 ) {
   require prospects.is_sound(layout, request, journeys) and later.refines(journeys)
   claim prospects.is_sound(layout, request, later)
-
-  prove every move, prospect in prospects.by_move {
-    is_hopeful(prospect.score, move, layout, request, later)
-  } by {
-    slower_is_worse(request, journeys, moved(layout.stops, move), later, moved(layout.stops, move))
-  }
 }

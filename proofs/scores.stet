@@ -31,7 +31,7 @@ pub proof fn settled_score(layout: Layout, request: Request, journeys: Journeys,
 }
 
 // If no village's time is lower, nor is the score.
-pub proof fn slower_is_worse(
+proof fn slower_is_worse(
   request: Request,
   quick: Journeys,
   quick_stops: [Size],
