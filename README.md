@@ -64,10 +64,10 @@ cargo run --release --manifest-path hosts/rust/Cargo.toml -- 300 6
 
 | Villages, each a site | Stops | Exact times asked for | Time | Memory |
 |-|-|-|-|-|
-| 2,248 | 20 | 372,347 of 5 million | 13 s | 28 MB |
-| 6,000 | 50 | 1,089,067 of 36 million | 50 s | 179 MB |
+| 2,248 | 20 | 372,371 of 5 million | 14 s | 30 MB |
+| 6,000 | 50 | 1,089,084 of 36 million | 52 s | 193 MB |
 
-About nine tenths of the first run is spent in the demo's own route finding. Tighter bounds and a shorter cutoff need fewer exact times. Memory is about 5 bytes for each pair of a village and a site.
+About nine tenths of the first run is spent in the demo's own route finding. Tighter bounds and a shorter cutoff need fewer exact times. Memory is about 6 bytes for each pair of a village and a site.
 
 ## What's proved
 These are the claims on `plan` in clinics.stet, for requests of any size. rules.stet says what the best step is.
@@ -96,4 +96,5 @@ The proofs don't rule out a panic, and they stop where the Rust binding begins. 
 ## What's only tested
 - That the search ends without a panic. Some indexes and sums are checked at run time, where a bug would end the call with an error. Whole plans are compared with a plain planner's on 14,000 small regions with ties, missing routes and empty villages, with populations and times up to the billions, and on some with dozens of stops.
 - That no exact time is asked for unless it could change the plan. For each one that's asked for in 800 regions, the test finds two sets of times that fit the answers so far, differ only in that journey, and give different plans. That doesn't make the number of exact times the least possible.
+- That the library's own time grows in step with the villages and with the sites. It's timed on regions of 20 shapes, and on 30,000 villages with 30 sites, which take about half a second.
 - The Rust binding and the demo. Each step is compared with a plain planner's in Rust, for 2,248 villages with 20 stops, and for 500 cities with 80.
