@@ -1,24 +1,35 @@
 # Notes
 
 ## Open questions about the spec
-- **Time saved against what?** Before the first stop there's no journey to shorten, and some villages may have no route to a stop. So the caller gives a *cutoff*, which is the journey time that's as bad as having no clinic. A village whose nearest stop is that far or further, or has no route, is *unserved*, and its residents count in the total at the cutoff. A longer cutoff gives more weight to reaching people, but none puts that first: at the longest, an hour saved for 1.2 million people outweighs reaching one.
-- **Is someone beyond the target unserved?** Not for that alone. They're counted at their nearest stop, and their village is listed as beyond the target. Unserved villages are on that list too.
-- **May a swap leave a village with no clinic at all?** It may, if the total falls and no more people are beyond the target, as when the village was beyond it already. The alternative is to refuse any swap that leaves more people unserved.
-- **Does "more people beyond the target" mean the count?** We took it so. A swap may move one village beyond the target if it brings at least as many people within it. Each swap's count is compared with the count just before it.
-- **When can an exact time matter?** We judge it when it's asked for. It matters if, given the answers so far, its answer could still change something in the plan, including a village's time or a step's score. It may turn out not to. The spec says "could change the choice", which is stricter: we pay for some times that can only change the order or the scores of the steps, and not the final stops or anyone's nearest. The alternative is to drop the steps from the plan. In the demo's 2,248 villages, 2.4% of the exact times are for journeys to a chosen site that the village doesn't end up using.
+None.
 
 ## Rules that must always hold
+They hold with a goal and without one.
+
 1. A stop that we require is always in the plan, and the plan never has more stops than we can fund.
 2. Every resident is counted once, at one stop or as unserved.
 3. Each village is sent to its nearest stop, and the time that we're shown is an exact one and never a bound.
 4. A swap always lowers the total journey time, and never leaves more people beyond the target.
 5. Nobody who's left beyond the target is missing from the list, and no village is on it twice.
-6. We never pay for the same exact time twice, or for one that can't matter.
+6. We never pay for the same exact time twice, or for one that can't matter. A time can matter if, when it's asked for, its answer could change anything that the plan reports, including a step or its score.
 7. Saving on exact times never changes the plan. It's the one that we'd get by working out every time first.
+8. Only a drop may raise the total or the count beyond the target.
+9. A plan for a goal never has a spare stop. A stop is spare if we didn't require it, and without it the count beyond the target would be no more than the goal, or no more than it is now.
+10. The verdict and the list of villages out of reach are right by the exact times, including those never asked for.
 
 ## Other rules
+- Time saved is measured from the cutoff. A village whose nearest stop is that far or further, or has no route, is unserved, and counts in the total at the cutoff.
+- People who are beyond the target but under the cutoff count at their stop. Their village is listed as beyond the target, and so is an unserved one.
 - A journey of exactly the target time is within the target.
-- A village with no residents has no effect on the choice, but still gets its nearest stop, and is listed if it's beyond the target.
+- "More people beyond the target" means the count, compared with the count just before the step. So a swap may move one village beyond the target, if it brings at least as many people within it.
+- A swap may leave unserved a village that was already beyond the target.
+- A village with no residents has no effect on the choice, but still gets its nearest stop, and is listed if it's beyond the target or out of reach.
 - Ties go to the lowest site number: for a village's nearest stop, for the site to add, and then for the stop to remove.
 - Each swap is the one that saves the most, of those that are allowed.
-- A stop that later ones have left with no residents stays in the plan, unless a swap finds a better use for it.
+- Without a goal, a stop that later ones have left with no residents stays in the plan, unless a swap finds a better use for it.
+- A goal is the most residents who may be left beyond the target. Any count from zero up is valid.
+- With a goal, each step is an addition if one is possible, else a drop, and else a swap. The plan ends when none is, so money may be left unspent.
+- With a goal, a stop is only added while more people than the goal are beyond the target, and only if it brings somebody within it. The site that brings the most people wins, and a tie goes to the most time saved.
+- A drop takes the spare stop that raises the total least, and frees its place in the budget.
+- A village is out of reach if no site at all is within the target, whether it's a stop or not.
+- The verdict is *met* if no more people than the goal are beyond the target. Otherwise it's *out of reach* if those villages alone have more residents than the goal, and else *budget spent*.
