@@ -37,6 +37,7 @@ fn main() -> Result<(), Box<dyn std::error::Error>> {
         max_stops: 2,
         target: 30 * 60,
         cutoff: 2 * 60 * 60,
+        goal: None,
     };
     let found = plan(&request, &Valley { kilometers: [0, 20, 55, 95] })?;
 

@@ -1,14 +1,27 @@
-// Lists the moves that are worth a look, each with the most that it could save.
+// Lists the moves that are worth a look, each with the most that it could do.
 
 part proofs/candidates
 
 import ./journeys { Journeys, Seconds }
 import ./layout { Layout, Move }
-import ./request { Request, person_seconds }
-import ./rules { Kind, helps, kind_of, moved, saving, time_to, total }
+import ./request { Request, Score, person_seconds }
+import ./rules { Kind, helps, kind_of, moved, reached, saving, time_to, total }
 
-// A move, and the most that it could take off the total.
-pub data Candidate { move: Move, saving: i128 }
+// A move, and the most that it could do. `saving` is what it takes off the total. `reached` is how
+// many people an addition for a goal brings within the target, and is 0 for any other move.
+pub data Candidate { move: Move, reached: Int, saving: i128 }
+
+// Returns what a move does if it takes the score from `now` to `next`, or none if that's no help.
+pub fn Candidate.of(move: Move, now: Score, next: Score, request: Request) -> Candidate? {
+  gain = now.minus(next)
+  if request.goal is not none and move.removed is none {
+    if gain.beyond_target <= 0 { return none }
+    return Candidate { move, reached: gain.beyond_target, saving: gain.total_seconds }
+  }
+
+  if gain.total_seconds <= 0 or gain.beyond_target < 0 { return none }
+  Candidate { move, reached: 0, saving: gain.total_seconds }
+}
 
 // The candidates are all of one kind, and no move of that kind is missing or underrated.
 pub spec fn covers(
@@ -23,7 +36,7 @@ pub spec fn covers(
   }
 }
 
-// If the move may help, it's among the candidates, with at least what it may save.
+// If the move may help, it's among the candidates, and ranked no lower than it may deserve.
 pub spec fn is_covered(
   move: Move,
   candidates: [Candidate],
@@ -32,25 +45,31 @@ pub spec fn is_covered(
   journeys: Journeys,
 ) -> Bool {
   not helps(request, journeys, stops, move) or any candidate in candidates {
-    candidate.move == move and candidate.saving >= saving(request, journeys, stops, move)
+    candidate.move == move
+      and (candidate.reached, candidate.saving)
+        >= (reached(request, journeys, stops, move), saving(request, journeys, stops, move))
   }
 }
 
 pub fn ranks_before(a: Candidate, b: Candidate) -> Bool {
+  if a.reached != b.reached { return a.reached > b.reached }
   if a.saving != b.saving { return a.saving > b.saving }
   if a.move.added != b.move.added { return a.move.added < b.move.added }
   (a.move.removed else 0) < (b.move.removed else 0)
 }
 
-// Lists every site, as if it could save the whole total. Its first recheck finds a real bound.
+// Lists every site, as if it could reach everyone and save the whole total. Its first recheck finds
+// a real bound.
 pub fn additions(layout: Layout, request: Request) -> List<Candidate> {
   claim result.size == request.sites.size and every site, candidate in result {
     candidate.move == Move { added: site, removed: none }
+      and candidate.reached == layout.score.beyond_target
       and candidate.saving == layout.score.total_seconds
   }
 
   List.filled_by(request.sites.size, site => Candidate {
     move: Move { added: site, removed: none },
+    reached: layout.score.beyond_target,
     saving: layout.score.total_seconds,
   })
 }
@@ -80,7 +99,7 @@ pub fn swaps(layout: Layout, request: Request, journeys: Journeys) -> List<Candi
 
       move = Move { added: site, removed: stop }
       if savings[at] > 0 and layout.allows(move, request) {
-        found.push(Candidate { move, saving: savings[at] })
+        found.push(Candidate { move, reached: 0, saving: savings[at] })
       }
     }
   }

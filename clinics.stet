@@ -67,8 +67,7 @@ export fn plan(request: Request) -> Plan fails BadRequest | BoundTooHigh {
   var journeys = Journeys.new(request.residents.size, request.sites.size, request.cutoff)
   spec bounds = journeys
   var search = Search.new(request, edit journeys)
-  search.add_stops(request, edit journeys)
-  search.swap_stops(request, edit journeys)
+  search.run(request, edit journeys)
   spec chosen = search
   spec searched = journeys
   found = report(request, edit journeys, search.layout.stops.sorted(), search.steps)

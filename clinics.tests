@@ -32,7 +32,8 @@ test "required stops remain even with no villages" with Travel = timetable([]) {
 
 test "a request that can't be met is refused before any travel time is asked for"
     with Travel = timetable([[1, 1]]) {
-  request = request_for([1], [:required, :required], 2)
+  goal: u64? = each(none, 0, 1)
+  request = Request { ..request_for([1], [:required, :required], 2), goal }
   expect plan(Request { ..request, max_stops: 1 }) fails BadRequest.too_many_required
   expect plan(Request { ..request, cutoff: 30 }) fails BadRequest.cutoff_within_target
   expect Travel.lower_bound never called

@@ -46,8 +46,17 @@ fn Region.best_addition(self, stops: [Size]) -> Step? {
     .min_by(step => (step.score.total_seconds, step.change.added))
 }
 
-fn swapped(stops: [Size], move: Move) -> List<Size> {
-  stops.map(stop => if stop == move.removed { move.added } else { stop })
+fn Region.best_addition_for(self, goal: u64, stops: [Size]) -> Step? {
+  now = @score(stops)
+  if u64(now.beyond_target) <= goal or stops.size >= @request.max_stops { return none }
+  numbers_below(@request.sites.size)
+    .map(added => Step { change: Move { added, removed: none }, score: @score(stops + [added]) })
+    .filter(step => step.score.beyond_target < now.beyond_target)
+    .min_by(step => (step.score.beyond_target, step.score.total_seconds))
+}
+
+fn moved(stops: [Size], move: Move) -> List<Size> {
+  stops.filter(stop => stop != move.removed) + [move.added]
 }
 
 // The swaps are listed in the order that breaks ties, and min_by returns the first of equals.
@@ -56,7 +65,7 @@ fn Region.best_swap(self, stops: [Size]) -> Step? {
   removable = stops.sorted().filter(stop => @request.sites[stop] is not :required)
   numbers_below(@request.sites.size)
     .flat_map(added => removable.map(removed => Move { added, removed }))
-    .map(move => Step { change: move, score: @score(swapped(stops, move)) })
+    .map(move => Step { change: move, score: @score(moved(stops, move)) })
     .filter(step => step.score.total_seconds < now.total_seconds)
     .filter(step => step.score.beyond_target <= now.beyond_target)
     .min_by(step => step.score.total_seconds)
@@ -71,14 +80,21 @@ fn Region.residents_at(self, site: Size?, stops: [Size]) -> Int {
 fn Region.plain_plan(self) -> Plan {
   var stops = numbers_below(@request.sites.size).filter(site => @request.sites[site] is :required)
   var steps = List<Step>()
-  while stops.size < @request.max_stops and @best_addition(stops) is some(step) {
-    stops.push(step.change.added)
-    steps.push(step)
-  }
+  if @request.goal is some(goal) {
+    while (@best_addition_for(goal, stops) else @best_swap(stops)) is some(step) {
+      stops = moved(stops, step.change)
+      steps.push(step)
+    }
+  } else {
+    while stops.size < @request.max_stops and @best_addition(stops) is some(step) {
+      stops = moved(stops, step.change)
+      steps.push(step)
+    }
 
-  while @best_swap(stops) is some(step) {
-    stops = swapped(stops, step.change)
-    steps.push(step)
+    while @best_swap(stops) is some(step) {
+      stops = moved(stops, step.change)
+      steps.push(step)
+    }
   }
 
   villages = numbers_below(@request.residents.size)
@@ -142,6 +158,15 @@ fn random_region(edit rng: random.Rng, scale: Scale) -> Region {
   Region { request, timetable: Timetable { routes } }
 }
 
+// The goal is nobody, or else up to a tenth, a half or just over all of the residents.
+fn random_region_with_goal(edit rng: random.Rng, scale: Scale) -> Region {
+  var region = random_region(edit rng, scale)
+  everyone = region.request.residents.sum(count => Int(count))
+  most = [0, everyone / 10, everyone / 2, everyone + 1][rng.below(4)]
+  region.request.goal = u64(rng.below(most + 1))
+  region
+}
+
 // Checks the library's plan against the plain one, and returns how many swaps they have.
 fn Region.compare_plans(self) -> Int {
   expected = @plain_plan()
@@ -153,6 +178,13 @@ test "the plan is the one that knowing every exact time would give" (seed: u32) 
   var rng = random.new(seed)
   for _ in 0..10 {
     for scale in small + large { _ = random_region(edit rng, scale).compare_plans() }
+  }
+}
+
+test "a plan for a goal is the one that knowing every exact time would give" (seed: u32) {
+  var rng = random.new(seed)
+  for _ in 0..10 {
+    for scale in small + large { _ = random_region_with_goal(edit rng, scale).compare_plans() }
   }
 }
 

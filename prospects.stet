@@ -46,12 +46,12 @@ pub fn Prospects.score(self, move: Move) -> Score {
   @by_move[move].score
 }
 
-// A move needs a recheck if it's had none, or if it's within the limit with nothing left to ask.
-// If it's within the limit and needs none, this leaves a village that's in doubt next on its list.
+// A move needs a recheck if it's had none, or if its score leads with nothing left to ask. If it
+// leads and needs none, this leaves a village that's in doubt next on its list.
 pub fn Prospects.needs_recheck(
   edit self,
   move: Move,
-  limit: Score,
+  leads: pure fn(Score) -> Bool,
   layout: Layout,
   journeys: Journeys,
 ) -> Bool {
@@ -60,7 +60,7 @@ pub fn Prospects.needs_recheck(
   }
 
   edit prospect = @by_move.get(move) else return true
-  if not prospect.score.is_within(limit) { return false }
+  if not leads(prospect.score) { return false }
 
   while prospect.shortlist.last() is some(village) {
     if not layout.time_after(village, move, journeys).is_exact { return false }

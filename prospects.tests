@@ -29,7 +29,7 @@ test "each kept score is what a recheck would find, after any exact times" (seed
 
     for _ in 0..40 {
       move = moves[rng.below(moves.size)]
-      if prospects.needs_recheck(move, prospects.score(move), layout, journeys) {
+      if prospects.needs_recheck(move, _ => true, layout, journeys) {
         doubtful = layout.after(move, request, journeys).doubtful_villages(request)
         if doubtful.is_empty() { continue }
         prospects.record(move, prospects.score(move), doubtful, request)

@@ -17,6 +17,9 @@ pub data Request {
   // A journey this long is as bad as having no clinic. A village with no stop nearer than this is
   // unserved, and counts in the total at this time. It has to be longer than the target.
   cutoff: Seconds,
+  // The most residents who may be left beyond the target. With a goal, stops are funded to bring
+  // people within the target, and only until it's met. Without one, they're funded to save time.
+  goal: u64? = none,
 }
 
 pub type BadRequest = too_many_required | cutoff_within_target
@@ -96,11 +99,12 @@ pub fn Score.minus(self, other: Score) -> Score {
   }
 }
 
-pub fn Score.is_within(self, limit: Score) -> Bool {
-  @total_seconds <= limit.total_seconds and @beyond_target <= limit.beyond_target
-}
-
 pub fn Request.is_beyond_target(self, seconds: Seconds) -> Bool { seconds > @target }
+
+// Without a goal, there's nothing to meet.
+pub fn Request.is_goal_met(self, beyond_target: Int) -> Bool {
+  @goal is some(goal) and i128(beyond_target) <= i128(goal)
+}
 
 // The score is right for these times, one for each village.
 pub spec fn Request.is_score_of(self, times: [Seconds], score: Score) -> Bool {

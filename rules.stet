@@ -81,11 +81,21 @@ pub spec fn saving(request: Request, table: Journeys, stops: [Size], move: Move)
   total(request, table, stops) - total(request, table, moved(stops, move))
 }
 
-// The move is allowed, lowers the total, and leaves no more people beyond the target.
+// How many people an addition for a goal brings within the target. No other move is ranked by that.
+pub spec fn reached(request: Request, table: Journeys, stops: [Size], move: Move) -> Int {
+  if request.goal is none or kind_of(move) is not :addition { return 0 }
+  beyond(request, table, stops) - beyond(request, table, moved(stops, move))
+}
+
+// The move is allowed. An addition for a goal brings somebody within the target, while the goal
+// isn't met. Any other move lowers the total, and leaves no more people beyond the target.
 pub spec fn helps(request: Request, table: Journeys, stops: [Size], move: Move) -> Bool {
-  is_allowed(request, stops, move)
-    and saving(request, table, stops, move) > 0
-    and beyond(request, table, moved(stops, move)) <= beyond(request, table, stops)
+  now = beyond(request, table, stops)
+  next = beyond(request, table, moved(stops, move))
+  is_allowed(request, stops, move) and match (kind_of(move), request.goal) {
+    (:addition, some(goal)) => now > goal and next < now
+    else => saving(request, table, stops, move) > 0 and next <= now
+  }
 }
 
 pub spec fn none_helps(kind: Kind, request: Request, table: Journeys, stops: [Size]) -> Bool {
@@ -94,7 +104,8 @@ pub spec fn none_helps(kind: Kind, request: Request, table: Journeys, stops: [Si
   }
 }
 
-// Additions come before swaps. Then the greater saving wins, and then the lower site numbers.
+// Additions come before swaps. Then the most people reached wins, then the greater saving, and then
+// the lower site numbers.
 pub spec fn is_preferred(
   move: Move,
   other: Move,
@@ -102,8 +113,10 @@ pub spec fn is_preferred(
   table: Journeys,
   stops: [Size],
 ) -> Bool {
+  more_people = reached(request, table, stops, move) - reached(request, table, stops, other)
   lead = saving(request, table, stops, move) - saving(request, table, stops, other)
   if kind_of(move) != kind_of(other) { return kind_of(move) is :addition }
+  if more_people != 0 { return more_people > 0 }
   if lead != 0 { return lead > 0 }
   (move.added, move.removed else 0) <= (other.added, other.removed else 0)
 }

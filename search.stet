@@ -1,5 +1,5 @@
-// Chooses the stops, by making the best addition until the budget is spent, and then the best swap
-// until none helps.
+// Chooses the stops, by making the best addition if one helps, and else the best swap, until none
+// does.
 
 part proofs/search
 
@@ -8,7 +8,6 @@ import ./journeys { Journeys, Travel }
 import ./layout { Layout, Move }
 import ./proofs/scores {
   adding, hopes_only_fall, layout_score, returns_diminish, settled_score, still_none_helps,
-  swap_needs_full_budget,
 }
 import ./prospects { Prospects }
 import ./request { Request, Score }
@@ -70,8 +69,27 @@ pub fn Search.new(request: Request, edit journeys: Journeys) -> Search {
   Search { layout, steps: [] }
 }
 
-// Adds stops until the budget is spent, or no site would save anyone any time.
-pub fn Search.add_stops(edit self, request: Request, edit journeys: Journeys) {
+// Takes steps until none is possible.
+pub fn Search.run(edit self, request: Request, edit journeys: Journeys) {
+  proved require @is_sound(request, journeys)
+  claim journeys.refines(old journeys)
+  claim if succeeds { journeys.records_answers(old journeys) }
+  claim if fails wrong { journeys.confirms(wrong) }
+  claim before Travel.exact_time(from, to) { (old journeys).may_ask(from, to) }
+  claim if succeeds { @is_sound(request, journeys) }
+  claim if succeeds { @is_finished(request, journeys) }
+
+  loop {
+    invariant journeys.refines(old journeys) and journeys.records_answers(old journeys)
+    invariant @is_sound(request, journeys)
+
+    @add_stops(request, edit journeys)
+    if not @swap_stop(request, edit journeys) { return }
+  }
+}
+
+// Adds stops until the budget is spent, the goal is met, or no site would help.
+fn Search.add_stops(edit self, request: Request, edit journeys: Journeys) {
   proved require @is_sound(request, journeys)
   claim journeys.refines(old journeys)
   claim if succeeds { journeys.records_answers(old journeys) }
@@ -80,11 +98,12 @@ pub fn Search.add_stops(edit self, request: Request, edit journeys: Journeys) {
   claim if succeeds { @is_sound(request, journeys) }
   claim if succeeds { none_helps(:addition, request, journeys, @layout.stops) }
 
-  // One queue serves every round. What a site would save only shrinks as other stops are added, so
-  // its old figure is still an upper bound.
+  // One queue serves every round. What a site would do only shrinks as other stops are added, so
+  // its old figures are still upper bounds.
   var queue = Heap.of(candidates.additions(@layout, request), ranks_before)
   proof additions_cover(queue.items(), @layout, request, journeys)
-  while @layout.stops.size < request.max_stops {
+  while @layout.stops.size < request.max_stops
+      and not request.is_goal_met(@layout.score.beyond_target) {
     decreases request.max_stops - @layout.stops.size
     invariant journeys.refines(old journeys) and journeys.records_answers(old journeys)
     invariant @is_sound(request, journeys)
@@ -97,9 +116,9 @@ pub fn Search.add_stops(edit self, request: Request, edit journeys: Journeys) {
   }
 }
 
-// Swaps stops for other sites while that lowers the total without leaving more people beyond the
-// target.
-pub fn Search.swap_stops(edit self, request: Request, edit journeys: Journeys) {
+// Makes the best swap, if there's one that lowers the total without leaving more people beyond the
+// target. Returns whether there was.
+fn Search.swap_stop(edit self, request: Request, edit journeys: Journeys) -> Bool {
   proved require @is_sound(request, journeys)
     and none_helps(:addition, request, journeys, @layout.stops)
   claim journeys.refines(old journeys)
@@ -107,23 +126,16 @@ pub fn Search.swap_stops(edit self, request: Request, edit journeys: Journeys) {
   claim if fails wrong { journeys.confirms(wrong) }
   claim before Travel.exact_time(from, to) { (old journeys).may_ask(from, to) }
   claim if succeeds { @is_sound(request, journeys) }
-  claim if succeeds { @is_finished(request, journeys) }
+  claim if succeeds { result or @is_finished(request, journeys) }
 
-  loop {
-    decreases @layout.score.total_seconds
-    invariant journeys.refines(old journeys) and journeys.records_answers(old journeys)
-    invariant @is_sound(request, journeys)
-      and none_helps(:addition, request, journeys, @layout.stops)
-
-    // Removing a stop can make any other site more useful, so each round needs a new queue.
-    var queue = Heap.of(candidates.swaps(@layout, request, journeys), ranks_before)
-    spec earlier = journeys
-    best = choose(edit queue, proof_only(:swap), @layout, request, edit journeys)
-    proof still_none_helps(:addition, @layout, request, earlier, journeys)
-    choice = best else return
-    proof swap_leaves_no_room(choice.move, request, journeys, @layout.stops)
-    @accept(choice, request, journeys)
-  }
+  // Removing a stop can make any other site more useful, so each round needs a new queue.
+  var queue = Heap.of(candidates.swaps(@layout, request, journeys), ranks_before)
+  spec earlier = journeys
+  best = choose(edit queue, proof_only(:swap), @layout, request, edit journeys)
+  proof still_none_helps(:addition, @layout, request, earlier, journeys)
+  choice = best else return false
+  @accept(choice, request, journeys)
+  true
 }
 
 fn Search.accept(edit self, take choice: Choice, request: Request, journeys: Journeys) {
@@ -156,15 +168,14 @@ spec fn is_best_of_kind(move: Move, request: Request, journeys: Journeys, stops:
   }
 }
 
-// Returns the least that a move has to save to be worth making, and to stay ahead of the next.
-fn saving_needed(move: Move, next: Candidate?) -> i128 {
-  rival = next else return 1
-  wins_tie = not ranks_before(rival, Candidate { move, saving: rival.saving })
-  max(1, if wins_tie { rival.saving } else { rival.saving + 1 })
+// With this score, the move would help, and would stay ahead of the next candidate.
+fn is_leader(move: Move, score: Score, next: Candidate?, layout: Layout, request: Request) -> Bool {
+  candidate = Candidate.of(move, layout.score, score, request) else return false
+  rival = next else return true
+  not ranks_before(rival, candidate)
 }
 
-// Returns the candidate that saves the most without leaving more people beyond the target, or none
-// if there's none that saves anything.
+// Returns the best of the candidates that help, or none if none does.
 //
 // It only asks about the candidate that would win if every bound were exact, since any other may
 // already be sure to lose. One that loses the lead goes back in the queue with a tighter bound.
@@ -195,7 +206,6 @@ fn choose(
   }
 
   var prospects = Prospects.new()
-  now = layout.score
   loop {
     // A pass that asks for nothing drops its candidate, or puts it back with a lower saving.
     decreases (journeys.bounds_left(), queue.items().sum(queued => max(queued.saving, 0)))
@@ -207,8 +217,6 @@ fn choose(
     spec waiting = queue.items()
     spec earlier = journeys
     candidate = try queue.pop(ranks_before)
-    if candidate.saving <= 0 { return none }
-
     move = candidate.move
     if not layout.allows(move, request) { continue }
 
@@ -216,14 +224,17 @@ fn choose(
     prove kind_of(move) == kind
     proof others_stay_covered(candidate, waiting, queue.items(), layout, request, earlier, journeys)
 
-    needed = saving_needed(move, copy queue.peek())
-    prove needed <= candidate.saving
-    limit = Score { ..now, total_seconds: now.total_seconds - needed }
-    if prospects.needs_recheck(move, limit, layout, journeys) {
+    next = copy queue.peek()
+    if prospects.needs_recheck(
+      move,
+      score => is_leader(move, score, next, layout, request),
+      layout,
+      journeys,
+    ) {
       trial = layout.after(move, request, journeys)
-      is_leader = trial.score.is_within(limit)
-      doubtful = if is_leader { trial.doubtful_villages(request) } else { [] }
-      if is_leader and doubtful.is_empty() {
+      leads = is_leader(move, trial.score, next, layout, request)
+      doubtful = if leads { trial.doubtful_villages(request) } else { [] }
+      if leads and doubtful.is_empty() {
         choice = Choice { move, layout: trial }
         proof leader_is_best(choice, queue.items(), layout, request, journeys)
         return choice
@@ -233,15 +244,14 @@ fn choose(
       prospects.record(move, trial.score, doubtful, request)
     }
 
-    if prospects.score(move).is_within(limit) {
+    if is_leader(move, prospects.score(move), next, layout, request) {
       prospects.ask(move, layout, request, edit journeys)
     }
 
-    score = prospects.score(move)
     proof others_stay_covered(candidate, waiting, queue.items(), layout, request, earlier, journeys)
     proof layout_score(layout, request, journeys)
-    if score.beyond_target > now.beyond_target { continue }
-    queue.push(Candidate { move, saving: now.total_seconds - score.total_seconds }, ranks_before)
+    rechecked = Candidate.of(move, layout.score, prospects.score(move), request) else continue
+    queue.push(rechecked, ranks_before)
     proof others_stay_covered(candidate, waiting, queue.items(), layout, request, earlier, journeys)
     prove is_covered(move, queue.items(), layout.stops, request, journeys)
   }

@@ -151,19 +151,6 @@ pub proof fn returns_diminish(
   }
 }
 
-// If a swap helps and there's room in the budget, then just adding its site helps too.
-pub proof fn swap_needs_full_budget(
-  swap: Move,
-  request: Request,
-  journeys: Journeys,
-  stops: [Size],
-) {
-  require helps(request, journeys, stops, swap)
-  claim stops.size >= request.max_stops or helps(request, journeys, stops, adding(swap.added))
-
-  slower_is_worse(request, journeys, moved(stops, adding(swap.added)), journeys, moved(stops, swap))
-}
-
 pub proof fn still_none_helps(
   kind: Kind,
   layout: Layout,

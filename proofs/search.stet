@@ -49,7 +49,11 @@ proof fn additions_cover(
 ) {
   require layout.is_sound(request, journeys) and layout.is_settled(request)
   require every site in 0..request.sites.size {
-    candidates.has(Candidate { move: adding(site), saving: layout.score.total_seconds })
+    candidates.has(Candidate {
+      move: adding(site),
+      reached: layout.score.beyond_target,
+      saving: layout.score.total_seconds,
+    })
   }
 
   require every candidate in candidates { candidate.move.removed is none }
@@ -168,18 +172,6 @@ proof fn best_step_is_certain(
       hopes_only_fall(other, search.layout, request, journeys, later)
     }
   }
-}
-
-// A swap is only made when the budget is spent, and leaves it spent.
-proof fn swap_leaves_no_room(swap: Move, request: Request, journeys: Journeys, stops: [Size]) {
-  require request.permits(stops)
-    and helps(request, journeys, stops, swap)
-    and none_helps(:addition, request, journeys, stops)
-  claim none_helps(:addition, request, journeys, moved(stops, swap))
-
-  swap_needs_full_budget(swap, request, journeys, stops)
-  prove stops.filter(stop => stop != swap.removed).size + stops.count_of(swap.removed else 0)
-    == stops.size
 }
 
 // Whatever the times that weren't asked for, a planner that knew them all would have done the same.

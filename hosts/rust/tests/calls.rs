@@ -26,6 +26,7 @@ fn request() -> Request {
         max_stops: 1,
         target: 1800,
         cutoff: 7200,
+        goal: None,
     }
 }
 
