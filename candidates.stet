@@ -7,8 +7,9 @@ import ./layout { Layout, Move }
 import ./request { Request, Score, person_seconds }
 import ./rules { Kind, helps, kind_of, moved, reached, saving, time_to, total }
 
-// A move, and the most that it could do. `saving` is what it takes off the total. `reached` is how
-// many people an addition for a goal brings within the target, and is 0 for any other move.
+// A move, and the most that it could do. `saving` is what it takes off the total, so a drop's is
+// never above 0. `reached` is how many people an addition for a goal brings within the target, and
+// is 0 for any other move.
 pub data Candidate { move: Move, reached: Int, saving: i128 }
 
 // Returns what a move does if it takes the score from `now` to `next`, or none if that's no help.
@@ -19,7 +20,13 @@ pub fn Candidate.of(move: Move, now: Score, next: Score, request: Request) -> Ca
     return Candidate { move, reached: gain.beyond_target, saving: gain.total_seconds }
   }
 
-  if gain.total_seconds <= 0 or gain.beyond_target < 0 { return none }
+  is_worthwhile = if move.added is none {
+    gain.beyond_target >= 0 or request.is_goal_met(next.beyond_target)
+  } else {
+    gain.beyond_target >= 0 and gain.total_seconds > 0
+  }
+
+  if not is_worthwhile { return none }
   Candidate { move, reached: 0, saving: gain.total_seconds }
 }
 
@@ -54,8 +61,7 @@ pub spec fn is_covered(
 pub fn ranks_before(a: Candidate, b: Candidate) -> Bool {
   if a.reached != b.reached { return a.reached > b.reached }
   if a.saving != b.saving { return a.saving > b.saving }
-  if a.move.added != b.move.added { return a.move.added < b.move.added }
-  (a.move.removed else 0) < (b.move.removed else 0)
+  (a.move.added else 0, a.move.removed else 0) < (b.move.added else 0, b.move.removed else 0)
 }
 
 // Lists every site, as if it could reach everyone and save the whole total. Its first recheck finds
@@ -74,6 +80,15 @@ pub fn additions(layout: Layout, request: Request) -> List<Candidate> {
   })
 }
 
+// Lists every stop, as if dropping it would cost no time. Its first recheck finds a real bound.
+pub fn drops(layout: Layout) -> List<Candidate> {
+  layout.stops.map(stop => Candidate {
+    move: Move { added: none, removed: stop },
+    reached: 0,
+    saving: 0,
+  })
+}
+
 // Lists the swaps that may lower the total, without asking for any exact time.
 pub fn swaps(layout: Layout, request: Request, journeys: Journeys) -> List<Candidate> {
   claim covers(result, :swap, layout.stops, request, journeys)
@@ -85,14 +100,14 @@ pub fn swaps(layout: Layout, request: Request, journeys: Journeys) -> List<Candi
     List.filled_by(request.residents.size, village => two_nearest(village, layout, journeys))
   for site in 0..request.sites.size {
     invariant every move: Move {
-      if move.removed is not none and move.added < site {
+      if kind_of(move) is :swap and (move.added else 0) < site {
         is_covered(move, found, layout.stops, request, journeys)
       }
     }
 
     savings = swap_savings(site, options, layout, request, journeys)
     for at, stop in layout.stops {
-      invariant every candidate in found { candidate.move.removed is not none }
+      invariant every candidate in found { kind_of(candidate.move) is :swap }
       invariant every done in layout.stops[..at] {
         is_covered(Move { added: site, removed: done }, found, layout.stops, request, journeys)
       }

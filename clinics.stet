@@ -7,7 +7,7 @@ import ./layout { Layout }
 import ./report { Plan, ascends_below, report }
 import ./request { BadRequest, Request }
 import ./rules { are_allowed, is_plain_search, stops_after }
-import ./search { Search, only_improves, search_is_plain }
+import ./search { Search, only_drops_worsen, search_is_plain }
 
 // Another export could go around the rules on what `plan` asks.
 claim never uses Travel except [plan]
@@ -39,7 +39,7 @@ export fn plan(request: Request) -> Plan fails BadRequest | BoundTooHigh {
     is_permutation(result.sites(), stops_after(request, result.steps))
   }
 
-  claim if succeeds { only_improves(result.steps) }
+  claim if succeeds { only_drops_worsen(result.steps) }
   claim if succeeds {
     result.steps.is_empty() or result.steps[result.steps.size - 1].score == result.score
   }

@@ -48,9 +48,11 @@ fn describe(score: Score) -> Text {
 
 fn Road.steps(self, goal: u64?) -> List<Text> {
   @plan(goal).steps.map(step => {
-    action = match step.change.removed {
-      none => "add {@sites[step.change.added]}"
-      some(removed) => "swap {@sites[removed]} for {@sites[step.change.added]}"
+    action = match (step.change.added, step.change.removed) {
+      (some(added), none) => "add {@sites[added]}"
+      (none, some(removed)) => "drop {@sites[removed]}"
+      (some(added), some(removed)) => "swap {@sites[removed]} for {@sites[added]}"
+      (none, none) => "nothing"
     }
 
     "{action} {describe(step.score)}"
@@ -90,4 +92,46 @@ test "a goal that lets everyone be beyond the target needs no stops" {
 test "swaps still save time once the goal is met" {
   road = Road { villages: [(0, 300), (50, 100), (70, 20)], sites: [0, 25, 50, 70], budget: 2 }
   expect road.steps(0) == ["add 25 (10900, 20)", "add 50 (7900, 0)", "swap 25 for 0 (400, 0)"]
+}
+
+const two_ends = Road {
+  villages: [(0, 10), (25, 100), (75, 100), (100, 10)],
+  sites: [0, 50, 100],
+  budget: 3,
+}
+
+test "a stop that later ones have made spare is dropped" {
+  expect two_ends.steps(0)
+    == ["add 50 (6000, 20)", "add 0 (5500, 10)", "add 100 (5000, 0)", "drop 50 (5000, 0)"]
+  expect two_ends.stops(0) == [(0, 110), (100, 110)]
+}
+
+test "a required stop is never dropped" {
+  road = Road { ..two_ends, required: [50] }
+  expect road.steps(0) == ["add 0 (5500, 10)", "add 100 (5000, 0)"]
+  expect road.stops(0).map(stop => stop.0) == [0, 50, 100]
+}
+
+test "a drop frees its place in the budget" {
+  road = Road { villages: two_ends.villages + [(200, 5)], sites: [0, 50, 100, 200], budget: 3 }
+  expect road.steps(0) == [
+    "add 50 (6600, 25)",
+    "add 100 (6000, 15)",
+    "add 0 (5500, 5)",
+    "drop 50 (5500, 5)",
+    "add 200 (5000, 0)",
+  ]
+}
+
+test "a drop may leave more people beyond the target, as far as the goal allows" {
+  road = Road {
+    villages: [(60, 50), (70, 10), (100, 100), (120, 5), (130, 100), (180, 10)],
+    sites: [40, 70, 100, 160],
+    budget: 4,
+  }
+
+  additions: List<Text> = ["add 100 (6200, 60)", "add 70 (4400, 10)", "add 160 (3800, 0)"]
+  expect road.steps(5) == additions + ["drop 100 (6900, 5)"]
+  expect road.plan(5).villages_beyond_target == [3]
+  expect road.steps(4) == additions
 }

@@ -34,14 +34,19 @@ pub fn Layout.new(take stops: List<Size>, request: Request, journeys: Journeys) 
   Layout { stops, times, score: request.score(times.map(time => time.seconds)) }
 }
 
-// Adds a stop at a site, either as an extra one or in place of one that's removed.
-pub data Move { added: Size, removed: Size? }
+// An addition only adds a stop at a site, a drop only removes one, and a swap does both.
+pub data Move { added: Size?, removed: Size? }
 
 pub fn Layout.allows(self, move: Move, request: Request) -> Bool {
   claim result == is_allowed(request, @stops, move)
 
-  if move.added >= request.sites.size or @stops.has(move.added) { return false }
-  removed = move.removed else return @stops.size < request.max_stops
+  if move.added is some(added) {
+    if added >= request.sites.size or @stops.has(added) { return false }
+  } else if request.goal is none {
+    return false
+  }
+
+  removed = move.removed else return move.added is not none and @stops.size < request.max_stops
   @stops.has(removed) and request.sites[removed] is :candidate
 }
 
@@ -52,7 +57,8 @@ pub fn Layout.after(self, move: Move, request: Request, journeys: Journeys) -> L
   claim if request.permits(@stops) { request.permits(result.stops) }
   claim if @is_sound(request, journeys) { result.is_sound(request, journeys) }
 
-  var next = Layout { ..self, stops: @stops.filter(stop => stop != move.removed) + [move.added] }
+  var next = Layout { ..self, stops: @stops.filter(stop => stop != move.removed) }
+  if move.added is some(added) { next.stops.push(added) }
   for village in 0..@times.size {
     invariant if @is_scored(request) { next.is_scored(request) }
     invariant if @is_sound(request, journeys) {
@@ -77,7 +83,8 @@ pub fn Layout.time_after(self, village: Size, move: Move, journeys: Journeys) ->
     kept = journeys.shortest(village, @stops.filter(stop => stop != removed))
   }
 
-  quicker(kept, journeys.get(village, move.added))
+  added = move.added else return kept
+  quicker(kept, journeys.get(village, added))
 }
 
 // Returns the stop that looks nearest to a village after a move, if that time is only a bound.
@@ -85,7 +92,7 @@ pub fn Layout.doubtful_stop(self, village: Size, move: Move, journeys: Journeys)
   claim moved(@stops, move).has(result)
 
   time = @time_after(village, move, journeys)
-  if journeys.get(village, move.added) == time { return move.added }
+  if move.added is some(added) and journeys.get(village, added) == time { return added }
   @stops.first_where(stop => stop != move.removed and journeys.get(village, stop) == time)
     else panic("a bound comes from one of the stops")
 }

@@ -43,7 +43,7 @@ fn Region.best_addition(self, stops: [Size]) -> Step? {
   numbers_below(@request.sites.size)
     .map(added => Step { change: Move { added, removed: none }, score: @score(stops + [added]) })
     .filter(step => step.score.total_seconds < now.total_seconds)
-    .min_by(step => (step.score.total_seconds, step.change.added))
+    .min_by(step => step.score.total_seconds)
 }
 
 fn Region.best_addition_for(self, goal: u64, stops: [Size]) -> Step? {
@@ -56,7 +56,23 @@ fn Region.best_addition_for(self, goal: u64, stops: [Size]) -> Step? {
 }
 
 fn moved(stops: [Size], move: Move) -> List<Size> {
-  stops.filter(stop => stop != move.removed) + [move.added]
+  var next = stops.filter(stop => stop != move.removed)
+  if move.added is some(site) { next.push(site) }
+  next
+}
+
+fn Region.best_drop_for(self, goal: u64, stops: [Size]) -> Step? {
+  now = @score(stops)
+  stops.sorted()
+    .filter(stop => @request.sites[stop] is not :required)
+    .map(removed => Move { added: none, removed })
+    .map(move => Step { change: move, score: @score(moved(stops, move)) })
+    .filter(step => u64(step.score.beyond_target) <= max(goal, u64(now.beyond_target)))
+    .min_by(step => step.score.total_seconds)
+}
+
+fn Region.next_step_for(self, goal: u64, stops: [Size]) -> Step? {
+  @best_addition_for(goal, stops) else @best_drop_for(goal, stops) else @best_swap(stops)
 }
 
 // The swaps are listed in the order that breaks ties, and min_by returns the first of equals.
@@ -81,7 +97,7 @@ fn Region.plain_plan(self) -> Plan {
   var stops = numbers_below(@request.sites.size).filter(site => @request.sites[site] is :required)
   var steps = List<Step>()
   if @request.goal is some(goal) {
-    while (@best_addition_for(goal, stops) else @best_swap(stops)) is some(step) {
+    while @next_step_for(goal, stops) is some(step) {
       stops = moved(stops, step.change)
       steps.push(step)
     }
@@ -167,11 +183,40 @@ fn random_region_with_goal(edit rng: random.Rng, scale: Scale) -> Region {
   region
 }
 
+// Villages lie on a square grid, each with a site nearby, and a stop covers several of them. The
+// goal is low, so later stops often make an early one spare.
+fn random_county(edit rng: random.Rng, villages: Int, width: Int) -> Region {
+  places = List.filled_by(villages, _ => (rng.below(width), rng.below(width)))
+  site_places = places.map(place => (place.0 + rng.below(2), place.1))
+  routes = places.map(from => site_places.map(to => {
+    time = (to.0 - from.0).abs() + (to.1 - from.1).abs()
+    bound = [0, rng.below(time + 1), time][rng.below(3)]
+    Route { bound: u32(bound), time: if rng.below(20) == 0 { none } else { u32(time) } }
+  }))
+
+  sites = places.map(_ => if rng.below(30) == 0 { Site.required } else { :candidate })
+  request = Request {
+    residents: places.map(_ => u32(rng.below(6))),
+    sites,
+    max_stops: sites.count(site => site is :required) + 3 + rng.below(width),
+    target: 3,
+    cutoff: u32(4 + rng.below(width)),
+    goal: u64(rng.below(4)),
+  }
+
+  Region { request, timetable: Timetable { routes } }
+}
+
 // Checks the library's plan against the plain one, and returns how many swaps they have.
 fn Region.compare_plans(self) -> Int {
+  @checked_plan().steps
+    .count(step => step.change.added is not none and step.change.removed is not none)
+}
+
+fn Region.checked_plan(self) -> Plan {
   expected = @plain_plan()
   with Travel = @timetable { expect clinics.plan(@request) == expected }
-  expected.steps.count(step => step.change.removed is not none)
+  expected
 }
 
 test "the plan is the one that knowing every exact time would give" (seed: u32) {
@@ -184,7 +229,7 @@ test "the plan is the one that knowing every exact time would give" (seed: u32) 
 test "a plan for a goal is the one that knowing every exact time would give" (seed: u32) {
   var rng = random.new(seed)
   for _ in 0..10 {
-    for scale in small + large { _ = random_region_with_goal(edit rng, scale).compare_plans() }
+    for scale in small + large { _ = random_region_with_goal(edit rng, scale).checked_plan() }
   }
 }
 
@@ -217,6 +262,41 @@ test "the plans agree when there are many stops" {
   }
 
   expect swap_count >= 10
+}
+
+// Counts the steps of one kind that come straight after one of another, as in "swap, drop".
+fn count_sequels(edit counts: Map<Text, Int>, steps: [Step]) {
+  kinds = steps.map(step => if step.change.removed is none {
+    "add"
+  } else if step.change.added is none {
+    "drop"
+  } else {
+    "swap"
+  })
+
+  for at in 1..kinds.size { counts.increment("{kinds[at - 1]}, {kinds[at]}") }
+}
+
+// Few random regions need a drop, so this checks that enough of them do, and in each place.
+test "the plans for a goal agree in regions that need drops" {
+  set_time_limit(120s)
+  var rng = random.new(4), counts = Map<Text, Int>()
+  for _ in 0..2000 {
+    count_sequels(edit counts, random_county(edit rng, 24, 10).checked_plan().steps)
+  }
+
+  expect counts["add, drop"] >= 100 and counts["swap, drop"] >= 40 and counts["drop, swap"] >= 50
+  expect counts["drop, add"] >= 5 and counts["drop, drop"] >= 1
+}
+
+test "the plans for a goal agree when there are many stops" {
+  set_time_limit(120s)
+  var rng = random.new(5), counts = Map<Text, Int>()
+  for _ in 0..10 {
+    count_sequels(edit counts, random_county(edit rng, 90, 24).checked_plan().steps)
+  }
+
+  expect counts["add, add"] >= 100 and counts["swap, swap"] >= 10
 }
 
 test "no exact time is asked for twice, or when its bound makes it pointless" (seed: u32) {
@@ -286,10 +366,32 @@ test "every exact time could have changed the plan when it was asked for" {
   for _ in 0..50 { random_region(edit rng, scale).expect_every_time_matters() }
 }
 
+test "every exact time could have changed the plan for a goal when it was asked for" {
+  set_time_limit(120s)
+  scale = each(small + large)
+  var rng = random.new(u32(each(0..4)))
+  for _ in 0..50 {
+    random_region_with_goal(edit rng, scale).expect_every_time_matters()
+  }
+}
+
+test "every exact time could have changed the plan for a goal, in regions that need drops" {
+  set_time_limit(120s)
+  var rng = random.new(u32(each(0..4))), drop_count = 0
+  for _ in 0..20 {
+    region = random_county(edit rng, 20, 9)
+    region.expect_every_time_matters()
+    drop_count += region.plain_plan().steps.count(step => step.change.added is none)
+  }
+
+  expect drop_count >= 1
+}
+
 // Here a shortlist holds many villages, but a site has more than that in doubt.
 test "every exact time could have changed the plan, among many villages" {
   set_time_limit(120s)
   var rng = random.new(u32(each(0..4)))
   scale = Scale { villages: 300, sites: 6, populations: [5000], longest: 7200 }
   for _ in 0..2 { random_region(edit rng, scale).expect_every_time_matters() }
+  random_region_with_goal(edit rng, scale).expect_every_time_matters()
 }

@@ -165,7 +165,7 @@ fn moves_relying_on(site: Size, move: Move, layout: Layout, request: Request) ->
     moved(layout.stops, other).has(site) and every earlier in 0..at { result[earlier] != other }
   }
 
-  if move.removed is none { return [move] }
+  if move.added is none or move.removed is none { return [move] }
   if site == move.added {
     return layout.stops.map(stop => Move { ..move, removed: stop })
   }

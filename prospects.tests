@@ -7,7 +7,7 @@ import ./request { Site }
 test "each kept score is what a recheck would find, after any exact times" (seed: u32) {
   var rng = random.new(seed)
   residents = List.filled_by(12, _ => u32(rng.below(4)))
-  request = request_for(residents, List.filled(6, Site.candidate), 4)
+  request = Request { ..request_for(residents, List.filled(6, Site.candidate), 4), goal: 0 }
 
   // Times come in steps of 10 s, to make ties with each other, the target and the cutoff.
   routes = residents.map(_ => request.sites.map(_ => {
@@ -15,8 +15,9 @@ test "each kept score is what a recheck would find, after any exact times" (seed
     route(u32(10 * rng.below(tens + 1)), u32(10 * tens))
   }))
 
-  removals: List<Size?> = each([none], [0, 2, 4])
-  moves = removals.flat_map(removed => [1, 3, 5].map(added => Move { added, removed }))
+  (additions, removals): (List<Size?>, List<Size?>) =
+    each(([1, 3, 5], [none]), ([none], [0, 2, 4]), ([1, 3, 5], [0, 2, 4]))
+  moves = removals.flat_map(removed => additions.map(added => Move { added, removed }))
   with Travel = Timetable { routes } {
     var journeys = Journeys.new(12, 6, request.cutoff)
     var layout = Layout.new([4, 0, 2], request, journeys)

@@ -5,26 +5,30 @@ import ./layout { Move }
 import ./request { Request, Score }
 import ./search { Step }
 
-pub spec type Kind = addition | swap
+pub spec type Kind = addition | drop | swap
 
 pub spec fn kind_of(move: Move) -> Kind {
-  if move.removed is none { :addition } else { :swap }
+  if move.removed is none { :addition } else if move.added is none { :drop } else { :swap }
 }
 
 pub spec fn moved(stops: [Size], move: Move) -> [Size] {
-  stops.filter(stop => stop != move.removed) + [move.added]
+  kept = stops.filter(stop => stop != move.removed)
+  if move.added is some(site) { kept + [site] } else { kept }
 }
 
-// A move adds a site that isn't a stop. It needs room in the budget, or else removes a stop that
-// isn't required.
+// Only a site that isn't a stop is added, and only a stop that isn't required is removed. An
+// addition needs room in the budget, and a drop needs a goal.
 pub spec fn is_allowed(request: Request, stops: [Size], move: Move) -> Bool {
-  move.added < request.sites.size
-    and not stops.has(move.added)
-    and if move.removed is some(stop) {
-      stops.has(stop) and stop < request.sites.size and request.sites[stop] is :candidate
-    } else {
-      stops.size < request.max_stops
-    }
+  can_add = move.added is some(site) and site < request.sites.size and not stops.has(site)
+  can_remove = move.removed is some(stop)
+    and stops.has(stop)
+    and stop < request.sites.size
+    and request.sites[stop] is :candidate
+  match kind_of(move) {
+    :addition => can_add and stops.size < request.max_stops
+    :drop => can_remove and request.goal is not none
+    :swap => can_add and can_remove
+  }
 }
 
 // The stops that some steps lead to, starting from the required ones.
@@ -88,12 +92,14 @@ pub spec fn reached(request: Request, table: Journeys, stops: [Size], move: Move
 }
 
 // The move is allowed. An addition for a goal brings somebody within the target, while the goal
-// isn't met. Any other move lowers the total, and leaves no more people beyond the target.
+// isn't met. A drop takes a spare stop. Any other move lowers the total, and leaves no more people
+// beyond the target.
 pub spec fn helps(request: Request, table: Journeys, stops: [Size], move: Move) -> Bool {
   now = beyond(request, table, stops)
   next = beyond(request, table, moved(stops, move))
   is_allowed(request, stops, move) and match (kind_of(move), request.goal) {
     (:addition, some(goal)) => now > goal and next < now
+    (:drop, some(goal)) => next <= goal or next <= now
     else => saving(request, table, stops, move) > 0 and next <= now
   }
 }
@@ -104,8 +110,8 @@ pub spec fn none_helps(kind: Kind, request: Request, table: Journeys, stops: [Si
   }
 }
 
-// Additions come before swaps. Then the most people reached wins, then the greater saving, and then
-// the lower site numbers.
+// Additions come first, and swaps last. Within a kind the most people reached wins, then the
+// greater saving, and then the lower site numbers.
 pub spec fn is_preferred(
   move: Move,
   other: Move,
@@ -115,10 +121,13 @@ pub spec fn is_preferred(
 ) -> Bool {
   more_people = reached(request, table, stops, move) - reached(request, table, stops, other)
   lead = saving(request, table, stops, move) - saving(request, table, stops, other)
-  if kind_of(move) != kind_of(other) { return kind_of(move) is :addition }
+  if kind_of(move) != kind_of(other) {
+    return kind_of(move) is :addition or kind_of(other) is :swap
+  }
+
   if more_people != 0 { return more_people > 0 }
   if lead != 0 { return lead > 0 }
-  (move.added, move.removed else 0) <= (other.added, other.removed else 0)
+  (move.added else 0, move.removed else 0) <= (other.added else 0, other.removed else 0)
 }
 
 pub spec fn is_best(move: Move, request: Request, table: Journeys, stops: [Size]) -> Bool {

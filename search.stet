@@ -1,5 +1,5 @@
-// Chooses the stops, by making the best addition if one helps, and else the best swap, until none
-// does.
+// Chooses the stops, by making the best addition if one helps, else the best drop, and else the
+// best swap, until none does.
 
 part proofs/search
 
@@ -22,21 +22,22 @@ pub data Step { change: Move, score: Score }
 // A settled layout, and the steps that led to it from the required stops.
 pub type Search { pub readonly layout: Layout, pub readonly steps: List<Step> }
 
-// The stops are permitted, the score is their true one, every step improved on the one before, and
-// the last of them led here.
+// The stops are permitted, the score is their true one, every step but a drop improved on the one
+// before, and the last of them led here.
 pub spec fn Search.is_sound(self, request: Request, journeys: Journeys) -> Bool {
   request.permits(@layout.stops)
     and @layout.is_sound(request, journeys)
     and @layout.is_settled(request)
     and @layout.stops == stops_after(request, @steps)
     and are_allowed(request, @steps)
-    and only_improves(@steps)
+    and only_drops_worsen(@steps)
     and (@steps.is_empty() or @steps[@steps.size - 1].score == @layout.score)
     and are_certain(@steps, request, journeys)
 }
 
 pub spec fn Search.is_finished(self, request: Request, journeys: Journeys) -> Bool {
   none_helps(:addition, request, journeys, @layout.stops)
+    and none_helps(:drop, request, journeys, @layout.stops)
     and none_helps(:swap, request, journeys, @layout.stops)
 }
 
@@ -48,8 +49,10 @@ pub spec fn are_certain(steps: [Step], request: Request, journeys: Journeys) -> 
   }
 }
 
-pub spec fn only_improves(steps: [Step]) -> Bool {
-  every at in 1..steps.size { improves(steps[at].score, steps[at - 1].score) }
+pub spec fn only_drops_worsen(steps: [Step]) -> Bool {
+  every at in 1..steps.size {
+    kind_of(steps[at].change) is :drop or improves(steps[at].score, steps[at - 1].score)
+  }
 }
 
 pub spec fn improves(score: Score, earlier: Score) -> Bool {
@@ -84,7 +87,11 @@ pub fn Search.run(edit self, request: Request, edit journeys: Journeys) {
     invariant @is_sound(request, journeys)
 
     @add_stops(request, edit journeys)
-    if not @swap_stop(request, edit journeys) { return }
+    if @make_best(candidates.drops(@layout), proof_only(:drop), request, edit journeys) { continue }
+
+    // Removing a stop can make any other site more useful, so each round needs a new list.
+    swaps = candidates.swaps(@layout, request, journeys)
+    if not @make_best(swaps, proof_only(:swap), request, edit journeys) { return }
   }
 }
 
@@ -111,29 +118,29 @@ fn Search.add_stops(edit self, request: Request, edit journeys: Journeys) {
 
     choice = choose(edit queue, proof_only(:addition), @layout, request, edit journeys) else return
     proof additions_stay_covered(choice, queue.items(), @layout, request, journeys)
-    prove choice.layout.stops == @layout.stops + [choice.move.added]
+    prove choice.layout.stops == @layout.stops + [choice.move.added else 0]
     @accept(choice, request, journeys)
   }
 }
 
-// Makes the best swap, if there's one that lowers the total without leaving more people beyond the
-// target. Returns whether there was.
-fn Search.swap_stop(edit self, request: Request, edit journeys: Journeys) -> Bool {
+// Makes the best of some moves, if any helps, and returns whether it did.
+fn Search.make_best(
+  edit self,
+  take moves: List<Candidate>,
+  kind: ProofOnly<Kind>,
+  request: Request,
+  edit journeys: Journeys,
+) -> Bool {
   proved require @is_sound(request, journeys)
-    and none_helps(:addition, request, journeys, @layout.stops)
+    and covers(moves, kind, @layout.stops, request, journeys)
   claim journeys.refines(old journeys)
   claim if succeeds { journeys.records_answers(old journeys) }
   claim if fails wrong { journeys.confirms(wrong) }
   claim before Travel.exact_time(from, to) { (old journeys).may_ask(from, to) }
   claim if succeeds { @is_sound(request, journeys) }
-  claim if succeeds { result or @is_finished(request, journeys) }
 
-  // Removing a stop can make any other site more useful, so each round needs a new queue.
-  var queue = Heap.of(candidates.swaps(@layout, request, journeys), ranks_before)
-  spec earlier = journeys
-  best = choose(edit queue, proof_only(:swap), @layout, request, edit journeys)
-  proof still_none_helps(:addition, @layout, request, earlier, journeys)
-  choice = best else return false
+  var queue = Heap.of(moves, ranks_before)
+  choice = choose(edit queue, kind, @layout, request, edit journeys) else return false
   @accept(choice, request, journeys)
   true
 }
@@ -157,7 +164,7 @@ spec fn Choice.can_follow(self, layout: Layout, request: Request, journeys: Jour
     and @layout.is_settled(request)
     and is_allowed(request, layout.stops, @move)
     and @layout.stops == moved(layout.stops, @move)
-    and improves(@layout.score, layout.score)
+    and (kind_of(@move) is :drop or improves(@layout.score, layout.score))
 }
 
 spec fn is_best_of_kind(move: Move, request: Request, journeys: Journeys, stops: [Size]) -> Bool {

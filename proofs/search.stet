@@ -65,7 +65,7 @@ proof fn additions_cover(
       is_covered(move, candidates, layout.stops, request, journeys)
     }
   } by {
-    prove move == adding(move.added)
+    prove move == adding(move.added else 0)
   }
 }
 
@@ -98,7 +98,8 @@ proof fn others_stay_covered(
 // With this saving, the move would rank before every rival.
 spec fn leads(move: Move, saved: Int, rivals: [Candidate]) -> Bool {
   every rival in rivals {
-    wins_tie = (move.added, move.removed else 0) <= (rival.move.added, rival.move.removed else 0)
+    wins_tie = (move.added else 0, move.removed else 0)
+      <= (rival.move.added else 0, rival.move.removed else 0)
     saved > rival.saving or (saved == rival.saving and wins_tie)
   }
 }
@@ -139,7 +140,7 @@ proof fn additions_stay_covered(
       is_covered(move, rest, choice.layout.stops, request, journeys)
     }
   } by {
-    returns_diminish(move.added, choice.move.added, request, journeys, layout.stops)
+    returns_diminish(move.added else 0, choice.move.added else 0, request, journeys, layout.stops)
   }
 }
 

@@ -25,9 +25,11 @@ fn run() -> Result<(), Box<dyn Error>> {
 
     let mut out = std::io::stdout().lock();
     for step in &plan.steps {
-        let action = match step.change.removed {
-            Some(removed) => format!("swap {removed} for {}", step.change.added),
-            None => format!("add {}", step.change.added),
+        let action = match (step.change.added, step.change.removed) {
+            (Some(added), None) => format!("add {added}"),
+            (None, Some(removed)) => format!("drop {removed}"),
+            (Some(added), Some(removed)) => format!("swap {removed} for {added}"),
+            (None, None) => unreachable!("every step adds or removes a stop"),
         };
         let (hours, beyond) = (step.score.total_seconds / 3600, step.score.beyond_target);
         writeln!(out, "{action}: {hours} hours of travel, {beyond} people beyond the target")?;

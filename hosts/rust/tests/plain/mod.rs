@@ -12,7 +12,7 @@ pub fn steps(region: &Region, request: &Request) -> Vec<Step> {
 
     while stops.len() < request.max_stops {
         let Some(step) = table.best_step(&stops, &[None]) else { break };
-        stops.push(step.change.added);
+        stops.extend(step.change.added);
         steps.push(step);
     }
     loop {
@@ -20,7 +20,7 @@ pub fn steps(region: &Region, request: &Request) -> Vec<Step> {
         let removals: Vec<_> = optional.map(|&stop| Some(stop)).collect();
         let Some(step) = table.best_step(&stops, &removals) else { return steps };
         stops.retain(|&stop| Some(stop) != step.change.removed);
-        stops.push(step.change.added);
+        stops.extend(step.change.added);
         steps.push(step);
     }
 }
@@ -50,7 +50,7 @@ impl<'a> Table<'a> {
             let kept = self.times(stops, removed);
             for (added, row) in self.by_site.iter().enumerate() {
                 let score = self.score(kept.iter().zip(row).map(|(&a, &b)| a.min(b)));
-                steps.push(Step { change: Move { added, removed }, score });
+                steps.push(Step { change: Move { added: Some(added), removed }, score });
             }
         }
         steps
