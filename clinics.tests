@@ -211,3 +211,10 @@ test "a bound that's too high stops the search"
     exact: 20,
   }
 }
+
+test "a bound that's too high is caught when it's only asked about to see who's out of reach"
+    with Travel = Timetable { routes: [[route(21, 20)]] } {
+  request = request_for([1], [:candidate], 0)
+  expect plan(request) succeeds
+  expect plan(Request { ..request, goal: 0 }) fails BoundTooHigh { village: 0, site: 0, .. }
+}

@@ -328,3 +328,40 @@ fn Journeys.likely_nearest(self, village: Size, stops: [Size]) -> Size? {
 
   nearest
 }
+
+// Some site is known to be within the limit, or else none can be.
+pub spec fn Journeys.settles_reach(self, village: Int, limit: Seconds, is_within: Bool) -> Bool {
+  if is_within {
+    any site in 0..@by_site.size {
+      @known(village, site).is_exact and @known(village, site).seconds <= limit
+    }
+  } else {
+    every site in 0..@by_site.size { @known(village, site).seconds > limit }
+  }
+}
+
+// Returns whether any site at all is within the limit. It asks for no exact time once one is known
+// to be, and starts with the sites that look nearest.
+pub fn Journeys.has_site_within(edit self, village: Size, limit: Seconds) -> Bool {
+  claim @refines(old self)
+  claim if succeeds { @records_answers(old self) }
+  claim if fails wrong { @confirms(wrong) }
+  claim before Travel.exact_time(from, to) { (old self).may_ask(from, to) }
+  claim if succeeds { @settles_reach(village, limit, result) }
+
+  var doubtful = List<Size>()
+  for site in 0..@by_site.size {
+    time = @get(village, site)
+    if time.seconds > limit { continue }
+    if time.is_exact { return true }
+    doubtful.push(site)
+  }
+
+  doubtful.sort_by(site => @get(village, site).seconds)
+  for site in doubtful {
+    @make_exact(village, site)
+    if @get(village, site).seconds <= limit { return true }
+  }
+
+  false
+}

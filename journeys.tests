@@ -43,3 +43,11 @@ test "a bound that's above the exact time is refused" with Travel = one_village(
   var journeys = Journeys.new(1, 1, 100)
   expect journeys.assign(0, [0]) fails BoundTooHigh { village: 0, site: 0, bound: 21, exact: 20 }
 }
+
+test "sites are asked about from the one that looks nearest, until one is within the limit"
+    with Travel = one_village([route(25, 25), route(20, 30), route(5, 31), route(31, 31)]) {
+  var journeys = Journeys.new(1, 4, 100)
+  expect journeys.has_site_within(0, 30) and journeys.has_site_within(0, 30)
+  expect Travel.exact_time.calls.map(call => call.args.site) == [2, 1]
+  expect not journeys.has_site_within(0, 24) and Travel.exact_time.calls.size == 2
+}

@@ -6,6 +6,7 @@ import ./clinics
 import ./helpers { Route, Timetable }
 import ./journeys { Assignment, Travel }
 import ./layout { Move }
+import ./outcome { Outcome, Verdict }
 import ./report { Plan, Stop }
 import ./request { Request, Score, Site }
 import ./search { Step }
@@ -93,6 +94,23 @@ fn Region.residents_at(self, site: Size?, stops: [Size]) -> Int {
     .sum(village => Int(@request.residents[village]))
 }
 
+fn Region.outcome_for(self, goal: u64, stops: [Size]) -> Outcome {
+  every_site = numbers_below(@request.sites.size)
+  verdict: Verdict = if u64(@score(stops).beyond_target) <= goal {
+    :met
+  } else if u64(@score(every_site).beyond_target) > goal {
+    :out_of_reach
+  } else {
+    :budget_spent
+  }
+
+  villages = numbers_below(@request.residents.size)
+  Outcome {
+    verdict,
+    villages_out_of_reach: villages.filter(village => @is_beyond(village, every_site)),
+  }
+}
+
 fn Region.plain_plan(self) -> Plan {
   var stops = numbers_below(@request.sites.size).filter(site => @request.sites[site] is :required)
   var steps = List<Step>()
@@ -121,6 +139,7 @@ fn Region.plain_plan(self) -> Plan {
     villages_beyond_target: villages.filter(village => @is_beyond(village, stops)),
     score: @score(stops),
     steps,
+    outcome: @request.goal.map(goal => @outcome_for(goal, stops)),
   }
 }
 

@@ -1,6 +1,7 @@
 // Works out what a set of stops means for each village.
 
 import ./journeys { Assignment, Journeys, Seconds, Travel, was_timed }
+import ./outcome { Outcome }
 import ./request { Request, Score }
 import ./search { Step }
 
@@ -18,6 +19,8 @@ pub data Plan {
   score: Score,
   // How the stops were chosen, starting from the required ones.
   steps: List<Step>,
+  // How the plan stands to the request's goal, or none if it had no goal.
+  outcome: Outcome?,
 }
 
 pub spec fn Plan.sites(self) -> List<Size> { @stops.map(stop => stop.site) }
@@ -105,13 +108,23 @@ pub fn report(request: Request, edit journeys: Journeys, sites: [Size], steps: [
 
   (stops, unserved_residents) = count_residents(request, sites, nearest)
   times = nearest.map(assignment => assignment?.seconds else request.cutoff)
+  score = request.score(times)
+
+  // This comes last, since the times that were needed anyway show that most villages are in reach.
+  outcome = if request.goal is none {
+    none
+  } else {
+    Outcome.find(request, score.beyond_target, edit journeys)
+  }
+
   Plan {
     stops,
     nearest,
     unserved_residents,
     villages_beyond_target: villages_beyond_target(request, times),
-    score: request.score(times),
+    score,
     steps,
+    outcome,
   }
 }
 
