@@ -1,6 +1,7 @@
 //! Plans the stops for a made-up region, and prints the plan.
 use planner::Region;
 use std::{error::Error, io::Write, process::ExitCode};
+use stet_clinics::{Request, Verdict};
 
 fn main() -> ExitCode {
     match run() {
@@ -15,12 +16,14 @@ fn main() -> ExitCode {
 fn run() -> Result<(), Box<dyn Error>> {
     let numbers: Option<Vec<usize>> =
         std::env::args_os().skip(1).map(|arg| arg.to_str()?.parse().ok()).collect();
-    let Some(&[village_count, max_stops]) = numbers.as_deref() else {
-        return Err("usage: planner VILLAGES STOPS".into());
+    let (village_count, max_stops, goal) = match numbers.as_deref() {
+        Some(&[villages, stops]) => (villages, stops, None),
+        Some(&[villages, stops, goal]) => (villages, stops, Some(goal.try_into()?)),
+        _ => return Err("usage: planner VILLAGES STOPS [GOAL]".into()),
     };
 
     let region = Region::generate(village_count, 1);
-    let request = region.request(max_stops);
+    let request = Request { goal, ..region.request(max_stops) };
     let plan = stet_clinics::plan(&request, &region)?;
 
     let mut out = std::io::stdout().lock();
@@ -39,6 +42,15 @@ fn run() -> Result<(), Box<dyn Error>> {
     }
     writeln!(out, "unserved: {} people", plan.unserved_residents)?;
     writeln!(out, "villages beyond the target: {:?}", plan.villages_beyond_target)?;
+    if let Some(outcome) = &plan.outcome {
+        let verdict = match outcome.verdict {
+            Verdict::Met => "met",
+            Verdict::OutOfReach => "out of reach",
+            Verdict::BudgetSpent => "budget spent",
+        };
+        writeln!(out, "villages out of reach: {:?}", outcome.villages_out_of_reach)?;
+        writeln!(out, "verdict: {verdict}")?;
+    }
     writeln!(
         out,
         "exact times: {} of {}",

@@ -1,7 +1,7 @@
 //! Checks what crosses between Rust and the library: data, failures and the caller's own errors.
 use planner::Region;
 use stet_clinics::stet::{BoxError, Error};
-use stet_clinics::{plan, Assignment, BadRequest, PlanFailure, Request, Site, Travel};
+use stet_clinics::{plan, Assignment, BadRequest, PlanFailure, Request, Site, Travel, Verdict};
 
 /// Gives the same answers for every journey.
 struct Uniform {
@@ -95,6 +95,17 @@ fn a_budget_may_be_far_above_the_number_of_sites_but_not_usize_max() {
     let with_budget = |max_stops| plan(&Request { max_stops, ..request() }, &travel);
     assert_eq!(with_budget(1 << 56).unwrap(), with_budget(1).unwrap());
     assert!(with_budget(usize::MAX).unwrap_err().to_string().contains("request.max_stops"));
+}
+
+#[test]
+fn a_goal_may_be_any_count() {
+    let travel = Uniform { bound: 0, exact: Ok(Some(2000)) };
+    let verdict = |goal| {
+        let found = plan(&Request { goal: Some(goal), ..request() }, &travel).unwrap();
+        found.outcome.unwrap().verdict
+    };
+    assert_eq!([0, 119].map(verdict), [Verdict::OutOfReach, Verdict::OutOfReach]);
+    assert_eq!([120, u64::MAX].map(verdict), [Verdict::Met, Verdict::Met]);
 }
 
 #[test]

@@ -3,13 +3,18 @@ mod plain;
 
 use planner::Region;
 use std::{ffi::OsStr, fs::File, os::unix::ffi::OsStrExt, process::Command};
-use stet_clinics::{plan, stet::BoxError, Assignment, Plan, Request, Site, Travel};
+use stet_clinics::{
+    plan, stet::BoxError, Assignment, Outcome, Plan, Request, Site, Travel, Verdict,
+};
 
 fn check(region: &Region, request: &Request, found: &Plan) {
     let stops: Vec<usize> = found.stops.iter().map(|stop| stop.site).collect();
     let required = request.sites.iter().position(|site| *site == Site::Required).unwrap();
     assert!(stops.contains(&required));
-    assert_eq!(stops.len(), request.max_stops);
+    match found.outcome.as_ref().map(|outcome| &outcome.verdict) {
+        None | Some(Verdict::BudgetSpent) => assert_eq!(stops.len(), request.max_stops),
+        Some(Verdict::Met | Verdict::OutOfReach) => assert!(stops.len() <= request.max_stops),
+    }
 
     let mut beyond = Vec::new();
     for village in 0..request.residents.len() {
@@ -33,7 +38,7 @@ fn check(region: &Region, request: &Request, found: &Plan) {
 
     assert_eq!(found.steps, plain::steps(region, request));
     assert_eq!(found.steps.last().unwrap().score, found.score);
-    for pair in found.steps.windows(2) {
+    for pair in found.steps.windows(2).filter(|pair| pair[1].change.added.is_some()) {
         assert!(pair[1].score.total_seconds < pair[0].score.total_seconds);
         assert!(pair[1].score.beyond_target <= pair[0].score.beyond_target);
     }
@@ -84,6 +89,74 @@ fn the_largest_region_needs_few_exact_times() {
     assert!(region.exact_times_asked() < 2248 * 2248 * 75 / 1000);
 }
 
+fn count_drops(found: &Plan) -> usize {
+    found.steps.iter().filter(|step| step.change.added.is_none()).count()
+}
+
+/// Asks how many stops would bring some share of the people within the target.
+fn request_to_reach(percent: u64, region: &Region) -> Request {
+    let request = region.request(0);
+    let everyone: u64 = request.residents.iter().map(|&count| u64::from(count)).sum();
+    let goal = Some(everyone * (100 - percent) / 100);
+    Request { goal, max_stops: request.sites.len(), ..request }
+}
+
+#[test]
+fn a_goal_is_priced_in_one_call() {
+    let mut drop_count = 0;
+    for seed in 0..5 {
+        let region = Region::generate(370, seed);
+        let request = request_to_reach(99, &region);
+        let found = plan(&request, &region).unwrap();
+        check(&region, &request, &found);
+        let met = Outcome { verdict: Verdict::Met, villages_out_of_reach: vec![] };
+        assert_eq!(found.outcome, Some(met));
+        drop_count += count_drops(&found);
+    }
+    assert!(drop_count > 0);
+}
+
+#[test]
+fn the_largest_region_gets_the_plain_plan_for_a_goal() {
+    let region = Region::generate(2248, 1);
+    let request = request_to_reach(95, &region);
+    let found = plan(&request, &region).unwrap();
+    check(&region, &request, &found);
+    assert!(count_drops(&found) > 0);
+}
+
+#[test]
+fn villages_far_from_every_site_are_out_of_reach() {
+    let region = Region::generate(150, 1);
+    let mut request = request_to_reach(100, &region);
+    request.sites.truncate(60);
+    request.sites[0] = Site::Required;
+    let found = plan(&request, &region).unwrap();
+    check(&region, &request, &found);
+
+    let is_in_reach = |village| {
+        region.journeys_from(village).any(|(site, seconds)| site < 60 && seconds <= request.target)
+    };
+    let villages_out_of_reach = (0..150).filter(|&village| !is_in_reach(village)).collect();
+    assert_eq!(
+        found.outcome,
+        Some(Outcome { verdict: Verdict::OutOfReach, villages_out_of_reach })
+    );
+}
+
+#[test]
+fn the_command_shows_the_drops_and_the_verdict_for_a_goal() {
+    let run = |args: &[&str]| {
+        let output = Command::new(env!("CARGO_BIN_EXE_planner")).args(args).output().unwrap();
+        String::from_utf8(output.stdout).unwrap()
+    };
+    let met = run(&["300", "300", "0"]);
+    assert!(met.contains("\ndrop "));
+    assert!(met.contains("\nvillages out of reach: []\nverdict: met\n"));
+    assert!(run(&["300", "2", "0"]).contains("\nverdict: budget spent\n"));
+    assert!(!run(&["300", "2"]).contains("verdict"));
+}
+
 #[test]
 fn the_command_prints_a_plan_or_says_why_not() {
     let run =
@@ -110,5 +183,5 @@ fn the_command_gives_its_usage_for_an_argument_that_is_not_text() {
     let mut command = Command::new(env!("CARGO_BIN_EXE_planner"));
     let refused = command.arg(OsStr::from_bytes(b"\xff")).arg("4").output().unwrap();
     assert_eq!(refused.status.code(), Some(1));
-    assert_eq!(refused.stderr, b"usage: planner VILLAGES STOPS\n");
+    assert_eq!(refused.stderr, b"usage: planner VILLAGES STOPS [GOAL]\n");
 }

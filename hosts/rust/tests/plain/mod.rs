@@ -3,14 +3,15 @@
 use planner::Region;
 use stet_clinics::{Move, Request, Score, Site, Step};
 
-/// Makes the best addition until the budget is spent, and then the best swap until none helps.
+/// With no goal, it makes the best addition until the budget is spent, and then the best swap until
+/// none helps. With one, each step is an addition if it can be, else a drop, and else a swap.
 pub fn steps(region: &Region, request: &Request) -> Vec<Step> {
     let table = Table::new(region, request);
     let mut stops: Vec<usize> =
         (0..request.sites.len()).filter(|&site| request.sites[site] == Site::Required).collect();
     let mut steps = Vec::new();
 
-    while stops.len() < request.max_stops {
+    while request.goal.is_none() && stops.len() < request.max_stops {
         let Some(step) = table.best_step(&stops, &[None]) else { break };
         stops.extend(step.change.added);
         steps.push(step);
@@ -18,7 +19,12 @@ pub fn steps(region: &Region, request: &Request) -> Vec<Step> {
     loop {
         let optional = stops.iter().filter(|&&stop| request.sites[stop] != Site::Required);
         let removals: Vec<_> = optional.map(|&stop| Some(stop)).collect();
-        let Some(step) = table.best_step(&stops, &removals) else { return steps };
+        let for_goal = request.goal.and_then(|goal| {
+            table.best_addition(goal, &stops).or_else(|| table.best_drop(goal, &stops, &removals))
+        });
+        let Some(step) = for_goal.or_else(|| table.best_step(&stops, &removals)) else {
+            return steps;
+        };
         stops.retain(|&stop| Some(stop) != step.change.removed);
         stops.extend(step.change.added);
         steps.push(step);
@@ -36,15 +42,49 @@ impl<'a> Table<'a> {
         let mut by_site = vec![vec![request.cutoff; request.residents.len()]; request.sites.len()];
         for village in 0..request.residents.len() {
             for (site, seconds) in region.journeys_from(village) {
-                by_site[site][village] = seconds.min(request.cutoff);
+                if let Some(row) = by_site.get_mut(site) {
+                    row[village] = seconds.min(request.cutoff);
+                }
             }
         }
         Table { request, by_site }
     }
 
-    /// Tries every site with each of the removals.
+    fn best_addition(&self, goal: u64, stops: &[usize]) -> Option<Step> {
+        let now = self.score(self.times(stops, None).into_iter());
+        if now.beyond_target as u64 <= goal || stops.len() >= self.request.max_stops {
+            return None;
+        }
+        self.every_step(stops, &[None])
+            .into_iter()
+            .filter(|step| step.score.beyond_target < now.beyond_target)
+            .min_by_key(|step| (step.score.beyond_target, step.score.total_seconds))
+    }
+
+    fn best_drop(&self, goal: u64, stops: &[usize], removals: &[Option<usize>]) -> Option<Step> {
+        let now = self.score(self.times(stops, None).into_iter());
+        removals
+            .iter()
+            .map(|&removed| Step {
+                change: Move { added: None, removed },
+                score: self.score(self.times(stops, removed).into_iter()),
+            })
+            .filter(|step| step.score.beyond_target as u64 <= goal.max(now.beyond_target as u64))
+            .min_by_key(|step| (step.score.total_seconds, step.change.removed))
+    }
+
+    /// Returns the step that saves the most time without leaving more people beyond the target.
     fn best_step(&self, stops: &[usize], removals: &[Option<usize>]) -> Option<Step> {
         let now = self.score(self.times(stops, None).into_iter());
+        self.every_step(stops, removals)
+            .into_iter()
+            .filter(|step| step.score.total_seconds < now.total_seconds)
+            .filter(|step| step.score.beyond_target <= now.beyond_target)
+            .min_by_key(|step| (step.score.total_seconds, step.change.added, step.change.removed))
+    }
+
+    /// Tries every site with each of the removals.
+    fn every_step(&self, stops: &[usize], removals: &[Option<usize>]) -> Vec<Step> {
         let mut steps = Vec::new();
         for &removed in removals {
             let kept = self.times(stops, removed);
@@ -54,10 +94,6 @@ impl<'a> Table<'a> {
             }
         }
         steps
-            .into_iter()
-            .filter(|step| step.score.total_seconds < now.total_seconds)
-            .filter(|step| step.score.beyond_target <= now.beyond_target)
-            .min_by_key(|step| (step.score.total_seconds, step.change.added, step.change.removed))
     }
 
     /// Returns each village's time to the nearest stop, other than the one that's removed.
