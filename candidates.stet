@@ -5,7 +5,7 @@ part proofs/candidates
 import ./journeys { Journeys, Seconds }
 import ./layout { Layout, Move }
 import ./request { Request, Score, person_seconds }
-import ./rules { Kind, helps, kind_of, moved, reached, saving, time_to, total }
+import ./rules { Kind, beyond, helps, kind_of, moved, reached, saving, time_to, total }
 
 // A move, and the most that it could do. `saving` is what it takes off the total, so a drop's is
 // never above 0. `reached` is how many people an addition for a goal brings within the target, and
@@ -89,7 +89,7 @@ pub fn drops(layout: Layout) -> List<Candidate> {
   })
 }
 
-// Lists the swaps that may lower the total, without asking for any exact time.
+// Lists the swaps that may help, without asking for any exact time.
 pub fn swaps(layout: Layout, request: Request, journeys: Journeys) -> List<Candidate> {
   claim covers(result, :swap, layout.stops, request, journeys)
 
@@ -105,7 +105,17 @@ pub fn swaps(layout: Layout, request: Request, journeys: Journeys) -> List<Candi
       }
     }
 
-    savings = swap_savings(site, options, layout, request, journeys)
+    savings = swap_savings(site, :seconds, options, layout, request, journeys)
+    if savings.all(saved => saved <= 0) { continue }
+
+    // With a goal, most swaps that save time leave more people beyond the target, and it would be
+    // slow to find that out by rechecking each.
+    fewer_beyond = if request.goal is none {
+      none
+    } else {
+      swap_savings(site, :people_beyond, options, layout, request, journeys)
+    }
+
     for at, stop in layout.stops {
       invariant every candidate in found { kind_of(candidate.move) is :swap }
       invariant every done in layout.stops[..at] {
@@ -113,6 +123,7 @@ pub fn swaps(layout: Layout, request: Request, journeys: Journeys) -> List<Candi
       }
 
       move = Move { added: site, removed: stop }
+      if fewer_beyond is some(counts) and counts[at] < 0 { continue }
       if savings[at] > 0 and layout.allows(move, request) {
         found.push(Candidate { move, reached: 0, saving: savings[at] })
       }
@@ -122,12 +133,24 @@ pub fn swaps(layout: Layout, request: Request, journeys: Journeys) -> List<Candi
   found
 }
 
-// Returns the most that a site could save in place of each stop.
+// One of the two parts of a score.
+type Measure = seconds | people_beyond
+
+// Returns what one resident's journey adds to this part of the score.
+fn Measure.of(self, seconds: Seconds, target: Seconds) -> u32 {
+  match self {
+    :seconds => seconds
+    :people_beyond => if seconds > target { 1 } else { 0 }
+  }
+}
+
+// Returns the most that a site could take off one part of the score, in place of each stop.
 //
 // A swap saves what its new site gains, less what's lost by the villages that used the old stop.
 // Each village uses only one stop, so a single pass finds a site's loss against every stop.
 fn swap_savings(
   site: Size,
+  measure: Measure,
   options: [TwoNearest],
   layout: Layout,
   request: Request,
@@ -137,14 +160,15 @@ fn swap_savings(
     and every village, option in options { option.is_right(village, layout.stops, journeys) }
   claim result.size == layout.stops.size
   claim every at, stop in layout.stops {
-    result[at] >= saving(request, journeys, layout.stops, Move { added: site, removed: stop })
+    result[at]
+      >= saving_in(measure, request, journeys, layout.stops, Move { added: site, removed: stop })
   }
 
   row = journeys.by_site[site]
   var gain: i128 = 0, losses = List.filled(layout.stops.size, i128(0))
   for village, option in options {
     invariant losses.size == layout.stops.size and every at, stop in layout.stops {
-      gain - losses[at] >= saving_among(village, request, journeys, layout.stops, Move {
+      gain - losses[at] >= saving_among(village, measure, request, journeys, layout.stops, Move {
         added: site,
         removed: stop,
       })
@@ -152,30 +176,33 @@ fn swap_savings(
 
     residents = request.residents[village]
     seconds = row[village].seconds
+    now = measure.of(option.first, request.target)
     if seconds < option.first {
-      gain += person_seconds(residents, option.first - seconds)
+      gain += person_seconds(residents, now - measure.of(seconds, request.target))
     } else {
-      losses[option.at] += person_seconds(residents, min(seconds, option.second) - option.first)
+      next = measure.of(min(seconds, option.second), request.target)
+      losses[option.at] += person_seconds(residents, next - now)
     }
 
     prove every at, stop in layout.stops {
-      gain - losses[at] >= saving_among(village + 1, request, journeys, layout.stops, Move {
-        added: site,
-        removed: stop,
-      })
+      gain - losses[at]
+        >= saving_among(village + 1, measure, request, journeys, layout.stops, Move {
+          added: site,
+          removed: stop,
+        })
     } by {
-      one_village_swaps(village, option, site, at, layout.stops, request, journeys)
+      one_village_swaps(village, measure, option, site, at, layout.stops, request, journeys)
     }
   }
 
   prove every stop in layout.stops {
-    saving(request, journeys, layout.stops, Move { added: site, removed: stop })
-      == saving_among(options.size, request, journeys, layout.stops, Move {
+    saving_in(measure, request, journeys, layout.stops, Move { added: site, removed: stop })
+      == saving_among(options.size, measure, request, journeys, layout.stops, Move {
         added: site,
         removed: stop,
       })
   } by {
-    saving_adds_up(request, journeys, layout.stops, Move { added: site, removed: stop })
+    saving_adds_up(measure, request, journeys, layout.stops, Move { added: site, removed: stop })
   }
 
   losses.map(loss => gain - loss)

@@ -33,6 +33,7 @@ impl Plateau {
         let mut copy = self.clone();
         copy.villages = self.villages.repeat(villages);
         copy.request.residents = self.request.residents.repeat(villages);
+        copy.request.goal = self.request.goal.map(|goal| goal * villages as u64);
         copy.sites = self.sites.repeat(sites);
         copy.request.sites.resize(copy.sites.len(), Site::Candidate);
         copy
@@ -90,6 +91,26 @@ fn the_work_grows_in_step_with_the_villages_and_with_the_sites() {
             for (what, villages, sites) in [("villages", 16, 1), ("sites", 1, 16)] {
                 if !grows_in_step(&small, &small.repeated(villages, sites)) {
                     too_slow.push(format!("{what}, for {max_stops} stops at {tightness}"));
+                }
+            }
+        }
+    }
+    assert!(too_slow.is_empty(), "the work outgrew the {too_slow:#?}");
+}
+
+#[test]
+fn the_work_for_a_goal_grows_in_step_too() {
+    let mut rng = Rng(3);
+    let mut too_slow = Vec::new();
+    for tightness in [0.0, 0.5, 0.9, 1.0] {
+        for (minutes, goal, max_stops) in [(15, 0, 0), (45, 0, 4), (90, 5000, 20), (150, 0, 20)] {
+            let mut small = Plateau::generate(600, 20, tightness, &mut rng);
+            small.request.target = minutes * 60;
+            small.request.goal = Some(goal);
+            small.request.max_stops = max_stops;
+            for (what, villages, sites) in [("villages", 16, 1), ("sites", 1, 16)] {
+                if !grows_in_step(&small, &small.repeated(villages, sites)) {
+                    too_slow.push(format!("{what}, for {minutes} minutes at {tightness}"));
                 }
             }
         }
