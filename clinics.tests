@@ -218,3 +218,18 @@ test "a bound that's too high is caught when it's only asked about to see who's 
   expect plan(request) succeeds
   expect plan(Request { ..request, goal: 0 }) fails BoundTooHigh { village: 0, site: 0, .. }
 }
+
+// Site 0 would save the town the most time, but only leads while it may reach the larger hamlet.
+test "with a goal, a site is first asked about the people that it may bring within the target"
+    with Travel = Timetable {
+      routes: [
+        [route(50, 50), route(100, none)],
+        [route(20, 31), route(100, none)],
+        [route(100, none), route(10, 10)],
+      ],
+    } {
+  request = Request { ..request_for([1000, 2, 1], [:candidate, :candidate], 1), goal: 0 }
+  expect plan(request).steps[0].change.added == 1
+  expect Travel.exact_time.calls[0].args.village == 1
+  expect Travel.exact_time(village: 0) never called
+}

@@ -139,6 +139,22 @@ pub fn Layout.doubtful_villages(self, request: Request) -> List<Size> {
   villages
 }
 
+// Does the same for a layout that a move has led to. With a goal, a move stands or falls by who it
+// brings within the target, so those villages come first.
+pub fn Layout.doubtful_since(self, earlier: Layout, request: Request) -> List<Size> {
+  proved require @times.size == request.residents.size
+  claim if result.is_empty() { @is_settled(request) }
+
+  var villages = @doubtful_villages(request)
+  if request.goal is none { return villages }
+  villages.sort_by(village => {
+    is_brought_within = @times[village].seconds <= request.target < earlier.times[village].seconds
+    if is_brought_within { 0 } else { 1 }
+  })
+
+  villages
+}
+
 // Guesses how much a village's exact time will add to the total. A bound's error tends to grow with
 // the journey, but can't take it past the cutoff.
 fn likely_rise(village: Size, bound: Seconds, request: Request) -> i128 {

@@ -240,7 +240,7 @@ fn choose(
     ) {
       trial = layout.after(move, request, journeys)
       leads = is_leader(move, trial.score, next, layout, request)
-      doubtful = if leads { trial.doubtful_villages(request) } else { [] }
+      doubtful = if leads { trial.doubtful_since(layout, request) } else { [] }
       if leads and doubtful.is_empty() {
         choice = Choice { move, layout: trial }
         proof leader_is_best(choice, queue.items(), layout, request, journeys)

@@ -123,6 +123,7 @@ fn the_largest_region_gets_the_plain_plan_for_a_goal() {
     let found = plan(&request, &region).unwrap();
     check(&region, &request, &found);
     assert!(count_drops(&found) > 0);
+    assert!(region.exact_times_asked() < 2248 * 2248 * 15 / 1000);
 }
 
 #[test]
