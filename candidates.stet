@@ -82,6 +82,11 @@ pub fn additions(layout: Layout, request: Request) -> List<Candidate> {
 
 // Lists every stop, as if dropping it would cost no time. Its first recheck finds a real bound.
 pub fn drops(layout: Layout) -> List<Candidate> {
+  claim result.size == layout.stops.size and every at, candidate in result {
+    candidate
+      == Candidate { move: Move { added: none, removed: layout.stops[at] }, reached: 0, saving: 0 }
+  }
+
   layout.stops.map(stop => Candidate {
     move: Move { added: none, removed: stop },
     reached: 0,
@@ -106,11 +111,10 @@ pub fn swaps(layout: Layout, request: Request, journeys: Journeys) -> List<Candi
     }
 
     savings = swap_savings(site, :seconds, options, layout, request, journeys)
-    if savings.all(saved => saved <= 0) { continue }
 
     // With a goal, most swaps that save time leave more people beyond the target, and it would be
     // slow to find that out by rechecking each.
-    fewer_beyond = if request.goal is none {
+    fewer_beyond = if request.goal is none or savings.all(saved => saved <= 0) {
       none
     } else {
       swap_savings(site, :people_beyond, options, layout, request, journeys)
@@ -127,6 +131,14 @@ pub fn swaps(layout: Layout, request: Request, journeys: Journeys) -> List<Candi
       if savings[at] > 0 and layout.allows(move, request) {
         found.push(Candidate { move, reached: 0, saving: savings[at] })
       }
+    }
+
+    prove every move: Move {
+      if kind_of(move) is :swap and move.added == site {
+        is_covered(move, found, layout.stops, request, journeys)
+      }
+    } by {
+      prove move == Move { added: site, removed: move.removed else 0 }
     }
   }
 

@@ -351,6 +351,14 @@ pub fn Journeys.has_site_within(edit self, village: Size, limit: Seconds) -> Boo
 
   var doubtful = List<Size>()
   for site in 0..@by_site.size {
+    invariant every other in doubtful {
+      other < site and not @known(village, other).is_exact and doubtful.count_of(other) == 1
+    }
+
+    invariant every other in 0..site {
+      @known(village, other).seconds > limit or doubtful.has(other)
+    }
+
     time = @get(village, site)
     if time.seconds > limit { continue }
     if time.is_exact { return true }
@@ -358,7 +366,14 @@ pub fn Journeys.has_site_within(edit self, village: Size, limit: Seconds) -> Boo
   }
 
   doubtful.sort_by(site => @get(village, site).seconds)
-  for site in doubtful {
+  for at, site in doubtful {
+    invariant @refines(old self)
+      and @records_answers(old self)
+      and @by_site.size == (old self).by_site.size
+    invariant every other in 0..@by_site.size {
+      @known(village, other).seconds > limit or doubtful[at..].has(other)
+    }
+
     @make_exact(village, site)
     if @get(village, site).seconds <= limit { return true }
   }

@@ -106,6 +106,8 @@ pub fn report(request: Request, edit journeys: Journeys, sites: [Size], steps: [
   var nearest = List<Assignment?>()
   for village in 0..request.residents.size { nearest.push(journeys.assign(village, sites)) }
 
+  prove every village, assignment in nearest { journeys.is_nearest(village, sites, assignment) }
+  spec assigned = journeys
   (stops, unserved_residents) = count_residents(request, sites, nearest)
   times = nearest.map(assignment => assignment?.seconds else request.cutoff)
   score = request.score(times)
@@ -117,6 +119,8 @@ pub fn report(request: Request, edit journeys: Journeys, sites: [Size], steps: [
     Outcome.find(request, score.beyond_target, edit journeys)
   }
 
+  prove journeys.refines(assigned)
+  prove every village, assignment in nearest { journeys.is_nearest(village, sites, assignment) }
   Plan {
     stops,
     nearest,

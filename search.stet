@@ -7,13 +7,14 @@ import ./candidates { Candidate, covers, is_covered, ranks_before }
 import ./journeys { Journeys, Travel }
 import ./layout { Layout, Move }
 import ./proofs/scores {
-  adding, hopes_only_fall, layout_score, returns_diminish, settled_score, still_none_helps,
+  adding, addition_saves_time, hopes_only_fall, layout_score, returns_diminish, settled_score,
+  slower_is_worse, still_none_helps,
 }
-import ./prospects { Prospects }
+import ./prospects { Prospects, is_hopeful }
 import ./request { Request, Score }
 import ./rules {
-  Kind, are_allowed, follow_the_rules, helps, is_allowed, is_best, is_next_step, is_plain_search,
-  is_preferred, kind_of, moved, none_helps, stops_after, total,
+  Kind, are_allowed, beyond, reached, saving, follow_the_rules, helps, is_allowed, is_best,
+  is_next_step, is_plain_search, is_preferred, kind_of, moved, none_helps, stops_after, total,
 }
 
 // A move that was made, and the score after it.
@@ -83,11 +84,18 @@ pub fn Search.run(edit self, request: Request, edit journeys: Journeys) {
   claim if succeeds { @is_finished(request, journeys) }
 
   loop {
+    decreases (
+      work_left(@layout, request).0,
+      work_left(@layout, request).1,
+      work_left(@layout, request).2,
+    )
     invariant journeys.refines(old journeys) and journeys.records_answers(old journeys)
     invariant @is_sound(request, journeys)
 
     @add_stops(request, edit journeys)
-    if @make_best(candidates.drops(@layout), proof_only(:drop), request, edit journeys) { continue }
+    drops = candidates.drops(@layout)
+    proof drops_cover(drops, @layout, request, journeys)
+    if @make_best(drops, proof_only(:drop), request, edit journeys) { continue }
 
     // Removing a stop can make any other site more useful, so each round needs a new list.
     swaps = candidates.swaps(@layout, request, journeys)
@@ -104,6 +112,9 @@ fn Search.add_stops(edit self, request: Request, edit journeys: Journeys) {
   claim before Travel.exact_time(from, to) { (old journeys).may_ask(from, to) }
   claim if succeeds { @is_sound(request, journeys) }
   claim if succeeds { none_helps(:addition, request, journeys, @layout.stops) }
+  claim if succeeds {
+    work_left(@layout, request) <= work_left((old self).layout, request)
+  }
 
   // One queue serves every round. What a site would do only shrinks as other stops are added, so
   // its old figures are still upper bounds.
@@ -115,12 +126,15 @@ fn Search.add_stops(edit self, request: Request, edit journeys: Journeys) {
     invariant journeys.refines(old journeys) and journeys.records_answers(old journeys)
     invariant @is_sound(request, journeys)
       and is_ready(queue, :addition, @layout, request, journeys)
+    invariant work_left(@layout, request) <= work_left((old self).layout, request)
 
     choice = choose(edit queue, proof_only(:addition), @layout, request, edit journeys) else return
     proof additions_stay_covered(choice, queue.items(), @layout, request, journeys)
     prove choice.layout.stops == @layout.stops + [choice.move.added else 0]
     @accept(choice, request, journeys)
   }
+
+  proof layout_score(@layout, request, journeys)
 }
 
 // Makes the best of some moves, if any helps, and returns whether it did.
@@ -133,14 +147,27 @@ fn Search.make_best(
 ) -> Bool {
   proved require @is_sound(request, journeys)
     and covers(moves, kind, @layout.stops, request, journeys)
+  proved require kind != :addition and none_helps_before(kind, request, journeys, @layout.stops)
   claim journeys.refines(old journeys)
   claim if succeeds { journeys.records_answers(old journeys) }
   claim if fails wrong { journeys.confirms(wrong) }
   claim before Travel.exact_time(from, to) { (old journeys).may_ask(from, to) }
   claim if succeeds { @is_sound(request, journeys) }
+  claim if succeeds {
+    if result {
+      work_left(@layout, request) < work_left((old self).layout, request)
+    } else {
+      @layout == (old self).layout
+        and none_helps_before(kind, request, journeys, @layout.stops)
+        and none_helps(kind, request, journeys, @layout.stops)
+    }
+  }
 
   var queue = Heap.of(moves, ranks_before)
-  choice = choose(edit queue, kind, @layout, request, edit journeys) else return false
+  spec earlier = journeys
+  best = choose(edit queue, kind, @layout, request, edit journeys)
+  proof still_none_before(kind, @layout, request, earlier, journeys)
+  choice = best else return false
   @accept(choice, request, journeys)
   true
 }
@@ -149,7 +176,9 @@ fn Search.accept(edit self, take choice: Choice, request: Request, journeys: Jou
   proved require @is_sound(request, journeys) and choice.can_follow(@layout, request, journeys)
   proved require is_best(choice.move, request, journeys, @layout.stops)
   claim @is_sound(request, journeys) and @layout == choice.layout
+  claim work_left(@layout, request) < work_left((old self).layout, request)
 
+  proof step_makes_progress(choice, @layout, request, journeys)
   proof best_step_is_certain(self, choice, request, journeys)
   @steps.push(Step { change: choice.move, score: choice.layout.score })
   @layout = choice.layout
@@ -164,7 +193,6 @@ spec fn Choice.can_follow(self, layout: Layout, request: Request, journeys: Jour
     and @layout.is_settled(request)
     and is_allowed(request, layout.stops, @move)
     and @layout.stops == moved(layout.stops, @move)
-    and (kind_of(@move) is :drop or improves(@layout.score, layout.score))
 }
 
 spec fn is_best_of_kind(move: Move, request: Request, journeys: Journeys, stops: [Size]) -> Bool {
@@ -195,6 +223,7 @@ fn choose(
 ) -> Choice? {
   proved require request.permits(layout.stops) and layout.is_sound(request, journeys)
   proved require layout.is_settled(request) and is_ready(queue, kind, layout, request, journeys)
+  proved require kind != :addition or not request.is_goal_met(layout.score.beyond_target)
   claim journeys.refines(old journeys)
   claim if succeeds { journeys.records_answers(old journeys) }
   claim if fails wrong { journeys.confirms(wrong) }
@@ -214,8 +243,8 @@ fn choose(
 
   var prospects = Prospects.new()
   loop {
-    // A pass that asks for nothing drops its candidate, or puts it back with a lower saving.
-    decreases (journeys.bounds_left(), queue.items().sum(queued => max(queued.saving, 0)))
+    // A pass that asks for nothing drops its candidate, or puts it back with a lower rank.
+    decreases (journeys.bounds_left(), queue.items().sum(queued => height(queued)))
     invariant journeys.refines(old journeys) and journeys.records_answers(old journeys)
     invariant layout.is_sound(request, journeys)
       and is_ready(queue, kind, layout, request, journeys)
@@ -232,6 +261,7 @@ fn choose(
     proof others_stay_covered(candidate, waiting, queue.items(), layout, request, earlier, journeys)
 
     next = copy queue.peek()
+    prove if next is some(rival) { not ranks_before(rival, candidate) }
     if prospects.needs_recheck(
       move,
       score => is_leader(move, score, next, layout, request),
@@ -243,6 +273,8 @@ fn choose(
       doubtful = if leads { trial.doubtful_since(layout, request) } else { [] }
       if leads and doubtful.is_empty() {
         choice = Choice { move, layout: trial }
+        proof layout_score(layout, request, journeys)
+        proof layout_score(choice.layout, request, journeys)
         proof leader_is_best(choice, queue.items(), layout, request, journeys)
         return choice
       }
@@ -257,7 +289,13 @@ fn choose(
 
     proof others_stay_covered(candidate, waiting, queue.items(), layout, request, earlier, journeys)
     proof layout_score(layout, request, journeys)
+    proof hopeful_score_covers(move, prospects.score(move), layout, request, journeys)
     rechecked = Candidate.of(move, layout.score, prospects.score(move), request) else continue
+    prove journeys.bounds_left() < earlier.bounds_left()
+        or (journeys == earlier and height(rechecked) < height(candidate)) by {
+      height_follows_rank(rechecked, candidate)
+    }
+
     queue.push(rechecked, ranks_before)
     proof others_stay_covered(candidate, waiting, queue.items(), layout, request, earlier, journeys)
     prove is_covered(move, queue.items(), layout.stops, request, journeys)

@@ -4,7 +4,7 @@ import ../journeys { Journeys, Seconds }
 import ../layout { Layout, Move }
 import ../request { Request }
 import ../rules {
-  Kind, beyond, has_score, helps, kind_of, moved, none_helps, saving, time_to, total,
+  Kind, beyond, has_score, helps, kind_of, moved, none_helps, reached, saving, time_to, total,
 }
 
 // A layout's score is never worse than the table's, and is the same once the layout is settled.
@@ -31,7 +31,7 @@ pub proof fn settled_score(layout: Layout, request: Request, journeys: Journeys,
 }
 
 // If no village's time is lower, nor is the score.
-proof fn slower_is_worse(
+pub proof fn slower_is_worse(
   request: Request,
   quick: Journeys,
   quick_stops: [Size],
@@ -58,6 +58,8 @@ pub proof fn hopes_only_fall(
     and layout.is_settled(request)
     and later.refines(journeys)
   claim saving(request, later, layout.stops, move) <= saving(request, journeys, layout.stops, move)
+  claim reached(request, later, layout.stops, move)
+    <= reached(request, journeys, layout.stops, move)
   claim if helps(request, later, layout.stops, move) {
     helps(request, journeys, layout.stops, move)
   }
@@ -119,6 +121,27 @@ pub proof fn score_rises(
   )
 }
 
+// The people that a site would bring within the target only get fewer as other stops are added.
+proof fn reach_diminishes(
+  site: Size,
+  first: Size,
+  request: Request,
+  journeys: Journeys,
+  stops: [Size],
+) {
+  spec more = moved(stops, adding(first))
+  claim beyond(request, journeys, more) - beyond(request, journeys, moved(more, adding(site)))
+    <= beyond(request, journeys, stops) - beyond(request, journeys, moved(stops, adding(site)))
+
+  time_after_adding(first, journeys, stops)
+  time_after_adding(site, journeys, stops)
+  time_after_adding(site, journeys, more)
+  unfold beyond(request, journeys, stops)
+  unfold beyond(request, journeys, more)
+  unfold beyond(request, journeys, moved(stops, adding(site)))
+  unfold beyond(request, journeys, moved(more, adding(site)))
+}
+
 // What a site would save only shrinks as other stops are added.
 pub proof fn returns_diminish(
   site: Size,
@@ -130,6 +153,8 @@ pub proof fn returns_diminish(
   spec more = moved(stops, adding(first))
   claim saving(request, journeys, more, adding(site))
     <= saving(request, journeys, stops, adding(site))
+  claim reached(request, journeys, more, adding(site))
+    <= reached(request, journeys, stops, adding(site))
   claim if helps(request, journeys, more, adding(site)) {
     helps(request, journeys, stops, adding(site))
   }
@@ -138,6 +163,8 @@ pub proof fn returns_diminish(
   time_after_adding(site, journeys, stops)
   time_after_adding(site, journeys, more)
   slower_is_worse(request, journeys, moved(stops, adding(site)), journeys, stops)
+  slower_is_worse(request, journeys, more, journeys, stops)
+  reach_diminishes(site, first, request, journeys, stops)
   prove more == stops + [first]
   unfold total(request, journeys, stops)
   unfold total(request, journeys, more)
@@ -149,6 +176,19 @@ pub proof fn returns_diminish(
       <= request.residents[village] * time_to(journeys, village, stops)
         + request.residents[village] * time_to(journeys, village, moved(more, adding(site)))
   }
+}
+
+// An addition that helps makes the total lower, even if it's chosen for the people that it reaches.
+pub proof fn addition_saves_time(site: Size, request: Request, journeys: Journeys, stops: [Size]) {
+  spec more = moved(stops, adding(site))
+  claim beyond(request, journeys, stops) - beyond(request, journeys, more)
+    <= saving(request, journeys, stops, adding(site))
+
+  time_after_adding(site, journeys, stops)
+  unfold beyond(request, journeys, stops)
+  unfold beyond(request, journeys, more)
+  unfold total(request, journeys, stops)
+  unfold total(request, journeys, more)
 }
 
 pub proof fn still_none_helps(

@@ -69,6 +69,29 @@ proof fn additions_cover(
   }
 }
 
+// No drop saves any time.
+proof fn drops_cover(
+  candidates: [Candidate],
+  layout: Layout,
+  request: Request,
+  journeys: Journeys,
+) {
+  require candidates.size == layout.stops.size and every at, candidate in candidates {
+    candidate
+      == Candidate { move: Move { added: none, removed: layout.stops[at] }, reached: 0, saving: 0 }
+  }
+
+  claim covers(candidates, :drop, layout.stops, request, journeys)
+
+  prove every move: Move {
+    if kind_of(move) is :drop {
+      is_covered(move, candidates, layout.stops, request, journeys)
+    }
+  } by {
+    slower_is_worse(request, journeys, layout.stops, journeys, moved(layout.stops, move))
+  }
+}
+
 // The candidates that stay in the queue are still upper bounds, whatever is learned.
 proof fn others_stay_covered(
   taken: Candidate,
@@ -95,12 +118,13 @@ proof fn others_stay_covered(
   }
 }
 
-// With this saving, the move would rank before every rival.
-spec fn leads(move: Move, saved: Int, rivals: [Candidate]) -> Bool {
+// With these people reached and this saving, the move would rank before every rival.
+spec fn leads(move: Move, people: Int, saved: Int, rivals: [Candidate]) -> Bool {
   every rival in rivals {
     wins_tie = (move.added else 0, move.removed else 0)
       <= (rival.move.added else 0, rival.move.removed else 0)
-    saved > rival.saving or (saved == rival.saving and wins_tie)
+    (people, saved) > (rival.reached, rival.saving)
+      or ((people, saved) == (rival.reached, rival.saving) and wins_tie)
   }
 }
 
@@ -115,7 +139,13 @@ proof fn leader_is_best(
   require layout.is_sound(request, journeys) and layout.is_settled(request)
   require choice.can_follow(layout, request, journeys)
     and covers_all_but(choice.move, rest, layout, request, journeys)
-  require leads(choice.move, layout.score.total_seconds - choice.layout.score.total_seconds, rest)
+  require helps(request, journeys, layout.stops, choice.move)
+  require leads(
+    choice.move,
+    reached(request, journeys, layout.stops, choice.move),
+    saving(request, journeys, layout.stops, choice.move),
+    rest,
+  )
   claim is_best_of_kind(choice.move, request, journeys, layout.stops)
 
   layout_score(layout, request, journeys)
@@ -175,6 +205,57 @@ proof fn best_step_is_certain(
   }
 }
 
+// No move of an earlier kind helps.
+spec fn none_helps_before(kind: Kind, request: Request, journeys: Journeys, stops: [Size]) -> Bool {
+  (kind is :addition or none_helps(:addition, request, journeys, stops))
+    and (kind is not :swap or none_helps(:drop, request, journeys, stops))
+}
+
+proof fn still_none_before(
+  kind: Kind,
+  layout: Layout,
+  request: Request,
+  journeys: Journeys,
+  later: Journeys,
+) {
+  require layout.is_sound(request, journeys)
+    and layout.is_settled(request)
+    and later.refines(journeys)
+  require none_helps_before(kind, request, journeys, layout.stops)
+  claim none_helps_before(kind, request, later, layout.stops)
+
+  if kind is not :addition {
+    still_none_helps(:addition, layout, request, journeys, later)
+  }
+
+  if kind is :swap { still_none_helps(:drop, layout, request, journeys, later) }
+}
+
+// This falls with every step, which is why drops and additions can't undo each other forever. An
+// addition for a goal lowers the first part, a drop the second, and any other step the last.
+spec fn work_left(layout: Layout, request: Request) -> (Int, Int, Int) {
+  goal = request.goal else return (0, 0, layout.score.total_seconds)
+  (max(layout.score.beyond_target - goal, 0), layout.stops.size, layout.score.total_seconds)
+}
+
+proof fn step_makes_progress(choice: Choice, layout: Layout, request: Request, journeys: Journeys) {
+  require layout.is_sound(request, journeys) and layout.is_settled(request)
+  require choice.can_follow(layout, request, journeys)
+    and helps(request, journeys, layout.stops, choice.move)
+  claim work_left(choice.layout, request) < work_left(layout, request)
+  claim kind_of(choice.move) is :drop or improves(choice.layout.score, layout.score)
+
+  layout_score(layout, request, journeys)
+  layout_score(choice.layout, request, journeys)
+  if choice.move.removed is some(removed) {
+    prove layout.stops.filter(stop => stop != choice.move.removed).size
+        + layout.stops.count_of(removed)
+      == layout.stops.size
+  } else {
+    addition_saves_time(choice.move.added else 0, request, journeys, layout.stops)
+  }
+}
+
 // Whatever the times that weren't asked for, a planner that knew them all would have done the same.
 pub proof fn search_is_plain(
   search: Search,
@@ -188,5 +269,41 @@ pub proof fn search_is_plain(
   claim is_plain_search(request, truth, search.steps)
 
   still_none_helps(:addition, search.layout, request, journeys, truth)
+  still_none_helps(:drop, search.layout, request, journeys, truth)
   still_none_helps(:swap, search.layout, request, journeys, truth)
+}
+
+// A candidate's rank as one number. A saving fits in 128 bits, so the people reached come first.
+spec fn height(candidate: Candidate) -> Int {
+  opaque
+
+  claim result >= 1
+
+  1 + max(candidate.reached * (1 << 128) + candidate.saving + (1 << 127), 0)
+}
+
+proof fn height_follows_rank(lower: Candidate, higher: Candidate) {
+  claim if lower.reached >= 0 and (lower.reached, lower.saving) < (higher.reached, higher.saving) {
+    height(lower) < height(higher)
+  }
+}
+
+// If a move helps, then a score that's no worse than its own makes a candidate that covers it.
+proof fn hopeful_score_covers(
+  move: Move,
+  score: Score,
+  layout: Layout,
+  request: Request,
+  journeys: Journeys,
+) {
+  require layout.is_sound(request, journeys) and layout.is_settled(request)
+  require is_hopeful(score, move, layout, request, journeys)
+  claim if helps(request, journeys, layout.stops, move) {
+    Candidate.of(move, layout.score, score, request) is some(candidate)
+      and candidate.move == move
+      and candidate.reached >= reached(request, journeys, layout.stops, move)
+      and candidate.saving >= saving(request, journeys, layout.stops, move)
+  }
+
+  layout_score(layout, request, journeys)
 }
