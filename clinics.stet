@@ -3,10 +3,14 @@
 part proofs/clinics
 
 import ./journeys { BoundTooHigh, Journeys, Travel, no_bound_was_beaten, was_timed }
-import ./layout { Layout }
+import ./layout { Layout, Move }
+import ./outcome { Outcome, every_site, is_sound_advice, residents_of }
+import ./proofs/scores { adding, addition_reaches, settled_score, slower_is_worse }
 import ./report { Plan, ascends_below, report }
 import ./request { BadRequest, Request }
-import ./rules { are_allowed, is_plain_search, stops_after }
+import ./rules {
+  are_allowed, beyond, has_no_spare_stop, helps, is_plain_search, moved, stops_after, time_to,
+}
 import ./search { Search, only_drops_worsen, search_is_plain }
 
 // Another export could go around the rules on what `plan` asks.
@@ -33,6 +37,8 @@ export fn plan(request: Request) -> Plan fails BadRequest | BoundTooHigh {
   claim if succeeds { ascends_below(result.sites(), request.sites.size) }
   claim if succeeds { request.is_score_of(result.times(request), result.score) }
 
+  claim if succeeds { result.judges_goal(request) }
+
   // How the steps lead to it.
   claim if succeeds { are_allowed(request, result.steps) }
   claim if succeeds {
@@ -50,6 +56,16 @@ export fn plan(request: Request) -> Plan fails BadRequest | BoundTooHigh {
     every truth: Journeys {
       if is_truth(truth, request) {
         result.assigns_nearest(truth) and is_plain_search(request, truth, result.steps)
+      }
+    }
+  }
+
+  claim if succeeds {
+    every truth: Journeys {
+      if is_truth(truth, request) and result.outcome is some(outcome) {
+        outcome.lists_out_of_reach(request, truth)
+          and has_no_spare_stop(request, truth, result.sites())
+          and is_sound_advice(outcome.verdict, request, truth, result.sites())
       }
     }
   }
@@ -94,6 +110,16 @@ export fn plan(request: Request) -> Plan fails BadRequest | BoundTooHigh {
     if truth.refines(searched) { is_plain_search(request, truth, found.steps) }
   } by {
     search_is_plain(chosen, request, searched, truth)
+  }
+
+  prove every truth: Journeys {
+    if is_truth(truth, request) and found.outcome is some(outcome) {
+      outcome.lists_out_of_reach(request, truth)
+        and has_no_spare_stop(request, truth, found.sites())
+        and is_sound_advice(outcome.verdict, request, truth, found.sites())
+    }
+  } by {
+    outcome_is_true(found, chosen.layout, request, journeys, truth)
   }
 
   found

@@ -332,17 +332,18 @@ fn Journeys.likely_nearest(self, village: Size, stops: [Size]) -> Size? {
 // Some site is known to be within the limit, or else none can be.
 pub spec fn Journeys.settles_reach(self, village: Int, limit: Seconds, is_within: Bool) -> Bool {
   if is_within {
-    any site in 0..@by_site.size {
+    any site: Int {
       @known(village, site).is_exact and @known(village, site).seconds <= limit
     }
   } else {
-    every site in 0..@by_site.size { @known(village, site).seconds > limit }
+    every site: Int { @known(village, site).seconds > limit }
   }
 }
 
 // Returns whether any site at all is within the limit. It asks for no exact time once one is known
 // to be, and starts with the sites that look nearest.
 pub fn Journeys.has_site_within(edit self, village: Size, limit: Seconds) -> Bool {
+  proved require limit < @cutoff
   claim @refines(old self)
   claim if succeeds { @records_answers(old self) }
   claim if fails wrong { @confirms(wrong) }

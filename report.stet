@@ -78,6 +78,12 @@ pub spec fn Plan.shows_exact_times(self) -> Bool {
   }
 }
 
+// The plan has an outcome exactly when the request has a goal, and its verdict fits the plan.
+pub spec fn Plan.judges_goal(self, request: Request) -> Bool {
+  outcome = @outcome else return request.goal is none
+  outcome.is_fair(request, @score.beyond_target)
+}
+
 // The numbers are all under the limit, and are in order with no repeats.
 pub spec fn ascends_below(numbers: [Size], limit: Int) -> Bool {
   every at, number in numbers {
@@ -87,6 +93,7 @@ pub spec fn ascends_below(numbers: [Size], limit: Int) -> Bool {
 
 pub fn report(request: Request, edit journeys: Journeys, sites: [Size], steps: [Step]) -> Plan {
   proved require request.target < request.cutoff
+    and journeys.cutoff == request.cutoff
     and sites.is_sorted()
     and every site in sites { sites.count_of(site) == 1 }
   claim journeys.refines(old journeys)
@@ -101,6 +108,8 @@ pub fn report(request: Request, edit journeys: Journeys, sites: [Size], steps: [
       and ascends_below(result.villages_beyond_target, request.residents.size)
       and request.is_score_of(result.times(request), result.score)
       and result.assigns_nearest(journeys)
+      and result.judges_goal(request)
+      and (if result.outcome is some(outcome) { outcome.is_settled(request, journeys) })
   }
 
   var nearest = List<Assignment?>()

@@ -2,7 +2,7 @@
 
 import ./journeys { Journeys, Seconds }
 import ./layout { Move }
-import ./request { Request, Score }
+import ./request { Request, Score, Site }
 import ./search { Step }
 
 pub spec type Kind = addition | drop | swap
@@ -136,9 +136,11 @@ pub spec fn is_best(move: Move, request: Request, table: Journeys, stops: [Size]
   }
 }
 
-// The step makes the best move, and its score is that of the stops that it leads to.
+// The step makes the best move, lowers the total unless it's a drop, and has the score of the stops
+// that it leads to.
 pub spec fn is_next_step(request: Request, table: Journeys, stops: [Size], step: Step) -> Bool {
   is_best(step.change, request, table, stops)
+    and (kind_of(step.change) is :drop or saving(request, table, stops, step.change) > 0)
     and has_score(request, table, moved(stops, step.change), step.score)
 }
 
@@ -153,4 +155,13 @@ pub spec fn follow_the_rules(request: Request, table: Journeys, steps: [Step]) -
 pub spec fn is_plain_search(request: Request, table: Journeys, steps: [Step]) -> Bool {
   follow_the_rules(request, table, steps)
     and every move: Move { not helps(request, table, stops_after(request, steps), move) }
+}
+
+// Without any one stop that isn't required, the goal would be missed, and by more than it is now.
+pub spec fn has_no_spare_stop(request: Request, table: Journeys, stops: [Size]) -> Bool {
+  goal = request.goal else return true
+  every stop in stops {
+    without = beyond(request, table, stops.filter(other => other != stop))
+    request.sites.get(stop) == Site.required or without > max(goal, beyond(request, table, stops))
+  }
 }

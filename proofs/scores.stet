@@ -191,6 +191,39 @@ pub proof fn addition_saves_time(site: Size, request: Request, journeys: Journey
   unfold total(request, journeys, more)
 }
 
+// A site that brings a village within the target takes at least its residents off the count.
+pub proof fn addition_reaches(
+  village: Size,
+  site: Size,
+  request: Request,
+  journeys: Journeys,
+  stops: [Size],
+) {
+  require village < request.residents.size
+
+  spec more = moved(stops, adding(site))
+  claim if journeys.known(village, site).seconds
+      <= request.target
+      < time_to(journeys, village, stops) {
+    beyond(request, journeys, more) + request.residents[village] <= beyond(request, journeys, stops)
+  }
+
+  time_after_adding(site, journeys, stops)
+  sum_le(
+    range_list(0, request.residents.size).without(village),
+    other => if time_to(journeys, other, more) > request.target {
+      Int(request.residents[other])
+    } else {
+      0
+    },
+    other => if time_to(journeys, other, stops) > request.target {
+      Int(request.residents[other])
+    } else {
+      0
+    },
+  )
+}
+
 pub proof fn still_none_helps(
   kind: Kind,
   layout: Layout,

@@ -190,6 +190,7 @@ proof fn best_step_is_certain(
   stops = search.layout.stops
   layout_score(search.layout, request, journeys)
   layout_score(choice.layout, request, journeys)
+  step_makes_progress(choice, search.layout, request, journeys)
   prove every later: Journeys {
     if later.refines(journeys) { follow_the_rules(request, later, search.steps + [step]) }
   } by {
