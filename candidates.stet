@@ -137,8 +137,6 @@ pub fn swaps(layout: Layout, request: Request, journeys: Journeys) -> List<Candi
       if kind_of(move) is :swap and move.added == site {
         is_covered(move, found, layout.stops, request, journeys)
       }
-    } by {
-      prove move == Move { added: site, removed: move.removed else 0 }
     }
   }
 

@@ -82,7 +82,8 @@ pub fn Outcome.find(request: Request, beyond_target: Int, edit journeys: Journey
   var villages_out_of_reach = List<Size>()
   for village in 0..request.residents.size {
     invariant journeys.refines(old journeys) and journeys.records_answers(old journeys)
-    invariant ascends_below(villages_out_of_reach, village)
+
+    // A later answer can't unsettle a village that's done.
     invariant every done in 0..village {
       journeys.settles_reach(done, request.target, not villages_out_of_reach.has(done))
     }

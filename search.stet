@@ -90,7 +90,6 @@ pub fn Search.run(edit self, request: Request, edit journeys: Journeys) {
       work_left(@layout, request).2,
     )
     invariant journeys.refines(old journeys) and journeys.records_answers(old journeys)
-    invariant @is_sound(request, journeys)
 
     @add_stops(request, edit journeys)
     drops = candidates.drops(@layout)

@@ -52,7 +52,6 @@ proof fn outcome_is_true(
     settled_score(layout, request, journeys, truth)
     order_is_ignored(found.sites(), layout.stops, request, truth)
     no_drop_means_no_spare(found.sites(), layout.stops, request, truth)
-    list_is_true(outcome, request, journeys, truth)
     stranded_stay_beyond(outcome, request, truth)
     prove every others: List<Size> {
       beyond(request, truth, everywhere) <= beyond(request, truth, others)
@@ -68,6 +67,7 @@ proof fn order_is_ignored(stops: [Size], others: [Size], request: Request, table
   require (every stop in stops { others.has(stop) }) and every other in others { stops.has(other) }
   claim beyond(request, table, stops) == beyond(request, table, others)
 
+  // Neither count can be above the other.
   slower_is_worse(request, table, stops, table, others)
   slower_is_worse(request, table, others, table, stops)
 }
@@ -91,12 +91,6 @@ proof fn no_drop_means_no_spare(sites: [Size], stops: [Size], request: Request, 
       table,
     )
   }
-}
-
-proof fn list_is_true(outcome: Outcome, request: Request, journeys: Journeys, truth: Journeys) {
-  require truth.refines(journeys) and truth.has_size(request.residents.size, request.sites.size)
-  require request.target < truth.cutoff and outcome.is_settled(request, journeys)
-  claim outcome.lists_out_of_reach(request, truth)
 }
 
 // With a stop at every site, just the villages that are out of reach are beyond the target.

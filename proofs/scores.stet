@@ -136,10 +136,6 @@ proof fn reach_diminishes(
   time_after_adding(first, journeys, stops)
   time_after_adding(site, journeys, stops)
   time_after_adding(site, journeys, more)
-  unfold beyond(request, journeys, stops)
-  unfold beyond(request, journeys, more)
-  unfold beyond(request, journeys, moved(stops, adding(site)))
-  unfold beyond(request, journeys, moved(more, adding(site)))
 }
 
 // What a site would save only shrinks as other stops are added.
@@ -167,7 +163,6 @@ pub proof fn returns_diminish(
   reach_diminishes(site, first, request, journeys, stops)
   prove more == stops + [first]
   unfold total(request, journeys, stops)
-  unfold total(request, journeys, more)
   unfold total(request, journeys, moved(stops, adding(site)))
   unfold total(request, journeys, moved(more, adding(site)))
   prove every village in 0..request.residents.size {
@@ -185,10 +180,6 @@ pub proof fn addition_saves_time(site: Size, request: Request, journeys: Journey
     <= saving(request, journeys, stops, adding(site))
 
   time_after_adding(site, journeys, stops)
-  unfold beyond(request, journeys, stops)
-  unfold beyond(request, journeys, more)
-  unfold total(request, journeys, stops)
-  unfold total(request, journeys, more)
 }
 
 // A site that brings a village within the target takes at least its residents off the count.
@@ -208,7 +199,6 @@ pub proof fn addition_reaches(
     beyond(request, journeys, more) + request.residents[village] <= beyond(request, journeys, stops)
   }
 
-  time_after_adding(site, journeys, stops)
   sum_le(
     range_list(0, request.residents.size).without(village),
     other => if time_to(journeys, other, more) > request.target {

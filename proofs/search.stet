@@ -147,9 +147,6 @@ proof fn leader_is_best(
     rest,
   )
   claim is_best_of_kind(choice.move, request, journeys, layout.stops)
-
-  layout_score(layout, request, journeys)
-  layout_score(choice.layout, request, journeys)
 }
 
 // One queue of additions serves every round.
@@ -229,6 +226,7 @@ proof fn still_none_before(
     still_none_helps(:addition, layout, request, journeys, later)
   }
 
+  // The prover can do without this one, but the reason is the same.
   if kind is :swap { still_none_helps(:drop, layout, request, journeys, later) }
 }
 
@@ -248,11 +246,7 @@ proof fn step_makes_progress(choice: Choice, layout: Layout, request: Request, j
 
   layout_score(layout, request, journeys)
   layout_score(choice.layout, request, journeys)
-  if choice.move.removed is some(removed) {
-    prove layout.stops.filter(stop => stop != choice.move.removed).size
-        + layout.stops.count_of(removed)
-      == layout.stops.size
-  } else {
+  if choice.move.removed is none {
     addition_saves_time(choice.move.added else 0, request, journeys, layout.stops)
   }
 }
