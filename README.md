@@ -3,6 +3,23 @@ A library that chooses where mobile clinics should stop, for a planning program 
 
 Starting from the required stops, the library adds the stop that saves the most population-weighted time, until the budget is spent or no stop would help. Then it makes the best swap, for as long as one lowers the total without leaving more people beyond the target. It rechecks only the promising candidates, and asks for an exact time only while that could change the plan, which includes each step and its score. The plan can't be bettered by one such swap, but it may not be the best of all.
 
+## Planning for a goal
+A request may have a `goal`, which is the most residents who may be left beyond the target. Each step is then the first of these that's possible, and the plan ends when none is:
+
+1. **Add** the site that brings the most people within the target, if the goal isn't met and the budget has room. A tie goes to the most time saved.
+2. **Drop** a spare stop, choosing the one that raises the total least. A stop is spare if it isn't required, and without it the count beyond the target would be no more than the goal, or no more than it is now.
+3. **Swap**, just as without a goal.
+
+So money may be left unspent. To price a goal, set `max_stops` to the number of sites, and count the plan's stops. **Fewer stops might still meet the goal, as we don't try every set.** For the same reason, some other set might meet it within a budget that this plan has spent.
+
+The plan's `outcome` lists the villages that are *out of reach*, which have no site at all within the target. It also has a verdict:
+
+| Verdict | Meaning |
+|-|-|
+| `Met` | No more people than the goal are beyond the target. |
+| `OutOfReach` | The villages that are out of reach have more residents than the goal, so no funding would meet it. |
+| `BudgetSpent` | Every funded stop is in use, and more stops would meet the goal. |
+
 ## Using it
 Build the crate, and add `stet_clinics = { path = "dist/rust" }` to your dependencies.
 
@@ -51,7 +68,7 @@ fn main() -> Result<(), Box<dyn std::error::Error>> {
 
 - Times are in seconds. Villages and sites are numbered separately, by their places in the request.
 - The `cutoff` is the journey time that's as bad as having no clinic. A village with no stop nearer than that is unserved, and counts in the total at the cutoff.
-- The plan also has the unserved residents, the total time, and each addition and swap with the score after it.
+- The plan also has the unserved residents, the total time, and each step with the score after it. A step's `change` has a site that's `added`, a stop that's `removed`, or both for a swap. Without a goal, there are no drops and `outcome` is `None`.
 - `plan` fails if more stops are required than funded, or if the cutoff isn't longer than the target. An error or a panic in your model ends the call, and comes back to you.
 - For no limit on the stops, set `max_stops` to the number of sites. The binding rejects one above 2^56, such as `usize::MAX`.
 - **A lower bound must never be above the exact time.** If the library sees one that is, it fails and names the journey. It can't see that in a journey that the bound ruled out, and may then miss a better or nearer stop.
@@ -63,15 +80,19 @@ hosts/rust is a small planner with road and bus models for a made-up region. Onc
 cargo run --release --manifest-path hosts/rust/Cargo.toml -- 300 6
 ```
 
-| Villages, each a site | Stops | Exact times asked for | Time | Memory |
-|-|-|-|-|-|
-| 2,248 | 20 | 372,371 of 5 million | 14 s | 30 MB |
-| 6,000 | 50 | 1,089,084 of 36 million | 52 s | 193 MB |
+A third number is a goal, so `300 300 1000` asks how many stops leave at most 1,000 people beyond the target. The demo then also shows the drops, the verdict and who's out of reach. That list is empty here, since each of its villages is a site.
+
+| Villages, each a site | Goal | Stops | Exact times asked for | Time | Memory |
+|-|-|-|-|-|-|
+| 2,248 | none | 20 | 372,371 of 5 million | 10 s | 30 MB |
+| 6,000 | none | 50 | 1,089,084 of 36 million | 36 s | 193 MB |
+| 2,248 | 10,000 | 84 | 63,937 of 5 million | 2 s | 30 MB |
+| 6,000 | 30,000 | 206 | 189,422 of 36 million | 24 s | 185 MB |
 
 About nine tenths of the first run is spent in the demo's own route finding. Tighter bounds and a shorter cutoff need fewer exact times. Memory is about 6 bytes for each pair of a village and a site.
 
 ## What's proved
-These are the claims on `plan` in clinics.stet, for requests of any size. rules.stet says what the best step is.
+These are the claims on `plan` in clinics.stet, for requests of any size, with a goal or without. rules.stet says what the best step is.
 
 For any plan that's returned, whatever your models answer:
 - It has every required stop, and no more stops than are funded. They're real sites, in order, with no repeats.
@@ -80,11 +101,15 @@ For any plan that's returned, whatever your models answer:
 - A village is listed as beyond the target exactly when the plan gives it no stop within the target. The list has only real villages, in order, with no repeats.
 - The listed steps lead from the required stops to the plan's stops, and none removes a required stop or goes over the budget.
 - The plan's score is right for its villages' times, and is the last step's score.
+- It only has drops if there's a goal, and has an outcome exactly when there's one. The verdict follows from the plan's score and its list of villages out of reach. That list has only real villages, in order, with no repeats.
 
 If no lower bound is above its exact time, then by your exact times, including those that weren't asked for:
 - Each village has its nearest stop, and a tie goes to the lowest site. It's unserved only if no stop is nearer than the cutoff.
-- Each step lowers the total, leaves no more people beyond the target, and shows the right score.
-- Each step is the best such addition, or the best such swap once no addition is left, with ties going to the lowest sites. At the end there's no such addition or swap. So the plan is the one that working out every time first would give.
+- Each step shows the right score. Unless it's a drop, it lowers the total, and leaves no more people beyond the target.
+- Each step is the best addition that the rules above allow, or else the best drop, or else the best swap, with ties going to the lowest sites. At the end they allow none. So the plan is the one that working out every time first would give.
+- A plan for a goal has no spare stop.
+- A village is listed as out of reach exactly when no site is within the target.
+- If the verdict is met, the stops meet the goal. If it's out of reach, no set of stops would. If it's budget spent, the plan has as many stops as are funded and misses the goal, and a stop at every site would meet it.
 
 For any call:
 - It ends, as long as your models answer. That says nothing of how soon.
@@ -95,7 +120,7 @@ For any call:
 The proofs don't rule out a panic, and they stop where the Rust binding begins. Nothing can check a bound whose exact time is never asked for.
 
 ## What's only tested
-- That the search ends without a panic. Some indexes and sums are checked at run time, where a bug would end the call with an error. Whole plans are compared with a plain planner's on 14,000 small regions with ties, missing routes and empty villages, with populations and times up to the billions, and on some with dozens of stops.
-- That no exact time is asked for unless it could change the plan. For each one that's asked for in 800 regions, the test finds two sets of times that fit the answers so far, differ only in that journey, and give different plans. That doesn't make the number of exact times the least possible.
-- That the library's own time grows in step with the villages and with the sites. It's timed on regions of 20 shapes, and on 30,000 villages with 30 sites, which take about half a second.
-- The Rust binding and the demo. Each step is compared with a plain planner's in Rust, for 2,248 villages with 20 stops, and for 500 cities with 80.
+- That the search ends without a panic. Some indexes and sums are checked at run time, where a bug would end the call with an error. Whole plans are compared with a plain planner's on 14,000 small regions with ties, missing routes and empty villages, with populations and times up to the billions, and on some with dozens of stops. Plans for a goal are compared on over 2,000 more, which have some 150 drops.
+- That no exact time is asked for unless it could change the plan. For each one that's asked for in 800 regions without a goal and 880 with one, the test finds two sets of times that fit the answers so far, differ only in that journey, and give different plans. That doesn't make the number of exact times the least possible.
+- That the library's own time grows in step with the villages and with the sites. It's timed on regions of 20 shapes without a goal and 16 with one, and on 30,000 villages with 30 sites, which take about half a second.
+- The Rust binding and the demo. Each step is compared with a plain planner's in Rust, for 2,248 villages with 20 stops or a goal of 95%, and for 500 cities with 80 stops.

@@ -13,8 +13,8 @@ import ./proofs/scores {
 import ./prospects { Prospects, is_hopeful }
 import ./request { Request, Score }
 import ./rules {
-  Kind, are_allowed, beyond, reached, saving, follow_the_rules, helps, is_allowed, is_best,
-  is_next_step, is_plain_search, is_preferred, kind_of, moved, none_helps, stops_after, total,
+  Kind, are_allowed, beyond, follow_the_rules, helps, is_allowed, is_best, is_next_step,
+  is_plain_search, is_preferred, kind_of, moved, none_helps, reached, saving, stops_after, total,
 }
 
 // A move that was made, and the score after it.
@@ -242,7 +242,7 @@ fn choose(
 
   var prospects = Prospects.new()
   loop {
-    // A pass that asks for nothing drops its candidate, or puts it back with a lower rank.
+    // A pass that asks for nothing discards its candidate, or puts it back with a lower rank.
     decreases (journeys.bounds_left(), queue.items().sum(queued => height(queued)))
     invariant journeys.refines(old journeys) and journeys.records_answers(old journeys)
     invariant layout.is_sound(request, journeys)
