@@ -27,9 +27,4 @@ They hold with a goal and without one.
 - Ties go to the lowest site number: for a village's nearest stop, for the site to add, and then for the stop to remove.
 - Each swap is the one that saves the most, of those that are allowed.
 - Without a goal, a stop that later ones have left with no residents stays in the plan, unless a swap finds a better use for it.
-- A goal is the most residents who may be left beyond the target. Any count from zero up is valid.
-- With a goal, each step is an addition if one is possible, else a drop, and else a swap. The plan ends when none is, so money may be left unspent.
-- With a goal, a stop is only added while more people than the goal are beyond the target, and only if it brings somebody within it. The site that brings the most people wins, and a tie goes to the most time saved.
-- A drop takes the spare stop that raises the total least, and frees its place in the budget.
-- A village is out of reach if no site at all is within the target, whether it's a stop or not.
-- The verdict is *met* if no more people than the goal are beyond the target. Otherwise it's *out of reach* if those villages alone have more residents than the goal, and else *budget spent*.
+- With a goal, a drop may leave a village unserved, if the stop is spare. A goal of the whole population is met with only the required stops.

@@ -4,10 +4,10 @@ A library that chooses where mobile clinics should stop, for a planning program 
 Starting from the required stops, the library adds the stop that saves the most population-weighted time, until the budget is spent or no stop would help. Then it makes the best swap, for as long as one lowers the total without leaving more people beyond the target. It rechecks only the promising candidates, and asks for an exact time only while that could change the plan, which includes each step and its score. The plan can't be bettered by one such swap, but it may not be the best of all.
 
 ## Planning for a goal
-A request may have a `goal`, which is the most residents who may be left beyond the target. Each step is then the first of these that's possible, and the plan ends when none is:
+A request may have a `goal`, which is the most residents who may be left beyond the target. Any count from zero up is valid. Each step is then the first of these that's possible, and the plan ends when none is:
 
-1. **Add** the site that brings the most people within the target, if the goal isn't met and the budget has room. A tie goes to the most time saved.
-2. **Drop** a spare stop, choosing the one that raises the total least. A stop is spare if it isn't required, and without it the count beyond the target would be no more than the goal, or no more than it is now.
+1. **Add** the site that brings the most people within the target, if the goal isn't met, the budget has room, and some site would bring somebody. A tie goes to the most time saved.
+2. **Drop** a spare stop, choosing the one that raises the total least. A stop is spare if it isn't required, and without it the count beyond the target would be no more than the goal, or no more than it is now. Its place in the budget is free again.
 3. **Swap**, just as without a goal.
 
 So money may be left unspent. To price a goal, set `max_stops` to the number of sites, and count the plan's stops. **Fewer stops might still meet the goal, as we don't try every set.** For the same reason, some other set might meet it within a budget that this plan has spent.
