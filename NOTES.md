@@ -1,10 +1,11 @@
 # Notes
 
 ## Open questions about the spec
-None.
+- **What should happen when the running stops don't fit the budget,** as after a cut? Starting from them would break rule 1, and no step removes a stop to save money. For now the request is refused, even if a goal's drops might have brought it within the budget. If the plan should choose which to close, we need a rule for that.
+- **Should a required stop that isn't running be shown as an addition?** The plan can't start from "just" the running stops and keep rule 1, so it starts from the required ones too. For now they get no step, as with an empty list, though opening one is a change that we'd have to make.
 
 ## Rules that must always hold
-They hold with a goal and without one.
+They hold with a goal and without one, and whatever stops are running.
 
 1. A stop that we require is always in the plan, and the plan never has more stops than we can fund.
 2. Every resident is counted once, at one stop or as unserved.
@@ -16,6 +17,7 @@ They hold with a goal and without one.
 8. Only a drop may raise the total or the count beyond the target.
 9. A plan for a goal never has a spare stop. A stop is spare if we didn't require it, and without it the count beyond the target would be no more than the goal, or no more than it is now.
 10. The verdict and the list of villages out of reach are right by the exact times, including those never asked for.
+11. A request that's given its own plan's stops as the running stops gets the same plan back, with no steps.
 
 ## Other rules
 - Time saved is measured from the cutoff. A village whose nearest stop is that far or further, or has no route, is unserved, and counts in the total at the cutoff.
@@ -28,3 +30,6 @@ They hold with a goal and without one.
 - Each swap is the one that saves the most, of those that are allowed.
 - Without a goal, a stop that later ones have left with no residents stays in the plan, unless a swap finds a better use for it.
 - With a goal, a drop may leave a village unserved, if the stop is spare. A goal of the whole population is met with only the required stops.
+- The first step is judged against the score of the starting stops, which are the running and the required ones. The plan doesn't report that score, so it's no reason to pay for an exact time.
+- Without a goal, a running stop that has no residents stays too, unless a swap finds a better use for it.
+- A request that's bad in several ways gets the first of these reasons: too many required stops, a cutoff within the target, a running stop that isn't a site, and too many starting stops.
