@@ -55,6 +55,7 @@ fn main() -> Result<(), Box<dyn std::error::Error>> {
         target: 30 * 60,
         cutoff: 2 * 60 * 60,
         goal: None,
+        running: vec![],
     };
     let found = plan(&request, &Valley { kilometers: [0, 20, 55, 95] })?;
 

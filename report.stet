@@ -17,7 +17,7 @@ pub data Plan {
   // The villages that are beyond the target, in order, including those that are unserved.
   villages_beyond_target: List<Size>,
   score: Score,
-  // How the stops were chosen, starting from the required ones.
+  // How the stops were chosen, starting from the required and the running ones.
   steps: List<Step>,
   // How the plan stands to the request's goal, or none if it had no goal.
   outcome: Outcome?,

@@ -1,7 +1,7 @@
 // What the health service asks for, and how a set of stops is scored against it.
 
 import ./journeys { Seconds }
-import ./rules { required_among }
+import ./rules { starting_among }
 
 // A place where a clinic could stop. A required one is in every plan.
 pub type Site = candidate | required
@@ -10,7 +10,7 @@ pub data Request {
   // How many people live in each village.
   residents: List<u32>,
   sites: List<Site>,
-  // How many stops can be funded, including the required ones.
+  // How many stops can be funded, including the required and the running ones.
   max_stops: Size,
   // A village is beyond the target if its journey takes longer than this.
   target: Seconds,
@@ -20,15 +20,24 @@ pub data Request {
   // The most residents who may be left beyond the target. With a goal, stops are funded to bring
   // people within the target, and only until it's met. Without one, they're funded to save time.
   goal: u64? = none,
+  // The sites that already have a stop, in any order. The plan starts from these and the required
+  // ones. A site that's listed twice counts once.
+  running: List<Size> = [],
 }
 
-pub type BadRequest = too_many_required | cutoff_within_target
+pub type BadRequest =
+  | too_many_required
+  | cutoff_within_target
+  | unknown_running_site
+  | too_many_running
 
 pub BadRequest is Shown {
   fn text(self) -> Text {
     match self {
       :too_many_required => "more stops are required than can be funded"
       :cutoff_within_target => "the cutoff has to be longer than the target"
+      :unknown_running_site => "a running stop isn't one of the sites"
+      :too_many_running => "more stops are running or required than can be funded"
     }
   }
 }
@@ -45,13 +54,18 @@ pub spec fn Request.has_journey(self, village: Size, site: Size) -> Bool {
 }
 
 pub spec fn Request.is_valid(self) -> Bool {
-  @sites.count(kind => kind is :required) <= @max_stops and @target < @cutoff
+  @sites.count(kind => kind is :required) <= @max_stops
+    and @target < @cutoff
+    and (every site in @running { site < @sites.size })
+    and starting_among(self, @sites.size).size <= @max_stops
 }
 
 pub spec fn BadRequest.is_true_of(self, request: Request) -> Bool {
   match self {
     :too_many_required => request.sites.count(kind => kind is :required) > request.max_stops
     :cutoff_within_target => request.cutoff <= request.target
+    :unknown_running_site => any site in request.running { site >= request.sites.size }
+    :too_many_running => starting_among(request, request.sites.size).size > request.max_stops
   }
 }
 
@@ -59,20 +73,24 @@ pub fn Request.validate(self) {
   claim succeeds == @is_valid()
   claim if fails reason { reason.is_true_of(self) }
 
-  if @required_stops().size > @max_stops { fail BadRequest.too_many_required }
+  if @sites.count(kind => kind is :required) > @max_stops { fail BadRequest.too_many_required }
 
   // Otherwise people with no clinic would count as being within the target.
   if @cutoff <= @target { fail BadRequest.cutoff_within_target }
+  if @running.any(site => site >= @sites.size) { fail BadRequest.unknown_running_site }
+
+  // No step removes a stop to save money, so the plan could end with more than are funded.
+  if @starting_stops().size > @max_stops { fail BadRequest.too_many_running }
 }
 
-pub fn Request.required_stops(self) -> List<Size> {
-  claim result == required_among(self, @sites.size)
-  claim result.size == @sites.count(kind => kind is :required)
+pub fn Request.starting_stops(self) -> List<Size> {
+  claim result == starting_among(self, @sites.size)
   claim if result.size <= @max_stops { @permits(result) }
 
+  running = Set.of(@running)
   var stops = List<Size>()
   for site, kind in @sites {
-    if kind is :required { stops.push(site) }
+    if kind is :required or running.has(site) { stops.push(site) }
   }
 
   stops

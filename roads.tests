@@ -13,6 +13,7 @@ pub data Road {
   villages: List<(Int, u32)>,
   sites: List<Int>,
   required: List<Int> = [],
+  running: List<Int> = [],
   budget: Size,
 }
 
@@ -25,6 +26,7 @@ pub fn Road.plan(self, goal: u64?) -> Plan {
     target: 30 * 60,
     cutoff: 120 * 60,
     goal,
+    running: @running.map(stop => @sites.find(stop) else panic("a running stop is at a site")),
   }
 
   var plans = List<Plan>()

@@ -31,17 +31,18 @@ pub spec fn is_allowed(request: Request, stops: [Size], move: Move) -> Bool {
   }
 }
 
-// The stops that some steps lead to, starting from the required ones.
+// The stops that some steps lead to from the starting ones.
 pub spec fn stops_after(request: Request, steps: [Step]) -> [Size] {
-  last = steps.last() else return required_among(request, request.sites.size)
+  last = steps.last() else return starting_among(request, request.sites.size)
   moved(stops_after(request, steps[..steps.size - 1]), last.change)
 }
 
-// The required stops among the first `count` sites.
-pub spec fn required_among(request: Request, count: Size) -> [Size] {
+// The starting stops among the first `count` sites, which are those that are required or running.
+pub spec fn starting_among(request: Request, count: Size) -> [Size] {
   if count == 0 or count > request.sites.size { return [] }
-  earlier = required_among(request, count - 1)
-  if request.sites[count - 1] is :required { earlier + [count - 1] } else { earlier }
+  earlier = starting_among(request, count - 1)
+  is_starting = request.sites[count - 1] is :required or request.running.has(count - 1)
+  if is_starting { earlier + [count - 1] } else { earlier }
 }
 
 pub spec fn are_allowed(request: Request, steps: [Step]) -> Bool {

@@ -20,7 +20,7 @@ import ./rules {
 // A move that was made, and the score after it.
 pub data Step { change: Move, score: Score }
 
-// A settled layout, and the steps that led to it from the required stops.
+// A settled layout, and the steps that led to it from the starting stops.
 pub type Search { pub readonly layout: Layout, pub readonly steps: List<Step> }
 
 // The stops are permitted, the score is their true one, every step but a drop improved on the one
@@ -68,7 +68,7 @@ pub fn Search.new(request: Request, edit journeys: Journeys) -> Search {
   claim before Travel.exact_time(from, to) { (old journeys).may_ask(from, to) }
   claim if succeeds { result.is_sound(request, journeys) }
 
-  var layout = Layout.new(request.required_stops(), request, journeys)
+  var layout = Layout.new(request.starting_stops(), request, journeys)
   layout.settle(request, edit journeys)
   Search { layout, steps: [] }
 }

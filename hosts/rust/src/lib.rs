@@ -64,7 +64,8 @@ impl Region {
         let sites = (0..residents.len())
             .map(|at| if Some(at) == largest { Site::Required } else { Site::Candidate })
             .collect();
-        Request { residents, sites, max_stops, target: 45 * 60, cutoff: 2 * 60 * 60, goal: None }
+        let (target, cutoff) = (45 * 60, 2 * 60 * 60);
+        Request { residents, sites, max_stops, target, cutoff, goal: None, running: vec![] }
     }
 
     pub fn exact_times_asked(&self) -> usize {

@@ -27,6 +27,7 @@ fn request() -> Request {
         target: 1800,
         cutoff: 7200,
         goal: None,
+        running: vec![],
     }
 }
 
@@ -52,6 +53,24 @@ fn a_bad_request_arrives_as_its_own_type() {
         result,
         Err(Error::Failed(PlanFailure::BadRequest(BadRequest::TooManyRequired)))
     ));
+}
+
+#[test]
+fn bad_running_stops_are_refused_with_their_own_reasons() {
+    let refusal = |running| {
+        let sites = vec![Site::Required, Site::Candidate];
+        plan(&Request { sites, running, ..request() }, &Broken).unwrap_err()
+    };
+    assert!(matches!(
+        refusal(vec![1 << 56]),
+        Error::Failed(PlanFailure::BadRequest(BadRequest::UnknownRunningSite))
+    ));
+    assert_eq!(refusal(vec![2]).to_string(), "a running stop isn't one of the sites");
+    assert_eq!(
+        refusal(vec![1]).to_string(),
+        "more stops are running or required than can be funded"
+    );
+    assert!(refusal(vec![usize::MAX]).to_string().contains("request.running"));
 }
 
 #[test]

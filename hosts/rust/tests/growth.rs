@@ -22,6 +22,7 @@ impl Plateau {
             target: 45 * 60,
             cutoff: 6 * 60 * 60,
             goal: None,
+            running: vec![],
         };
         let mut place = |_| (20_000.0 * rng.fraction(), 20_000.0 * rng.fraction());
         let villages = (0..villages).map(&mut place).collect();

@@ -1,0 +1,88 @@
+// Plans that start from the stops that are already running.
+
+import ./clinics { plan }
+import ./helpers { request_for, timetable }
+import ./journeys { Travel }
+import ./request { BadRequest, Request }
+import ./roads { Road, describe, towns_and_hamlet, two_ends }
+
+const twins = Road { villages: [(0, 100), (20, 100)], sites: [0, 20], budget: 1 }
+
+test "a running stop isn't moved to a site that's only as good" {
+  expect twins.steps(none) == ["add 0 (2000, 0)"]
+
+  road = Road { ..twins, running: [20] }
+  expect road.steps(none).is_empty() and road.stops(none) == [(20, 200)]
+  expect describe(road.plan(none).score) == "(2000, 0)"
+}
+
+test "a running stop is swapped for a better site" {
+  road = Road { ..twins, villages: [(0, 101), (20, 100)], running: [20] }
+  expect road.steps(none) == ["swap 20 for 0 (2000, 0)"]
+}
+
+test "the first swap can't leave more people beyond the target than the running stops do" {
+  expect towns_and_hamlet.steps(none) == ["add 20 (5000, 100)"]
+
+  road = Road { ..towns_and_hamlet, running: [0, 70] }
+  expect road.steps(none).is_empty() and describe(road.plan(none).score) == "(16000, 0)"
+}
+
+test "the order of the running stops doesn't matter, and a repeat counts once" {
+  expect Road { ..towns_and_hamlet, running: [70, 0, 70] }.plan(none)
+    == Road { ..towns_and_hamlet, running: [0, 70] }.plan(none)
+}
+
+test "a running stop isn't shown as an addition" {
+  expect Road { ..towns_and_hamlet, running: [0, 70], budget: 3 }.steps(none) == ["add 20 (0, 0)"]
+}
+
+test "a running stop that's spare is dropped, which frees its place in the budget" {
+  road = Road { ..towns_and_hamlet, running: [0, 20] }
+  expect road.steps(0) == ["drop 20 (23000, 100)", "add 70 (16000, 0)"]
+  expect road.outcome(0) == (:met, [])
+}
+
+test "a running stop is only dropped for a goal, and never if it's required" {
+  road = Road { ..two_ends, running: [0, 50, 100] }
+  expect road.steps(none).is_empty() and road.stops(none) == [(0, 110), (50, 100), (100, 10)]
+  expect road.steps(0) == ["drop 50 (5000, 0)"] and road.outcome(0) == (:met, [])
+
+  protected = Road { ..road, required: [50] }
+  expect protected.steps(0).is_empty() and protected.outcome(0) == (:met, [])
+}
+
+test "a running stop that's been removed may come back" {
+  road = Road {
+    villages: [(0, 10), (20, 1), (40, 10)],
+    sites: [0, 20, 40],
+    running: [0, 20, 40],
+    budget: 3,
+  }
+
+  expect road.steps(10) == ["drop 20 (20, 0)", "drop 0 (420, 10)", "swap 40 for 20 (400, 0)"]
+}
+
+test "a required stop is there from the start, even if it isn't running" {
+  road = Road { ..towns_and_hamlet, running: [70] }
+  goal: u64? = each(none, 0)
+  expect road.steps(goal).is_empty() and road.stops(goal) == [(0, 1800), (70, 100)]
+}
+
+const three_sites = request_for([1000, 800, 100], [:required, :candidate, :candidate], 2)
+
+test "a running stop that isn't a site is refused, after the older reasons"
+    with Travel = timetable([]) {
+  request = Request { ..three_sites, running: each([0, 3], [3, 2, 1, 0]), goal: each(none, 0) }
+  expect plan(request) fails BadRequest.unknown_running_site
+  expect plan(Request { ..request, max_stops: 0 }) fails BadRequest.too_many_required
+  expect plan(Request { ..request, cutoff: 30 }) fails BadRequest.cutoff_within_target
+  expect Travel.lower_bound never called and Travel.exact_time never called
+}
+
+test "running stops are refused if they don't fit the budget along with the required ones"
+    with Travel = timetable([]) {
+  request = Request { ..three_sites, running: each([0, 1, 2], [1, 2]), goal: each(none, 0) }
+  expect plan(request) fails BadRequest.too_many_running
+  expect Travel.lower_bound never called and Travel.exact_time never called
+}
