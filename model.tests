@@ -112,7 +112,8 @@ fn Region.outcome_for(self, goal: u64, stops: [Size]) -> Outcome {
 }
 
 fn Region.plain_plan(self) -> Plan {
-  var stops = numbers_below(@request.sites.size).filter(site => @request.sites[site] is :required)
+  var stops = numbers_below(@request.sites.size)
+    .filter(site => @request.sites[site] is :required or @request.running.has(site))
   var steps = List<Step>()
   if @request.goal is some(goal) {
     while @next_step_for(goal, stops) is some(step) {
@@ -226,6 +227,29 @@ fn random_county(edit rng: random.Rng, villages: Int, width: Int) -> Region {
   Region { request, timetable: Timetable { routes } }
 }
 
+// Some sites are running, in any order and with repeats, and they may include required ones. They
+// often fill the budget.
+fn Region.with_running(self, edit rng: random.Rng) -> Region {
+  var region = copy self
+  if @request.sites.is_empty() { return region }
+
+  var stops =
+    Set.of(numbers_below(@request.sites.size).filter(site => @request.sites[site] is :required))
+  for _ in 0..=rng.below(@request.max_stops + 2) {
+    site = rng.below(@request.sites.size)
+    if stops.size < @request.max_stops { stops.add(site) }
+    if stops.has(site) { region.request.running.push(site) }
+  }
+
+  region
+}
+
+// Draws two regions with running stops, one without a goal and one with.
+fn running_regions(edit rng: random.Rng, scale: Scale) -> List<Region> {
+  regions = [random_region(edit rng, scale), random_region_with_goal(edit rng, scale)]
+  regions.map(region => region.with_running(edit rng))
+}
+
 // Checks the library's plan against the plain one, and returns how many swaps they have.
 fn Region.compare_plans(self) -> Int {
   @checked_plan().steps
@@ -283,17 +307,21 @@ test "the plans agree when there are many stops" {
   expect swap_count >= 10
 }
 
-// Counts the steps of one kind that come straight after one of another, as in "swap, drop".
-fn count_sequels(edit counts: Map<Text, Int>, steps: [Step]) {
-  kinds = steps.map(step => if step.change.removed is none {
+fn kind_of(step: Step) -> Str {
+  if step.change.removed is none {
     "add"
   } else if step.change.added is none {
     "drop"
   } else {
     "swap"
-  })
+  }
+}
 
-  for at in 1..kinds.size { counts.increment("{kinds[at - 1]}, {kinds[at]}") }
+// Counts the steps of one kind that come straight after one of another, as in "swap, drop".
+fn count_sequels(edit counts: Map<Text, Int>, steps: [Step]) {
+  for at in 1..steps.size {
+    counts.increment("{kind_of(steps[at - 1])}, {kind_of(steps[at])}")
+  }
 }
 
 // Few random regions need a drop, so this checks that enough of them do, and in each place.
@@ -316,6 +344,33 @@ test "the plans for a goal agree when there are many stops" {
   }
 
   expect counts["add, add"] >= 100 and counts["swap, swap"] >= 10
+}
+
+test "the plans agree from running stops, whatever the first step is" {
+  set_time_limit(120s)
+  scale = each(small + large)
+  var rng = random.new(6), counts = Map<Text, Int>()
+  for _ in 0..1000 {
+    for region in running_regions(edit rng, scale) {
+      steps = region.checked_plan().steps
+      counts.increment(if steps.is_empty() { "nothing" } else { kind_of(steps[0]) })
+    }
+  }
+
+  for kind in ["add", "drop", "swap", "nothing"] { expect counts[kind] >= 100 }
+}
+
+test "a plan's own stops give the same plan back, with no steps" (seed: u32) {
+  var rng = random.new(seed)
+  for scale in small + large {
+    for region in running_regions(edit rng, scale) {
+      with Travel = region.timetable {
+        found = clinics.plan(region.request)
+        running = found.stops.map(stop => stop.site)
+        expect clinics.plan(Request { ..region.request, running }) == Plan { ..found, steps: [] }
+      }
+    }
+  }
 }
 
 test "no exact time is asked for twice, or when its bound makes it pointless" (seed: u32) {
