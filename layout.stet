@@ -120,6 +120,12 @@ pub fn Layout.settle(edit self, request: Request, edit journeys: Journeys) {
   }
 }
 
+// Catches up with an exact time for a village. A settled layout has nothing to learn from one.
+pub fn Layout.refresh(edit self, village: Size, request: Request, journeys: Journeys) {
+  if @times[village].is_exact or request.residents[village] == 0 { return }
+  @set_time(village, journeys.shortest(village, @stops), request)
+}
+
 // Lists the villages whose bounds count toward the score, starting with those whose exact times are
 // likeliest to rule the layout out.
 pub fn Layout.doubtful_villages(self, request: Request) -> List<Size> {

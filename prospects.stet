@@ -12,7 +12,7 @@ import ./proofs/scores { score_rises }
 import ./request { Request, Score }
 import ./rules { beyond, moved, time_to, total }
 
-// It's for one settled layout, which each method has to be given.
+// It's for one layout, which each method has to be given.
 pub type Prospects { by_move: Map<Move, Prospect> }
 
 // The shortlist has its first village last.
@@ -88,11 +88,11 @@ pub fn Prospects.record(edit self, move: Move, score: Score, doubtful: [Size], r
 }
 
 // Asks for one exact time for the next village on a move's shortlist, and corrects every score that
-// counted on its bound.
+// counted on its bound, including the layout's own.
 pub fn Prospects.ask(
   edit self,
   move: Move,
-  layout: Layout,
+  edit layout: Layout,
   request: Request,
   edit journeys: Journeys,
 ) {
@@ -109,6 +109,7 @@ pub fn Prospects.ask(
   site = layout.doubtful_stop(village, move, journeys)
   bound = journeys.get(village, site).seconds
   journeys.make_exact(village, site)
+  layout.refresh(village, request, journeys)
 
   affected = moves_relying_on(site, move, layout, request)
   @correct(affected, village, bound, layout, request, proof_only(old journeys), journeys)
@@ -158,16 +159,17 @@ fn Prospects.correct(
 }
 
 // Lists the moves that could send a village to the same site as this one does. If that's already a
-// stop, they're those that take away the village's nearest.
+// stop, any addition could, and so could any drop that leaves it. Swaps are only tried on a settled
+// layout, so they'd have to take away the village's nearest.
 fn moves_relying_on(site: Size, move: Move, layout: Layout, request: Request) -> List<Move> {
   proved require request.permits(layout.stops) and moved(layout.stops, move).has(site)
   claim every at, other in result {
     moved(layout.stops, other).has(site) and every earlier in 0..at { result[earlier] != other }
   }
 
-  if move.added is none or move.removed is none { return [move] }
-  if site == move.added {
-    return layout.stops.map(stop => Move { ..move, removed: stop })
+  if site == move.added and move.removed is none { return [move] }
+  if site == move.added or move.added is none {
+    return layout.stops.filter(stop => stop != site).map(stop => Move { ..move, removed: stop })
   }
 
   List.filled_by(request.sites.size, added => Move { ..move, added })

@@ -21,7 +21,10 @@ test "each kept score is what a recheck would find, after any exact times" (seed
   with Travel = Timetable { routes } {
     var journeys = Journeys.new(12, 6, request.cutoff)
     var layout = Layout.new([4, 0, 2], request, journeys)
-    layout.settle(request, edit journeys)
+
+    // The search only tries swaps on a settled layout.
+    are_swaps = moves[0].added is not none and moves[0].removed is not none
+    if are_swaps or each(true, false) { layout.settle(request, edit journeys) }
 
     var prospects = Prospects.new()
     for move in moves {
@@ -36,7 +39,8 @@ test "each kept score is what a recheck would find, after any exact times" (seed
         prospects.record(move, prospects.score(move), doubtful, request)
       }
 
-      prospects.ask(move, layout, request, edit journeys)
+      prospects.ask(move, edit layout, request, edit journeys)
+      expect layout.score == Layout.new(layout.stops, request, journeys).score
       for other in moves {
         expect prospects.score(other) == layout.after(other, request, journeys).score
       }

@@ -127,7 +127,8 @@ fn Search.add_stops(edit self, request: Request, edit journeys: Journeys) {
       and is_ready(queue, :addition, @layout, request, journeys)
     invariant work_left(@layout, request) <= work_left((old self).layout, request)
 
-    choice = choose(edit queue, proof_only(:addition), @layout, request, edit journeys) else return
+    choice =
+      choose(edit queue, proof_only(:addition), edit @layout, request, edit journeys) else return
     proof additions_stay_covered(choice, queue.items(), @layout, request, journeys)
     prove choice.layout.stops == @layout.stops + [choice.move.added else 0]
     @accept(choice, request, journeys)
@@ -164,7 +165,7 @@ fn Search.make_best(
 
   var queue = Heap.of(moves, ranks_before)
   spec earlier = journeys
-  best = choose(edit queue, kind, @layout, request, edit journeys)
+  best = choose(edit queue, kind, edit @layout, request, edit journeys)
   proof still_none_before(kind, @layout, request, earlier, journeys)
   choice = best else return false
   @accept(choice, request, journeys)
@@ -203,8 +204,8 @@ spec fn is_best_of_kind(move: Move, request: Request, journeys: Journeys, stops:
 }
 
 // With this score, the move would help, and would stay ahead of the next candidate.
-fn is_leader(move: Move, score: Score, next: Candidate?, layout: Layout, request: Request) -> Bool {
-  candidate = Candidate.of(move, layout.score, score, request) else return false
+fn is_leader(move: Move, score: Score, next: Candidate?, now: Score, request: Request) -> Bool {
+  candidate = Candidate.of(move, now, score, request) else return false
   rival = next else return true
   not ranks_before(rival, candidate)
 }
@@ -216,7 +217,7 @@ fn is_leader(move: Move, score: Score, next: Candidate?, layout: Layout, request
 fn choose(
   edit queue: Heap<Candidate>,
   kind: ProofOnly<Kind>,
-  layout: Layout,
+  edit layout: Layout,
   request: Request,
   edit journeys: Journeys,
 ) -> Choice? {
@@ -240,6 +241,8 @@ fn choose(
     }
   }
 
+  // The layout's score may rise if it isn't settled, but every rank has to be measured from one.
+  now = layout.score
   var prospects = Prospects.new()
   loop {
     // A pass that asks for nothing discards its candidate, or puts it back with a lower rank.
@@ -263,12 +266,12 @@ fn choose(
     prove if next is some(rival) { not ranks_before(rival, candidate) }
     if prospects.needs_recheck(
       move,
-      score => is_leader(move, score, next, layout, request),
+      score => is_leader(move, score, next, now, request),
       layout,
       journeys,
     ) {
       trial = layout.after(move, request, journeys)
-      leads = is_leader(move, trial.score, next, layout, request)
+      leads = is_leader(move, trial.score, next, now, request)
       doubtful = if leads { trial.doubtful_since(layout, request) } else { [] }
       if leads and doubtful.is_empty() {
         choice = Choice { move, layout: trial }
@@ -282,14 +285,14 @@ fn choose(
       prospects.record(move, trial.score, doubtful, request)
     }
 
-    if is_leader(move, prospects.score(move), next, layout, request) {
-      prospects.ask(move, layout, request, edit journeys)
+    if is_leader(move, prospects.score(move), next, now, request) {
+      prospects.ask(move, edit layout, request, edit journeys)
     }
 
     proof others_stay_covered(candidate, waiting, queue.items(), layout, request, earlier, journeys)
     proof layout_score(layout, request, journeys)
     proof hopeful_score_covers(move, prospects.score(move), layout, request, journeys)
-    rechecked = Candidate.of(move, layout.score, prospects.score(move), request) else continue
+    rechecked = Candidate.of(move, now, prospects.score(move), request) else continue
     prove journeys.bounds_left() < earlier.bounds_left()
         or (journeys == earlier and height(rechecked) < height(candidate)) by {
       height_follows_rank(rechecked, candidate)
