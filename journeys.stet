@@ -49,6 +49,8 @@ pub spec fn no_bound_was_beaten() -> Bool {
 // useless, so they count as taking exactly that long.
 pub data Estimate { seconds: Seconds, is_exact: Bool }
 
+pub fn Estimate.is_surely_within(self, limit: Seconds) -> Bool { @is_exact and @seconds <= limit }
+
 // Returns what's known of the quicker of two journeys. An exact time wins a tie, since the other
 // journey can't beat it.
 pub fn quicker(a: Estimate, b: Estimate) -> Estimate {

@@ -120,6 +120,30 @@ pub fn Layout.settle(edit self, request: Request, edit journeys: Journeys) {
   }
 }
 
+// Asks for exact times until it's known that the goal is met, or else by how many people it's
+// missed.
+pub fn Layout.settle_shortfall(edit self, request: Request, edit journeys: Journeys) {
+  var at_risk = request.residents.sum(count => Int(count))
+  for village, residents in request.residents {
+    if request.is_goal_met(at_risk) { return }
+    if residents > 0 and @reaches(village, request, edit journeys) { at_risk -= residents }
+  }
+}
+
+// Returns whether a village has a stop within the target. It asks for no exact time once one is
+// known to be, even if another may be nearer.
+fn Layout.reaches(edit self, village: Size, request: Request, edit journeys: Journeys) -> Bool {
+  while not request.is_beyond_target(@times[village].seconds) {
+    if @stops.any(stop => journeys.get(village, stop).is_surely_within(request.target)) {
+      return true
+    }
+
+    @set_time(village, journeys.refine_shortest(village, @stops), request)
+  }
+
+  false
+}
+
 // Catches up with an exact time for a village. A settled layout has nothing to learn from one.
 pub fn Layout.refresh(edit self, village: Size, request: Request, journeys: Journeys) {
   if @times[village].is_exact or request.residents[village] == 0 { return }

@@ -395,13 +395,13 @@ test "no exact time is asked for twice, or when its bound makes it pointless" (s
 }
 
 // Supposes that the journeys which haven't been asked about take just as long as their bounds,
-// except that one village has no route for any of them.
-fn Region.as_far_as_known(self, asked: Set<(Size, Size)>, cut_off: Size) -> Region {
+// except that some villages have no route for any of them.
+fn Region.as_far_as_known(self, asked: Set<(Size, Size)>, cut_off: [Size]) -> Region {
   var supposed = copy self
   for village, routes in @timetable.routes {
     for site, way in routes {
       if asked.has((village, site)) { continue }
-      supposed.timetable.routes[village][site].time = if village == cut_off {
+      supposed.timetable.routes[village][site].time = if cut_off.has(village) {
         none
       } else {
         way.bound
@@ -413,7 +413,20 @@ fn Region.as_far_as_known(self, asked: Set<(Size, Size)>, cut_off: Size) -> Regi
 }
 
 // A time can matter if two regions agree with every answer so far, differ only in that journey, and
-// have different plans. This finds such a pair for each time that the library asks for.
+// have different plans. This tries one such pair.
+fn Region.can_matter(
+  self,
+  village: Size,
+  site: Size,
+  asked: Set<(Size, Size)>,
+  cut_off: [Size],
+) -> Bool {
+  without_route = @as_far_as_known(asked, cut_off)
+  var with_route = copy without_route
+  with_route.timetable.routes[village][site].time = @timetable.routes[village][site].bound
+  with_route.plain_plan() != without_route.plain_plan()
+}
+
 fn Region.expect_every_time_matters(self) {
   with Travel = @timetable {
     earlier = Travel.exact_time.calls.size
@@ -421,11 +434,12 @@ fn Region.expect_every_time_matters(self) {
     var asked = Set<(Size, Size)>()
     for call in Travel.exact_time.calls[earlier..] {
       (village, site) = (call.args.village, call.args.site)
-      without_route = @as_far_as_known(asked, village)
-      var with_route = copy without_route
-      with_route.timetable.routes[village][site].time = @timetable.routes[village][site].bound
       expect not asked.has((village, site))
-        and with_route.plain_plan() != without_route.plain_plan()
+
+      // A running stop's time may only matter if the sites that could replace it prove useless.
+      expect @can_matter(village, site, asked, [village])
+        or (@request.running.has(site)
+          and @can_matter(village, site, asked, numbers_below(@request.residents.size)))
       asked.add((village, site))
     }
   }
@@ -468,4 +482,15 @@ test "every exact time could have changed the plan, among many villages" {
   scale = Scale { villages: 300, sites: 6, populations: [5000], longest: 7200 }
   for _ in 0..2 { random_region(edit rng, scale).expect_every_time_matters() }
   random_region_with_goal(edit rng, scale).expect_every_time_matters()
+}
+
+test "every exact time could have changed a plan from running stops" {
+  set_time_limit(120s)
+
+  // It's in the smallest regions that a running stop is most often sure to go.
+  scale = each(small + [Scale { villages: 4, sites: 5, longest: 12 }])
+  var rng = random.new(u32(each(0..4)))
+  for _ in 0..40 {
+    for region in running_regions(edit rng, scale) { region.expect_every_time_matters() }
+  }
 }

@@ -69,6 +69,33 @@ test "a required stop is there from the start, even if it isn't running" {
   expect road.steps(goal).is_empty() and road.stops(goal) == [(0, 1800), (70, 100)]
 }
 
+// The other site is enough to show that the village isn't out of reach.
+test "a running stop isn't asked about if the goal is met without any stop"
+    with Travel = timetable([[20, 10]]) {
+  request = Request { ..request_for([5], [:candidate, :candidate], 1), running: [0], goal: 5 }
+  expect plan(request).stops.is_empty()
+  expect Travel.exact_time(site: 0) never called
+}
+
+test "a running stop isn't asked about once a required one is known to meet the goal"
+    with Travel = timetable([[20, 22]]) {
+  request = Request { ..request_for([5], [:required, :candidate], 2), running: [1], goal: 0 }
+  expect plan(request).steps.map(step => step.change.removed) == [1]
+  expect Travel.exact_time(site: 1) never called
+}
+
+test "a running stop isn't asked about if its bounds show that it reaches nobody"
+    with Travel = timetable([[80, each(20, 40)]]) {
+  request = Request {
+    ..request_for([5], [:candidate, :candidate], each(1, 2)),
+    running: [0],
+    goal: 0,
+  }
+
+  expect plan(request).stops.all(stop => stop.site == 1)
+  expect Travel.exact_time(site: 0) never called
+}
+
 const three_sites = request_for([1000, 800, 100], [:required, :candidate, :candidate], 2)
 
 test "a running stop that isn't a site is refused, after the older reasons"

@@ -60,7 +60,8 @@ pub spec fn improves(score: Score, earlier: Score) -> Bool {
   score.total_seconds < earlier.total_seconds and score.beyond_target <= earlier.beyond_target
 }
 
-pub fn Search.new(request: Request, edit journeys: Journeys) -> Search {
+// Starts from the required and the running stops, and may have to take the first step.
+pub fn Search.start(request: Request, edit journeys: Journeys) -> Search {
   proved require request.is_valid()
   claim journeys.refines(old journeys)
   claim if succeeds { journeys.records_answers(old journeys) }
@@ -68,9 +69,31 @@ pub fn Search.new(request: Request, edit journeys: Journeys) -> Search {
   claim before Travel.exact_time(from, to) { (old journeys).may_ask(from, to) }
   claim if succeeds { result.is_sound(request, journeys) }
 
-  var layout = Layout.new(request.starting_stops(), request, journeys)
-  layout.settle(request, edit journeys)
-  Search { layout, steps: [] }
+  var search = Search { layout: Layout.new(request.starting_stops(), request, journeys), steps: [] }
+  may_drop =
+    request.goal is not none and request.running.any(site => request.sites[site] is :candidate)
+  if may_drop { search.add_or_drop(request, edit journeys) }
+  search.layout.settle(request, edit journeys)
+  search
+}
+
+// Makes the first step toward a goal, unless it's a swap, without settling the starting stops.
+//
+// One of them may be sure to be dropped, and their score isn't reported, so some of their times
+// couldn't matter. An addition or a drop only depends on how far they miss the goal.
+fn Search.add_or_drop(edit self, request: Request, edit journeys: Journeys) {
+  @layout.settle_shortfall(request, edit journeys)
+  if @may_add(request) {
+    additions = candidates.additions(@layout, request)
+    if @make_best(additions, proof_only(:addition), request, edit journeys) { return }
+  }
+
+  drops = candidates.drops(@layout)
+  _ = @make_best(drops, proof_only(:drop), request, edit journeys)
+}
+
+fn Search.may_add(self, request: Request) -> Bool {
+  @layout.stops.size < request.max_stops and not request.is_goal_met(@layout.score.beyond_target)
 }
 
 // Takes steps until none is possible.
@@ -119,8 +142,7 @@ fn Search.add_stops(edit self, request: Request, edit journeys: Journeys) {
   // its old figures are still upper bounds.
   var queue = Heap.of(candidates.additions(@layout, request), ranks_before)
   proof additions_cover(queue.items(), @layout, request, journeys)
-  while @layout.stops.size < request.max_stops
-      and not request.is_goal_met(@layout.score.beyond_target) {
+  while @may_add(request) {
     decreases request.max_stops - @layout.stops.size
     invariant journeys.refines(old journeys) and journeys.records_answers(old journeys)
     invariant @is_sound(request, journeys)
