@@ -118,3 +118,23 @@ fn the_work_for_a_goal_grows_in_step_too() {
     }
     assert!(too_slow.is_empty(), "the work outgrew the {too_slow:#?}");
 }
+
+#[test]
+fn the_work_from_running_stops_grows_in_step_too() {
+    let mut rng = Rng(4);
+    let mut too_slow = Vec::new();
+    for tightness in [0.0, 0.5, 0.9, 1.0] {
+        for goal in [None, Some(0), Some(1_000_000)] {
+            let mut small = Plateau::generate(600, 20, tightness, &mut rng);
+            small.request.goal = goal;
+            small.request.max_stops = 6;
+            small.request.running = vec![0, 1, 2, 3];
+            for (what, villages, sites) in [("villages", 16, 1), ("sites", 1, 16)] {
+                if !grows_in_step(&small, &small.repeated(villages, sites)) {
+                    too_slow.push(format!("{what}, for a goal of {goal:?} at {tightness}"));
+                }
+            }
+        }
+    }
+    assert!(too_slow.is_empty(), "the work outgrew the {too_slow:#?}");
+}

@@ -1,7 +1,7 @@
 //! Plans for generated regions, and checks the plans against the travel models themselves.
 mod plain;
 
-use planner::Region;
+use planner::{Region, Rng};
 use std::{ffi::OsStr, fs::File, os::unix::ffi::OsStrExt, process::Command};
 use stet_clinics::{
     plan, stet::BoxError, Assignment, Outcome, Plan, Request, Site, Travel, Verdict,
@@ -124,6 +124,41 @@ fn the_largest_region_gets_the_plain_plan_for_a_goal() {
     check(&region, &request, &found);
     assert!(count_drops(&found) > 0);
     assert!(region.exact_times_asked() < 2248 * 2248 * 15 / 1000);
+}
+
+fn starting_from(last_year: &Plan, request: &Request) -> Request {
+    Request { running: last_year.stops.iter().map(|stop| stop.site).collect(), ..request.clone() }
+}
+
+#[test]
+fn each_year_starts_from_the_stops_of_the_year_before() {
+    let region = Region::generate(370, 1);
+    let mut rng = Rng(4);
+    for mut request in [region.request(12), request_to_reach(95, &region)] {
+        let mut found = plan(&request, &region).unwrap();
+        for _ in 0..3 {
+            request = starting_from(&found, &request);
+            assert_eq!(plan(&request, &region).unwrap(), Plan { steps: vec![], ..found });
+
+            for residents in &mut request.residents {
+                *residents = (f64::from(*residents) * 2.0 * rng.fraction()) as u32;
+            }
+            found = plan(&request, &region).unwrap();
+            check(&region, &request, &found);
+        }
+    }
+}
+
+#[test]
+fn the_largest_region_adds_or_drops_running_stops_for_a_new_goal() {
+    let region = Region::generate(2248, 1);
+    let last_year = plan(&request_to_reach(80, &region), &region).unwrap();
+    for percent in [75, 85] {
+        let request = starting_from(&last_year, &request_to_reach(percent, &region));
+        let found = plan(&request, &region).unwrap();
+        check(&region, &request, &found);
+        assert_eq!(found.steps[0].change.added.is_some(), percent > 80);
+    }
 }
 
 #[test]

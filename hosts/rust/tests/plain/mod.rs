@@ -7,8 +7,9 @@ use stet_clinics::{Move, Request, Score, Site, Step};
 /// none helps. With one, each step is an addition if it can be, else a drop, and else a swap.
 pub fn steps(region: &Region, request: &Request) -> Vec<Step> {
     let table = Table::new(region, request);
-    let mut stops: Vec<usize> =
-        (0..request.sites.len()).filter(|&site| request.sites[site] == Site::Required).collect();
+    let mut stops: Vec<usize> = (0..request.sites.len())
+        .filter(|site| request.sites[*site] == Site::Required || request.running.contains(site))
+        .collect();
     let mut steps = Vec::new();
 
     while request.goal.is_none() && stops.len() < request.max_stops {
