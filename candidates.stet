@@ -4,6 +4,7 @@ part proofs/candidates
 
 import ./journeys { Journeys, Seconds }
 import ./layout { Layout, Move }
+import ./proofs/scores { layout_score }
 import ./request { Request, Score, person_seconds }
 import ./rules { Kind, beyond, helps, kind_of, moved, reached, saving, time_to, total }
 
@@ -34,27 +35,29 @@ pub fn Candidate.of(move: Move, now: Score, next: Score, request: Request) -> Ca
 pub spec fn covers(
   candidates: [Candidate],
   kind: Kind,
-  stops: [Size],
+  layout: Layout,
   request: Request,
   journeys: Journeys,
 ) -> Bool {
   (every candidate in candidates { kind_of(candidate.move) == kind }) and every move: Move {
-    if kind_of(move) == kind { is_covered(move, candidates, stops, request, journeys) }
+    if kind_of(move) == kind { is_covered(move, candidates, layout, request, journeys) }
   }
 }
 
-// If the move may help, it's among the candidates, and ranked no lower than it may deserve.
+// If the move may help, it's among the candidates, and ranked no lower than it may deserve. Its
+// saving is measured from the layout's score.
 pub spec fn is_covered(
   move: Move,
   candidates: [Candidate],
-  stops: [Size],
+  layout: Layout,
   request: Request,
   journeys: Journeys,
 ) -> Bool {
-  not helps(request, journeys, stops, move) or any candidate in candidates {
+  saved = layout.score.total_seconds - total(request, journeys, moved(layout.stops, move))
+  not helps(request, journeys, layout.stops, move) or any candidate in candidates {
     candidate.move == move
       and (candidate.reached, candidate.saving)
-        >= (reached(request, journeys, stops, move), saving(request, journeys, stops, move))
+        >= (reached(request, journeys, layout.stops, move), saved)
   }
 }
 
@@ -96,8 +99,10 @@ pub fn drops(layout: Layout) -> List<Candidate> {
 
 // Lists the swaps that may help, without asking for any exact time.
 pub fn swaps(layout: Layout, request: Request, journeys: Journeys) -> List<Candidate> {
-  claim covers(result, :swap, layout.stops, request, journeys)
+  proved require layout.is_sound(request, journeys)
+  claim covers(result, :swap, layout, request, journeys)
 
+  proof layout_score(layout, request, journeys)
   var found = List<Candidate>()
   if layout.stops.all(stop => request.sites[stop] is :required) { return found }
 
@@ -106,7 +111,7 @@ pub fn swaps(layout: Layout, request: Request, journeys: Journeys) -> List<Candi
   for site in 0..request.sites.size {
     invariant every move: Move {
       if kind_of(move) is :swap and (move.added else 0) < site {
-        is_covered(move, found, layout.stops, request, journeys)
+        is_covered(move, found, layout, request, journeys)
       }
     }
 
@@ -123,7 +128,7 @@ pub fn swaps(layout: Layout, request: Request, journeys: Journeys) -> List<Candi
     for at, stop in layout.stops {
       invariant every candidate in found { kind_of(candidate.move) is :swap }
       invariant every done in layout.stops[..at] {
-        is_covered(Move { added: site, removed: done }, found, layout.stops, request, journeys)
+        is_covered(Move { added: site, removed: done }, found, layout, request, journeys)
       }
 
       move = Move { added: site, removed: stop }
@@ -135,7 +140,7 @@ pub fn swaps(layout: Layout, request: Request, journeys: Journeys) -> List<Candi
 
     prove every move: Move {
       if kind_of(move) is :swap and move.added == site {
-        is_covered(move, found, layout.stops, request, journeys)
+        is_covered(move, found, layout, request, journeys)
       }
     }
   }

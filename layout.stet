@@ -1,8 +1,10 @@
 // Scores a set of stops from what's known of the journeys.
 
+part proofs/layout
+
 import ./journeys { Estimate, Journeys, Seconds, Travel, quicker }
 import ./request { Request, Score, person_seconds }
-import ./rules { is_allowed, moved }
+import ./rules { Kind, beyond, is_allowed, moved, time_to }
 
 // A set of stops, with each village's time to the nearest. Some of those times may be bounds, so
 // the true score may be worse than `score`, but never better. A layout is *settled* when every
@@ -25,6 +27,29 @@ spec fn Layout.is_scored(self, request: Request) -> Bool {
 pub spec fn Layout.is_settled(self, request: Request) -> Bool {
   @times.size == request.residents.size
     and every village, time in @times { time.is_exact or request.residents[village] == 0 }
+}
+
+// No exact time could show that the stops miss the goal by more people than the score says.
+pub spec fn Layout.knows_shortfall(self, request: Request, journeys: Journeys) -> Bool {
+  opaque
+  goal = request.goal else return false
+  every later: Journeys {
+    if later.refines(journeys) {
+      beyond(request, later, @stops) <= max(goal, @score.beyond_target)
+    }
+  }
+}
+
+// Enough of the score is known to judge moves of this kind against it.
+pub spec fn Layout.can_judge(self, kind: Kind, request: Request, journeys: Journeys) -> Bool {
+  @is_settled(request) or (kind is not :swap and @knows_shortfall(request, journeys))
+}
+
+// It's the same layout, though it may have learned of longer journeys if it wasn't settled.
+pub spec fn Layout.updates(self, earlier: Layout, request: Request) -> Bool {
+  @stops == earlier.stops
+    and @score.beyond_target >= earlier.score.beyond_target
+    and (not earlier.is_settled(request) or self == earlier)
 }
 
 pub fn Layout.new(take stops: List<Size>, request: Request, journeys: Journeys) -> Layout {
@@ -123,17 +148,54 @@ pub fn Layout.settle(edit self, request: Request, edit journeys: Journeys) {
 // Asks for exact times until it's known that the goal is met, or else by how many people it's
 // missed.
 pub fn Layout.settle_shortfall(edit self, request: Request, edit journeys: Journeys) {
+  proved require @is_sound(request, journeys) and request.goal is not none
+  proved require request.target < journeys.cutoff
+  claim @stops == old @stops and journeys.refines(old journeys)
+  claim if succeeds { journeys.records_answers(old journeys) }
+  claim if fails wrong { journeys.confirms(wrong) }
+  claim before Travel.exact_time(from, to) { (old journeys).may_ask(from, to) }
+  claim if succeeds {
+    @is_sound(request, journeys) and @knows_shortfall(request, journeys)
+  }
+
   var at_risk = request.residents.sum(count => Int(count))
   for village, residents in request.residents {
+    invariant journeys.refines(old journeys) and journeys.records_answers(old journeys)
+    invariant @stops == old @stops and @is_sound(request, journeys)
+    invariant @knows_reach(village, request, journeys)
+    invariant at_risk == @most_beyond(village, request)
+
+    proof shortfall_is_known(self, village, request, journeys)
     if request.is_goal_met(at_risk) { return }
+    spec earlier = self
     if residents > 0 and @reaches(village, request, edit journeys) { at_risk -= residents }
+    proof one_more_is_checked(earlier, self, village, request)
   }
+
+  proof shortfall_is_known(self, request.residents.size, request, journeys)
 }
 
 // Returns whether a village has a stop within the target. It asks for no exact time once one is
 // known to be, even if another may be nearer.
 fn Layout.reaches(edit self, village: Size, request: Request, edit journeys: Journeys) -> Bool {
+  proved require @is_sound(request, journeys) and village < @times.size
+  proved require request.target < journeys.cutoff
+  claim @stops == old @stops and journeys.refines(old journeys)
+  claim if succeeds { journeys.records_answers(old journeys) }
+  claim if fails wrong { journeys.confirms(wrong) }
+  claim before Travel.exact_time(from, to) { (old journeys).may_ask(from, to) }
+  claim if succeeds {
+    @is_sound(request, journeys)
+      and (every other, time in @times { other == village or time == (old @times)[other] })
+      and result == (@times[village].seconds <= request.target)
+      and (not result or @surely_reaches(village, request, journeys))
+  }
+
   while not request.is_beyond_target(@times[village].seconds) {
+    decreases (journeys.bounds_left(), if @times[village].is_exact { 0 } else { 1 })
+    invariant journeys.refines(old journeys) and journeys.records_answers(old journeys)
+    invariant @is_sound(request, journeys)
+
     if @stops.any(stop => journeys.get(village, stop).is_surely_within(request.target)) {
       return true
     }
@@ -146,6 +208,9 @@ fn Layout.reaches(edit self, village: Size, request: Request, edit journeys: Jou
 
 // Catches up with an exact time for a village. A settled layout has nothing to learn from one.
 pub fn Layout.refresh(edit self, village: Size, request: Request, journeys: Journeys) {
+  proved require @is_sound(request, journeys)
+  claim @is_sound(request, journeys) and @updates(old self, request)
+
   if @times[village].is_exact or request.residents[village] == 0 { return }
   @set_time(village, journeys.shortest(village, @stops), request)
 }

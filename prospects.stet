@@ -103,6 +103,10 @@ pub fn Prospects.ask(
   claim if fails wrong { journeys.confirms(wrong) }
   claim before Travel.exact_time(from, to) { (old journeys).may_ask(from, to) }
   claim if succeeds { @is_sound(layout, request, journeys) }
+  claim if succeeds {
+    layout.is_sound(request, journeys) and layout.updates(old layout, request)
+  }
+
   claim if succeeds { journeys.bounds_left() < (old journeys).bounds_left() }
 
   village = @by_move[move].shortlist.last() else panic("a recheck fills an empty shortlist")
@@ -169,7 +173,9 @@ fn moves_relying_on(site: Size, move: Move, layout: Layout, request: Request) ->
 
   if site == move.added and move.removed is none { return [move] }
   if site == move.added or move.added is none {
-    return layout.stops.filter(stop => stop != site).map(stop => Move { ..move, removed: stop })
+    others = layout.stops.filter(stop => stop != site)
+    prove every stop in others { others.count_of(stop) == 1 }
+    return others.map(stop => Move { ..move, removed: stop })
   }
 
   List.filled_by(request.sites.size, added => Move { ..move, added })

@@ -5,30 +5,36 @@ part proofs/search
 
 import ./candidates { Candidate, covers, is_covered, ranks_before }
 import ./journeys { Journeys, Travel }
-import ./layout { Layout, Move }
+import ./layout { Layout, Move, shortfall_stays_known }
 import ./proofs/scores {
   adding, addition_saves_time, hopes_only_fall, layout_score, returns_diminish, settled_score,
-  slower_is_worse, still_none_helps,
+  settled_shortfall, slower_is_worse, still_none_helps,
 }
 import ./prospects { Prospects, is_hopeful }
 import ./request { Request, Score }
 import ./rules {
-  Kind, are_allowed, beyond, follow_the_rules, helps, is_allowed, is_best, is_next_step,
+  Kind, are_allowed, beyond, follow_the_rules, has_score, helps, is_allowed, is_best, is_next_step,
   is_plain_search, is_preferred, kind_of, moved, none_helps, reached, saving, stops_after, total,
 }
 
 // A move that was made, and the score after it.
 pub data Step { change: Move, score: Score }
 
-// A settled layout, and the steps that led to it from the starting stops.
+// A layout, and the steps that led to it from the starting stops. It's settled once `start`
+// returns.
 pub type Search { pub readonly layout: Layout, pub readonly steps: List<Step> }
 
-// The stops are permitted, the score is their true one, every step but a drop improved on the one
-// before, and the last of them led here.
+// The search is on course, and the score is the stops' true one.
 pub spec fn Search.is_sound(self, request: Request, journeys: Journeys) -> Bool {
+  @is_on_course(request, journeys) and @layout.is_settled(request)
+}
+
+// The stops are permitted, every step but a drop improved on the one before, and the last of them
+// led here.
+spec fn Search.is_on_course(self, request: Request, journeys: Journeys) -> Bool {
   request.permits(@layout.stops)
     and @layout.is_sound(request, journeys)
-    and @layout.is_settled(request)
+    and (@steps.is_empty() or @layout.is_settled(request))
     and @layout.stops == stops_after(request, @steps)
     and are_allowed(request, @steps)
     and only_drops_worsen(@steps)
@@ -62,7 +68,7 @@ pub spec fn improves(score: Score, earlier: Score) -> Bool {
 
 // Starts from the required and the running stops, and may have to take the first step.
 pub fn Search.start(request: Request, edit journeys: Journeys) -> Search {
-  proved require request.is_valid()
+  proved require request.is_valid() and journeys.cutoff == request.cutoff
   claim journeys.refines(old journeys)
   claim if succeeds { journeys.records_answers(old journeys) }
   claim if fails wrong { journeys.confirms(wrong) }
@@ -73,7 +79,10 @@ pub fn Search.start(request: Request, edit journeys: Journeys) -> Search {
   may_drop =
     request.goal is not none and request.running.any(site => request.sites[site] is :candidate)
   if may_drop { search.add_or_drop(request, edit journeys) }
+  spec earlier = search.layout
   search.layout.settle(request, edit journeys)
+  proof layout_score(earlier, request, journeys)
+  proof layout_score(search.layout, request, journeys)
   search
 }
 
@@ -82,13 +91,24 @@ pub fn Search.start(request: Request, edit journeys: Journeys) -> Search {
 // One of them may be sure to be dropped, and their score isn't reported, so some of their times
 // couldn't matter. An addition or a drop only depends on how far they miss the goal.
 fn Search.add_or_drop(edit self, request: Request, edit journeys: Journeys) {
+  proved require @is_on_course(request, journeys) and @steps.is_empty()
+  proved require request.goal is not none and request.target < journeys.cutoff
+  claim journeys.refines(old journeys)
+  claim if succeeds { journeys.records_answers(old journeys) }
+  claim if fails wrong { journeys.confirms(wrong) }
+  claim before Travel.exact_time(from, to) { (old journeys).may_ask(from, to) }
+  claim if succeeds { @is_on_course(request, journeys) }
+
   @layout.settle_shortfall(request, edit journeys)
+  proof settled_shortfall(:addition, @layout, request, journeys, journeys)
   if @may_add(request) {
     additions = candidates.additions(@layout, request)
+    proof additions_cover(additions, @layout, request, journeys)
     if @make_best(additions, proof_only(:addition), request, edit journeys) { return }
   }
 
   drops = candidates.drops(@layout)
+  proof drops_cover(drops, @layout, request, journeys)
   _ = @make_best(drops, proof_only(:drop), request, edit journeys)
 }
 
@@ -151,6 +171,8 @@ fn Search.add_stops(edit self, request: Request, edit journeys: Journeys) {
 
     choice =
       choose(edit queue, proof_only(:addition), edit @layout, request, edit journeys) else return
+    proof layout_score(@layout, request, journeys)
+    proof layout_score(choice.layout, request, journeys)
     proof additions_stay_covered(choice, queue.items(), @layout, request, journeys)
     prove choice.layout.stops == @layout.stops + [choice.move.added else 0]
     @accept(choice, request, journeys)
@@ -167,19 +189,22 @@ fn Search.make_best(
   request: Request,
   edit journeys: Journeys,
 ) -> Bool {
-  proved require @is_sound(request, journeys)
-    and covers(moves, kind, @layout.stops, request, journeys)
-  proved require kind != :addition and none_helps_before(kind, request, journeys, @layout.stops)
+  proved require @is_on_course(request, journeys)
+    and @layout.can_judge(kind, request, journeys)
+    and covers(moves, kind, @layout, request, journeys)
+  proved require kind != :addition or not request.is_goal_met(@layout.score.beyond_target)
+  proved require none_helps_before(kind, request, journeys, @layout.stops)
   claim journeys.refines(old journeys)
   claim if succeeds { journeys.records_answers(old journeys) }
   claim if fails wrong { journeys.confirms(wrong) }
   claim before Travel.exact_time(from, to) { (old journeys).may_ask(from, to) }
-  claim if succeeds { @is_sound(request, journeys) }
+  claim if succeeds { @is_on_course(request, journeys) }
   claim if succeeds {
     if result {
-      work_left(@layout, request) < work_left((old self).layout, request)
+      @layout.is_settled(request) and is_progress(@layout, (old self).layout, request)
     } else {
-      @layout == (old self).layout
+      @layout.updates((old self).layout, request)
+        and @layout.can_judge(kind, request, journeys)
         and none_helps_before(kind, request, journeys, @layout.stops)
         and none_helps(kind, request, journeys, @layout.stops)
     }
@@ -187,18 +212,21 @@ fn Search.make_best(
 
   var queue = Heap.of(moves, ranks_before)
   spec earlier = journeys
+  spec start = @layout
   best = choose(edit queue, kind, edit @layout, request, edit journeys)
-  proof still_none_before(kind, @layout, request, earlier, journeys)
+  proof still_none_before(kind, start, request, earlier, journeys)
+  proof shortfall_stays_known(start, @layout, request, earlier, journeys)
   choice = best else return false
   @accept(choice, request, journeys)
   true
 }
 
 fn Search.accept(edit self, take choice: Choice, request: Request, journeys: Journeys) {
-  proved require @is_sound(request, journeys) and choice.can_follow(@layout, request, journeys)
+  proved require @is_on_course(request, journeys) and choice.can_follow(@layout, request, journeys)
+  proved require @layout.can_judge(kind_of(choice.move), request, journeys)
   proved require is_best(choice.move, request, journeys, @layout.stops)
   claim @is_sound(request, journeys) and @layout == choice.layout
-  claim work_left(@layout, request) < work_left((old self).layout, request)
+  claim is_progress(@layout, (old self).layout, request)
 
   proof step_makes_progress(choice, @layout, request, journeys)
   proof best_step_is_certain(self, choice, request, journeys)
@@ -244,19 +272,24 @@ fn choose(
   edit journeys: Journeys,
 ) -> Choice? {
   proved require request.permits(layout.stops) and layout.is_sound(request, journeys)
-  proved require layout.is_settled(request) and is_ready(queue, kind, layout, request, journeys)
+  proved require layout.can_judge(kind, request, journeys)
+    and is_ready(queue, kind, layout, request, journeys)
   proved require kind != :addition or not request.is_goal_met(layout.score.beyond_target)
   claim journeys.refines(old journeys)
   claim if succeeds { journeys.records_answers(old journeys) }
   claim if fails wrong { journeys.confirms(wrong) }
   claim before Travel.exact_time(from, to) { (old journeys).may_ask(from, to) }
   claim if succeeds {
+    layout.is_sound(request, journeys) and layout.updates(old layout, request)
+  }
+
+  claim if succeeds {
     if result is some(choice) {
       choice.can_follow(layout, request, journeys)
         and kind_of(choice.move) == kind
         and is_best_of_kind(choice.move, request, journeys, layout.stops)
         and is_heap(queue.items(), ranks_before)
-        and covers_all_but(choice.move, queue.items(), layout, request, journeys)
+        and covers_all_but(choice.move, queue.items(), old layout, request, journeys)
         and every candidate in queue.items() { kind_of(candidate.move) == kind }
     } else {
       none_helps(kind, request, journeys, layout.stops)
@@ -265,13 +298,15 @@ fn choose(
 
   // The layout's score may rise if it isn't settled, but every rank has to be measured from one.
   now = layout.score
+  spec start = layout
   var prospects = Prospects.new()
   loop {
     // A pass that asks for nothing discards its candidate, or puts it back with a lower rank.
     decreases (journeys.bounds_left(), queue.items().sum(queued => height(queued)))
     invariant journeys.refines(old journeys) and journeys.records_answers(old journeys)
-    invariant layout.is_sound(request, journeys)
-      and is_ready(queue, kind, layout, request, journeys)
+    invariant layout.is_sound(request, journeys) and layout.updates(start, request)
+    invariant start.is_sound(request, journeys) and start.can_judge(kind, request, journeys)
+    invariant is_ready(queue, kind, start, request, journeys)
     invariant prospects.is_sound(layout, request, journeys)
 
     spec waiting = queue.items()
@@ -282,7 +317,7 @@ fn choose(
 
     // These make the lemmas below short searches.
     prove kind_of(move) == kind
-    proof others_stay_covered(candidate, waiting, queue.items(), layout, request, earlier, journeys)
+    proof others_stay_covered(candidate, waiting, queue.items(), start, request, earlier, journeys)
 
     next = copy queue.peek()
     prove if next is some(rival) { not ranks_before(rival, candidate) }
@@ -297,9 +332,9 @@ fn choose(
       doubtful = if leads { trial.doubtful_since(layout, request) } else { [] }
       if leads and doubtful.is_empty() {
         choice = Choice { move, layout: trial }
-        proof layout_score(layout, request, journeys)
+        proof settled_shortfall(kind, start, request, journeys, journeys)
         proof layout_score(choice.layout, request, journeys)
-        proof leader_is_best(choice, queue.items(), layout, request, journeys)
+        proof leader_is_best(choice, queue.items(), start, request, journeys)
         return choice
       }
 
@@ -311,9 +346,9 @@ fn choose(
       prospects.ask(move, edit layout, request, edit journeys)
     }
 
-    proof others_stay_covered(candidate, waiting, queue.items(), layout, request, earlier, journeys)
-    proof layout_score(layout, request, journeys)
-    proof hopeful_score_covers(move, prospects.score(move), layout, request, journeys)
+    proof others_stay_covered(candidate, waiting, queue.items(), start, request, earlier, journeys)
+    proof shortfall_stays_known(start, start, request, earlier, journeys)
+    proof hopeful_score_covers(move, prospects.score(move), start, request, journeys)
     rechecked = Candidate.of(move, now, prospects.score(move), request) else continue
     prove journeys.bounds_left() < earlier.bounds_left()
         or (journeys == earlier and height(rechecked) < height(candidate)) by {
@@ -321,7 +356,7 @@ fn choose(
     }
 
     queue.push(rechecked, ranks_before)
-    proof others_stay_covered(candidate, waiting, queue.items(), layout, request, earlier, journeys)
-    prove is_covered(move, queue.items(), layout.stops, request, journeys)
+    proof others_stay_covered(candidate, waiting, queue.items(), start, request, earlier, journeys)
+    prove is_covered(move, queue.items(), start, request, journeys)
   }
 }

@@ -46,6 +46,27 @@ pub proof fn slower_is_worse(
   claim beyond(request, quick, quick_stops) <= beyond(request, slow, slow_stops)
 }
 
+// Nothing that's learned later can change how far such a layout is from the goal.
+pub proof fn settled_shortfall(
+  kind: Kind,
+  layout: Layout,
+  request: Request,
+  journeys: Journeys,
+  later: Journeys,
+) {
+  require layout.is_sound(request, journeys)
+    and layout.can_judge(kind, request, journeys)
+    and later.refines(journeys)
+  claim if request.goal is some(goal) {
+    max(goal, beyond(request, later, layout.stops)) == max(goal, layout.score.beyond_target)
+  }
+
+  claim request.goal is not none or layout.is_settled(request)
+  claim if layout.is_settled(request) { has_score(request, later, layout.stops, layout.score) }
+
+  layout_score(layout, request, later)
+}
+
 // Learning an exact time never makes a move look better.
 pub proof fn hopes_only_fall(
   move: Move,
@@ -55,17 +76,18 @@ pub proof fn hopes_only_fall(
   later: Journeys,
 ) {
   require layout.is_sound(request, journeys)
-    and layout.is_settled(request)
+    and layout.can_judge(kind_of(move), request, journeys)
     and later.refines(journeys)
-  claim saving(request, later, layout.stops, move) <= saving(request, journeys, layout.stops, move)
-  claim reached(request, later, layout.stops, move)
-    <= reached(request, journeys, layout.stops, move)
+  claim total(request, later, moved(layout.stops, move))
+    >= total(request, journeys, moved(layout.stops, move))
   claim if helps(request, later, layout.stops, move) {
     helps(request, journeys, layout.stops, move)
+      and reached(request, later, layout.stops, move)
+        <= reached(request, journeys, layout.stops, move)
   }
 
-  layout_score(layout, request, journeys)
-  settled_score(layout, request, journeys, later)
+  settled_shortfall(kind_of(move), layout, request, journeys, journeys)
+  settled_shortfall(kind_of(move), layout, request, journeys, later)
   slower_is_worse(request, journeys, moved(layout.stops, move), later, moved(layout.stops, move))
 }
 
@@ -222,7 +244,7 @@ pub proof fn still_none_helps(
   later: Journeys,
 ) {
   require layout.is_sound(request, journeys)
-    and layout.is_settled(request)
+    and layout.can_judge(kind, request, journeys)
     and later.refines(journeys)
   require none_helps(kind, request, journeys, layout.stops)
   claim none_helps(kind, request, later, layout.stops)

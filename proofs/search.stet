@@ -22,8 +22,7 @@ spec fn is_ready(
   request: Request,
   journeys: Journeys,
 ) -> Bool {
-  is_heap(queue.items(), ranks_before)
-    and covers(queue.items(), kind, layout.stops, request, journeys)
+  is_heap(queue.items(), ranks_before) and covers(queue.items(), kind, layout, request, journeys)
 }
 
 spec fn covers_all_but(
@@ -35,7 +34,7 @@ spec fn covers_all_but(
 ) -> Bool {
   every move: Move {
     if kind_of(move) == kind_of(taken) and move != taken {
-      is_covered(move, candidates, layout.stops, request, journeys)
+      is_covered(move, candidates, layout, request, journeys)
     }
   }
 }
@@ -47,7 +46,7 @@ proof fn additions_cover(
   request: Request,
   journeys: Journeys,
 ) {
-  require layout.is_sound(request, journeys) and layout.is_settled(request)
+  require layout.is_sound(request, journeys) and layout.can_judge(:addition, request, journeys)
   require every site in 0..request.sites.size {
     candidates.has(Candidate {
       move: adding(site),
@@ -57,13 +56,11 @@ proof fn additions_cover(
   }
 
   require every candidate in candidates { candidate.move.removed is none }
-  claim covers(candidates, :addition, layout.stops, request, journeys)
+  claim covers(candidates, :addition, layout, request, journeys)
 
-  layout_score(layout, request, journeys)
+  settled_shortfall(:addition, layout, request, journeys, journeys)
   prove every move: Move {
-    if move.removed is none {
-      is_covered(move, candidates, layout.stops, request, journeys)
-    }
+    if move.removed is none { is_covered(move, candidates, layout, request, journeys) }
   } by {
     prove move == adding(move.added else 0)
   }
@@ -76,17 +73,17 @@ proof fn drops_cover(
   request: Request,
   journeys: Journeys,
 ) {
+  require layout.is_sound(request, journeys)
   require candidates.size == layout.stops.size and every at, candidate in candidates {
     candidate
       == Candidate { move: Move { added: none, removed: layout.stops[at] }, reached: 0, saving: 0 }
   }
 
-  claim covers(candidates, :drop, layout.stops, request, journeys)
+  claim covers(candidates, :drop, layout, request, journeys)
 
+  layout_score(layout, request, journeys)
   prove every move: Move {
-    if kind_of(move) is :drop {
-      is_covered(move, candidates, layout.stops, request, journeys)
-    }
+    if kind_of(move) is :drop { is_covered(move, candidates, layout, request, journeys) }
   } by {
     slower_is_worse(request, journeys, layout.stops, journeys, moved(layout.stops, move))
   }
@@ -103,15 +100,15 @@ proof fn others_stay_covered(
   journeys: Journeys,
 ) {
   require layout.is_sound(request, earlier)
-    and layout.is_settled(request)
+    and layout.can_judge(kind_of(taken.move), request, earlier)
     and journeys.refines(earlier)
-  require covers(was, kind_of(taken.move), layout.stops, request, earlier)
+  require covers(was, kind_of(taken.move), layout, request, earlier)
   require every candidate in was { candidate == taken or now.has(candidate) }
   claim covers_all_but(taken.move, now, layout, request, journeys)
 
   prove every move: Move {
     if kind_of(move) == kind_of(taken.move) and move != taken.move {
-      is_covered(move, now, layout.stops, request, journeys)
+      is_covered(move, now, layout, request, journeys)
     }
   } by {
     hopes_only_fall(move, layout, request, earlier, journeys)
@@ -136,14 +133,13 @@ proof fn leader_is_best(
   request: Request,
   journeys: Journeys,
 ) {
-  require layout.is_sound(request, journeys) and layout.is_settled(request)
   require choice.can_follow(layout, request, journeys)
     and covers_all_but(choice.move, rest, layout, request, journeys)
   require helps(request, journeys, layout.stops, choice.move)
   require leads(
     choice.move,
     reached(request, journeys, layout.stops, choice.move),
-    saving(request, journeys, layout.stops, choice.move),
+    layout.score.total_seconds - total(request, journeys, choice.layout.stops),
     rest,
   )
   claim is_best_of_kind(choice.move, request, journeys, layout.stops)
@@ -158,14 +154,14 @@ proof fn additions_stay_covered(
   journeys: Journeys,
 ) {
   require choice.move.removed is none and choice.layout.stops == moved(layout.stops, choice.move)
+  require has_score(request, journeys, layout.stops, layout.score)
+    and has_score(request, journeys, choice.layout.stops, choice.layout.score)
   require covers_all_but(choice.move, rest, layout, request, journeys)
   require every candidate in rest { candidate.move.removed is none }
-  claim covers(rest, :addition, choice.layout.stops, request, journeys)
+  claim covers(rest, :addition, choice.layout, request, journeys)
 
   prove every move: Move {
-    if move.removed is none {
-      is_covered(move, rest, choice.layout.stops, request, journeys)
-    }
+    if move.removed is none { is_covered(move, rest, choice.layout, request, journeys) }
   } by {
     returns_diminish(move.added else 0, choice.move.added else 0, request, journeys, layout.stops)
   }
@@ -178,28 +174,34 @@ proof fn best_step_is_certain(
   request: Request,
   journeys: Journeys,
 ) {
-  require search.is_sound(request, journeys) and choice.can_follow(search.layout, request, journeys)
+  require search.is_on_course(request, journeys)
+    and choice.can_follow(search.layout, request, journeys)
+  require search.layout.can_judge(kind_of(choice.move), request, journeys)
   require is_best(choice.move, request, journeys, search.layout.stops)
 
   spec step = Step { change: choice.move, score: choice.layout.score }
   claim are_certain(search.steps + [step], request, journeys)
 
   stops = search.layout.stops
-  layout_score(search.layout, request, journeys)
+  settled_shortfall(kind_of(choice.move), search.layout, request, journeys, journeys)
   layout_score(choice.layout, request, journeys)
-  step_makes_progress(choice, search.layout, request, journeys)
   prove every later: Journeys {
     if later.refines(journeys) { follow_the_rules(request, later, search.steps + [step]) }
   } by {
-    settled_score(search.layout, request, journeys, later)
+    settled_shortfall(kind_of(choice.move), search.layout, request, journeys, later)
+    addition_saves_time(choice.move.added else 0, request, later, stops)
     settled_score(choice.layout, request, journeys, later)
     prove every other: Move {
       if helps(request, later, stops, other) {
         is_preferred(choice.move, other, request, later, stops)
       }
     } by {
-      hopes_only_fall(other, search.layout, request, journeys, later)
+      if search.layout.can_judge(kind_of(other), request, journeys) {
+        hopes_only_fall(other, search.layout, request, journeys, later)
+      }
     }
+
+    prove is_next_step(request, later, stops, step)
   }
 }
 
@@ -217,7 +219,7 @@ proof fn still_none_before(
   later: Journeys,
 ) {
   require layout.is_sound(request, journeys)
-    and layout.is_settled(request)
+    and layout.can_judge(kind, request, journeys)
     and later.refines(journeys)
   require none_helps_before(kind, request, journeys, layout.stops)
   claim none_helps_before(kind, request, later, layout.stops)
@@ -237,12 +239,19 @@ spec fn work_left(layout: Layout, request: Request) -> (Int, Int, Int) {
   (max(layout.score.beyond_target - goal, 0), layout.stops.size, layout.score.total_seconds)
 }
 
+// There's less work left, unless it's too soon to say how much there was.
+spec fn is_progress(layout: Layout, earlier: Layout, request: Request) -> Bool {
+  not earlier.is_settled(request) or work_left(layout, request) < work_left(earlier, request)
+}
+
 proof fn step_makes_progress(choice: Choice, layout: Layout, request: Request, journeys: Journeys) {
-  require layout.is_sound(request, journeys) and layout.is_settled(request)
+  require layout.is_sound(request, journeys)
   require choice.can_follow(layout, request, journeys)
     and helps(request, journeys, layout.stops, choice.move)
-  claim work_left(choice.layout, request) < work_left(layout, request)
-  claim kind_of(choice.move) is :drop or improves(choice.layout.score, layout.score)
+  claim is_progress(choice.layout, layout, request)
+  claim if layout.is_settled(request) {
+    kind_of(choice.move) is :drop or improves(choice.layout.score, layout.score)
+  }
 
   layout_score(layout, request, journeys)
   layout_score(choice.layout, request, journeys)
@@ -291,14 +300,15 @@ proof fn hopeful_score_covers(
   request: Request,
   journeys: Journeys,
 ) {
-  require layout.is_sound(request, journeys) and layout.is_settled(request)
+  require layout.is_sound(request, journeys) and layout.can_judge(kind_of(move), request, journeys)
   require is_hopeful(score, move, layout, request, journeys)
   claim if helps(request, journeys, layout.stops, move) {
     Candidate.of(move, layout.score, score, request) is some(candidate)
       and candidate.move == move
       and candidate.reached >= reached(request, journeys, layout.stops, move)
-      and candidate.saving >= saving(request, journeys, layout.stops, move)
+      and candidate.saving
+        >= layout.score.total_seconds - total(request, journeys, moved(layout.stops, move))
   }
 
-  layout_score(layout, request, journeys)
+  settled_shortfall(kind_of(move), layout, request, journeys, journeys)
 }
