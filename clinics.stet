@@ -5,9 +5,12 @@ part proofs/clinics
 import ./journeys { BoundTooHigh, Journeys, Travel, no_bound_was_beaten, was_timed }
 import ./layout { Layout, Move }
 import ./outcome { Outcome, every_site, is_sound_advice, residents_of }
-import ./proofs/scores { adding, addition_reaches, settled_score, slower_is_worse }
+import ./proofs/scores {
+  adding, addition_reaches, order_is_ignored, settled_score, slower_is_worse,
+}
 import ./report { Plan, ascends_below, report }
 import ./request { BadRequest, Request }
+import ./rerun { is_plan_for }
 import ./rules {
   are_allowed, beyond, has_no_spare_stop, helps, is_plain_search, moved, stops_after, time_to,
 }
@@ -22,6 +25,10 @@ export fn plan(request: Request) -> Plan fails BadRequest | BoundTooHigh {
   claim terminates
   claim (fails BadRequest) == not request.is_valid()
   claim if fails BadRequest(reason) { reason.is_true_of(request) }
+  claim if fails BadRequest {
+    Travel.lower_bound never called and Travel.exact_time never called
+  }
+
   claim if fails BoundTooHigh(wrong) { wrong.is_real() }
   claim if succeeds { no_bound_was_beaten() }
 
@@ -67,6 +74,13 @@ export fn plan(request: Request) -> Plan fails BadRequest | BoundTooHigh {
           and has_no_spare_stop(request, truth, result.sites())
           and is_sound_advice(outcome.verdict, request, truth, result.sites())
       }
+    }
+  }
+
+  // This gathers what rerun.stet needs to show that the plan's own stops give it back.
+  claim if succeeds {
+    every truth: Journeys {
+      if is_truth(truth, request) { is_plan_for(request, truth, result) }
     }
   }
 

@@ -39,6 +39,14 @@ pub spec fn stops_after(request: Request, steps: [Step]) -> [Size] {
 
 // The starting stops among the first `count` sites, which are those that are required or running.
 pub spec fn starting_among(request: Request, count: Size) -> [Size] {
+  claim every site: Size {
+    result.has(site)
+      == (site < count <= request.sites.size
+        and (request.sites[site] is :required or request.running.has(site)))
+  }
+
+  claim every site in result { result.count_of(site) == 1 }
+
   if count == 0 or count > request.sites.size { return [] }
   earlier = starting_among(request, count - 1)
   is_starting = request.sites[count - 1] is :required or request.running.has(count - 1)

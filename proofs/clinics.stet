@@ -63,15 +63,6 @@ proof fn outcome_is_true(
   }
 }
 
-proof fn order_is_ignored(stops: [Size], others: [Size], request: Request, table: Journeys) {
-  require (every stop in stops { others.has(stop) }) and every other in others { stops.has(other) }
-  claim beyond(request, table, stops) == beyond(request, table, others)
-
-  // Neither count can be above the other.
-  slower_is_worse(request, table, stops, table, others)
-  slower_is_worse(request, table, others, table, stops)
-}
-
 proof fn no_drop_means_no_spare(sites: [Size], stops: [Size], request: Request, table: Journeys) {
   require is_permutation(sites, stops) and request.permits(stops)
   require every move: Move { not helps(request, table, stops, move) }

@@ -46,7 +46,17 @@ pub proof fn slower_is_worse(
   claim beyond(request, quick, quick_stops) <= beyond(request, slow, slow_stops)
 }
 
-// Nothing that's learned later can change how far such a layout is from the goal.
+pub proof fn order_is_ignored(stops: [Size], others: [Size], request: Request, table: Journeys) {
+  require (every stop in stops { others.has(stop) }) and every other in others { stops.has(other) }
+  claim beyond(request, table, stops) == beyond(request, table, others)
+  claim total(request, table, stops) == total(request, table, others)
+
+  // Neither score can be above the other.
+  slower_is_worse(request, table, stops, table, others)
+  slower_is_worse(request, table, others, table, stops)
+}
+
+// Once a layout can judge moves, nothing that's learned later changes how far it is from the goal.
 pub proof fn settled_shortfall(
   kind: Kind,
   layout: Layout,
