@@ -47,13 +47,9 @@ pub proof fn own_stops_give_the_same_plan(
   starts_from_just(first.sites(), again)
   if is_plan_for(again, truth, second) {
     still_finished(stops_after(request, first.steps), start, request, again, truth)
-    if not second.steps.is_empty() {
-      prove is_next_step(again, truth, stops_after(again, second.steps[..0]), second.steps[0])
-    }
 
     prove second.steps.is_empty()
     same_numbers(first.sites(), second.sites(), request.sites.size)
-    prove is_report_for(request, truth, second)
     stops_decide_the_report(request, truth, first, second)
   }
 }

@@ -79,9 +79,7 @@ pub fn Search.start(request: Request, edit journeys: Journeys) -> Search {
   may_drop =
     request.goal is not none and request.running.any(site => request.sites[site] is :candidate)
   if may_drop { search.add_or_drop(request, edit journeys) }
-  spec earlier = search.layout
   search.layout.settle(request, edit journeys)
-  proof layout_score(earlier, request, journeys)
   proof layout_score(search.layout, request, journeys)
   search
 }
@@ -304,6 +302,8 @@ fn choose(
     // A pass that asks for nothing discards its candidate, or puts it back with a lower rank.
     decreases (journeys.bounds_left(), queue.items().sum(queued => height(queued)))
     invariant journeys.refines(old journeys) and journeys.records_answers(old journeys)
+
+    // The queue is ranked against the layout as it was at the start.
     invariant layout.is_sound(request, journeys) and layout.updates(start, request)
     invariant start.is_sound(request, journeys) and start.can_judge(kind, request, journeys)
     invariant is_ready(queue, kind, start, request, journeys)
@@ -320,7 +320,6 @@ fn choose(
     proof others_stay_covered(candidate, waiting, queue.items(), start, request, earlier, journeys)
 
     next = copy queue.peek()
-    prove if next is some(rival) { not ranks_before(rival, candidate) }
     if prospects.needs_recheck(
       move,
       score => is_leader(move, score, next, now, request),

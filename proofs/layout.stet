@@ -60,19 +60,6 @@ proof fn shortfall_is_known(layout: Layout, count: Size, request: Request, journ
     if later.refines(journeys) {
       beyond(request, later, layout.stops) <= layout.most_beyond(count, request)
     }
-  } by {
-    prove every village in 0..count {
-      request.residents[village] == 0
-        or layout.times[village].seconds > request.target
-        or time_to(later, village, layout.stops) <= request.target
-    }
-
-    unfold beyond(request, later, layout.stops)
-    unfold layout.most_beyond(count, request)
-  }
-
-  prove if count == request.residents.size {
-    layout.most_beyond(count, request) == layout.score.beyond_target
   }
 }
 

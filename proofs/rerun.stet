@@ -25,7 +25,6 @@ proof fn still_finished(
   same_score(stops, others, request, again, table)
   prove every move: Move { not helps(again, table, others, move) } by {
     same_score(moved(stops, move), moved(others, move), request, again, table)
-    prove not helps(request, table, stops, move)
   }
 }
 
@@ -61,13 +60,6 @@ proof fn stops_decide_the_report(request: Request, truth: Journeys, first: Plan,
   claim second == Plan { ..first, steps: second.steps }
 
   prove every village, assignment in first.nearest { second.nearest[village] == assignment }
-  prove first.nearest == second.nearest
-  prove every at, stop in first.stops {
-    first.sites()[at] == stop.site and second.stops[at] == stop
-  }
-
-  prove first.stops == second.stops
-  prove first.score == second.score
 
   same_numbers(first.villages_beyond_target, second.villages_beyond_target, request.residents.size)
   if first.outcome is some(outcome) and second.outcome is some(other) {

@@ -200,8 +200,6 @@ proof fn best_step_is_certain(
         hopes_only_fall(other, search.layout, request, journeys, later)
       }
     }
-
-    prove is_next_step(request, later, stops, step)
   }
 }
 
