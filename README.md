@@ -1,7 +1,7 @@
 # clinics
 A library that chooses where mobile clinics should stop, for a planning program in Rust. Your program keeps the bus and road models, and gives a quick lower bound or a slow exact time for any journey.
 
-Starting from the required stops, the library adds the stop that saves the most population-weighted time, until the budget is spent or no stop would help. Then it makes the best swap, for as long as one lowers the total without leaving more people beyond the target. It rechecks only the promising candidates, and asks for an exact time only while that could change the plan, which includes each step and its score. The plan can't be bettered by one such swap, but it may not be the best of all.
+Starting from the required stops and any that are already running, the library adds the stop that saves the most population-weighted time, until the budget is spent or no stop would help. Then it makes the best swap, for as long as one lowers the total without leaving more people beyond the target. It rechecks only the promising candidates, and asks for an exact time only while that could change the plan, which includes each step and its score. The plan can't be bettered by one such swap, but it may not be the best of all.
 
 ## Planning for a goal
 A request may have a `goal`, which is the most residents who may be left beyond the target. Any count from zero up is valid. Each step is then the first of these that's possible, and the plan ends when none is:
@@ -70,9 +70,39 @@ fn main() -> Result<(), Box<dyn std::error::Error>> {
 - Times are in seconds. Villages and sites are numbered separately, by their places in the request.
 - The `cutoff` is the journey time that's as bad as having no clinic. A village with no stop nearer than that is unserved, and counts in the total at the cutoff.
 - The plan also has the unserved residents, the total time, and each step with the score after it. A step's `change` has a site that's `added`, a stop that's `removed`, or both for a swap. Without a goal, there are no drops and `outcome` is `None`.
-- `plan` fails if more stops are required than funded, or if the cutoff isn't longer than the target. An error or a panic in your model ends the call, and comes back to you.
-- For no limit on the stops, set `max_stops` to the number of sites. The binding rejects one above 2^56, such as `usize::MAX`.
+- `plan` refuses a request if more stops are required than funded, the cutoff isn't longer than the target, a running stop isn't a site, or the running and required stops together are more than are funded. An error or a panic in your model ends the call, and comes back to you.
+- For no limit on the stops, set `max_stops` to the number of sites. The binding rejects one above 2^56, such as `usize::MAX`. It does the same for such a number in `running`, with its own error and not a `BadRequest`.
 - **A lower bound must never be above the exact time.** If the library sees one that is, it fails and names the journey. It can't see that in a journey that the bound ruled out, and may then miss a better or nearer stop.
+
+## Starting from last year's stops
+List the stops that you already run in `running`, by site number. The plan starts from those and goes on by the same steps, with a goal or without. So its steps are the changes to make, and there are none if no step is possible.
+
+```rust
+use stet_clinics::{plan, Request, Travel};
+
+fn plan_two_years(
+    first_year: &Request,
+    new_residents: Vec<u32>,
+    travel: &dyn Travel,
+) -> Result<(), Box<dyn std::error::Error>> {
+    let first_plan = plan(first_year, travel)?;
+    let second_year = Request {
+        residents: new_residents,
+        running: first_plan.stops.iter().map(|stop| stop.site).collect(),
+        ..first_year.clone()
+    };
+    for step in plan(&second_year, travel)?.steps {
+        println!("close {:?}, open {:?}", step.change.removed, step.change.added);
+    }
+    Ok(())
+}
+```
+
+- The numbers are places in this year's `sites`, so translate them if that list has changed. Their order doesn't matter, and a repeat counts once.
+- Running doesn't protect a stop. It may be swapped, or dropped for a goal, and a later step may bring it back. To keep one, make it required.
+- **A required stop is there from the start, even if it isn't running.** No step shows that it has to be opened.
+- Each running stop takes a place in the budget. **If they don't fit along with the required ones, the request is refused** with `TooManyRunning`. After a cut, leave out the ones that you'll close, or plan from an empty list.
+- A number that isn't a site is refused with `UnknownRunningSite`.
 
 ## The demo
 hosts/rust is a small planner with road and bus models for a made-up region. Once the crate is built, this plans 6 stops for 300 villages:
@@ -93,14 +123,14 @@ A third number is a goal, so `300 300 1000` asks how many stops leave at most 1,
 About nine tenths of the first run is spent in the demo's own route finding. Tighter bounds and a shorter cutoff need fewer exact times. Memory is about 6 bytes for each pair of a village and a site.
 
 ## What's proved
-These are the claims on `plan` in clinics.stet, for requests of any size, with a goal or without. rules.stet says what the best step is.
+These are the claims on `plan` in clinics.stet, for requests of any size, with or without a goal and running stops. rules.stet says what the best step is, and rerun.stet compares two plans.
 
 For any plan that's returned, whatever your models answer:
 - It has every required stop, and no more stops than are funded. They're real sites, in order, with no repeats.
 - Each resident is counted once, at their village's stop or as unserved, and the counts add up to the population.
 - A village that's served is sent to one of those stops. Its time is the one that your `exact_time` gave for that journey, and is under the cutoff.
 - A village is listed as beyond the target exactly when the plan gives it no stop within the target. The list has only real villages, in order, with no repeats.
-- The listed steps lead from the required stops to the plan's stops, and none removes a required stop or goes over the budget.
+- The listed steps lead from the running and required stops to the plan's stops, and none removes a required stop or goes over the budget.
 - The plan's score is right for its villages' times, and is the last step's score.
 - It only has drops if there's a goal, and has an outcome exactly when there's one. The verdict follows from the plan's score and its list of villages out of reach. That list has only real villages, in order, with no repeats.
 
@@ -108,6 +138,7 @@ If no lower bound is above its exact time, then by your exact times, including t
 - Each village has its nearest stop, and a tie goes to the lowest site. It's unserved only if no stop is nearer than the cutoff.
 - Each step shows the right score. Unless it's a drop, it lowers the total, and leaves no more people beyond the target.
 - Each step is the best addition that the rules above allow, or else the best drop, or else the best swap, with ties going to the lowest sites. At the end they allow none. So the plan is the one that working out every time first would give.
+- A request that's given its own plan's stops as the running stops isn't refused, and gets the same plan back, with no steps.
 - A plan for a goal has no spare stop.
 - A village is listed as out of reach exactly when no site is within the target.
 - If the verdict is met, the stops meet the goal. If it's out of reach, no set of stops would. If it's budget spent, the plan has as many stops as are funded and misses the goal, and a stop at every site would meet it.
@@ -115,13 +146,13 @@ If no lower bound is above its exact time, then by your exact times, including t
 For any call:
 - It ends, as long as your models answer. That says nothing of how soon.
 - Your models are only asked about real villages and sites, and neither is asked about the same journey twice.
-- A request is refused as bad exactly when one of the two reasons above holds, and the reason that's given is true.
+- A request is refused as bad exactly when one of the four reasons above holds. The reason that's given is true, and your models are asked nothing. Which reason comes first is only tested.
 - If it fails for a wrong bound, your models gave the two times that it names, and the bound is the higher. If any exact time came back under its bound, no plan is returned.
 
 The proofs don't rule out a panic, and they stop where the Rust binding begins. Nothing can check a bound whose exact time is never asked for.
 
 ## What's only tested
-- That the search ends without a panic. Some indexes and sums are checked at run time, where a bug would end the call with an error. Whole plans are compared with a plain planner's on 14,000 small regions with ties, missing routes and empty villages, with populations and times up to the billions, and on some with dozens of stops. Plans for a goal are compared on over 2,000 more, which have some 150 drops.
-- That no exact time is asked for unless it could change the plan. For each one that's asked for in 800 regions without a goal and 880 with one, the test finds two sets of times that fit the answers so far, differ only in that journey, and give different plans. That doesn't make the number of exact times the least possible.
-- That the library's own time grows in step with the villages and with the sites. It's timed on regions of 20 shapes without a goal and 16 with one, and on 30,000 villages with 30 sites, which take about half a second.
+- That the search ends without a panic. Some indexes and sums are checked at run time, where a bug would end the call with an error. Whole plans are compared with a plain planner's on 14,000 small regions with ties, missing routes and empty villages, with populations and times up to the billions, and on some with dozens of stops. Plans for a goal are compared on over 2,000 more, which have some 150 drops, and plans from running stops on about 8,000.
+- That no exact time is asked for unless it could change the plan. For each one that's asked for in 800 regions without a goal, 880 with one and 960 drawn with running stops, the test finds two sets of times that fit the answers so far, differ only in that journey, and give different plans. That doesn't make the number of exact times the least possible.
+- That the library's own time grows in step with the villages and with the sites. It's timed on regions of 20 shapes without a goal, 16 with one and 12 with running stops, and on 30,000 villages with 30 sites, which take about half a second. It grows faster than that with the running stops, if there's a goal and the bounds are poor. Dropping most of 300 running stops for 2,248 villages takes under a second with bounds at three quarters of the exact times, and about a minute with bounds of zero.
 - The Rust binding and the demo. Each step is compared with a plain planner's in Rust, for 2,248 villages with 20 stops or a goal of 95%, and for 500 cities with 80 stops.
