@@ -123,7 +123,7 @@ A third number is a goal, so `300 300 1000` asks how many stops leave at most 1,
 About nine tenths of the first run is spent in the demo's own route finding. Tighter bounds and a shorter cutoff need fewer exact times. Memory is about 6 bytes for each pair of a village and a site.
 
 ## What's proved
-These are the claims on `plan` in clinics.stet, for requests of any size, with or without a goal and running stops. rules.stet says what the best step is, and rerun.stet compares two plans.
+These hold for requests of any size, with or without a goal and running stops. The claims are in clinics.stet and rerun.stet, and rules.stet says what the best step is.
 
 For any plan that's returned, whatever your models answer:
 - It has every required stop, and no more stops than are funded. They're real sites, in order, with no repeats.
@@ -131,25 +131,25 @@ For any plan that's returned, whatever your models answer:
 - A village that's served is sent to one of those stops. Its time is the one that your `exact_time` gave for that journey, and is under the cutoff.
 - A village is listed as beyond the target exactly when the plan gives it no stop within the target. The list has only real villages, in order, with no repeats.
 - The listed steps lead from the running and required stops to the plan's stops, and none removes a required stop or goes over the budget.
-- The plan's score is right for its villages' times, and is the last step's score.
-- It only has drops if there's a goal, and has an outcome exactly when there's one. The verdict follows from the plan's score and its list of villages out of reach. That list has only real villages, in order, with no repeats.
+- The plan's score is right for its villages' times. If there are steps, the last one has that score.
+- Without a goal, it has no drops and no outcome. With one, it has an outcome, whose verdict follows from the plan's score and its list of villages out of reach. That list has only real villages, in order, with no repeats.
 
-If no lower bound is above its exact time, then by your exact times, including those that weren't asked for:
+If no lower bound is above its exact time, these are true of your exact times, even those that weren't asked for:
 - Each village has its nearest stop, and a tie goes to the lowest site. It's unserved only if no stop is nearer than the cutoff.
 - Each step shows the right score. Unless it's a drop, it lowers the total, and leaves no more people beyond the target.
-- Each step is the best addition that the rules above allow, or else the best drop, or else the best swap, with ties going to the lowest sites. At the end they allow none. So the plan is the one that working out every time first would give.
-- A request that's given its own plan's stops as the running stops isn't refused, and gets the same plan back, with no steps.
+- Each step is the best addition that the rules above allow, or else the best drop, or else the best swap, with ties going to the lowest sites. The plan ends only when no step is possible. So the plan is the one that working out every time first would give.
+- A request that's given its own plan's stops as the running stops isn't refused. As long as your exact times haven't changed, it gets the same plan back, with no steps.
 - A plan for a goal has no spare stop.
 - A village is listed as out of reach exactly when no site is within the target.
-- If the verdict is met, the stops meet the goal. If it's out of reach, no set of stops would. If it's budget spent, the plan has as many stops as are funded and misses the goal, and a stop at every site would meet it.
+- If the verdict is `Met`, the stops meet the goal. If it's `OutOfReach`, no set of stops would. If it's `BudgetSpent`, the plan has as many stops as are funded and misses the goal, and a stop at every site would meet it.
 
 For any call:
 - It ends, as long as your models answer. That says nothing of how soon.
 - Your models are only asked about real villages and sites, and neither is asked about the same journey twice.
-- A request is refused as bad exactly when one of the four reasons above holds. The reason that's given is true, and your models are asked nothing. Which reason comes first is only tested.
+- A request is refused as bad exactly when one of the four reasons under "Using it" holds. The reason that's given is true, and your models are asked nothing. Which reason comes first is only tested.
 - If it fails for a wrong bound, your models gave the two times that it names, and the bound is the higher. If any exact time came back under its bound, no plan is returned.
 
-The proofs don't rule out a panic, and they stop where the Rust binding begins. Nothing can check a bound whose exact time is never asked for.
+The proofs don't rule out a panic, and they stop where the Rust binding begins. A bound that's too high goes unnoticed if its exact time is never asked for. The plan may then miss or drop a useful stop, or wrongly call a village unserved or a goal out of reach.
 
 ## What's only tested
 - That the search ends without a panic. Some indexes and sums are checked at run time, where a bug would end the call with an error. Whole plans are compared with a plain planner's on 14,000 small regions with ties, missing routes and empty villages, with populations and times up to the billions, and on some with dozens of stops. Plans for a goal are compared on over 2,000 more, which have some 150 drops, and plans from running stops on about 8,000.
