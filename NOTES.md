@@ -1,8 +1,7 @@
 # Notes
 
 ## Open questions about the spec
-- **What should happen when the running stops don't fit the budget,** as after a cut? Starting from them would break rule 1, and no step removes a stop to save money. For now the request is refused, even if a goal's drops might have brought it within the budget. If the plan should choose which to close, we need a rule for that.
-- **Should a required stop that isn't running be shown as an addition?** The plan can't start from "just" the running stops and keep rule 1, so it starts from the required ones too. For now they get no step, as with an empty list, though opening one is a change that we'd have to make.
+None.
 
 ## Rules that must always hold
 They hold with a goal and without one, and whatever stops are running.
@@ -17,7 +16,8 @@ They hold with a goal and without one, and whatever stops are running.
 8. Only a drop may raise the total or the count beyond the target.
 9. A plan for a goal never has a spare stop. A stop is spare if we didn't require it, and without it the count beyond the target would be no more than the goal, or no more than it is now.
 10. The verdict and the list of villages out of reach are right by the exact times, including those never asked for.
-11. A request that's given its own plan's stops as the running stops gets the same plan back, with no steps.
+11. A request that's given its own plan's stops as the running stops gets the same plan back, with no steps and nothing to open or close.
+12. Closing and opening the listed sites turns the running stops into exactly the plan's stops, and no site is on both lists.
 
 ## Other rules
 - Time saved is measured from the cutoff. A village whose nearest stop is that far or further, or has no route, is unserved, and counts in the total at the cutoff.
