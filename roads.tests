@@ -67,6 +67,14 @@ pub fn Road.stops(self, goal: u64?) -> List<(Int, Int)> {
   @plan(goal).stops.map(stop => (@sites[stop.site], stop.residents))
 }
 
+// Gives the kilometers of the sites to open and to close.
+pub fn Road.changes(self, goal: u64?) -> Text {
+  found = @plan(goal)
+  to_open = found.steps.filter_map(step => step.change.added).map(site => @sites[site])
+  to_close = found.steps.filter_map(step => step.change.removed).map(site => @sites[site])
+  "open {to_open}, close {to_close}"
+}
+
 // Gives the verdict, and the kilometers of the villages that are out of reach.
 pub fn Road.outcome(self, goal: u64) -> (Verdict, List<Int>) {
   outcome = @plan(goal).outcome else panic("a plan for a goal has an outcome")
