@@ -34,6 +34,7 @@ export fn plan(request: Request) -> Plan fails BadRequest | BoundTooHigh {
 
   // What the plan says of the stops and the villages.
   claim if succeeds { request.permits(result.sites()) }
+  claim if succeeds { result.lists_the_changes(request) }
   claim if succeeds { result.counts_everyone_once(request) }
   claim if succeeds { result.assigns_only_stops(request) }
   claim if succeeds { result.lists_everyone_beyond(request) }

@@ -135,6 +135,8 @@ fn Region.plain_plan(self) -> Plan {
   villages = numbers_below(@request.residents.size)
   Plan {
     stops: stops.sorted().map(site => Stop { site, residents: @residents_at(site, stops) }),
+    to_open: Set.of(stops).difference(Set.of(@request.running)).keys().sorted(),
+    to_close: Set.of(@request.running).difference(Set.of(stops)).keys().sorted(),
     nearest: villages.map(village => @nearest(village, stops)),
     unserved_residents: @residents_at(none, stops),
     villages_beyond_target: villages.filter(village => @is_beyond(village, stops)),
@@ -360,14 +362,15 @@ test "the plans agree from running stops, whatever the first step is" {
   for kind in ["add", "drop", "swap", "nothing"] { expect counts[kind] >= 100 }
 }
 
-test "a plan's own stops give the same plan back, with no steps" (seed: u32) {
+test "a plan's own stops give the same plan back, with no steps and nothing to change" (seed: u32) {
   var rng = random.new(seed)
   for scale in small + large {
     for region in running_regions(edit rng, scale) {
       with Travel = region.timetable {
         found = clinics.plan(region.request)
         running = found.stops.map(stop => stop.site)
-        expect clinics.plan(Request { ..region.request, running }) == Plan { ..found, steps: [] }
+        expect clinics.plan(Request { ..region.request, running })
+          == Plan { ..found, steps: [], to_open: [], to_close: [] }
       }
     }
   }

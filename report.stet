@@ -11,19 +11,37 @@ pub data Stop { site: Size, residents: Int }
 pub data Plan {
   // The stops, in order of site number.
   stops: List<Stop>,
+  // The sites of the stops that aren't running, whether they're required or not, in order.
+  to_open: List<Size>,
+  // The sites of the running stops that the plan doesn't have, in order.
+  to_close: List<Size>,
   // Each village's nearest stop, or none if the village is unserved.
   nearest: List<Assignment?>,
   unserved_residents: Int,
   // The villages that are beyond the target, in order, including those that are unserved.
   villages_beyond_target: List<Size>,
   score: Score,
-  // How the stops were chosen, starting from the required and the running ones.
+  // How the stops were chosen, starting from the required and the running ones. A later step may
+  // undo an earlier one, so these aren't the changes to make.
   steps: List<Step>,
   // How the plan stands to the request's goal, or none if it had no goal.
   outcome: Outcome?,
 }
 
 pub spec fn Plan.sites(self) -> List<Size> { @stops.map(stop => stop.site) }
+
+// Closing and opening the listed sites turns the running stops into exactly the plan's. Only a
+// running stop is closed, and only another site is opened, so no site is on both lists.
+pub spec fn Plan.lists_the_changes(self, request: Request) -> Bool {
+  (every site: Size {
+    stays = request.running.has(site) and not @to_close.has(site)
+    @sites().has(site) == (stays or @to_open.has(site))
+  })
+    and (every site in @to_close { request.running.has(site) })
+    and (every site in @to_open { not request.running.has(site) })
+    and ascends_below(@to_open, request.sites.size)
+    and ascends_below(@to_close, request.sites.size)
+}
 
 // Each village's time as the score counts it.
 pub spec fn Plan.times(self, request: Request) -> List<Seconds> {
@@ -132,6 +150,8 @@ pub fn report(request: Request, edit journeys: Journeys, sites: [Size], steps: [
   prove every village, assignment in nearest { journeys.is_nearest(village, sites, assignment) }
   Plan {
     stops,
+    to_open: steps.filter_map(step => step.change.added),
+    to_close: steps.filter_map(step => step.change.removed),
     nearest,
     unserved_residents,
     villages_beyond_target: villages_beyond_target(request, times),

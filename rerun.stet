@@ -1,4 +1,5 @@
-// Proves that a request that's given its own plan's stops gets the same plan back, with no steps.
+// Proves that a request that's given its own plan's stops gets the same plan back, with no steps
+// and nothing to open or close.
 
 part proofs/rerun
 
@@ -18,6 +19,7 @@ pub spec fn is_plan_for(request: Request, truth: Journeys, found: Plan) -> Bool 
     and is_plain_search(request, truth, found.steps)
     and is_permutation(found.sites(), stops_after(request, found.steps))
     and ascends_below(found.sites(), request.sites.size)
+    and found.lists_the_changes(request)
     and is_report_for(request, truth, found)
 }
 
@@ -41,7 +43,9 @@ pub proof fn own_stops_give_the_same_plan(
 
   spec again = Request { ..request, running: first.sites() }
   claim again.is_valid()
-  claim if is_plan_for(again, truth, second) { second == Plan { ..first, steps: [] } }
+  claim if is_plan_for(again, truth, second) {
+    second == Plan { ..first, steps: [], to_open: [], to_close: [] }
+  }
 
   start = starting_among(again, request.sites.size)
   starts_from_just(first.sites(), again)
@@ -50,6 +54,8 @@ pub proof fn own_stops_give_the_same_plan(
 
     prove second.steps.is_empty()
     same_numbers(first.sites(), second.sites(), request.sites.size)
+    same_numbers(second.to_open, [], request.sites.size)
+    same_numbers(second.to_close, [], request.sites.size)
     stops_decide_the_report(request, truth, first, second)
   }
 }

@@ -70,9 +70,7 @@ pub fn Road.stops(self, goal: u64?) -> List<(Int, Int)> {
 // Gives the kilometers of the sites to open and to close.
 pub fn Road.changes(self, goal: u64?) -> Text {
   found = @plan(goal)
-  to_open = found.steps.filter_map(step => step.change.added).map(site => @sites[site])
-  to_close = found.steps.filter_map(step => step.change.removed).map(site => @sites[site])
-  "open {to_open}, close {to_close}"
+  "open {found.to_open.map(site => @sites[site])}, close {found.to_close.map(site => @sites[site])}"
 }
 
 // Gives the verdict, and the kilometers of the villages that are out of reach.

@@ -57,7 +57,8 @@ proof fn same_numbers(numbers: [Size], others: [Size], limit: Int) {
 proof fn stops_decide_the_report(request: Request, truth: Journeys, first: Plan, second: Plan) {
   require is_report_for(request, truth, first) and is_report_for(request, truth, second)
   require first.sites() == second.sites()
-  claim second == Plan { ..first, steps: second.steps }
+  claim second
+    == Plan { ..first, steps: second.steps, to_open: second.to_open, to_close: second.to_close }
 
   prove every village, assignment in first.nearest { second.nearest[village] == assignment }
 

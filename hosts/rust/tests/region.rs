@@ -16,6 +16,12 @@ fn check(region: &Region, request: &Request, found: &Plan) {
         Some(Verdict::Met | Verdict::OutOfReach) => assert!(stops.len() <= request.max_stops),
     }
 
+    let mut next_year = request.running.clone();
+    next_year.retain(|site| !found.to_close.contains(site));
+    next_year.extend(&found.to_open);
+    next_year.sort();
+    assert_eq!(next_year, stops);
+
     let mut beyond = Vec::new();
     for village in 0..request.residents.len() {
         let nearest = stops
@@ -138,7 +144,8 @@ fn each_year_starts_from_the_stops_of_the_year_before() {
         let mut found = plan(&request, &region).unwrap();
         for _ in 0..3 {
             request = starting_from(&found, &request);
-            assert_eq!(plan(&request, &region).unwrap(), Plan { steps: vec![], ..found });
+            let unchanged = Plan { steps: vec![], to_open: vec![], to_close: vec![], ..found };
+            assert_eq!(plan(&request, &region).unwrap(), unchanged);
 
             for residents in &mut request.residents {
                 *residents = (f64::from(*residents) * 2.0 * rng.fraction()) as u32;
