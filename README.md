@@ -75,7 +75,10 @@ fn main() -> Result<(), Box<dyn std::error::Error>> {
 - **A lower bound must never be above the exact time.** If the library sees one that is, it fails and names the journey. It can't see that in a journey that the bound ruled out, and may then miss a better or nearer stop.
 
 ## Starting from last year's stops
-List the stops that you already run in `running`, by site number. The plan starts from those and goes on by the same steps, with a goal or without. So its steps are the changes to make, and there are none if no step is possible.
+List the stops that you already run in `running`, by site number. The plan starts from those and goes on by the same steps, with a goal or without. Every plan gives the changes to make as two lists of sites, each in order and without repeats:
+
+- `to_open` has its stops that aren't running, required or not. With nothing running, that's all of them.
+- `to_close` has the running stops that it doesn't have.
 
 ```rust
 use stet_clinics::{plan, Request, Travel};
@@ -91,16 +94,15 @@ fn plan_two_years(
         running: first_plan.stops.iter().map(|stop| stop.site).collect(),
         ..first_year.clone()
     };
-    for step in plan(&second_year, travel)?.steps {
-        println!("close {:?}, open {:?}", step.change.removed, step.change.added);
-    }
+    let second_plan = plan(&second_year, travel)?;
+    println!("open {:?}, close {:?}", second_plan.to_open, second_plan.to_close);
     Ok(())
 }
 ```
 
 - The numbers are places in this year's `sites`, so translate them if that list has changed. Their order doesn't matter, and a repeat counts once.
-- Running doesn't protect a stop. It may be swapped, or dropped for a goal, and a later step may bring it back. To keep one, make it required.
-- **A required stop is there from the start, even if it isn't running.** No step shows that it has to be opened.
+- Running doesn't protect a stop. It may be swapped, or dropped for a goal. To keep one, make it required.
+- **The steps only explain how the plan was found.** A later one may undo an earlier one. A required stop is there from the start, even if it isn't running, and gets no step.
 - Each running stop takes a place in the budget. **If they don't fit along with the required ones, the request is refused** with `TooManyRunning`. After a cut, leave out the ones that you'll close, or plan from an empty list.
 - A number that isn't a site is refused with `UnknownRunningSite`.
 
@@ -127,6 +129,7 @@ These hold for requests of any size, with or without a goal and running stops. T
 
 For any plan that's returned, whatever your models answer:
 - It has every required stop, and no more stops than are funded. They're real sites, in order, with no repeats.
+- Closing the sites in `to_close` and opening those in `to_open` turns the running stops into exactly the plan's stops. Only running stops are closed and only other sites are opened, so no site is on both lists. Each is in order, with no repeats.
 - Each resident is counted once, at their village's stop or as unserved, and the counts add up to the population.
 - A village that's served is sent to one of those stops. Its time is the one that your `exact_time` gave for that journey, and is under the cutoff.
 - A village is listed as beyond the target exactly when the plan gives it no stop within the target. The list has only real villages, in order, with no repeats.
@@ -138,7 +141,7 @@ If no lower bound is above its exact time, these are true of your exact times, e
 - Each village has its nearest stop, and a tie goes to the lowest site. It's unserved only if no stop is nearer than the cutoff.
 - Each step shows the right score. Unless it's a drop, it lowers the total, and leaves no more people beyond the target.
 - Each step is the best addition that the rules above allow, or else the best drop, or else the best swap, with ties going to the lowest sites. The plan ends only when no step is possible. So the plan is the one that working out every time first would give.
-- A request that's given its own plan's stops as the running stops isn't refused. As long as your exact times haven't changed, it gets the same plan back, with no steps.
+- A request that's given its own plan's stops as the running stops isn't refused. As long as your exact times haven't changed, it gets the same plan back, with no steps and nothing to open or close.
 - A plan for a goal has no spare stop.
 - A village is listed as out of reach exactly when no site is within the target.
 - If the verdict is `Met`, the stops meet the goal. If it's `OutOfReach`, no set of stops would. If it's `BudgetSpent`, the plan has as many stops as are funded and misses the goal, and a stop at every site would meet it.

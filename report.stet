@@ -110,10 +110,10 @@ pub spec fn ascends_below(numbers: [Size], limit: Int) -> Bool {
 }
 
 pub fn report(request: Request, edit journeys: Journeys, sites: [Size], steps: [Step]) -> Plan {
-  proved require request.target < request.cutoff
+  proved require request.is_valid()
     and journeys.cutoff == request.cutoff
     and sites.is_sorted()
-    and every site in sites { sites.count_of(site) == 1 }
+    and every site in sites { site < request.sites.size and sites.count_of(site) == 1 }
   claim journeys.refines(old journeys)
   claim if succeeds { journeys.records_answers(old journeys) }
   claim if fails wrong { journeys.confirms(wrong) }
@@ -121,6 +121,7 @@ pub fn report(request: Request, edit journeys: Journeys, sites: [Size], steps: [
   claim if succeeds {
     result.sites() == sites
       and result.steps == steps
+      and result.lists_the_changes(request)
       and result.counts_everyone_once(request)
       and result.lists_everyone_beyond(request)
       and ascends_below(result.villages_beyond_target, request.residents.size)
@@ -150,8 +151,8 @@ pub fn report(request: Request, edit journeys: Journeys, sites: [Size], steps: [
   prove every village, assignment in nearest { journeys.is_nearest(village, sites, assignment) }
   Plan {
     stops,
-    to_open: steps.filter_map(step => step.change.added),
-    to_close: steps.filter_map(step => step.change.removed),
+    to_open: sites_only_in(sites, request.running, request),
+    to_close: sites_only_in(request.running, sites, request),
     nearest,
     unserved_residents,
     villages_beyond_target: villages_beyond_target(request, times),
@@ -159,6 +160,22 @@ pub fn report(request: Request, edit journeys: Journeys, sites: [Size], steps: [
     steps,
     outcome,
   }
+}
+
+// Lists the sites that are in the first list and not in the second.
+fn sites_only_in(first: [Size], second: [Size], request: Request) -> List<Size> {
+  claim ascends_below(result, request.sites.size)
+  claim every site in 0..request.sites.size {
+    result.has(site) == (first.has(site) and not second.has(site))
+  }
+
+  wanted = Set.of(first).difference(Set.of(second))
+  var sites = List<Size>()
+  for site in 0..request.sites.size {
+    if wanted.has(site) { sites.push(site) }
+  }
+
+  sites
 }
 
 // Returns each stop with its residents, and how many are unserved.
