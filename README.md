@@ -12,6 +12,8 @@ A request may have a `goal`, which is the most residents who may be left beyond 
 
 So money may be left unspent. To price a goal, set `max_stops` to the number of sites, and count the plan's stops. **Fewer stops might still meet the goal, as we don't try every set.** For the same reason, some other set might meet it within a budget that this plan has spent.
 
+**Funding a goal's price can miss the goal.** A smaller budget can change the steps, so a fresh plan with just that many stops may end as `BudgetSpent`. The demo prices a goal of 738 for 370 villages at 20 stops, misses it with a budget of 20, and meets it with 19. **Keep the priced plan's own stops, and don't plan afresh from their number.** With those stops in `running` and their number as the budget, the goal is still met.
+
 The plan's `outcome` lists the villages that are *out of reach*, which have no site at all within the target. It also has a verdict:
 
 | Verdict | Meaning |
@@ -70,9 +72,11 @@ fn main() -> Result<(), Box<dyn std::error::Error>> {
 - Times are in seconds. Villages and sites are numbered separately, by their places in the request.
 - The `cutoff` is the journey time that's as bad as having no clinic. A village with no stop nearer than that is unserved, and counts in the total at the cutoff.
 - The plan also has the unserved residents, the total time, and each step with the score after it. A step's `change` has a site that's `added`, a stop that's `removed`, or both for a swap. Without a goal, there are no drops and `outcome` is `None`.
-- `plan` refuses a request if more stops are required than funded, the cutoff isn't longer than the target, a running stop isn't a site, or the running and required stops together are more than are funded. An error or a panic in your model ends the call, and comes back to you.
+- A drop or a swap may leave a village unserved. To prevent that, require its stop.
+- Without a goal, a stop may end with no residents.
+- `plan` refuses a request if more stops are required than funded, the cutoff isn't longer than the target, a running stop isn't a site, or the running and required stops together are more than are funded. An error or a panic in your model ends the call, and comes back to you. A failed call keeps no exact times, so if your models are slow, keep their answers yourself.
 - For no limit on the stops, set `max_stops` to the number of sites. The binding rejects one above 2^56, such as `usize::MAX`. It does the same for such a number in `running`, with its own error and not a `BadRequest`.
-- **A lower bound must never be above the exact time.** If the library sees one that is, it fails and names the journey. It can't see that in a journey that the bound ruled out, and may then miss a better or nearer stop.
+- **A lower bound must never be above the exact time.** Bounds are trusted. If the library happens to see one that's too high, it fails and names the journey. It can't see that in a journey that the bound ruled out, and may then miss a better or nearer stop.
 
 ## Starting from last year's stops
 List the stops that you already run in `running`, by site number. The plan starts from those and goes on by the same steps, with a goal or without. Every plan gives the changes to make as two lists of sites, each in order and without repeats:
@@ -103,6 +107,7 @@ fn plan_two_years(
 - The numbers are places in this year's `sites`, so translate them if that list has changed. Their order doesn't matter, and a repeat counts once.
 - Running doesn't protect a stop. It may be swapped, or dropped for a goal. To keep one, make it required.
 - **The steps only explain how the plan was found.** A later one may undo an earlier one. A required stop is there from the start, even if it isn't running, and gets no step.
+- A swap never raises the total, so running stops that fill the budget may miss a goal that a fresh plan meets.
 - Each running stop takes a place in the budget. **If they don't fit along with the required ones, the request is refused** with `TooManyRunning`. After a cut, leave out the ones that you'll close, or plan from an empty list.
 - A number that isn't a site is refused with `UnknownRunningSite`.
 

@@ -101,3 +101,22 @@ test "with no sites everyone is out of reach, and with no villages any goal is m
     == (:out_of_reach, [0, 5])
   expect Road { villages: [], sites: [0], budget: 1 }.outcome(0) == (:met, [])
 }
+
+test "funding a goal's price can miss it, but keeping the priced plan's stops meets it" {
+  road = Road {
+    villages: [(0, 10), (40, 100), (60, 100), (110, 100)],
+    sites: [20, 40, 90],
+    budget: 3,
+  }
+
+  expect road.stops(0).map(stop => stop.0) == [20, 90]
+  expect describe(road.plan(0).score) == "(7200, 0)" and road.outcome(0) == (:met, [])
+
+  afresh = Road { ..road, budget: 2 }
+  expect afresh.stops(0).map(stop => stop.0) == [40, 90]
+  expect describe(afresh.plan(0).score) == "(4400, 10)" and afresh.outcome(0) == (:budget_spent, [])
+
+  kept = Road { ..afresh, running: [20, 90] }
+  expect kept.steps(0).is_empty() and kept.changes(0) == "open [], close []"
+  expect kept.outcome(0) == (:met, [])
+}

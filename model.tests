@@ -376,6 +376,18 @@ test "a plan's own stops give the same plan back, with no steps and nothing to c
   }
 }
 
+test "a priced plan's own stops keep its verdict when only that many are funded" (seed: u32) {
+  var rng = random.new(seed)
+  region = random_county(edit rng, 24, 10)
+  request = Request { ..region.request, max_stops: region.request.sites.size }
+  with Travel = region.timetable {
+    priced = clinics.plan(request)
+    kept =
+      clinics.plan(Request { ..request, running: priced.to_open, max_stops: priced.stops.size })
+    expect kept.stops == priced.stops and kept.outcome == priced.outcome
+  }
+}
+
 test "no exact time is asked for twice, or when its bound makes it pointless" (seed: u32) {
   var rng = random.new(seed)
   region = random_region(edit rng, each(small))
