@@ -1,0 +1,134 @@
+//! Times plans from running stops in the demo's regions. The exact times are worked out beforehand,
+//! so that only the library is timed.
+use planner::Region;
+use std::cmp::Reverse;
+use std::time::{Duration, Instant};
+use stet_clinics::{plan, stet::BoxError, Plan, Request, Site, Travel};
+
+#[derive(Clone, Copy, Debug)]
+enum Bounds {
+    Demo,
+    PercentOfExact(u64),
+}
+
+const ZERO: Bounds = Bounds::PercentOfExact(0);
+const PERFECT: Bounds = Bounds::PercentOfExact(100);
+const HUGE_CUTOFF: u32 = 4_000_000_000;
+const NO_ROUTE: u32 = u32::MAX;
+
+struct Timetable {
+    region: Region,
+    by_site: Vec<Vec<u32>>,
+    bounds: Bounds,
+}
+
+impl Timetable {
+    fn generate(villages: usize, bounds: Bounds) -> Timetable {
+        let region = Region::generate(villages, 1);
+        let mut by_site = vec![vec![NO_ROUTE; villages]; villages];
+        for (site, row) in by_site.iter_mut().enumerate() {
+            region.journeys_from(site).for_each(|(village, seconds)| row[village] = seconds);
+        }
+        Timetable { region, by_site, bounds }
+    }
+
+    /// Leaves three villages in every hundred with no route to any site.
+    fn cut_some_off(&mut self) {
+        for hundred in self.by_site.iter_mut().flat_map(|row| row.chunks_mut(100)) {
+            hundred[..3].fill(NO_ROUTE);
+        }
+    }
+
+    fn timed_plan(&self, request: &Request) -> (Plan, Duration) {
+        let start = Instant::now();
+        (plan(request, self).unwrap(), start.elapsed())
+    }
+
+    /// Plans from nothing, and then from some running stops, which may take three times as long. A
+    /// busy machine can spoil a timing, so it has three tries.
+    fn plan_both_ways(
+        &self,
+        request: &Request,
+        running: impl Fn(&Plan) -> Vec<usize>,
+    ) -> (Plan, Plan) {
+        let mut timings = Vec::new();
+        for _ in 0..3 {
+            let (fresh, from_nothing) = self.timed_plan(request);
+            let (found, took) =
+                self.timed_plan(&Request { running: running(&fresh), ..request.clone() });
+            if took < 3 * from_nothing {
+                return (fresh, found);
+            }
+            timings.push((from_nothing, took));
+        }
+        panic!("from nothing and from running stops, it took {timings:.1?}");
+    }
+
+    /// Returns the plan from nothing, once its own stops have given it back in good time.
+    fn plan_and_repeat(&self, request: &Request) -> Plan {
+        let (fresh, again) = self.plan_both_ways(request, |fresh| fresh.to_open.clone());
+        assert_eq!(again, Plan { steps: vec![], to_open: vec![], ..fresh.clone() });
+        fresh
+    }
+}
+
+impl Travel for Timetable {
+    fn lower_bound(&self, village: usize, site: usize) -> Result<u32, BoxError> {
+        match self.bounds {
+            Bounds::Demo => self.region.lower_bound(village, site),
+            Bounds::PercentOfExact(percent) => {
+                Ok((u64::from(self.by_site[site][village]) * percent / 100).try_into()?)
+            }
+        }
+    }
+
+    fn exact_time(&self, village: usize, site: usize) -> Result<Option<u32>, BoxError> {
+        Ok(Some(self.by_site[site][village]).filter(|&seconds| seconds != NO_ROUTE))
+    }
+}
+
+fn with_goal(percent: u64, request: Request) -> Request {
+    let everyone: u64 = request.residents.iter().map(|&count| u64::from(count)).sum();
+    Request { goal: Some(everyone * (100 - percent) / 100), ..request }
+}
+
+fn largest_first(request: &Request) -> Vec<usize> {
+    let mut villages: Vec<usize> = (0..request.residents.len()).collect();
+    villages.sort_by_key(|&village| Reverse(request.residents[village]));
+    villages
+}
+
+#[test]
+fn a_large_plan_is_repeated_in_good_time() {
+    let timetable = Timetable::generate(6000, Bounds::Demo);
+    timetable.plan_and_repeat(&timetable.region.request(200));
+}
+
+#[test]
+fn a_plan_is_repeated_in_good_time_with_bounds_of_zero() {
+    let timetable = Timetable::generate(2248, ZERO);
+    assert_eq!(timetable.plan_and_repeat(&timetable.region.request(100)).steps.len(), 124);
+}
+
+#[test]
+fn a_plan_for_a_goal_is_repeated_in_good_time_with_bounds_of_zero() {
+    let timetable = Timetable::generate(2248, ZERO);
+    timetable.plan_and_repeat(&with_goal(95, timetable.region.request(2248)));
+}
+
+#[test]
+fn a_few_running_stops_are_no_burden_beside_many_required_ones() {
+    let timetable = Timetable::generate(2248, ZERO);
+    let mut request = timetable.region.request(270);
+    let largest = largest_first(&request);
+    largest[..250].iter().for_each(|&site| request.sites[site] = Site::Required);
+    timetable.plan_both_ways(&request, |_| largest[250..270].to_vec());
+}
+
+#[test]
+fn running_stops_are_no_burden_with_a_huge_cutoff_and_villages_cut_off() {
+    let mut timetable = Timetable::generate(2248, Bounds::Demo);
+    timetable.cut_some_off();
+    let request = Request { cutoff: HUGE_CUTOFF, ..timetable.region.request(100) };
+    timetable.plan_both_ways(&request, |_| largest_first(&request)[..100].to_vec());
+}
