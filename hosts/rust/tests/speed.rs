@@ -132,3 +132,19 @@ fn running_stops_are_no_burden_with_a_huge_cutoff_and_villages_cut_off() {
     let request = Request { cutoff: HUGE_CUTOFF, ..timetable.region.request(100) };
     timetable.plan_both_ways(&request, |_| largest_first(&request)[..100].to_vec());
 }
+
+#[test]
+fn thousands_of_running_stops_are_dropped_in_good_time() {
+    let timetable = Timetable::generate(6000, PERFECT);
+    let request = with_goal(95, timetable.region.request(6000));
+    let (_, found) =
+        timetable.plan_both_ways(&request, |_| largest_first(&request)[..2000].to_vec());
+    assert_eq!(found.steps.len(), 1834);
+}
+
+#[test]
+fn hundreds_of_running_stops_are_dropped_in_good_time_with_bounds_of_zero() {
+    let timetable = Timetable::generate(2248, ZERO);
+    let request = with_goal(95, timetable.region.request(2248));
+    timetable.plan_both_ways(&request, |_| largest_first(&request)[..300].to_vec());
+}
