@@ -1,6 +1,7 @@
 //! Times plans from running stops in the demo's regions. The exact times are worked out beforehand,
 //! so that only the library is timed.
-use planner::Region;
+use planner::{Region, Rng};
+use std::cell::Cell;
 use std::cmp::Reverse;
 use std::time::{Duration, Instant};
 use stet_clinics::{plan, stet::BoxError, Plan, Request, Site, Travel};
@@ -20,6 +21,8 @@ struct Timetable {
     region: Region,
     by_site: Vec<Vec<u32>>,
     bounds: Bounds,
+    /// How many exact times the latest plan asked for.
+    asked: Cell<u32>,
 }
 
 impl Timetable {
@@ -29,7 +32,7 @@ impl Timetable {
         for (site, row) in by_site.iter_mut().enumerate() {
             region.journeys_from(site).for_each(|(village, seconds)| row[village] = seconds);
         }
-        Timetable { region, by_site, bounds }
+        Timetable { region, by_site, bounds, asked: Cell::new(0) }
     }
 
     /// Leaves three villages in every hundred with no route to any site.
@@ -40,6 +43,7 @@ impl Timetable {
     }
 
     fn timed_plan(&self, request: &Request) -> (Plan, Duration) {
+        self.asked.set(0);
         let start = Instant::now();
         (plan(request, self).unwrap(), start.elapsed())
     }
@@ -83,6 +87,7 @@ impl Travel for Timetable {
     }
 
     fn exact_time(&self, village: usize, site: usize) -> Result<Option<u32>, BoxError> {
+        self.asked.set(self.asked.get() + 1);
         Ok(Some(self.by_site[site][village]).filter(|&seconds| seconds != NO_ROUTE))
     }
 }
@@ -147,4 +152,57 @@ fn hundreds_of_running_stops_are_dropped_in_good_time_with_bounds_of_zero() {
     let timetable = Timetable::generate(2248, ZERO);
     let request = with_goal(95, timetable.region.request(2248));
     timetable.plan_both_ways(&request, |_| largest_first(&request)[..300].to_vec());
+}
+
+fn pick<T: Copy>(rng: &mut Rng, choices: &[T]) -> T {
+    choices[(rng.fraction() * choices.len() as f64) as usize]
+}
+
+/// Draws a request with a few running stops or very many, which are at the largest villages or else
+/// crowded at one end of the region.
+fn draw_request(region: &Region, rng: &mut Rng) -> Request {
+    let (required, running) = (pick(rng, &[0, 0, 100]), pick(rng, &[10, 60, 300, 700]));
+    let mut request = region.request(1 + required + running + pick(rng, &[0, 0, 20]));
+    let mut sites = largest_first(&request);
+    if pick(rng, &[false, false, true]) {
+        sites.sort();
+    }
+    sites[..required].iter().for_each(|&site| request.sites[site] = Site::Required);
+    request.running = sites[required..][..running].to_vec();
+    request.cutoff = pick(rng, &[request.cutoff, HUGE_CUTOFF]);
+    match pick(rng, &[None, None, Some(80), Some(95), Some(100)]) {
+        Some(percent) => with_goal(percent, request),
+        None => request,
+    }
+}
+
+/// A plan has to pay for its exact times, and may look at every journey for each site that it adds
+/// or swaps in. Nothing else should count for much, however many stops are running or dropped.
+#[test]
+fn the_time_follows_the_exact_times_and_the_new_stops_whatever_is_running() {
+    let mut timetable = Timetable::generate(900, ZERO);
+    let mut rng = Rng(5);
+    for round in 0..40 {
+        if round == 20 {
+            timetable.cut_some_off();
+        }
+        let bounds = pick(&mut rng, &[ZERO, Bounds::PercentOfExact(25), Bounds::Demo, PERFECT]);
+        let request = draw_request(&timetable.region, &mut rng);
+        let mut timings = Vec::new();
+        let is_quick = (0..3).any(|_| {
+            // Plans from nothing show what each costs on this machine, as busy as it is now.
+            timetable.bounds = ZERO;
+            let (_, per_look) = timetable.timed_plan(&timetable.region.request(1));
+            let (_, took) = timetable.timed_plan(&timetable.region.request(2));
+            let per_exact_time = took / timetable.asked.get();
+
+            timetable.bounds = bounds;
+            let (found, took) = timetable.timed_plan(&request);
+            let new_stops = found.steps.iter().filter(|step| step.change.added.is_some()).count();
+            let fair = per_exact_time * timetable.asked.get() + per_look * (1 + new_stops as u32);
+            timings.push((fair, took));
+            took < 5 * fair
+        });
+        assert!(is_quick, "round {round}: the fair and the real times were {timings:.1?}");
+    }
 }
