@@ -49,12 +49,10 @@ pub spec fn no_bound_was_beaten() -> Bool {
 // useless, so they count as taking exactly that long.
 pub data Estimate { seconds: Seconds, is_exact: Bool }
 
-pub fn Estimate.is_surely_within(self, limit: Seconds) -> Bool { @is_exact and @seconds <= limit }
-
-// Returns what's known of the quicker of two journeys. An exact time wins a tie, since the other
-// journey can't beat it.
-pub fn quicker(a: Estimate, b: Estimate) -> Estimate {
-  if b.seconds < a.seconds or (b.seconds == a.seconds and b.is_exact) { b } else { a }
+// Says whether a journey looks quicker than another. An exact time wins a tie with a bound, since
+// the other journey can't beat it.
+pub fn Estimate.beats(self, other: Estimate) -> Bool {
+  @seconds < other.seconds or (@seconds == other.seconds and @is_exact and not other.is_exact)
 }
 
 pub type Journeys { pub readonly cutoff: Seconds, pub readonly by_site: List<List<Estimate>> }
@@ -159,16 +157,6 @@ pub spec fn Journeys.could_be_true(self) -> Bool {
     }
 }
 
-// No stop can be nearer to the village than `time`. If that's exact, then some stop is known to be
-// just that near, or else it's the cutoff.
-pub spec fn Journeys.supports(self, village: Int, stops: [Size], time: Estimate) -> Bool {
-  time.seconds <= @cutoff
-    and (every stop in stops { time.seconds <= @known(village, stop).seconds })
-    and (not time.is_exact
-      or time.seconds == @cutoff
-      or any stop in stops { @known(village, stop) == time })
-}
-
 // Gets a lower bound for every journey.
 pub fn Journeys.new(village_count: Size, site_count: Size, cutoff: Seconds) -> Journeys {
   claim result.cutoff == cutoff
@@ -231,34 +219,6 @@ pub fn Journeys.make_exact(edit self, village: Size, site: Size) {
   exact = Travel.exact_time(village, site) else @cutoff
   if exact < bound { fail BoundTooHigh { village, site, bound, exact } }
   @by_site[site][village] = Estimate { seconds: min(exact, @cutoff), is_exact: true }
-}
-
-// Returns what's known of the village's journey to its nearest stop.
-pub fn Journeys.shortest(self, village: Size, stops: [Size]) -> Estimate {
-  claim @supports(village, stops, result)
-
-  var best = Estimate { seconds: @cutoff, is_exact: true }
-  for site in stops { best = quicker(best, @get(village, site)) }
-  best
-}
-
-// Does the same, but asks for one exact time first if the answer would only be a bound.
-pub fn Journeys.refine_shortest(edit self, village: Size, stops: [Size]) -> Estimate {
-  claim @refines(old self)
-  claim if succeeds { @records_answers(old self) }
-  claim if fails wrong { @confirms(wrong) }
-  claim before Travel.exact_time(from, to) { (old self).may_ask(from, to) }
-  claim if succeeds { @supports(village, stops, result) }
-  claim if succeeds {
-    @bounds_left() < (old self).bounds_left() or (result.is_exact and self == old self)
-  }
-
-  time = @shortest(village, stops)
-  if time.is_exact { return time }
-
-  site = @likely_nearest(village, stops) else panic("a bound is always under the cutoff")
-  @make_exact(village, site)
-  @shortest(village, stops)
 }
 
 // A village's nearest stop, and the exact time of the journey there.

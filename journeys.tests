@@ -21,15 +21,6 @@ test "a tie goes to the first stop, whichever bound is lower"
   expect journeys.assign(0, [0, 1]) == Assignment { site: 0, seconds: 20 }
 }
 
-test "a bound that only ties with an exact time can't shorten the journey, so isn't asked about"
-    with Travel = one_village([route(20, 25), route(20, 20)]) {
-  var journeys = Journeys.new(1, 2, 100)
-  _ = journeys.assign(0, [1])
-  expect journeys.refine_shortest(0, each([0, 1], [1, 0]))
-    == Estimate { seconds: 20, is_exact: true }
-  expect Travel.exact_time(site: 0) never called
-}
-
 test "a stop is no use without a route, or at the cutoff"
     with Travel = one_village([route(5, none), route(5, 100), route(100, 100), route(5, 99)]) {
   var journeys = Journeys.new(1, 4, 100)

@@ -2,31 +2,33 @@
 
 part proofs/layout
 
-import ./journeys { Estimate, Journeys, Seconds, Travel, quicker }
+import ./journeys { Estimate, Journeys, Seconds, Travel }
+import ./nearest { TwoNearest, Way }
 import ./request { Request, Score, person_seconds }
 import ./rules { Kind, beyond, is_allowed, moved, time_to }
 
-// A set of stops, with each village's time to the nearest. Some of those times may be bounds, so
-// the true score may be worse than `score`, but never better. A layout is *settled* when every
-// village with residents has an exact time.
+// A set of stops, with each village's two nearest. Some of their times may be bounds, so the true
+// score may be worse than `score`, but never better. A layout is *settled* when every village with
+// residents has an exact time to its nearest stop.
 pub type Layout {
   pub readonly stops: List<Size>,
-  pub readonly times: List<Estimate>,
+  pub readonly nearest: List<TwoNearest>,
   pub readonly score: Score,
 }
 
 // Each time follows from what's known of the journeys, and the score follows from the times.
 pub spec fn Layout.is_sound(self, request: Request, journeys: Journeys) -> Bool {
-  @is_scored(request) and every village, time in @times { journeys.supports(village, @stops, time) }
+  @is_scored(request) and every village, two in @nearest { two.is_sound(village, @stops, journeys) }
 }
 
 spec fn Layout.is_scored(self, request: Request) -> Bool {
-  request.is_score_of(@times.map(time => time.seconds), @score)
+  request.is_score_of(@nearest.map(two => two.first.time.seconds), @score)
 }
 
 pub spec fn Layout.is_settled(self, request: Request) -> Bool {
-  @times.size == request.residents.size
-    and every village, time in @times { time.is_exact or request.residents[village] == 0 }
+  @nearest.size == request.residents.size and every village, two in @nearest {
+    two.first.time.is_exact or request.residents[village] == 0
+  }
 }
 
 // No exact time could show that the stops miss the goal by more people than the score says.
@@ -45,19 +47,23 @@ pub spec fn Layout.can_judge(self, kind: Kind, request: Request, journeys: Journ
   @is_settled(request) or (kind is not :swap and @knows_shortfall(request, journeys))
 }
 
-// It's the same layout, though it may have learned of longer journeys if it wasn't settled.
+// It's the same layout, though it may have learned of longer journeys. They can't change a settled
+// score.
 pub spec fn Layout.updates(self, earlier: Layout, request: Request) -> Bool {
   @stops == earlier.stops
     and @score.beyond_target >= earlier.score.beyond_target
-    and (not earlier.is_settled(request) or self == earlier)
+    and (not earlier.is_settled(request) or (@is_settled(request) and @score == earlier.score))
 }
 
 pub fn Layout.new(take stops: List<Size>, request: Request, journeys: Journeys) -> Layout {
   claim result.stops == stops and result.is_sound(request, journeys)
 
-  times = List.filled_by(request.residents.size, village => journeys.shortest(village, stops))
-  Layout { stops, times, score: request.score(times.map(time => time.seconds)) }
+  nearest =
+    List.filled_by(request.residents.size, village => TwoNearest.among(stops, village, journeys))
+  Layout { stops, nearest, score: request.score(nearest.map(two => two.first.time.seconds)) }
 }
+
+pub fn Layout.time(self, village: Size) -> Estimate { @nearest[village].first.time }
 
 // An addition only adds a stop at a site, a drop only removes one, and a swap does both.
 pub data Move { added: Size?, removed: Size? }
@@ -84,42 +90,48 @@ pub fn Layout.after(self, move: Move, request: Request, journeys: Journeys) -> L
 
   var next = Layout { ..self, stops: @stops.filter(stop => stop != move.removed) }
   if move.added is some(added) { next.stops.push(added) }
-  for village in 0..@times.size {
+  for village in 0..@nearest.size {
     invariant if @is_scored(request) { next.is_scored(request) }
     invariant if @is_sound(request, journeys) {
-      every done in 0..village { journeys.supports(done, next.stops, next.times[done]) }
+      every done in 0..village { next.nearest[done].is_sound(done, next.stops, journeys) }
     }
 
-    next.set_time(village, @time_after(village, move, journeys), request)
+    var two = @nearest[village]
+    if move.removed is some(removed) and (two.first.stop == removed or two.second.stop == removed) {
+      two = TwoNearest.among(next.stops, village, journeys)
+    } else if move.added is some(added) {
+      two.consider(added, journeys.get(village, added))
+    }
+
+    next.set_nearest(village, two, request)
   }
 
   next
 }
 
-// Returns what's known of one village's time after a move.
-pub fn Layout.time_after(self, village: Size, move: Move, journeys: Journeys) -> Estimate {
-  claim if journeys.supports(village, @stops, @times[village]) {
-    journeys.supports(village, moved(@stops, move), result)
-  }
-
-  var kept = @times[village]
-  if move.removed is some(removed)
-      and journeys.get(village, removed).seconds <= kept.seconds < journeys.cutoff {
-    kept = journeys.shortest(village, @stops.filter(stop => stop != removed))
-  }
-
+// Returns the way that looks nearest to a village after a move.
+pub inline fn Layout.way_after(self, village: Size, move: Move, journeys: Journeys) -> Way {
+  kept = @nearest[village].without(move.removed)
   added = move.added else return kept
-  quicker(kept, journeys.get(village, added))
+  time = journeys.get(village, added)
+  if kept.time.beats(time) { kept } else { Way { stop: added, time } }
 }
 
-// Returns the stop that looks nearest to a village after a move, if that time is only a bound.
-pub fn Layout.doubtful_stop(self, village: Size, move: Move, journeys: Journeys) -> Size {
-  claim moved(@stops, move).has(result)
+// Asks for the exact time from a village to one of the stops.
+pub fn Layout.ask(edit self, village: Size, stop: Size, request: Request, edit journeys: Journeys) {
+  proved require @is_sound(request, journeys)
+  claim @stops == old @stops and journeys.refines(old journeys)
+  claim if succeeds { journeys.records_answers(old journeys) }
+  claim if fails wrong { journeys.confirms(wrong) }
+  claim before Travel.exact_time(from, to) { (old journeys).may_ask(from, to) }
+  claim if succeeds { journeys.bounds_left() < (old journeys).bounds_left() }
+  claim if succeeds { @is_sound(request, journeys) and @updates(old self, request) }
+  claim if succeeds {
+    every other, two in @nearest { other == village or two == (old @nearest)[other] }
+  }
 
-  time = @time_after(village, move, journeys)
-  if move.added is some(added) and journeys.get(village, added) == time { return added }
-  @stops.first_where(stop => stop != move.removed and journeys.get(village, stop) == time)
-    else panic("a bound comes from one of the stops")
+  journeys.make_exact(village, stop)
+  @set_nearest(village, TwoNearest.among(@stops, village, journeys), request)
 }
 
 // Asks for exact times until the layout is settled.
@@ -133,14 +145,14 @@ pub fn Layout.settle(edit self, request: Request, edit journeys: Journeys) {
 
   doubtful = @doubtful_villages(request)
   for at, village in doubtful {
-    while not @times[village].is_exact {
-      decreases (journeys.bounds_left(), if @times[village].is_exact { 0 } else { 1 })
+    while not @time(village).is_exact {
+      decreases journeys.bounds_left()
       invariant @is_sound(request, journeys) and journeys.refines(old journeys)
-      invariant every other, time in @times {
-        time.is_exact or request.residents[other] == 0 or doubtful[at..].has(other)
+      invariant every other, two in @nearest {
+        two.first.time.is_exact or request.residents[other] == 0 or doubtful[at..].has(other)
       }
 
-      @set_time(village, journeys.refine_shortest(village, @stops), request)
+      @ask(village, @nearest[village].first.doubtful_stop(), request, edit journeys)
     }
   }
 }
@@ -178,7 +190,7 @@ pub fn Layout.settle_shortfall(edit self, request: Request, edit journeys: Journ
 // Returns whether a village has a stop within the target. It asks for no exact time once one is
 // known to be, even if another may be nearer.
 fn Layout.reaches(edit self, village: Size, request: Request, edit journeys: Journeys) -> Bool {
-  proved require @is_sound(request, journeys) and village < @times.size
+  proved require @is_sound(request, journeys) and village < @nearest.size
   proved require request.target < journeys.cutoff
   claim @stops == old @stops and journeys.refines(old journeys)
   claim if succeeds { journeys.records_answers(old journeys) }
@@ -186,64 +198,54 @@ fn Layout.reaches(edit self, village: Size, request: Request, edit journeys: Jou
   claim before Travel.exact_time(from, to) { (old journeys).may_ask(from, to) }
   claim if succeeds {
     @is_sound(request, journeys)
-      and (every other, time in @times { other == village or time == (old @times)[other] })
-      and result == (@times[village].seconds <= request.target)
+      and (every other, two in @nearest { other == village or two == (old @nearest)[other] })
+      and result == (@time(village).seconds <= request.target)
       and (not result or @surely_reaches(village, request, journeys))
   }
 
-  while not request.is_beyond_target(@times[village].seconds) {
-    decreases (journeys.bounds_left(), if @times[village].is_exact { 0 } else { 1 })
+  while not request.is_beyond_target(@time(village).seconds) {
+    decreases journeys.bounds_left()
     invariant journeys.refines(old journeys) and journeys.records_answers(old journeys)
     invariant @is_sound(request, journeys)
 
-    if @stops.any(stop => journeys.get(village, stop).is_surely_within(request.target)) {
-      return true
-    }
-
-    @set_time(village, journeys.refine_shortest(village, @stops), request)
+    if @time(village).is_exact { return true }
+    stop = @nearest[village].first.doubtful_stop()
+    @ask(village, stop, request, edit journeys)
+    if not request.is_beyond_target(journeys.get(village, stop).seconds) { return true }
   }
 
   false
 }
 
-// Catches up with an exact time for a village. A settled layout has nothing to learn from one.
-pub fn Layout.refresh(edit self, village: Size, request: Request, journeys: Journeys) {
-  proved require @is_sound(request, journeys)
-  claim @is_sound(request, journeys) and @updates(old self, request)
-
-  if @times[village].is_exact or request.residents[village] == 0 { return }
-  @set_time(village, journeys.shortest(village, @stops), request)
-}
-
 // Lists the villages whose bounds count toward the score, starting with those whose exact times are
 // likeliest to rule the layout out.
 pub fn Layout.doubtful_villages(self, request: Request) -> List<Size> {
-  proved require @times.size == request.residents.size
-  claim every village, time in @times {
-    time.is_exact or request.residents[village] == 0 or result.has(village)
+  proved require @nearest.size == request.residents.size
+  claim every village, two in @nearest {
+    two.first.time.is_exact or request.residents[village] == 0 or result.has(village)
   }
 
   claim if result.is_empty() { @is_settled(request) }
 
   var villages = List<Size>()
-  for village, time in @times {
-    if not time.is_exact and request.residents[village] > 0 { villages.push(village) }
+  for village, two in @nearest {
+    if not two.first.time.is_exact and request.residents[village] > 0 { villages.push(village) }
   }
 
-  villages.sort_by(village => -likely_rise(village, @times[village].seconds, request))
+  villages.sort_by(village => -likely_rise(village, @time(village).seconds, request))
   villages
 }
 
 // Does the same for a layout that a move has led to. With a goal, a move stands or falls by who it
 // brings within the target, so those villages come first.
 pub fn Layout.doubtful_since(self, earlier: Layout, request: Request) -> List<Size> {
-  proved require @times.size == request.residents.size
+  proved require @nearest.size == request.residents.size
   claim if result.is_empty() { @is_settled(request) }
 
   var villages = @doubtful_villages(request)
   if request.goal is none { return villages }
   villages.sort_by(village => {
-    is_brought_within = @times[village].seconds <= request.target < earlier.times[village].seconds
+    is_brought_within = @time(village).seconds <= request.target < earlier.time(village).seconds
     if is_brought_within { 0 } else { 1 }
   })
 
@@ -256,15 +258,15 @@ fn likely_rise(village: Size, bound: Seconds, request: Request) -> i128 {
   person_seconds(request.residents[village], min(bound, request.cutoff - bound))
 }
 
-fn Layout.set_time(edit self, village: Size, time: Estimate, request: Request) {
-  require village < @times.size
-  claim @stops == old @stops and @times == (old @times).with_item_at(village, time)
+fn Layout.set_nearest(edit self, village: Size, two: TwoNearest, request: Request) {
+  require village < @nearest.size
+  claim @stops == old @stops and @nearest == (old @nearest).with_item_at(village, two)
   claim if (old self).is_scored(request) { @is_scored(request) }
 
-  was = @times[village].seconds
-  @times[village] = time
-  if time.seconds != was {
+  (was, now) = (@time(village).seconds, two.first.time.seconds)
+  @nearest[village] = two
+  if now != was {
     others = @score.minus(request.village_score(village, was))
-    @score = others.plus(request.village_score(village, time.seconds))
+    @score = others.plus(request.village_score(village, now))
   }
 }

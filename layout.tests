@@ -39,3 +39,14 @@ test "a new stop is only asked about where it could shorten someone's journey"
   expect second.score.total_seconds == 40
   expect asked() == [(0, 0), (1, 0), (0, 1)]
 }
+
+test "a bound that only ties with an exact time can't shorten the journey, so isn't asked about"
+    with Travel = Timetable { routes: [[route(20, 25), route(20, 20)]] } {
+  request = request_for([1], two_sites, 2)
+  var journeys = Journeys.new(1, 2, 100)
+  journeys.make_exact(0, 1)
+  var layout = Layout.new(each([0, 1], [1, 0]), request, journeys)
+  layout.settle(request, edit journeys)
+  expect layout.time(0) == Estimate { seconds: 20, is_exact: true }
+  expect Travel.exact_time(site: 0) never called
+}

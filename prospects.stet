@@ -63,7 +63,7 @@ pub fn Prospects.needs_recheck(
   if not leads(prospect.score) { return false }
 
   while prospect.shortlist.last() is some(village) {
-    if not layout.time_after(village, move, journeys).is_exact { return false }
+    if not layout.way_after(village, move, journeys).time.is_exact { return false }
     _ = prospect.shortlist.pop()
   }
 
@@ -110,10 +110,13 @@ pub fn Prospects.ask(
   claim if succeeds { journeys.bounds_left() < (old journeys).bounds_left() }
 
   village = @by_move[move].shortlist.last() else panic("a recheck fills an empty shortlist")
-  site = layout.doubtful_stop(village, move, journeys)
+  site = layout.way_after(village, move, journeys).doubtful_stop()
   bound = journeys.get(village, site).seconds
-  journeys.make_exact(village, site)
-  layout.refresh(village, request, journeys)
+  if site == move.added {
+    journeys.make_exact(village, site)
+  } else {
+    layout.ask(village, site, request, edit journeys)
+  }
 
   affected = moves_relying_on(site, move, layout, request)
   @correct(affected, village, bound, layout, request, proof_only(old journeys), journeys)
@@ -154,7 +157,7 @@ fn Prospects.correct(
 
     // Only one journey has changed, so the village's time was the same or else that journey's
     // bound.
-    now = layout.time_after(village, move, journeys).seconds
+    now = layout.way_after(village, move, journeys).time.seconds
     was = min(now, bound)
     prospect.score = prospect.score.minus(request.village_score(village, was))
       .plus(request.village_score(village, now))

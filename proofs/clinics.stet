@@ -12,8 +12,8 @@ proof fn scores_agree(found: Plan, layout: Layout, request: Request, journeys: J
 
   claim found.score == layout.score
 
-  prove every village, time in layout.times {
-    request.residents[village] == 0 or found.times(request)[village] == time.seconds
+  prove every village, two in layout.nearest {
+    request.residents[village] == 0 or found.times(request)[village] == two.first.time.seconds
   }
 }
 

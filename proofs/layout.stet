@@ -11,9 +11,9 @@ spec fn Layout.surely_reaches(self, village: Int, request: Request, journeys: Jo
 
 // Each of the first `count` villages is empty, or is known to be beyond the target or within it.
 spec fn Layout.knows_reach(self, count: Int, request: Request, journeys: Journeys) -> Bool {
-  count <= @times.size and count <= request.residents.size and every village in 0..count {
+  count <= @nearest.size and count <= request.residents.size and every village in 0..count {
     request.residents[village] == 0
-      or @times[village].seconds > request.target
+      or @nearest[village].first.time.seconds > request.target
       or @surely_reaches(village, request, journeys)
   }
 }
@@ -22,13 +22,13 @@ spec fn Layout.knows_reach(self, count: Int, request: Request, journeys: Journey
 spec fn Layout.most_beyond(self, count: Int, request: Request) -> Int {
   opaque
 
-  claim if count == 0 and @times.size == request.residents.size {
+  claim if count == 0 and @nearest.size == request.residents.size {
     result == request.residents.sum(residents => Int(residents))
   }
 
-  if @times.size != request.residents.size { return 0 }
+  if @nearest.size != request.residents.size { return 0 }
   range_list(0, request.residents.size)
-    .sum(village => if village >= count or @times[village].seconds > request.target {
+    .sum(village => if village >= count or @nearest[village].first.time.seconds > request.target {
       Int(request.residents[village])
     } else {
       0
@@ -37,10 +37,11 @@ spec fn Layout.most_beyond(self, count: Int, request: Request) -> Int {
 
 proof fn one_more_is_checked(earlier: Layout, layout: Layout, village: Size, request: Request) {
   require village < request.residents.size
-  require layout.times.size == request.residents.size and earlier.times.size == layout.times.size
-  require every other, time in layout.times { other == village or time == earlier.times[other] }
+  require layout.nearest.size == request.residents.size
+    and earlier.nearest.size == layout.nearest.size
+  require every other, two in layout.nearest { other == village or two == earlier.nearest[other] }
 
-  spec within = if layout.times[village].seconds > request.target {
+  spec within = if layout.nearest[village].first.time.seconds > request.target {
     0
   } else {
     Int(request.residents[village])

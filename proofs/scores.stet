@@ -14,7 +14,8 @@ pub proof fn layout_score(layout: Layout, request: Request, journeys: Journeys) 
   claim layout.score.beyond_target <= beyond(request, journeys, layout.stops)
   claim if layout.is_settled(request) { has_score(request, journeys, layout.stops, layout.score) }
 
-  prove every village, time in layout.times {
+  prove every village, two in layout.nearest {
+    time = two.first.time
     time.seconds <= time_to(journeys, village, layout.stops)
       and (not time.is_exact or time.seconds == time_to(journeys, village, layout.stops))
   }

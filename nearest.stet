@@ -1,0 +1,65 @@
+// Keeps a village's two nearest stops. A move removes one stop at most, so they give the village's
+// time after any move, however many stops there are.
+
+import ./journeys { Estimate, Journeys }
+
+// A stop, and what's known of the journey there. Having no stop takes exactly the cutoff.
+pub data Way { stop: Size?, time: Estimate }
+
+// It leads to one of the stops, and its time is no more than the table's, or the same if it's
+// exact.
+pub spec fn Way.is_real(self, village: Int, stops: [Size], journeys: Journeys) -> Bool {
+  stop = @stop else return @time == Estimate { seconds: journeys.cutoff, is_exact: true }
+  known = journeys.known(village, stop)
+  stops.has(stop) and @time.seconds <= known.seconds and (not @time.is_exact or @time == known)
+}
+
+// Returns the stop to ask about, for a way whose time is only a bound.
+pub fn Way.doubtful_stop(self) -> Size { @stop else panic("a bound comes from one of the stops") }
+
+// The stop that looks nearest, and the one that would if that were removed.
+pub data TwoNearest { first: Way, second: Way }
+
+// Both ways are real, and no other stop can be nearer than the second.
+pub spec fn TwoNearest.is_sound(self, village: Int, stops: [Size], journeys: Journeys) -> Bool {
+  @is_real(village, stops, journeys) and @rules_out(stops, village, journeys)
+}
+
+pub spec fn TwoNearest.is_real(self, village: Int, stops: [Size], journeys: Journeys) -> Bool {
+  @first.is_real(village, stops, journeys)
+    and @second.is_real(village, stops, journeys)
+    and (@first.stop is none or @first.stop != @second.stop)
+    and @first.time.seconds <= @second.time.seconds <= journeys.cutoff
+}
+
+pub spec fn TwoNearest.rules_out(self, stops: [Size], village: Int, journeys: Journeys) -> Bool {
+  every stop in stops {
+    stop == @first.stop or @second.time.seconds <= journeys.known(village, stop).seconds
+  }
+}
+
+pub fn TwoNearest.among(stops: [Size], village: Size, journeys: Journeys) -> TwoNearest {
+  claim result.is_sound(village, stops, journeys)
+
+  nowhere = Way { stop: none, time: Estimate { seconds: journeys.cutoff, is_exact: true } }
+  var found = TwoNearest { first: nowhere, second: nowhere }
+  for at, stop in stops {
+    invariant found.is_real(village, stops, journeys)
+    invariant found.rules_out(stops[..at], village, journeys)
+
+    found.consider(stop, journeys.get(village, stop))
+  }
+
+  found
+}
+
+pub inline fn TwoNearest.consider(edit self, stop: Size, time: Estimate) {
+  if not time.beats(@second.time) or stop == @first.stop { return }
+  @second = Way { stop, time }
+  if time.beats(@first.time) { swap(edit @first, edit @second) }
+}
+
+// Returns the nearest way that's left if a stop is removed.
+pub fn TwoNearest.without(self, removed: Size?) -> Way {
+  if removed is not none and removed == @first.stop { @second } else { @first }
+}
