@@ -3,10 +3,10 @@
 part proofs/candidates
 
 import ./journeys { Journeys, Seconds }
-import ./layout { Layout, Move }
+import ./layout { Kind, Layout, Move }
 import ./proofs/scores { layout_score }
 import ./request { Request, Score, person_seconds }
-import ./rules { Kind, beyond, helps, kind_of, moved, reached, saving, time_to, total }
+import ./rules { beyond, helps, kind_of, moved, reached, saving, time_to, total }
 
 // A move, and the most that it could do. `saving` is what it takes off the total, so a drop's is
 // never above 0. `reached` is how many people an addition for a goal brings within the target, and

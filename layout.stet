@@ -5,7 +5,7 @@ part proofs/layout
 import ./journeys { Estimate, Journeys, Seconds, Travel }
 import ./nearest { TwoNearest, Way }
 import ./request { Request, Score, person_seconds }
-import ./rules { Kind, beyond, is_allowed, moved, time_to }
+import ./rules { beyond, is_allowed, moved, time_to }
 
 // A set of stops, with each village's two nearest. Some of their times may be bounds, so the true
 // score may be worse than `score`, but never better. A layout is *settled* when every village with
@@ -67,6 +67,8 @@ pub fn Layout.time(self, village: Size) -> Estimate { @nearest[village].first.ti
 
 // An addition only adds a stop at a site, a drop only removes one, and a swap does both.
 pub data Move { added: Size?, removed: Size? }
+
+pub type Kind = addition | drop | swap
 
 pub fn Layout.allows(self, move: Move, request: Request) -> Bool {
   claim result == is_allowed(request, @stops, move)
@@ -265,8 +267,5 @@ fn Layout.set_nearest(edit self, village: Size, two: TwoNearest, request: Reques
 
   (was, now) = (@time(village).seconds, two.first.time.seconds)
   @nearest[village] = two
-  if now != was {
-    others = @score.minus(request.village_score(village, was))
-    @score = others.plus(request.village_score(village, now))
-  }
+  if now != was { @score = @score.plus(request.rise(village, was, now)) }
 }

@@ -155,4 +155,9 @@ pub fn Request.village_score(self, village: Size, seconds: Seconds) -> Score {
   }
 }
 
+// Returns what's added to the score when a village's time changes.
+pub fn Request.rise(self, village: Size, was: Seconds, now: Seconds) -> Score {
+  @village_score(village, now).minus(@village_score(village, was))
+}
+
 pub fn person_seconds(residents: u32, seconds: Seconds) -> i128 { u64(residents) * u64(seconds) }

@@ -1,11 +1,9 @@
 // Says which steps the search has to take, in words that share no code with it.
 
 import ./journeys { Journeys, Seconds }
-import ./layout { Move }
+import ./layout { Kind, Move }
 import ./request { Request, Score, Site }
 import ./search { Step }
-
-pub spec type Kind = addition | drop | swap
 
 pub spec fn kind_of(move: Move) -> Kind {
   if move.removed is none { :addition } else if move.added is none { :drop } else { :swap }

@@ -5,7 +5,7 @@ part proofs/search
 
 import ./candidates { Candidate, covers, is_covered, ranks_before }
 import ./journeys { Journeys, Travel }
-import ./layout { Layout, Move, shortfall_stays_known }
+import ./layout { Kind, Layout, Move, shortfall_stays_known }
 import ./proofs/scores {
   adding, addition_saves_time, hopes_only_fall, layout_score, returns_diminish, settled_score,
   settled_shortfall, slower_is_worse, still_none_helps,
@@ -13,7 +13,7 @@ import ./proofs/scores {
 import ./prospects { Prospects, is_hopeful }
 import ./request { Request, Score }
 import ./rules {
-  Kind, are_allowed, beyond, follow_the_rules, has_score, helps, is_allowed, is_best, is_next_step,
+  are_allowed, beyond, follow_the_rules, has_score, helps, is_allowed, is_best, is_next_step,
   is_plain_search, is_preferred, kind_of, moved, none_helps, reached, saving, stops_after, total,
 }
 

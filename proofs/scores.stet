@@ -1,10 +1,10 @@
 // Lemmas on how a set of stops scores, by what's known now and by what may be learned later.
 
 import ../journeys { Journeys, Seconds }
-import ../layout { Layout, Move }
+import ../layout { Kind, Layout, Move }
 import ../request { Request }
 import ../rules {
-  Kind, beyond, has_score, helps, kind_of, moved, none_helps, reached, saving, time_to, total,
+  beyond, has_score, helps, kind_of, moved, none_helps, reached, saving, time_to, total,
 }
 
 // A layout's score is never worse than the table's, and is the same once the layout is settled.

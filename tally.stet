@@ -1,0 +1,167 @@
+// Scores at once all the moves that add the same site, or that add none.
+//
+// A village relies on one stop at most. So a move's score is the score with the site added, plus a
+// loss for the stop that it removes, and news of one village changes few of those losses.
+
+part proofs/tally
+
+import ./journeys { Journeys, Seconds }
+import ./layout { Kind, Layout, Move }
+import ./losses { Losses, nothing }
+import ./nearest { TwoNearest }
+import ./request { Request, Score }
+import ./rules { beyond, moved, time_to, total }
+
+// A village's time, and what that would be without its stop. It relies on none if another is as
+// near.
+pub data Reliance { stop: Size?, seconds: Seconds, fallback: Seconds }
+
+// `offer` is the time to a site that's added, or else the cutoff.
+pub fn Reliance.of(two: TwoNearest, offer: Seconds) -> Reliance {
+  seconds = min(two.first.time.seconds, offer)
+  fallback = min(two.second.time.seconds, offer)
+  Reliance { stop: if seconds < fallback { two.first.stop } else { none }, seconds, fallback }
+}
+
+pub type Tally {
+  pub readonly score: Score,
+  pub readonly losses: Losses,
+  pub readonly villages: ProofOnly<List<Reliance>>,
+}
+
+// The score is right for the villages, and so is the score without each stop.
+pub spec fn Tally.adds_up(self, request: Request) -> Bool {
+  @villages.size == request.residents.size
+    and @score.total_seconds == total_without(none, @villages, request)
+    and @score.beyond_target == beyond_without(none, @villages, request)
+    and every stop, loss in @losses.by_stop {
+      @score.total_seconds + loss.total_seconds == total_without(stop, @villages, request)
+        and @score.beyond_target + loss.beyond_target == beyond_without(stop, @villages, request)
+    }
+}
+
+// It counts each village as the layout would serve it with the site added, and has a loss for just
+// the stops that this kind of move may remove.
+pub spec fn Tally.is_for(
+  self,
+  added: Size?,
+  kind: Kind,
+  layout: Layout,
+  request: Request,
+  journeys: Journeys,
+) -> Bool {
+  opaque
+  @adds_up(request)
+    and @villages.size == layout.nearest.size
+    and (every village, two in layout.nearest {
+      @villages[village] == Reliance.of(two, offer_of(added, village, journeys))
+    })
+    and every stop: Size {
+      @losses.by_stop.has(stop) == is_removable(stop, kind, layout.stops, request)
+    }
+}
+
+pub spec fn offer_of(added: Size?, village: Int, journeys: Journeys) -> Seconds {
+  if added is some(site) { journeys.known(village, site).seconds } else { journeys.cutoff }
+}
+
+pub spec fn is_removable(stop: Size, kind: Kind, stops: [Size], request: Request) -> Bool {
+  kind is not :addition and stops.has(stop) and request.sites.get(stop) is some(:candidate)
+}
+
+// Tallies a layout with no site added.
+pub fn Tally.new(kind: Kind, layout: Layout, request: Request, journeys: Journeys) -> Tally {
+  proved require layout.is_sound(request, journeys)
+  claim result.is_for(none, kind, layout, request, journeys)
+
+  removable =
+    layout.stops.filter(stop => kind is not :addition and request.sites[stop] is :candidate)
+  uncounted = Reliance { stop: none, seconds: 0, fallback: 0 }
+  var tally = Tally {
+    score: nothing,
+    losses: Losses.new(removable),
+    villages: proof_only(layout.nearest.map(_ => uncounted)),
+  }
+
+  for village, two in layout.nearest {
+    invariant tally.adds_up(request)
+    invariant every stop: Size { tally.losses.by_stop.has(stop) == removable.has(stop) }
+    invariant every other, counted in tally.villages {
+      counted
+        == if other < village {
+          Reliance.of(layout.nearest[other], journeys.cutoff)
+        } else {
+          uncounted
+        }
+    }
+
+    tally.recount(village, uncounted, Reliance.of(two, journeys.cutoff), request)
+  }
+
+  tally
+}
+
+// Returns the tally with a site added.
+pub fn Tally.with_site(
+  self,
+  site: Size,
+  kind: ProofOnly<Kind>,
+  layout: Layout,
+  request: Request,
+  journeys: Journeys,
+) -> Tally {
+  proved require layout.is_sound(request, journeys)
+    and @is_for(none, kind, layout, request, journeys)
+  claim result.is_for(site, kind, layout, request, journeys)
+
+  row = journeys.by_site[site]
+  var tally = copy self
+  for village, two in layout.nearest {
+    invariant tally.adds_up(request)
+    invariant every stop: Size { tally.losses.by_stop.has(stop) == @losses.by_stop.has(stop) }
+    invariant every other, counted in tally.villages {
+      counted
+        == if other < village {
+          Reliance.of(layout.nearest[other], journeys.known(other, site).seconds)
+        } else {
+          @villages[other]
+        }
+    }
+
+    offer = row[village].seconds
+    if offer < two.second.time.seconds {
+      tally.recount(village, Reliance.of(two, journeys.cutoff), Reliance.of(two, offer), request)
+    }
+  }
+
+  tally
+}
+
+pub fn Tally.recount(edit self, village: Size, was: Reliance, now: Reliance, request: Request) {
+  proved require @adds_up(request) and village < @villages.size and @villages[village] == was
+  claim @adds_up(request) and @villages == (old @villages).with_item_at(village, now)
+  claim every stop: Size { @losses.by_stop.has(stop) == (old @losses).by_stop.has(stop) }
+
+  proof one_village_changes(village, now, @villages, request)
+  @villages = proof_only(@villages.with_item_at(village, now))
+  @score = @score.plus(request.rise(village, was.seconds, now.seconds))
+  old_loss = request.rise(village, was.seconds, was.fallback)
+  if was.stop is some(stop) and now.stop != stop { @losses.add(stop, nothing.minus(old_loss)) }
+
+  // One net change is less likely to make the losses forget their cheapest stop than two are.
+  if now.stop is some(stop) {
+    loss = request.rise(village, now.seconds, now.fallback)
+    @losses.add(stop, if was.stop == stop { loss.minus(old_loss) } else { loss })
+  }
+}
+
+// Returns the stop that's cheapest to remove, of those that leave no more than this many people
+// beyond the target.
+pub fn Tally.cheapest(edit self, most_beyond: i128) -> Size? {
+  @losses.cheapest(most_beyond - @score.beyond_target)
+}
+
+// Returns the score that a move would have if every bound were exact.
+pub fn Tally.score_without(self, removed: Size?) -> Score {
+  if removed is some(stop) { @score.plus(@losses.by_stop[stop]) } else { @score }
+}
