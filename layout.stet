@@ -89,6 +89,9 @@ pub fn Layout.after(self, move: Move, request: Request, journeys: Journeys) -> L
   claim result.stops == moved(@stops, move)
   claim if request.permits(@stops) { request.permits(result.stops) }
   claim if @is_sound(request, journeys) { result.is_sound(request, journeys) }
+  claim if @is_sound(request, journeys) and @is_exact_but_for([], move, request, journeys) {
+    result.is_settled(request)
+  }
 
   var next = Layout { ..self, stops: @stops.filter(stop => stop != move.removed) }
   if move.added is some(added) { next.stops.push(added) }
@@ -119,6 +122,10 @@ pub inline fn Layout.way_after(self, village: Size, move: Move, journeys: Journe
   if kept.time.beats(time) { kept } else { Way { stop: added, time } }
 }
 
+pub fn Layout.is_in_doubt(self, village: Size, move: Move, journeys: Journeys) -> Bool {
+  not @way_after(village, move, journeys).time.is_exact
+}
+
 // Asks for the exact time from a village to one of the stops.
 pub fn Layout.ask(edit self, village: Size, stop: Size, request: Request, edit journeys: Journeys) {
   proved require @is_sound(request, journeys)
@@ -145,7 +152,7 @@ pub fn Layout.settle(edit self, request: Request, edit journeys: Journeys) {
   claim before Travel.exact_time(from, to) { (old journeys).may_ask(from, to) }
   claim if succeeds { @is_sound(request, journeys) and @is_settled(request) }
 
-  doubtful = @doubtful_villages(request)
+  doubtful = @doubtful_villages(Move { added: none, removed: none }, request, journeys)
   for at, village in doubtful {
     while not @time(village).is_exact {
       decreases journeys.bounds_left()
@@ -219,35 +226,49 @@ fn Layout.reaches(edit self, village: Size, request: Request, edit journeys: Jou
   false
 }
 
-// Lists the villages whose bounds count toward the score, starting with those whose exact times are
-// likeliest to rule the layout out.
-pub fn Layout.doubtful_villages(self, request: Request) -> List<Size> {
-  proved require @nearest.size == request.residents.size
-  claim every village, two in @nearest {
-    two.first.time.is_exact or request.residents[village] == 0 or result.has(village)
+// After the move, every other village with residents would have an exact time.
+pub spec fn Layout.is_exact_but_for(
+  self,
+  villages: [Size],
+  move: Move,
+  request: Request,
+  journeys: Journeys,
+) -> Bool {
+  @nearest.size == request.residents.size and every village, two in @nearest {
+    kept = two.without(move.removed).time
+    time = if move.added is some(site) and not kept.beats(journeys.known(village, site)) {
+      journeys.known(village, site)
+    } else {
+      kept
+    }
+
+    time.is_exact or request.residents[village] == 0 or villages.has(village)
   }
-
-  claim if result.is_empty() { @is_settled(request) }
-
-  var villages = List<Size>()
-  for village, two in @nearest {
-    if not two.first.time.is_exact and request.residents[village] > 0 { villages.push(village) }
-  }
-
-  villages.sort_by(village => -likely_rise(village, @time(village).seconds, request))
-  villages
 }
 
-// Does the same for a layout that a move has led to. With a goal, a move stands or falls by who it
-// brings within the target, so those villages come first.
-pub fn Layout.doubtful_since(self, earlier: Layout, request: Request) -> List<Size> {
+// Lists the villages whose bounds would count toward the score after a move, starting with those
+// whose exact times are likeliest to rule it out.
+pub fn Layout.doubtful_villages(
+  self,
+  move: Move,
+  request: Request,
+  journeys: Journeys,
+) -> List<Size> {
   proved require @nearest.size == request.residents.size
-  claim if result.is_empty() { @is_settled(request) }
+  claim @is_exact_but_for(result, move, request, journeys)
 
-  var villages = @doubtful_villages(request)
+  times = List.filled_by(@nearest.size, village => @way_after(village, move, journeys).time)
+  var villages = List<Size>()
+  for village, time in times {
+    if not time.is_exact and request.residents[village] > 0 { villages.push(village) }
+  }
+
+  villages.sort_by(village => -likely_rise(village, times[village].seconds, request))
   if request.goal is none { return villages }
+
+  // With a goal, a move stands or falls by who it brings within the target.
   villages.sort_by(village => {
-    is_brought_within = @time(village).seconds <= request.target < earlier.time(village).seconds
+    is_brought_within = times[village].seconds <= request.target < @time(village).seconds
     if is_brought_within { 0 } else { 1 }
   })
 

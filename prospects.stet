@@ -1,8 +1,7 @@
 // Keeps up with how each move would score, as exact times come in during one choice.
 //
 // The lead changes at almost every exact time, and a recheck costs a pass over the villages. So a
-// move that's been rechecked keeps its score, which each answer corrects for just one village, and
-// a shortlist of the villages to ask about next.
+// move that's been rechecked keeps its score, which each answer corrects for just one village.
 
 part proofs/prospects
 
@@ -15,8 +14,7 @@ import ./rules { beyond, moved, time_to, total }
 // It's for one layout, which each method has to be given.
 pub type Prospects { by_move: Map<Move, Prospect> }
 
-// The shortlist has its first village last.
-data Prospect { score: Score, shortlist: List<Size> }
+data Prospect { score: Score }
 
 // No move is made to look worse than it is.
 pub spec fn Prospects.is_sound(self, layout: Layout, request: Request, journeys: Journeys) -> Bool {
@@ -46,52 +44,26 @@ pub fn Prospects.score(self, move: Move) -> Score {
   @by_move[move].score
 }
 
-// A move needs a recheck if it's had none, or if its score leads with nothing left to ask. If it
-// leads and needs none, this leaves a village that's in doubt next on its list.
-pub fn Prospects.needs_recheck(
-  edit self,
-  move: Move,
-  leads: pure fn(Score) -> Bool,
-  layout: Layout,
-  journeys: Journeys,
-) -> Bool {
-  claim every request: Request {
-    if (old self).is_sound(layout, request, journeys) { @is_sound(layout, request, journeys) }
-  }
-
-  edit prospect = @by_move.get(move) else return true
-  if not leads(prospect.score) { return false }
-
-  while prospect.shortlist.last() is some(village) {
-    if not layout.way_after(village, move, journeys).time.is_exact { return false }
-    _ = prospect.shortlist.pop()
-  }
-
-  true
-}
-
-// A shortlist has room for a fixed share of the villages, so the number of rechecks doesn't grow
-// with them. A larger share only trades memory for speed.
-const villages_per_place = 16
+pub fn Prospects.has(self, move: Move) -> Bool { @by_move.has(move) }
 
 // Records what a recheck found.
-pub fn Prospects.record(edit self, move: Move, score: Score, doubtful: [Size], request: Request) {
-  claim every layout: Layout, journeys: Journeys {
+pub fn Prospects.record(edit self, move: Move, score: Score) {
+  claim every layout: Layout, request: Request, journeys: Journeys {
     if (old self).is_sound(layout, request, journeys)
         and is_hopeful(score, move, layout, request, journeys) {
       @is_sound(layout, request, journeys)
     }
   }
 
-  places = request.residents.size.ceil_div(villages_per_place)
-  @by_move[move] = Prospect { score, shortlist: doubtful.first_items(places).reversed() }
+  @by_move[move] = Prospect { score }
 }
 
-// Asks for one exact time for the next village on a move's shortlist, and corrects every score that
+// Asks for one exact time for a village that a move leaves in doubt, and corrects every score that
 // counted on its bound, including the layout's own.
 pub fn Prospects.ask(
   edit self,
   move: Move,
+  village: Size,
   edit layout: Layout,
   request: Request,
   edit journeys: Journeys,
@@ -109,7 +81,6 @@ pub fn Prospects.ask(
 
   claim if succeeds { journeys.bounds_left() < (old journeys).bounds_left() }
 
-  village = @by_move[move].shortlist.last() else panic("a recheck fills an empty shortlist")
   site = layout.way_after(village, move, journeys).doubtful_stop()
   bound = journeys.get(village, site).seconds
   if site == move.added {

@@ -1,4 +1,5 @@
 import random
+import ./doubts { Doubts }
 import ./helpers { Timetable, request_for, route }
 import ./request { Site }
 
@@ -26,20 +27,15 @@ test "each kept score is what a recheck would find, after any exact times" (seed
     are_swaps = moves[0].added is not none and moves[0].removed is not none
     if are_swaps or each(true, false) { layout.settle(request, edit journeys) }
 
-    var prospects = Prospects.new()
+    var prospects = Prospects.new(), doubts = Doubts.new()
     for move in moves {
-      prospects.record(move, layout.after(move, request, journeys).score, [], request)
+      prospects.record(move, layout.after(move, request, journeys).score)
     }
 
     for _ in 0..40 {
       move = moves[rng.below(moves.size)]
-      if prospects.needs_recheck(move, _ => true, layout, journeys) {
-        doubtful = layout.after(move, request, journeys).doubtful_villages(request)
-        if doubtful.is_empty() { continue }
-        prospects.record(move, prospects.score(move), doubtful, request)
-      }
-
-      prospects.ask(move, edit layout, request, edit journeys)
+      village = doubts.next(move, layout, request, journeys) else continue
+      prospects.ask(move, village, edit layout, request, edit journeys)
       expect layout.score == Layout.new(layout.stops, request, journeys).score
       for other in moves {
         expect prospects.score(other) == layout.after(other, request, journeys).score

@@ -4,6 +4,7 @@
 part proofs/search
 
 import ./candidates { Candidate, covers, is_covered, ranks_before }
+import ./doubts { Doubts }
 import ./journeys { Journeys, Travel }
 import ./layout { Kind, Layout, Move, shortfall_stays_known }
 import ./proofs/scores {
@@ -297,7 +298,7 @@ fn choose(
   // The layout's score may rise if it isn't settled, but every rank has to be measured from one.
   now = layout.score
   spec start = layout
-  var prospects = Prospects.new()
+  var prospects = Prospects.new(), doubts = Doubts.new()
   loop {
     // A pass that asks for nothing discards its candidate, or puts it back with a lower rank.
     decreases (journeys.bounds_left(), queue.items().sum(queued => height(queued)))
@@ -320,29 +321,20 @@ fn choose(
     proof others_stay_covered(candidate, waiting, queue.items(), start, request, earlier, journeys)
 
     next = copy queue.peek()
-    if prospects.needs_recheck(
-      move,
-      score => is_leader(move, score, next, now, request),
-      layout,
-      journeys,
-    ) {
-      trial = layout.after(move, request, journeys)
-      leads = is_leader(move, trial.score, next, now, request)
-      doubtful = if leads { trial.doubtful_since(layout, request) } else { [] }
-      if leads and doubtful.is_empty() {
-        choice = Choice { move, layout: trial }
+    if not prospects.has(move) {
+      prospects.record(move, layout.after(move, request, journeys).score)
+    }
+
+    if is_leader(move, prospects.score(move), next, now, request) {
+      village = doubts.next(move, layout, request, journeys) else {
+        choice = Choice { move, layout: layout.after(move, request, journeys) }
         proof settled_shortfall(kind, start, request, journeys, journeys)
         proof layout_score(choice.layout, request, journeys)
         proof leader_is_best(choice, queue.items(), start, request, journeys)
         return choice
       }
 
-      proof layout_score(trial, request, journeys)
-      prospects.record(move, trial.score, doubtful, request)
-    }
-
-    if is_leader(move, prospects.score(move), next, now, request) {
-      prospects.ask(move, edit layout, request, edit journeys)
+      prospects.ask(move, village, edit layout, request, edit journeys)
     }
 
     proof others_stay_covered(candidate, waiting, queue.items(), start, request, earlier, journeys)
