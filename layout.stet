@@ -70,6 +70,16 @@ pub data Move { added: Size?, removed: Size? }
 
 pub type Kind = addition | drop | swap
 
+// Says whether it's worth looking for a move of this kind.
+pub fn Layout.may_make(self, kind: Kind, request: Request) -> Bool {
+  if kind is :addition {
+    return @stops.size < request.max_stops and not request.is_goal_met(@score.beyond_target)
+  }
+
+  (kind is :swap or request.goal is not none)
+    and @stops.any(stop => request.sites[stop] is :candidate)
+}
+
 pub fn Layout.allows(self, move: Move, request: Request) -> Bool {
   claim result == is_allowed(request, @stops, move)
 

@@ -16,20 +16,20 @@ test "each kept score is what a recheck would find, after any exact times" (seed
     route(u32(10 * rng.below(tens + 1)), u32(10 * tens))
   }))
 
-  (additions, removals): (List<Size?>, List<Size?>) =
-    each(([1, 3, 5], [none]), ([none], [0, 2, 4]), ([1, 3, 5], [0, 2, 4]))
+  kind = each(Kind.all)
+  additions: List<Size?> = if kind is :drop { [none] } else { [1, 3, 5] }
+  removals: List<Size?> = if kind is :addition { [none] } else { [0, 2, 4] }
   moves = removals.flat_map(removed => additions.map(added => Move { added, removed }))
   with Travel = Timetable { routes } {
     var journeys = Journeys.new(12, 6, request.cutoff)
     var layout = Layout.new([4, 0, 2], request, journeys)
 
     // The search only tries swaps on a settled layout.
-    are_swaps = moves[0].added is not none and moves[0].removed is not none
-    if are_swaps or each(true, false) { layout.settle(request, edit journeys) }
+    if kind is :swap or each(true, false) { layout.settle(request, edit journeys) }
 
-    var prospects = Prospects.new(), doubts = Doubts.new()
-    for move in moves {
-      prospects.record(move, layout.after(move, request, journeys).score)
+    var prospects = Prospects.new(kind, layout, request, journeys), doubts = Doubts.new()
+    for added in additions {
+      _ = prospects.best(added, layout.score, layout, request, journeys)
     }
 
     for _ in 0..40 {
@@ -38,7 +38,9 @@ test "each kept score is what a recheck would find, after any exact times" (seed
       prospects.ask(move, village, edit layout, request, edit journeys)
       expect layout.score == Layout.new(layout.stops, request, journeys).score
       for other in moves {
-        expect prospects.score(other) == layout.after(other, request, journeys).score
+        stops = layout.after(other, request, journeys).stops
+        expect prospects.by_site[other.added].score_without(other.removed)
+          == Layout.new(stops, request, journeys).score
       }
     }
   }

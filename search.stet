@@ -3,7 +3,7 @@
 
 part proofs/search
 
-import ./candidates { Candidate, covers, is_covered, ranks_before }
+import ./candidates { Candidate, best_covers_site, covers, is_best_for, is_covered, ranks_before }
 import ./doubts { Doubts }
 import ./journeys { Journeys, Travel }
 import ./layout { Kind, Layout, Move, shortfall_stays_known }
@@ -11,7 +11,7 @@ import ./proofs/scores {
   adding, addition_saves_time, hopes_only_fall, layout_score, returns_diminish, settled_score,
   settled_shortfall, slower_is_worse, still_none_helps,
 }
-import ./prospects { Prospects, is_hopeful }
+import ./prospects { Prospects }
 import ./request { Request, Score }
 import ./rules {
   are_allowed, beyond, follow_the_rules, has_score, helps, is_allowed, is_best, is_next_step,
@@ -100,19 +100,8 @@ fn Search.add_or_drop(edit self, request: Request, edit journeys: Journeys) {
 
   @layout.settle_shortfall(request, edit journeys)
   proof settled_shortfall(:addition, @layout, request, journeys, journeys)
-  if @may_add(request) {
-    additions = candidates.additions(@layout, request)
-    proof additions_cover(additions, @layout, request, journeys)
-    if @make_best(additions, proof_only(:addition), request, edit journeys) { return }
-  }
-
-  drops = candidates.drops(@layout)
-  proof drops_cover(drops, @layout, request, journeys)
-  _ = @make_best(drops, proof_only(:drop), request, edit journeys)
-}
-
-fn Search.may_add(self, request: Request) -> Bool {
-  @layout.stops.size < request.max_stops and not request.is_goal_met(@layout.score.beyond_target)
+  if @make_best(:addition, request, edit journeys) { return }
+  _ = @make_best(:drop, request, edit journeys)
 }
 
 // Takes steps until none is possible.
@@ -134,13 +123,8 @@ pub fn Search.run(edit self, request: Request, edit journeys: Journeys) {
     invariant journeys.refines(old journeys) and journeys.records_answers(old journeys)
 
     @add_stops(request, edit journeys)
-    drops = candidates.drops(@layout)
-    proof drops_cover(drops, @layout, request, journeys)
-    if @make_best(drops, proof_only(:drop), request, edit journeys) { continue }
-
-    // Removing a stop can make any other site more useful, so each round needs a new list.
-    swaps = candidates.swaps(@layout, request, journeys)
-    if not @make_best(swaps, proof_only(:swap), request, edit journeys) { return }
+    if @make_best(:drop, request, edit journeys) { continue }
+    if not @make_best(:swap, request, edit journeys) { return }
   }
 }
 
@@ -159,17 +143,15 @@ fn Search.add_stops(edit self, request: Request, edit journeys: Journeys) {
 
   // One queue serves every round. What a site would do only shrinks as other stops are added, so
   // its old figures are still upper bounds.
-  var queue = Heap.of(candidates.additions(@layout, request), ranks_before)
-  proof additions_cover(queue.items(), @layout, request, journeys)
-  while @may_add(request) {
+  var queue = Heap.of(candidates.list(:addition, @layout, request, journeys), ranks_before)
+  while @layout.may_make(:addition, request) {
     decreases request.max_stops - @layout.stops.size
     invariant journeys.refines(old journeys) and journeys.records_answers(old journeys)
     invariant @is_sound(request, journeys)
       and is_ready(queue, :addition, @layout, request, journeys)
     invariant work_left(@layout, request) <= work_left((old self).layout, request)
 
-    choice =
-      choose(edit queue, proof_only(:addition), edit @layout, request, edit journeys) else return
+    choice = choose(edit queue, :addition, edit @layout, request, edit journeys) else return
     proof layout_score(@layout, request, journeys)
     proof layout_score(choice.layout, request, journeys)
     proof additions_stay_covered(choice, queue.items(), @layout, request, journeys)
@@ -180,18 +162,9 @@ fn Search.add_stops(edit self, request: Request, edit journeys: Journeys) {
   proof layout_score(@layout, request, journeys)
 }
 
-// Makes the best of some moves, if any helps, and returns whether it did.
-fn Search.make_best(
-  edit self,
-  take moves: List<Candidate>,
-  kind: ProofOnly<Kind>,
-  request: Request,
-  edit journeys: Journeys,
-) -> Bool {
-  proved require @is_on_course(request, journeys)
-    and @layout.can_judge(kind, request, journeys)
-    and covers(moves, kind, @layout, request, journeys)
-  proved require kind != :addition or not request.is_goal_met(@layout.score.beyond_target)
+// Makes the best move of one kind, if any helps, and returns whether it did.
+fn Search.make_best(edit self, kind: Kind, request: Request, edit journeys: Journeys) -> Bool {
+  proved require @is_on_course(request, journeys) and @layout.can_judge(kind, request, journeys)
   proved require none_helps_before(kind, request, journeys, @layout.stops)
   claim journeys.refines(old journeys)
   claim if succeeds { journeys.records_answers(old journeys) }
@@ -209,7 +182,7 @@ fn Search.make_best(
     }
   }
 
-  var queue = Heap.of(moves, ranks_before)
+  var queue = Heap.of(candidates.list(kind, @layout, request, journeys), ranks_before)
   spec earlier = journeys
   spec start = @layout
   best = choose(edit queue, kind, edit @layout, request, edit journeys)
@@ -252,20 +225,13 @@ spec fn is_best_of_kind(move: Move, request: Request, journeys: Journeys, stops:
   }
 }
 
-// With this score, the move would help, and would stay ahead of the next candidate.
-fn is_leader(move: Move, score: Score, next: Candidate?, now: Score, request: Request) -> Bool {
-  candidate = Candidate.of(move, now, score, request) else return false
-  rival = next else return true
-  not ranks_before(rival, candidate)
-}
-
 // Returns the best of the candidates that help, or none if none does.
 //
 // It only asks about the candidate that would win if every bound were exact, since any other may
 // already be sure to lose. One that loses the lead goes back in the queue with a tighter bound.
 fn choose(
   edit queue: Heap<Candidate>,
-  kind: ProofOnly<Kind>,
+  kind: Kind,
   edit layout: Layout,
   request: Request,
   edit journeys: Journeys,
@@ -273,7 +239,9 @@ fn choose(
   proved require request.permits(layout.stops) and layout.is_sound(request, journeys)
   proved require layout.can_judge(kind, request, journeys)
     and is_ready(queue, kind, layout, request, journeys)
-  proved require kind != :addition or not request.is_goal_met(layout.score.beyond_target)
+  proved require queue.items().is_empty()
+    or kind != :addition
+    or not request.is_goal_met(layout.score.beyond_target)
   claim journeys.refines(old journeys)
   claim if succeeds { journeys.records_answers(old journeys) }
   claim if fails wrong { journeys.confirms(wrong) }
@@ -298,7 +266,7 @@ fn choose(
   // The layout's score may rise if it isn't settled, but every rank has to be measured from one.
   now = layout.score
   spec start = layout
-  var prospects = Prospects.new(), doubts = Doubts.new()
+  var prospects = Prospects.new(kind, layout, request, journeys), doubts = Doubts.new()
   loop {
     // A pass that asks for nothing discards its candidate, or puts it back with a lower rank.
     decreases (journeys.bounds_left(), queue.items().sum(queued => height(queued)))
@@ -308,28 +276,24 @@ fn choose(
     invariant layout.is_sound(request, journeys) and layout.updates(start, request)
     invariant start.is_sound(request, journeys) and start.can_judge(kind, request, journeys)
     invariant is_ready(queue, kind, start, request, journeys)
-    invariant prospects.is_sound(layout, request, journeys)
+    invariant prospects.kind == kind and prospects.is_sound(layout, request, journeys)
 
     spec waiting = queue.items()
     spec earlier = journeys
     candidate = try queue.pop(ranks_before)
-    move = candidate.move
-    if not layout.allows(move, request) { continue }
-
-    // These make the lemmas below short searches.
-    prove kind_of(move) == kind
+    added = candidate.move.added
+    best = prospects.best(added, now, layout, request, journeys)
     proof others_stay_covered(candidate, waiting, queue.items(), start, request, earlier, journeys)
-
-    next = copy queue.peek()
-    if not prospects.has(move) {
-      prospects.record(move, layout.after(move, request, journeys).score)
+    rechecked = best else {
+      proof best_covers_site(added, kind, best, queue.items(), start, layout, request, journeys)
+      continue
     }
 
-    if is_leader(move, prospects.score(move), next, now, request) {
+    move = rechecked.move
+    is_overtaken = queue.peek() is some(rival) and ranks_before(rival, rechecked)
+    if not is_overtaken {
       village = doubts.next(move, layout, request, journeys) else {
         choice = Choice { move, layout: layout.after(move, request, journeys) }
-        proof settled_shortfall(kind, start, request, journeys, journeys)
-        proof layout_score(choice.layout, request, journeys)
         proof leader_is_best(choice, queue.items(), start, request, journeys)
         return choice
       }
@@ -337,17 +301,11 @@ fn choose(
       prospects.ask(move, village, edit layout, request, edit journeys)
     }
 
-    proof others_stay_covered(candidate, waiting, queue.items(), start, request, earlier, journeys)
-    proof shortfall_stays_known(start, start, request, earlier, journeys)
-    proof hopeful_score_covers(move, prospects.score(move), start, request, journeys)
-    rechecked = Candidate.of(move, now, prospects.score(move), request) else continue
     prove journeys.bounds_left() < earlier.bounds_left()
         or (journeys == earlier and height(rechecked) < height(candidate)) by {
       height_follows_rank(rechecked, candidate)
     }
 
     queue.push(rechecked, ranks_before)
-    proof others_stay_covered(candidate, waiting, queue.items(), start, request, earlier, journeys)
-    prove is_covered(move, queue.items(), start, request, journeys)
   }
 }

@@ -39,56 +39,6 @@ spec fn covers_all_but(
   }
 }
 
-// No site can save more than the whole total.
-proof fn additions_cover(
-  candidates: [Candidate],
-  layout: Layout,
-  request: Request,
-  journeys: Journeys,
-) {
-  require layout.is_sound(request, journeys) and layout.can_judge(:addition, request, journeys)
-  require every site in 0..request.sites.size {
-    candidates.has(Candidate {
-      move: adding(site),
-      reached: layout.score.beyond_target,
-      saving: layout.score.total_seconds,
-    })
-  }
-
-  require every candidate in candidates { candidate.move.removed is none }
-  claim covers(candidates, :addition, layout, request, journeys)
-
-  settled_shortfall(:addition, layout, request, journeys, journeys)
-  prove every move: Move {
-    if move.removed is none { is_covered(move, candidates, layout, request, journeys) }
-  } by {
-    prove move == adding(move.added else 0)
-  }
-}
-
-// No drop saves any time.
-proof fn drops_cover(
-  candidates: [Candidate],
-  layout: Layout,
-  request: Request,
-  journeys: Journeys,
-) {
-  require layout.is_sound(request, journeys)
-  require candidates.size == layout.stops.size and every at, candidate in candidates {
-    candidate
-      == Candidate { move: Move { added: none, removed: layout.stops[at] }, reached: 0, saving: 0 }
-  }
-
-  claim covers(candidates, :drop, layout, request, journeys)
-
-  layout_score(layout, request, journeys)
-  prove every move: Move {
-    if kind_of(move) is :drop { is_covered(move, candidates, layout, request, journeys) }
-  } by {
-    slower_is_worse(request, journeys, layout.stops, journeys, moved(layout.stops, move))
-  }
-}
-
 // The candidates that stay in the queue are still upper bounds, whatever is learned.
 proof fn others_stay_covered(
   taken: Candidate,
@@ -288,25 +238,4 @@ proof fn height_follows_rank(lower: Candidate, higher: Candidate) {
   claim if lower.reached >= 0 and (lower.reached, lower.saving) < (higher.reached, higher.saving) {
     height(lower) < height(higher)
   }
-}
-
-// If a move helps, then a score that's no worse than its own makes a candidate that covers it.
-proof fn hopeful_score_covers(
-  move: Move,
-  score: Score,
-  layout: Layout,
-  request: Request,
-  journeys: Journeys,
-) {
-  require layout.is_sound(request, journeys) and layout.can_judge(kind_of(move), request, journeys)
-  require is_hopeful(score, move, layout, request, journeys)
-  claim if helps(request, journeys, layout.stops, move) {
-    Candidate.of(move, layout.score, score, request) is some(candidate)
-      and candidate.move == move
-      and candidate.reached >= reached(request, journeys, layout.stops, move)
-      and candidate.saving
-        >= layout.score.total_seconds - total(request, journeys, moved(layout.stops, move))
-  }
-
-  settled_shortfall(kind_of(move), layout, request, journeys, journeys)
 }
