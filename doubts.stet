@@ -6,7 +6,7 @@
 
 import ./journeys { Journeys }
 import ./layout { Layout, Move }
-import ./request { Request }
+import ./request { Request, person_seconds }
 
 // It's for one layout, which each method has to be given.
 pub type Doubts {
@@ -38,20 +38,41 @@ pub fn Doubts.next(
   proved require layout.nearest.size == request.residents.size
   claim if result is none { layout.is_exact_but_for([], move, request, journeys) }
 
-  @next_listed(move, layout, journeys) else @recheck(move, layout, request, journeys)
-}
-
-fn Doubts.next_listed(edit self, move: Move, layout: Layout, journeys: Journeys) -> Size? {
-  edit shortlist = @by_site.get(move.added) else return none
-  while shortlist.villages.last() is some(village) {
-    if layout.is_in_doubt(village, move, journeys) { return village }
-    _ = shortlist.villages.pop()
+  edit shortlist = @by_site.get(move.added) else return @recheck(move, layout, request, journeys)
+  for_site = shortlist.next(move, layout, journeys)
+  if for_site is none and not shortlist.is_whole {
+    return @recheck(move, layout, request, journeys)
   }
 
-  // The site's other villages come first, since they count whichever stop is removed.
-  if not shortlist.is_whole { return none }
+  for_stop = @next_for_stop(move, layout, request, journeys)
+  if for_site is some(first)
+      and for_stop is some(second)
+      and layout.urgency(second, move, request, journeys)
+        > layout.urgency(first, move, request, journeys) {
+    return second
+  }
 
-  villages = try @by_stop.get(try move.removed)
+  for_site else for_stop else @recheck(move, layout, request, journeys)
+}
+
+fn Shortlist.next(edit self, move: Move, layout: Layout, journeys: Journeys) -> Size? {
+  while @villages.last() is some(village) {
+    if layout.is_in_doubt(village, move, journeys) { return village }
+    _ = @villages.pop()
+  }
+
+  none
+}
+
+fn Doubts.next_for_stop(
+  edit self,
+  move: Move,
+  layout: Layout,
+  request: Request,
+  journeys: Journeys,
+) -> Size? {
+  stop = try move.removed
+  villages = @by_stop.get_or_insert_by(stop, () => villages_of(stop, layout, request))
   edit passed = @passed.get_or_insert(move, 0)
   while passed < villages.size {
     if layout.is_in_doubt(villages[passed], move, journeys) { return villages[passed] }
@@ -83,9 +104,10 @@ fn Doubts.recheck(
     is_whole: shared.size <= places,
   }
 
-  if move.removed is some(stop) {
-    @by_stop[stop] = villages_of(stop, layout, request)
-    @passed[move] = 0
+  // A drop may be tried before the layout is settled, when a stop's villages can still change.
+  if move.added is none and move.removed is some(stop) {
+    _ = @by_stop.swap_remove(stop)
+    _ = @passed.swap_remove(move)
   }
 
   first

@@ -267,28 +267,30 @@ pub fn Layout.doubtful_villages(
   proved require @nearest.size == request.residents.size
   claim @is_exact_but_for(result, move, request, journeys)
 
-  times = List.filled_by(@nearest.size, village => @way_after(village, move, journeys).time)
   var villages = List<Size>()
-  for village, time in times {
-    if not time.is_exact and request.residents[village] > 0 { villages.push(village) }
+  for village, residents in request.residents {
+    if residents > 0 and @is_in_doubt(village, move, journeys) { villages.push(village) }
   }
 
-  villages.sort_by(village => -likely_rise(village, times[village].seconds, request))
-  if request.goal is none { return villages }
-
-  // With a goal, a move stands or falls by who it brings within the target.
-  villages.sort_by(village => {
-    is_brought_within = times[village].seconds <= request.target < @time(village).seconds
-    if is_brought_within { 0 } else { 1 }
-  })
-
+  villages.sort_by(village => -@urgency(village, move, request, journeys))
   villages
 }
 
-// Guesses how much a village's exact time will add to the total. A bound's error tends to grow with
-// the journey, but can't take it past the cutoff.
-fn likely_rise(village: Size, bound: Seconds, request: Request) -> i128 {
-  person_seconds(request.residents[village], min(bound, request.cutoff - bound))
+// Guesses how much a village's exact time will count against a move. A bound's error tends to grow
+// with the journey, but can't take it past the cutoff.
+pub fn Layout.urgency(
+  self,
+  village: Size,
+  move: Move,
+  request: Request,
+  journeys: Journeys,
+) -> i128 {
+  bound = @way_after(village, move, journeys).time.seconds
+  likely_rise = person_seconds(request.residents[village], min(bound, request.cutoff - bound))
+
+  // With a goal, a move stands or falls by who it brings within the target. No rise is as large.
+  is_brought_within = request.goal is not none and bound <= request.target < @time(village).seconds
+  if is_brought_within { likely_rise + (1 << 64) } else { likely_rise }
 }
 
 fn Layout.set_nearest(edit self, village: Size, two: TwoNearest, request: Request) {

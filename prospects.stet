@@ -48,7 +48,11 @@ pub fn Prospects.best(
     @by_site[added] = @by_site[none].with_site(site, proof_only(@kind), layout, request, journeys)
   }
 
-  Candidate.best(added, @kind, edit @by_site[added], now, request)
+  best = Candidate.best(added, @kind, edit @by_site[added], now, request)
+
+  // A site that's been ruled out isn't worth correcting.
+  if best is none and added is not none { _ = @by_site.swap_remove(added) }
+  best
 }
 
 // Asks for one exact time for a village that a move leaves in doubt, and corrects every score that

@@ -28,8 +28,9 @@ test "each kept score is what a recheck would find, after any exact times" (seed
     if kind is :swap or each(true, false) { layout.settle(request, edit journeys) }
 
     var prospects = Prospects.new(kind, layout, request, journeys), doubts = Doubts.new()
-    for added in additions {
-      _ = prospects.best(added, layout.score, layout, request, journeys)
+    for site in additions.filter_map(added => added) {
+      prospects.by_site[site] =
+        prospects.by_site[none].with_site(site, proof_only(kind), layout, request, journeys)
     }
 
     for _ in 0..40 {

@@ -137,21 +137,35 @@ pub fn Tally.with_site(
   tally
 }
 
-pub fn Tally.recount(edit self, village: Size, was: Reliance, now: Reliance, request: Request) {
+pub inline fn Tally.recount(
+  edit self,
+  village: Size,
+  was: Reliance,
+  now: Reliance,
+  request: Request,
+) {
   proved require @adds_up(request) and village < @villages.size and @villages[village] == was
   claim @adds_up(request) and @villages == (old @villages).with_item_at(village, now)
   claim every stop: Size { @losses.by_stop.has(stop) == (old @losses).by_stop.has(stop) }
 
   proof one_village_changes(village, now, @villages, request)
   @villages = proof_only(@villages.with_item_at(village, now))
-  @score = @score.plus(request.rise(village, was.seconds, now.seconds))
-  old_loss = request.rise(village, was.seconds, was.fallback)
-  if was.stop is some(stop) and now.stop != stop { @losses.add(stop, nothing.minus(old_loss)) }
+  if now.seconds != was.seconds {
+    @score = @score.plus(request.rise(village, was.seconds, now.seconds))
+  }
 
   // One net change is less likely to make the losses forget their cheapest stop than two are.
+  if now.stop is some(stop) and was.stop == stop and was.seconds == now.seconds {
+    @losses.add(stop, request.rise(village, was.fallback, now.fallback))
+    return
+  }
+
+  if was.stop is some(stop) {
+    @losses.add(stop, request.rise(village, was.fallback, was.seconds))
+  }
+
   if now.stop is some(stop) {
-    loss = request.rise(village, now.seconds, now.fallback)
-    @losses.add(stop, if was.stop == stop { loss.minus(old_loss) } else { loss })
+    @losses.add(stop, request.rise(village, now.seconds, now.fallback))
   }
 }
 

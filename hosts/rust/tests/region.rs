@@ -93,6 +93,10 @@ fn the_largest_region_needs_few_exact_times() {
     check(&region, &request, &found);
     assert!(found.steps.iter().any(|step| step.change.removed.is_some()));
     assert!(region.exact_times_asked() < 2248 * 2248 * 75 / 1000);
+
+    let next_year = Region::generate(2248, 1);
+    plan(&starting_from(&found, &request), &next_year).unwrap();
+    assert!(next_year.exact_times_asked() < 2248 * 2248 * 18 / 1000);
 }
 
 fn count_drops(found: &Plan) -> usize {
