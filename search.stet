@@ -123,7 +123,12 @@ pub fn Search.run(edit self, request: Request, edit journeys: Journeys) {
     invariant journeys.refines(old journeys) and journeys.records_answers(old journeys)
 
     @add_stops(request, edit journeys)
-    if @make_best(:drop, request, edit journeys) { continue }
+    if @layout.stops.size < request.max_stops {
+      @drop_stops(request, edit journeys)
+    } else if @make_best(:drop, request, edit journeys) {
+      continue
+    }
+
     if not @make_best(:swap, request, edit journeys) { return }
   }
 }
@@ -162,6 +167,30 @@ fn Search.add_stops(edit self, request: Request, edit journeys: Journeys) {
   proof layout_score(@layout, request, journeys)
 }
 
+// Drops stops until none is spare. The budget already has room, so no drop can make an addition
+// possible, and it would be slow to try every site after each.
+fn Search.drop_stops(edit self, request: Request, edit journeys: Journeys) {
+  proved require @is_sound(request, journeys) and has_idle_funds(request, journeys, @layout.stops)
+  claim journeys.refines(old journeys)
+  claim if succeeds { journeys.records_answers(old journeys) }
+  claim if fails wrong { journeys.confirms(wrong) }
+  claim before Travel.exact_time(from, to) { (old journeys).may_ask(from, to) }
+  claim if succeeds { @is_sound(request, journeys) }
+  claim if succeeds { none_helps_before(:swap, request, journeys, @layout.stops) }
+  claim if succeeds {
+    work_left(@layout, request) <= work_left((old self).layout, request)
+  }
+
+  loop {
+    decreases @layout.stops.size
+    invariant journeys.refines(old journeys) and journeys.records_answers(old journeys)
+    invariant @is_sound(request, journeys) and has_idle_funds(request, journeys, @layout.stops)
+    invariant work_left(@layout, request) <= work_left((old self).layout, request)
+
+    if not @make_best(:drop, request, edit journeys) { return }
+  }
+}
+
 // Makes the best move of one kind, if any helps, and returns whether it did.
 fn Search.make_best(edit self, kind: Kind, request: Request, edit journeys: Journeys) -> Bool {
   proved require @is_on_course(request, journeys) and @layout.can_judge(kind, request, journeys)
@@ -182,6 +211,13 @@ fn Search.make_best(edit self, kind: Kind, request: Request, edit journeys: Jour
     }
   }
 
+  claim if succeeds {
+    if result and kind is :drop and (old self).layout.stops.size < request.max_stops {
+      @layout.stops.size < (old self).layout.stops.size
+        and has_idle_funds(request, journeys, @layout.stops)
+    }
+  }
+
   var queue = Heap.of(candidates.list(kind, @layout, request, journeys), ranks_before)
   spec earlier = journeys
   spec start = @layout
@@ -189,6 +225,7 @@ fn Search.make_best(edit self, kind: Kind, request: Request, edit journeys: Jour
   proof still_none_before(kind, start, request, earlier, journeys)
   proof shortfall_stays_known(start, @layout, request, earlier, journeys)
   choice = best else return false
+  proof funds_stay_idle(choice.move, request, journeys, @layout.stops)
   @accept(choice, request, journeys)
   true
 }

@@ -180,6 +180,34 @@ proof fn still_none_before(
   if kind is :swap { still_none_helps(:drop, layout, request, journeys, later) }
 }
 
+// The budget has room, and yet no addition helps.
+spec fn has_idle_funds(request: Request, journeys: Journeys, stops: [Size]) -> Bool {
+  stops.size < request.max_stops and none_helps(:addition, request, journeys, stops)
+}
+
+// After a drop the goal is met, or else just as many people are beyond the target as before. No
+// site could lower that count then, and none can with a stop fewer.
+proof fn funds_stay_idle(drop: Move, request: Request, journeys: Journeys, stops: [Size]) {
+  require helps(request, journeys, stops, drop)
+
+  spec fewer = moved(stops, drop)
+  claim if kind_of(drop) is :drop and has_idle_funds(request, journeys, stops) {
+    none_helps(:addition, request, journeys, fewer)
+  }
+
+  if kind_of(drop) is :drop and has_idle_funds(request, journeys, stops) {
+    prove every move: Move {
+      if kind_of(move) is :addition { not helps(request, journeys, fewer, move) }
+    } by {
+      prove not helps(request, journeys, stops, move)
+      slower_is_worse(request, journeys, moved(stops, move), journeys, moved(fewer, move))
+      if move.added is some(site) and stops.has(site) {
+        slower_is_worse(request, journeys, stops, journeys, moved(stops, move))
+      }
+    }
+  }
+}
+
 // This falls with every step, which is why drops and additions can't undo each other forever. An
 // addition for a goal lowers the first part, a drop the second, and any other step the last.
 spec fn work_left(layout: Layout, request: Request) -> (Int, Int, Int) {
