@@ -150,7 +150,7 @@ pub fn Layout.ask(edit self, village: Size, stop: Size, request: Request, edit j
   }
 
   journeys.make_exact(village, stop)
-  @set_nearest(village, TwoNearest.among(@stops, village, journeys), request)
+  @set_nearest(village, @nearest[village].refreshed(@stops, village, journeys), request)
 }
 
 // Asks for exact times until the layout is settled.

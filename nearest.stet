@@ -1,7 +1,7 @@
 // Keeps a village's two nearest stops. A move removes one stop at most, so they give the village's
 // time after any move, however many stops there are.
 
-import ./journeys { Estimate, Journeys }
+import ./journeys { Estimate, Journeys, Seconds }
 
 // A stop, and what's known of the journey there. Having no stop takes exactly the cutoff.
 pub data Way { stop: Size?, time: Estimate }
@@ -17,8 +17,9 @@ pub spec fn Way.is_real(self, village: Int, stops: [Size], journeys: Journeys) -
 // Returns the stop to ask about, for a way whose time is only a bound.
 pub fn Way.doubtful_stop(self) -> Size { @stop else panic("a bound comes from one of the stops") }
 
-// The stop that looks nearest, and the one that would if that were removed.
-pub data TwoNearest { first: Way, second: Way }
+// The stop that looks nearest, and the one that would if that were removed. `resume_at` is the
+// place among the stops where a refresh starts to look, which only affects its speed.
+pub data TwoNearest { first: Way, second: Way, resume_at: Size = 0 }
 
 // Both ways are real, and no other stop can be nearer than the second.
 pub spec fn TwoNearest.is_sound(self, village: Int, stops: [Size], journeys: Journeys) -> Bool {
@@ -38,11 +39,15 @@ pub spec fn TwoNearest.rules_out(self, stops: [Size], village: Int, journeys: Jo
   }
 }
 
+fn TwoNearest.unserved(cutoff: Seconds) -> TwoNearest {
+  nowhere = Way { stop: none, time: Estimate { seconds: cutoff, is_exact: true } }
+  TwoNearest { first: nowhere, second: nowhere }
+}
+
 pub fn TwoNearest.among(stops: [Size], village: Size, journeys: Journeys) -> TwoNearest {
   claim result.is_sound(village, stops, journeys)
 
-  nowhere = Way { stop: none, time: Estimate { seconds: journeys.cutoff, is_exact: true } }
-  var found = TwoNearest { first: nowhere, second: nowhere }
+  var found = TwoNearest.unserved(journeys.cutoff)
   for at, stop in stops {
     invariant found.is_real(village, stops, journeys)
     invariant found.rules_out(stops[..at], village, journeys)
@@ -50,6 +55,30 @@ pub fn TwoNearest.among(stops: [Size], village: Size, journeys: Journeys) -> Two
     found.consider(stop, journeys.get(village, stop))
   }
 
+  found
+}
+
+// Catches up with an exact time to either stop.
+//
+// Times only rise, so nothing can beat two stops that look as near as these did. When the bounds
+// all tie, each stop is asked about in turn, and this saves a look at every other for each answer.
+pub fn TwoNearest.refreshed(self, stops: [Size], village: Size, journeys: Journeys) -> TwoNearest {
+  proved require @is_sound(village, stops, journeys)
+  claim result.is_sound(village, stops, journeys)
+  claim result.first.time.seconds >= @first.time.seconds
+  claim if @first.time.is_exact { result.first.time == @first.time }
+
+  var found = TwoNearest.unserved(journeys.cutoff)
+  if @first.stop is some(stop) { found.consider(stop, journeys.get(village, stop)) }
+  if @second.stop is some(stop) { found.consider(stop, journeys.get(village, stop)) }
+  for at in @resume_at..stops.size {
+    found.consider(stops[at], journeys.get(village, stops[at]))
+    if found.second.time == @second.time and found.first.time == @first.time {
+      return TwoNearest { ..found, resume_at: at }
+    }
+  }
+
+  for stop in stops.first_items(@resume_at) { found.consider(stop, journeys.get(village, stop)) }
   found
 }
 
