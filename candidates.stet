@@ -8,7 +8,7 @@ import ./layout { Kind, Layout, Move }
 import ./proofs/scores { settled_shortfall }
 import ./request { Request, Score }
 import ./rules { beyond, has_score, helps, is_allowed, kind_of, moved, reached, total }
-import ./tally { Tally, tally_is_hopeful }
+import ./tally { Tally, tally_rates }
 
 // A move, and the most that it could do. `saving` is what it takes off the total, so a drop's is
 // never above 0. `reached` is how many people an addition for a goal brings within the target, and
@@ -39,14 +39,20 @@ pub fn Candidate.best(
   kind: Kind,
   edit tally: Tally,
   now: Score,
+  layout: ProofOnly<Layout>,
   request: Request,
+  journeys: ProofOnly<Journeys>,
 ) -> Candidate? {
-  claim every layout: Layout, journeys: Journeys {
-    if layout.is_sound(request, journeys)
-        and (old tally).is_for(added, kind, layout, request, journeys) {
-      tally.is_for(added, kind, layout, request, journeys)
-        and is_best_for(added, kind, result, now, layout, request, journeys)
-    }
+  proved require layout.is_sound(request, journeys)
+    and tally.is_for(added, kind, layout, request, journeys)
+  claim tally.is_for(added, kind, layout, request, journeys)
+  claim if result is some(best) { best.is_among(added, kind) }
+  claim is_best_for(added, kind, result, now, layout, request, journeys)
+
+  prove every move: Move {
+    if move.added == added { tally.rates(move, layout, request, journeys) }
+  } by {
+    tally_rates(tally, move, kind, layout, request, journeys)
   }
 
   removed: Size? = match kind {
@@ -56,6 +62,10 @@ pub fn Candidate.best(
   }
 
   Candidate.of(Move { added, removed }, now, tally.score_without(removed), request)
+}
+
+pub spec fn Candidate.is_among(self, added: Size?, kind: Kind) -> Bool {
+  @move.added == added and (@move.removed is none) == (kind is :addition) and @reached >= 0
 }
 
 // No move that adds the same site is underrated by `best`, or would win a tie with it. If none of
@@ -76,24 +86,23 @@ pub spec fn is_best_for(
     kind_of(move) != kind or move.added != added or not helps(request, journeys, stops, move)
   }
 
-  found.move.added == added
-    and (found.move.removed is none) == (kind is :addition)
-    and found.reached >= 0
-    and (every move: Move {
-      if kind_of(move) == kind and move.added == added and helps(request, journeys, stops, move) {
-        saved = now.total_seconds - total(request, journeys, moved(stops, move))
-        (found.reached, found.saving, move.removed else 0)
-          >= (reached(request, journeys, stops, move), saved, found.move.removed else 0)
-      }
-    })
-    and if kind_of(found.move) == kind
-        and is_allowed(request, stops, found.move)
-        and layout.is_exact_but_for([], found.move, request, journeys) {
-          helps(request, journeys, stops, found.move)
-            and found.reached == reached(request, journeys, stops, found.move)
-            and found.saving
-              == now.total_seconds - total(request, journeys, moved(stops, found.move))
-        }
+  underrates_none = every move: Move {
+    if kind_of(move) == kind and move.added == added and helps(request, journeys, stops, move) {
+      saved = now.total_seconds - total(request, journeys, moved(stops, move))
+      (found.reached, found.saving, move.removed else 0)
+        >= (reached(request, journeys, stops, move), saved, found.move.removed else 0)
+    }
+  }
+
+  is_certain = kind_of(found.move) == kind
+    and is_allowed(request, stops, found.move)
+    and layout.is_exact_but_for([], found.move, request, journeys)
+  underrates_none
+    and if is_certain {
+      helps(request, journeys, stops, found.move)
+        and found.reached == reached(request, journeys, stops, found.move)
+        and found.saving == now.total_seconds - total(request, journeys, moved(stops, found.move))
+    }
 }
 
 // The score is the stops' own, in all that moves of this kind are judged by.
@@ -158,7 +167,15 @@ pub fn list(kind: Kind, layout: Layout, request: Request, journeys: Journeys) ->
 
   var base = Tally.new(kind, layout, request, journeys)
   if kind is :drop {
-    best = Candidate.best(none, kind, edit base, layout.score, request)
+    best = Candidate.best(
+      none,
+      kind,
+      edit base,
+      layout.score,
+      proof_only(layout),
+      request,
+      proof_only(journeys),
+    )
     if best is some(candidate) { found.push(candidate) }
     proof best_covers_site(none, kind, best, found, layout, layout, request, journeys)
     return found
@@ -174,7 +191,15 @@ pub fn list(kind: Kind, layout: Layout, request: Request, journeys: Journeys) ->
 
     if layout.stops.has(site) { continue }
     var tally = base.with_site(site, proof_only(kind), layout, request, journeys)
-    best = Candidate.best(site, kind, edit tally, layout.score, request)
+    best = Candidate.best(
+      site,
+      kind,
+      edit tally,
+      layout.score,
+      proof_only(layout),
+      request,
+      proof_only(journeys),
+    )
     if best is some(candidate) { found.push(candidate) }
     proof best_covers_site(site, kind, best, found, layout, layout, request, journeys)
   }

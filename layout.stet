@@ -111,17 +111,48 @@ pub fn Layout.after(self, move: Move, request: Request, journeys: Journeys) -> L
       every done in 0..village { next.nearest[done].is_sound(done, next.stops, journeys) }
     }
 
-    var two = @nearest[village]
-    if move.removed is some(removed) and (two.first.stop == removed or two.second.stop == removed) {
-      two = TwoNearest.among(next.stops, village, journeys)
-    } else if move.added is some(added) {
-      two.consider(added, journeys.get(village, added))
+    invariant if @is_sound(request, journeys) {
+      every done in 0..village {
+        next.nearest[done].first.time.is_exact
+          or not time_after(@nearest[done], done, move, journeys).is_exact
+      }
     }
 
-    next.set_nearest(village, two, request)
+    next.set_nearest(village, @nearest_after(village, move, next.stops, journeys), request)
   }
 
   next
+}
+
+inline fn Layout.nearest_after(
+  self,
+  village: Size,
+  move: Move,
+  stops: [Size],
+  journeys: Journeys,
+) -> TwoNearest {
+  proved require stops == moved(@stops, move) and village < @nearest.size
+  proved require if move.added is some(added) { not @stops.has(added) }
+  claim if @nearest[village].is_sound(village, @stops, journeys) {
+    result.is_sound(village, stops, journeys)
+      and (result.first.time.is_exact
+        or not time_after(@nearest[village], village, move, journeys).is_exact)
+  }
+
+  var two = @nearest[village]
+  if move.removed is some(removed) and (two.first.stop == removed or two.second.stop == removed) {
+    return TwoNearest.among(stops, village, journeys)
+  }
+
+  if move.added is some(added) { two.consider(added, journeys.get(village, added)) }
+  two
+}
+
+// What's known of a village's time after a move, by its two nearest stops before it.
+pub spec fn time_after(two: TwoNearest, village: Int, move: Move, journeys: Journeys) -> Estimate {
+  kept = two.without(move.removed).time
+  site = move.added else return kept
+  if kept.beats(journeys.known(village, site)) { kept } else { journeys.known(village, site) }
 }
 
 // Returns the way that looks nearest to a village after a move.
@@ -143,6 +174,13 @@ pub fn Layout.ask(edit self, village: Size, stop: Size, request: Request, edit j
   claim if succeeds { journeys.records_answers(old journeys) }
   claim if fails wrong { journeys.confirms(wrong) }
   claim before Travel.exact_time(from, to) { (old journeys).may_ask(from, to) }
+  claim if succeeds { journeys.known(village, stop).is_exact }
+  claim every other_village: Int, other_site: Int {
+    (other_village == village and other_site == stop)
+      or journeys.known(other_village, other_site)
+        == (old journeys).known(other_village, other_site)
+  }
+
   claim if succeeds { journeys.bounds_left() < (old journeys).bounds_left() }
   claim if succeeds { @is_sound(request, journeys) and @updates(old self, request) }
   claim if succeeds {
@@ -245,14 +283,9 @@ pub spec fn Layout.is_exact_but_for(
   journeys: Journeys,
 ) -> Bool {
   @nearest.size == request.residents.size and every village, two in @nearest {
-    kept = two.without(move.removed).time
-    time = if move.added is some(site) and not kept.beats(journeys.known(village, site)) {
-      journeys.known(village, site)
-    } else {
-      kept
-    }
-
-    time.is_exact or request.residents[village] == 0 or villages.has(village)
+    time_after(two, village, move, journeys).is_exact
+      or request.residents[village] == 0
+      or villages.has(village)
   }
 }
 

@@ -55,6 +55,16 @@ pub fn Losses.cheapest(edit self, room: i128) -> Size? {
 
   var best: Size? = none, least: i128 = 0
   for stop, loss in @by_stop {
+    invariant if best is some(rival) {
+      @by_stop.get(rival) is some(its) and its.total_seconds == least and its.beyond_target <= room
+    }
+
+    invariant every other, its in @by_stop {
+      _rest.has(other)
+        or its.beyond_target > room
+        or (best is some(rival) and (least, rival) <= (its.total_seconds, other))
+    }
+
     if best is some(rival) and (least, rival) < (loss.total_seconds, stop) { continue }
     if loss.beyond_target <= room { (best, least) = (stop, loss.total_seconds) }
   }

@@ -8,7 +8,7 @@ pub data Way { stop: Size?, time: Estimate }
 
 // It leads to one of the stops, and its time is no more than the table's, or the same if it's
 // exact.
-pub spec fn Way.is_real(self, village: Int, stops: [Size], journeys: Journeys) -> Bool {
+spec fn Way.is_real(self, village: Int, stops: [Size], journeys: Journeys) -> Bool {
   stop = @stop else return @time == Estimate { seconds: journeys.cutoff, is_exact: true }
   known = journeys.known(village, stop)
   stops.has(stop) and @time.seconds <= known.seconds and (not @time.is_exact or @time == known)
@@ -23,20 +23,30 @@ pub data TwoNearest { first: Way, second: Way, resume_at: Size = 0 }
 
 // Both ways are real, and no other stop can be nearer than the second.
 pub spec fn TwoNearest.is_sound(self, village: Int, stops: [Size], journeys: Journeys) -> Bool {
-  @is_real(village, stops, journeys) and @rules_out(stops, village, journeys)
+  @is_real(village, stops, journeys) and every stop in stops {
+    stop == @first.stop or @second.time.seconds <= journeys.known(village, stop).seconds
+  }
 }
 
-pub spec fn TwoNearest.is_real(self, village: Int, stops: [Size], journeys: Journeys) -> Bool {
+spec fn TwoNearest.is_real(self, village: Int, stops: [Size], journeys: Journeys) -> Bool {
   @first.is_real(village, stops, journeys)
     and @second.is_real(village, stops, journeys)
     and (@first.stop is none or @first.stop != @second.stop)
-    and @first.time.seconds <= @second.time.seconds <= journeys.cutoff
+    and not @second.time.beats(@first.time)
+    and @second.time.seconds <= journeys.cutoff
 }
 
-pub spec fn TwoNearest.rules_out(self, stops: [Size], village: Int, journeys: Journeys) -> Bool {
-  every stop in stops {
-    stop == @first.stop or @second.time.seconds <= journeys.known(village, stop).seconds
-  }
+// Both ways are real, and the first has the table's latest time, which beats having no stop.
+pub spec fn TwoNearest.is_fresh(self, village: Int, stops: [Size], journeys: Journeys) -> Bool {
+  @is_real(village, stops, journeys)
+    and if @first.stop is some(stop) {
+      @first.time == journeys.known(village, stop) and @first.time.seconds < journeys.cutoff
+    }
+}
+
+// The stop is the first, or else doesn't beat the second.
+pub spec fn TwoNearest.has_ranked(self, stop: Size, village: Int, journeys: Journeys) -> Bool {
+  stop == @first.stop or not journeys.known(village, stop).beats(@second.time)
 }
 
 fn TwoNearest.unserved(cutoff: Seconds) -> TwoNearest {
@@ -45,12 +55,13 @@ fn TwoNearest.unserved(cutoff: Seconds) -> TwoNearest {
 }
 
 pub fn TwoNearest.among(stops: [Size], village: Size, journeys: Journeys) -> TwoNearest {
-  claim result.is_sound(village, stops, journeys)
+  claim result.is_sound(village, stops, journeys) and result.is_fresh(village, stops, journeys)
+  claim every stop in stops { result.has_ranked(stop, village, journeys) }
 
   var found = TwoNearest.unserved(journeys.cutoff)
   for at, stop in stops {
-    invariant found.is_real(village, stops, journeys)
-    invariant found.rules_out(stops[..at], village, journeys)
+    invariant found.is_fresh(village, stops, journeys)
+    invariant every seen in stops[..at] { found.has_ranked(seen, village, journeys) }
 
     found.consider(stop, journeys.get(village, stop))
   }
@@ -72,13 +83,25 @@ pub fn TwoNearest.refreshed(self, stops: [Size], village: Size, journeys: Journe
   if @first.stop is some(stop) { found.consider(stop, journeys.get(village, stop)) }
   if @second.stop is some(stop) { found.consider(stop, journeys.get(village, stop)) }
   for at in @resume_at..stops.size {
+    invariant found.is_fresh(village, stops, journeys)
+      and if @first.stop is some(stop) { found.has_ranked(stop, village, journeys) }
+    invariant every seen in @resume_at..at { found.has_ranked(stops[seen], village, journeys) }
+
     found.consider(stops[at], journeys.get(village, stops[at]))
     if found.second.time == @second.time and found.first.time == @first.time {
       return TwoNearest { ..found, resume_at: at }
     }
   }
 
-  for stop in stops.first_items(@resume_at) { found.consider(stop, journeys.get(village, stop)) }
+  for at, stop in stops.first_items(@resume_at) {
+    invariant found.is_fresh(village, stops, journeys)
+    invariant every seen, other in stops {
+      at <= seen < @resume_at or found.has_ranked(other, village, journeys)
+    }
+
+    found.consider(stop, journeys.get(village, stop))
+  }
+
   found
 }
 

@@ -313,6 +313,9 @@ fn choose(
     invariant layout.is_sound(request, journeys) and layout.updates(start, request)
     invariant start.is_sound(request, journeys) and start.can_judge(kind, request, journeys)
     invariant is_ready(queue, kind, start, request, journeys)
+    invariant queue.items().is_empty()
+      or kind != :addition
+      or not request.is_goal_met(now.beyond_target)
     invariant prospects.kind == kind and prospects.is_sound(layout, request, journeys)
 
     spec waiting = queue.items()
@@ -320,18 +323,19 @@ fn choose(
     candidate = try queue.pop(ranks_before)
     added = candidate.move.added
     best = prospects.best(added, now, layout, request, journeys)
-    proof others_stay_covered(candidate, waiting, queue.items(), start, request, earlier, journeys)
+    proof others_stay_covered(candidate, waiting, queue.items(), start, request, journeys)
     rechecked = best else {
       proof best_covers_site(added, kind, best, queue.items(), start, layout, request, journeys)
       continue
     }
 
+    proof best_covers_site(added, kind, best, [rechecked], start, layout, request, journeys)
     move = rechecked.move
     is_overtaken = queue.peek() is some(rival) and ranks_before(rival, rechecked)
     if not is_overtaken {
       village = doubts.next(move, layout, request, journeys) else {
         choice = Choice { move, layout: layout.after(move, request, journeys) }
-        proof leader_is_best(choice, queue.items(), start, request, journeys)
+        proof leader_is_best(rechecked, kind, queue.items(), start, layout, request, journeys)
         return choice
       }
 
@@ -343,6 +347,9 @@ fn choose(
       height_follows_rank(rechecked, candidate)
     }
 
+    spec rest = queue.items()
     queue.push(rechecked, ranks_before)
+    proof requeued_covers(rechecked, rest, queue.items(), start, request, earlier, journeys)
+    proof shortfall_stays_known(start, start, request, earlier, journeys)
   }
 }

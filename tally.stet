@@ -6,7 +6,7 @@
 part proofs/tally
 
 import ./journeys { Journeys, Seconds }
-import ./layout { Kind, Layout, Move }
+import ./layout { Kind, Layout, Move, time_after }
 import ./losses { Losses, nothing }
 import ./nearest { TwoNearest }
 import ./request { Request, Score }
@@ -16,10 +16,10 @@ import ./rules { beyond, moved, time_to, total }
 // near.
 pub data Reliance { stop: Size?, seconds: Seconds, fallback: Seconds }
 
-// `offer` is the time to a site that's added, or else the cutoff.
-pub fn Reliance.of(two: TwoNearest, offer: Seconds) -> Reliance {
-  seconds = min(two.first.time.seconds, offer)
-  fallback = min(two.second.time.seconds, offer)
+// `offered` is the time to a site that's added, or else the cutoff.
+pub fn Reliance.of(two: TwoNearest, offered: Seconds) -> Reliance {
+  seconds = min(two.first.time.seconds, offered)
+  fallback = min(two.second.time.seconds, offered)
   Reliance { stop: if seconds < fallback { two.first.stop } else { none }, seconds, fallback }
 }
 
@@ -61,6 +61,43 @@ pub spec fn Tally.is_for(
     }
 }
 
+// The same, except that it counts one village as `was`.
+pub spec fn Tally.lags(
+  self,
+  village: Size,
+  was: Reliance,
+  added: Size?,
+  kind: Kind,
+  layout: Layout,
+  request: Request,
+  journeys: Journeys,
+) -> Bool {
+  opaque
+
+  claim if result
+      and village < layout.nearest.size
+      and was == Reliance.of(layout.nearest[village], offer_of(added, village, journeys)) {
+    @is_for(added, kind, layout, request, journeys)
+  }
+
+  @adds_up(request)
+    and village < @villages.size
+    and @villages.size == layout.nearest.size
+    and (every other, two in layout.nearest {
+      @villages[other]
+        == if other == village { was } else { Reliance.of(two, offer_of(added, other, journeys)) }
+    })
+    and every stop: Size {
+      @losses.by_stop.has(stop) == is_removable(stop, kind, layout.stops, request)
+    }
+}
+
+// Returns what's known of a village's time to the site that's added, or the cutoff if there's none.
+pub fn offer(added: Size?, village: Size, journeys: Journeys) -> Seconds {
+  if added is some(site) { journeys.get(village, site).seconds } else { journeys.cutoff }
+}
+
+// The same as `offer`, for claims.
 pub spec fn offer_of(added: Size?, village: Int, journeys: Journeys) -> Seconds {
   if added is some(site) { journeys.known(village, site).seconds } else { journeys.cutoff }
 }
@@ -128,22 +165,34 @@ pub fn Tally.with_site(
         }
     }
 
-    offer = row[village].seconds
-    if offer < two.second.time.seconds {
-      tally.recount(village, Reliance.of(two, journeys.cutoff), Reliance.of(two, offer), request)
+    offered = row[village].seconds
+    if offered < two.second.time.seconds {
+      tally.recount(village, Reliance.of(two, journeys.cutoff), Reliance.of(two, offered), request)
     }
   }
 
   tally
 }
 
-pub inline fn Tally.recount(
+// Corrects the tally for news of a village that it counts as `was`.
+pub inline fn Tally.catch_up(
   edit self,
   village: Size,
   was: Reliance,
-  now: Reliance,
+  added: Size?,
+  kind: ProofOnly<Kind>,
+  layout: Layout,
   request: Request,
+  journeys: Journeys,
 ) {
+  proved require @lags(village, was, added, kind, layout, request, journeys)
+  claim @is_for(added, kind, layout, request, journeys)
+
+  now = Reliance.of(layout.nearest[village], offer(added, village, journeys))
+  @recount(village, was, now, request)
+}
+
+inline fn Tally.recount(edit self, village: Size, was: Reliance, now: Reliance, request: Request) {
   proved require @adds_up(request) and village < @villages.size and @villages[village] == was
   claim @adds_up(request) and @villages == (old @villages).with_item_at(village, now)
   claim every stop: Size { @losses.by_stop.has(stop) == (old @losses).by_stop.has(stop) }

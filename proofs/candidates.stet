@@ -15,7 +15,8 @@ pub proof fn best_covers_site(
   require start.is_sound(request, journeys) and start.can_judge(kind, request, journeys)
   require layout.stops == start.stops
     and is_best_for(added, kind, best, start.score, layout, request, journeys)
-  require if best is some(candidate) { candidates.has(candidate) }
+  require kind != :addition or not request.is_goal_met(start.score.beyond_target)
+  require if best is some(candidate) { candidate.move.added == added and candidates.has(candidate) }
   claim every move: Move {
     if kind_of(move) == kind and move.added == added {
       is_covered(move, candidates, start, request, journeys)
@@ -23,4 +24,14 @@ pub proof fn best_covers_site(
   }
 
   settled_shortfall(kind, start, request, journeys, journeys)
+  prove is_yardstick(start.score, kind, request, journeys, layout.stops)
+  prove every move: Move {
+    if kind_of(move) == kind
+        and move.added == added
+        and helps(request, journeys, layout.stops, move) {
+      saved = start.score.total_seconds - total(request, journeys, moved(layout.stops, move))
+      best is some(found)
+        and (found.reached, found.saving) >= (reached(request, journeys, layout.stops, move), saved)
+    }
+  }
 }

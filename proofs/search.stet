@@ -33,66 +33,82 @@ spec fn covers_all_but(
   journeys: Journeys,
 ) -> Bool {
   every move: Move {
-    if kind_of(move) == kind_of(taken) and move != taken {
+    if kind_of(move) == kind_of(taken) and move.added != taken.added {
       is_covered(move, candidates, layout, request, journeys)
     }
   }
 }
 
-// The candidates that stay in the queue are still upper bounds, whatever is learned.
+// A candidate only stands for the moves that add its own site.
 proof fn others_stay_covered(
   taken: Candidate,
   was: [Candidate],
   now: [Candidate],
   layout: Layout,
   request: Request,
+  journeys: Journeys,
+) {
+  require covers(was, kind_of(taken.move), layout, request, journeys)
+  require every candidate in was { candidate == taken or now.has(candidate) }
+  claim covers_all_but(taken.move, now, layout, request, journeys)
+}
+
+// The candidates are still upper bounds once one is put back, whatever has been learned.
+proof fn requeued_covers(
+  back: Candidate,
+  rest: [Candidate],
+  now: [Candidate],
+  layout: Layout,
+  request: Request,
   earlier: Journeys,
   journeys: Journeys,
 ) {
+  spec kind = kind_of(back.move)
+
   require layout.is_sound(request, earlier)
-    and layout.can_judge(kind_of(taken.move), request, earlier)
+    and layout.can_judge(kind, request, earlier)
     and journeys.refines(earlier)
-  require covers(was, kind_of(taken.move), layout, request, earlier)
-  require every candidate in was { candidate == taken or now.has(candidate) }
-  claim covers_all_but(taken.move, now, layout, request, journeys)
+  require covers_all_but(back.move, rest, layout, request, earlier)
+  require every move: Move {
+    if kind_of(move) == kind and move.added == back.move.added {
+      is_covered(move, [back], layout, request, earlier)
+    }
+  }
+
+  require now.has(back) and every candidate in rest { now.has(candidate) }
+  require every candidate in now { kind_of(candidate.move) == kind }
+
+  claim covers(now, kind, layout, request, journeys)
 
   prove every move: Move {
-    if kind_of(move) == kind_of(taken.move) and move != taken.move {
-      is_covered(move, now, layout, request, journeys)
-    }
+    if kind_of(move) == kind { is_covered(move, now, layout, request, journeys) }
   } by {
     hopes_only_fall(move, layout, request, earlier, journeys)
   }
 }
 
-// With these people reached and this saving, the move would rank before every rival.
-spec fn leads(move: Move, people: Int, saved: Int, rivals: [Candidate]) -> Bool {
-  every rival in rivals {
-    wins_tie = (move.added else 0, move.removed else 0)
-      <= (rival.move.added else 0, rival.move.removed else 0)
-    (people, saved) > (rival.reached, rival.saving)
-      or ((people, saved) == (rival.reached, rival.saving) and wins_tie)
-  }
-}
-
-// A move whose real saving leads every bound in the queue is the best of its kind.
+// A site's best move is the best of its kind, if it's rated exactly and leads every other site.
 proof fn leader_is_best(
-  choice: Choice,
+  leader: Candidate,
+  kind: Kind,
   rest: [Candidate],
+  start: Layout,
   layout: Layout,
   request: Request,
   journeys: Journeys,
 ) {
-  require choice.can_follow(layout, request, journeys)
-    and covers_all_but(choice.move, rest, layout, request, journeys)
-  require helps(request, journeys, layout.stops, choice.move)
-  require leads(
-    choice.move,
-    reached(request, journeys, layout.stops, choice.move),
-    layout.score.total_seconds - total(request, journeys, choice.layout.stops),
-    rest,
-  )
-  claim is_best_of_kind(choice.move, request, journeys, layout.stops)
+  require start.is_sound(request, journeys) and start.can_judge(kind, request, journeys)
+  require kind != :addition or not request.is_goal_met(start.score.beyond_target)
+  require layout.stops == start.stops and kind_of(leader.move) == kind
+  require is_best_for(leader.move.added, kind, leader, start.score, layout, request, journeys)
+  require is_allowed(request, layout.stops, leader.move)
+    and layout.is_exact_but_for([], leader.move, request, journeys)
+  require covers_all_but(leader.move, rest, start, request, journeys)
+  require every rival in rest { not ranks_before(rival, leader) }
+  claim is_best_of_kind(leader.move, request, journeys, layout.stops)
+
+  settled_shortfall(kind, start, request, journeys, journeys)
+  unfold is_best_for(leader.move.added, kind, leader, start.score, layout, request, journeys)
 }
 
 // One queue of additions serves every round.
