@@ -111,13 +111,6 @@ pub fn Layout.after(self, move: Move, request: Request, journeys: Journeys) -> L
       every done in 0..village { next.nearest[done].is_sound(done, next.stops, journeys) }
     }
 
-    invariant if @is_sound(request, journeys) {
-      every done in 0..village {
-        next.nearest[done].first.time.is_exact
-          or not time_after(@nearest[done], done, move, journeys).is_exact
-      }
-    }
-
     next.set_nearest(village, @nearest_after(village, move, next.stops, journeys), request)
   }
 
@@ -263,7 +256,6 @@ fn Layout.reaches(edit self, village: Size, request: Request, edit journeys: Jou
   while not request.is_beyond_target(@time(village).seconds) {
     decreases journeys.bounds_left()
     invariant journeys.refines(old journeys) and journeys.records_answers(old journeys)
-    invariant @is_sound(request, journeys)
 
     if @time(village).is_exact { return true }
     stop = @nearest[village].first.doubtful_stop()

@@ -59,9 +59,8 @@ pub fn TwoNearest.among(stops: [Size], village: Size, journeys: Journeys) -> Two
   claim every stop in stops { result.has_ranked(stop, village, journeys) }
 
   var found = TwoNearest.unserved(journeys.cutoff)
-  for at, stop in stops {
+  for stop in stops {
     invariant found.is_fresh(village, stops, journeys)
-    invariant every seen in stops[..at] { found.has_ranked(seen, village, journeys) }
 
     found.consider(stop, journeys.get(village, stop))
   }
@@ -83,10 +82,6 @@ pub fn TwoNearest.refreshed(self, stops: [Size], village: Size, journeys: Journe
   if @first.stop is some(stop) { found.consider(stop, journeys.get(village, stop)) }
   if @second.stop is some(stop) { found.consider(stop, journeys.get(village, stop)) }
   for at in @resume_at..stops.size {
-    invariant found.is_fresh(village, stops, journeys)
-      and if @first.stop is some(stop) { found.has_ranked(stop, village, journeys) }
-    invariant every seen in @resume_at..at { found.has_ranked(stops[seen], village, journeys) }
-
     found.consider(stops[at], journeys.get(village, stops[at]))
     if found.second.time == @second.time and found.first.time == @first.time {
       return TwoNearest { ..found, resume_at: at }

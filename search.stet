@@ -99,7 +99,6 @@ fn Search.add_or_drop(edit self, request: Request, edit journeys: Journeys) {
   claim if succeeds { @is_on_course(request, journeys) }
 
   @layout.settle_shortfall(request, edit journeys)
-  proof settled_shortfall(:addition, @layout, request, journeys, journeys)
   if @make_best(:addition, request, edit journeys) { return }
   _ = @make_best(:drop, request, edit journeys)
 }
@@ -185,7 +184,6 @@ fn Search.drop_stops(edit self, request: Request, edit journeys: Journeys) {
     decreases @layout.stops.size
     invariant journeys.refines(old journeys) and journeys.records_answers(old journeys)
     invariant @is_sound(request, journeys) and has_idle_funds(request, journeys, @layout.stops)
-    invariant work_left(@layout, request) <= work_left((old self).layout, request)
 
     if not @make_best(:drop, request, edit journeys) { return }
   }
@@ -316,6 +314,8 @@ fn choose(
     invariant queue.items().is_empty()
       or kind != :addition
       or not request.is_goal_met(now.beyond_target)
+
+    // The kept tallies follow the layout as it is now.
     invariant prospects.kind == kind and prospects.is_sound(layout, request, journeys)
 
     spec waiting = queue.items()

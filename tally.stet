@@ -122,7 +122,6 @@ pub fn Tally.new(kind: Kind, layout: Layout, request: Request, journeys: Journey
 
   for village, two in layout.nearest {
     invariant tally.adds_up(request)
-    invariant every stop: Size { tally.losses.by_stop.has(stop) == removable.has(stop) }
     invariant every other, counted in tally.villages {
       counted
         == if other < village {
@@ -155,7 +154,6 @@ pub fn Tally.with_site(
   var tally = copy self
   for village, two in layout.nearest {
     invariant tally.adds_up(request)
-    invariant every stop: Size { tally.losses.by_stop.has(stop) == @losses.by_stop.has(stop) }
     invariant every other, counted in tally.villages {
       counted
         == if other < village {

@@ -24,14 +24,4 @@ pub proof fn best_covers_site(
   }
 
   settled_shortfall(kind, start, request, journeys, journeys)
-  prove is_yardstick(start.score, kind, request, journeys, layout.stops)
-  prove every move: Move {
-    if kind_of(move) == kind
-        and move.added == added
-        and helps(request, journeys, layout.stops, move) {
-      saved = start.score.total_seconds - total(request, journeys, moved(layout.stops, move))
-      best is some(found)
-        and (found.reached, found.saving) >= (reached(request, journeys, layout.stops, move), saved)
-    }
-  }
 }

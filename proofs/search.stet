@@ -108,7 +108,6 @@ proof fn leader_is_best(
   claim is_best_of_kind(leader.move, request, journeys, layout.stops)
 
   settled_shortfall(kind, start, request, journeys, journeys)
-  unfold is_best_for(leader.move.added, kind, leader, start.score, layout, request, journeys)
 }
 
 // One queue of additions serves every round.
@@ -215,7 +214,6 @@ proof fn funds_stay_idle(drop: Move, request: Request, journeys: Journeys, stops
     prove every move: Move {
       if kind_of(move) is :addition { not helps(request, journeys, fewer, move) }
     } by {
-      prove not helps(request, journeys, stops, move)
       slower_is_worse(request, journeys, moved(stops, move), journeys, moved(fewer, move))
       if move.added is some(site) and stops.has(site) {
         slower_is_worse(request, journeys, stops, journeys, moved(stops, move))

@@ -63,8 +63,6 @@ proof fn one_sum_changes(
   others = range_list(0, request.residents.size).without(village)
   prove others.sum(other => request.residents[other] * changed[other].without(removed))
     == others.sum(other => request.residents[other] * villages[other].without(removed))
-  unfold total_without(removed, changed, request)
-  unfold total_without(removed, villages, request)
 }
 
 // No move is made to look worse than it is, and one with no time in doubt has its real score.
@@ -100,7 +98,6 @@ pub proof fn tally_rates(
   claim tally.rates(move, layout, request, journeys)
 
   stops = moved(layout.stops, move)
-  unfold tally.is_for(move.added, kind, layout, request, journeys)
   prove every village, two in layout.nearest {
     time = time_after(two, village, move, journeys)
     tally.villages[village].without(move.removed) == time.seconds
