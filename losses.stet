@@ -25,7 +25,7 @@ pub fn Losses.new(stops: [Size]) -> Losses {
 }
 
 // Changes a stop's loss, if it's one of those that are kept.
-pub fn Losses.add(edit self, stop: Size, change: Score) {
+pub inline fn Losses.add(edit self, stop: Size, change: Score) {
   claim every other: Size { @by_stop.has(other) == (old @by_stop).has(other) }
   claim every other, loss in @by_stop {
     was = (old @by_stop)[other]

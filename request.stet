@@ -156,7 +156,7 @@ pub fn Request.village_score(self, village: Size, seconds: Seconds) -> Score {
 }
 
 // Returns what's added to the score when a village's time changes.
-pub fn Request.rise(self, village: Size, was: Seconds, now: Seconds) -> Score {
+pub inline fn Request.rise(self, village: Size, was: Seconds, now: Seconds) -> Score {
   @village_score(village, now).minus(@village_score(village, was))
 }
 

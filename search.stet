@@ -260,6 +260,11 @@ spec fn is_best_of_kind(move: Move, request: Request, journeys: Journeys, stops:
   }
 }
 
+fn is_leader(candidate: Candidate, queue: Heap<Candidate>) -> Bool {
+  rival = queue.peek() else return true
+  not ranks_before(rival, candidate)
+}
+
 // Returns the best of the candidates that help, or none if none does.
 //
 // It only asks about the candidate that would win if every bound were exact, since any other may
@@ -322,34 +327,39 @@ fn choose(
     spec earlier = journeys
     candidate = try queue.pop(ranks_before)
     added = candidate.move.added
-    best = prospects.best(added, now, layout, request, journeys)
-    proof others_stay_covered(candidate, waiting, queue.items(), start, request, journeys)
-    rechecked = best else {
-      proof best_covers_site(added, kind, best, queue.items(), start, layout, request, journeys)
-      continue
-    }
-
-    proof best_covers_site(added, kind, best, [rechecked], start, layout, request, journeys)
-    move = rechecked.move
-    is_overtaken = queue.peek() is some(rival) and ranks_before(rival, rechecked)
-    if not is_overtaken {
+    var best = prospects.best(added, now, layout, request, journeys)
+    if best is some(leader) and is_leader(leader, queue) {
+      move = leader.move
       village = doubts.next(move, layout, request, journeys) else {
         choice = Choice { move, layout: layout.after(move, request, journeys) }
-        proof leader_is_best(rechecked, kind, queue.items(), start, layout, request, journeys)
+        proof others_stay_covered(
+          candidate,
+          waiting,
+          queue.items(),
+          start,
+          request,
+          earlier,
+          journeys,
+        )
+        proof leader_is_best(leader, kind, queue.items(), start, layout, request, journeys)
         return choice
       }
 
       prospects.ask(move, village, edit layout, request, edit journeys)
+      best = prospects.best(added, now, layout, request, journeys)
     }
 
-    prove journeys.bounds_left() < earlier.bounds_left()
-        or (journeys == earlier and height(rechecked) < height(candidate)) by {
-      height_follows_rank(rechecked, candidate)
+    if best is some(rechecked) {
+      prove journeys.bounds_left() < earlier.bounds_left()
+          or (journeys == earlier and height(rechecked) < height(candidate)) by {
+        height_follows_rank(rechecked, candidate)
+      }
+
+      queue.push(rechecked, ranks_before)
     }
 
-    spec rest = queue.items()
-    queue.push(rechecked, ranks_before)
-    proof requeued_covers(rechecked, rest, queue.items(), start, request, earlier, journeys)
     proof shortfall_stays_known(start, start, request, earlier, journeys)
+    proof others_stay_covered(candidate, waiting, queue.items(), start, request, earlier, journeys)
+    proof best_covers_site(added, kind, best, queue.items(), start, layout, request, journeys)
   }
 }

@@ -201,6 +201,8 @@ inline fn Tally.recount(edit self, village: Size, was: Reliance, now: Reliance, 
     @score = @score.plus(request.rise(village, was.seconds, now.seconds))
   }
 
+  if @losses.by_stop.is_empty() { return }
+
   // One net change is less likely to make the losses forget their cheapest stop than two are.
   if now.stop is some(stop) and was.stop == stop and was.seconds == now.seconds {
     @losses.add(stop, request.rise(village, was.fallback, now.fallback))

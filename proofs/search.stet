@@ -39,49 +39,27 @@ spec fn covers_all_but(
   }
 }
 
-// A candidate only stands for the moves that add its own site.
+// The candidates that stay in the queue are still upper bounds, whatever is learned.
 proof fn others_stay_covered(
   taken: Candidate,
   was: [Candidate],
   now: [Candidate],
   layout: Layout,
   request: Request,
-  journeys: Journeys,
-) {
-  require covers(was, kind_of(taken.move), layout, request, journeys)
-  require every candidate in was { candidate == taken or now.has(candidate) }
-  claim covers_all_but(taken.move, now, layout, request, journeys)
-}
-
-// The candidates are still upper bounds once one is put back, whatever has been learned.
-proof fn requeued_covers(
-  back: Candidate,
-  rest: [Candidate],
-  now: [Candidate],
-  layout: Layout,
-  request: Request,
   earlier: Journeys,
   journeys: Journeys,
 ) {
-  spec kind = kind_of(back.move)
-
   require layout.is_sound(request, earlier)
-    and layout.can_judge(kind, request, earlier)
+    and layout.can_judge(kind_of(taken.move), request, earlier)
     and journeys.refines(earlier)
-  require covers_all_but(back.move, rest, layout, request, earlier)
-  require every move: Move {
-    if kind_of(move) == kind and move.added == back.move.added {
-      is_covered(move, [back], layout, request, earlier)
-    }
-  }
-
-  require now.has(back) and every candidate in rest { now.has(candidate) }
-  require every candidate in now { kind_of(candidate.move) == kind }
-
-  claim covers(now, kind, layout, request, journeys)
+  require covers(was, kind_of(taken.move), layout, request, earlier)
+  require every candidate in was { candidate == taken or now.has(candidate) }
+  claim covers_all_but(taken.move, now, layout, request, journeys)
 
   prove every move: Move {
-    if kind_of(move) == kind { is_covered(move, now, layout, request, journeys) }
+    if kind_of(move) == kind_of(taken.move) and move.added != taken.move.added {
+      is_covered(move, now, layout, request, journeys)
+    }
   } by {
     hopes_only_fall(move, layout, request, earlier, journeys)
   }
