@@ -1,12 +1,12 @@
 // Picks the next village to ask about for a move, during one choice.
 //
 // The lead changes at almost every exact time, and a recheck costs a pass over the villages. So
-// what it finds is kept, in lists that serve other moves too. A village can only be in doubt
-// because of the site that a move adds, or the stop that it removes, or else whatever the move is.
+// what it finds is kept, in one list for the site that a move adds and another for the stop that it
+// removes. Each serves other moves too.
 
 import ./journeys { Journeys }
 import ./layout { Layout, Move }
-import ./request { Request, person_seconds }
+import ./request { Request }
 
 // It's for one layout, which each method has to be given.
 pub type Doubts {

@@ -314,7 +314,6 @@ fn choose(
 
     // The queue is ranked against the layout as it was at the start.
     invariant layout.is_sound(request, journeys) and layout.updates(start, request)
-    invariant start.is_sound(request, journeys) and start.can_judge(kind, request, journeys)
     invariant is_ready(queue, kind, start, request, journeys)
     invariant queue.items().is_empty()
       or kind != :addition

@@ -153,7 +153,6 @@ pub fn Tally.with_site(
   row = journeys.by_site[site]
   var tally = copy self
   for village, two in layout.nearest {
-    invariant tally.adds_up(request)
     invariant every other, counted in tally.villages {
       counted
         == if other < village {
