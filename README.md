@@ -122,12 +122,24 @@ A third number is a goal, so `300 300 1000` asks how many stops leave at most 1,
 
 | Villages, each a site | Goal | Stops | Exact times asked for | Time | Memory |
 |-|-|-|-|-|-|
-| 2,248 | none | 20 | 372,371 of 5 million | 10 s | 30 MB |
-| 6,000 | none | 50 | 1,089,084 of 36 million | 36 s | 193 MB |
-| 2,248 | 10,000 | 84 | 63,937 of 5 million | 2 s | 30 MB |
-| 6,000 | 30,000 | 206 | 189,422 of 36 million | 24 s | 185 MB |
+| 2,248 | none | 20 | 372,430 of 5 million | 7 s | 30 MB |
+| 6,000 | none | 50 | 1,089,208 of 36 million | 27 s | 194 MB |
+| 2,248 | 10,000 | 84 | 64,259 of 5 million | 1 s | 30 MB |
+| 6,000 | 30,000 | 206 | 189,920 of 36 million | 9 s | 185 MB |
 
 About nine tenths of the first run is spent in the demo's own route finding. Tighter bounds and a shorter cutoff need fewer exact times. Memory is about 6 bytes for each pair of a village and a site.
+
+These times are the library's own, with the demo's exact times worked out beforehand:
+
+| Villages | Request | Bounds | Running | From nothing | From running |
+|-|-|-|-|-|-|
+| 6,000 | 200 stops | the demo's | the plan's own | 6 s | 4 s |
+| 2,248 | 100 stops | zero | the plan's own | 2 s | 3 s |
+| 6,000 | goal of 95% | exact | the 2,000 largest | 5 s | 5 s |
+| 2,248 | goal of 95% | zero | the 300 largest | 3 s | 4 s |
+| 6,000 | 2,000 stops | zero | the plan's own | 23 s | 54 s |
+
+With bounds of zero, nearly every exact time can matter, even to confirm last year's plan. Running stops also take up to about 100 bytes for each pair of a stop and another site, so the last row needs 1 GB.
 
 ## What's proved
 These hold for requests of any size, with or without a goal and running stops. The claims are in clinics.stet and rerun.stet, and rules.stet says what the best step is.
@@ -162,5 +174,6 @@ The proofs don't rule out a panic, and they stop where the Rust binding begins. 
 ## What's only tested
 - That the search ends without a panic. Some indexes and sums are checked at run time, where a bug would end the call with an error. Whole plans are compared with a plain planner's on 14,000 small regions with ties, missing routes and empty villages, with populations and times up to the billions, and on some with dozens of stops. Plans for a goal are compared on over 2,000 more, which have some 150 drops, and plans from running stops on about 8,000.
 - That no exact time is asked for unless it could change the plan. For each one that's asked for in 800 regions without a goal, 880 with one and 960 drawn with running stops, the test finds two sets of times that fit the answers so far, differ only in that journey, and give different plans. That doesn't make the number of exact times the least possible.
-- That the library's own time grows in step with the villages and with the sites. It's timed on regions of 20 shapes without a goal, 16 with one and 12 with running stops, and on 30,000 villages with 30 sites, which take about half a second. It grows faster than that with the running stops, if there's a goal and the bounds are poor. Dropping most of 300 running stops for 2,248 villages takes under a second with bounds at three quarters of the exact times, and about a minute with bounds of zero.
+- That the library's own time grows in step with the villages and with the sites. It's timed on regions of 20 shapes without a goal, 16 with one and 12 with running stops, and on 30,000 villages with 30 sites, which take about half a second.
+- That running stops add little to the library's own time. Seven large requests, including the table's first four, have to take under three times as long as from nothing. In 40 drawn ones with up to 700 running stops, the time has to follow the number of exact times, additions and swaps. Each swap looks at every journey, so running stops that need many swaps take longer.
 - The Rust binding and the demo. Each step is compared with a plain planner's in Rust, for 2,248 villages with 20 stops or a goal of 95%, and for 500 cities with 80 stops.
