@@ -139,7 +139,7 @@ These times are the library's own, with the demo's exact times worked out before
 | 2,248 | goal of 95% | zero | the 300 largest | 3 s | 4 s |
 | 6,000 | 2,000 stops | zero | the plan's own | 23 s | 54 s |
 
-With bounds of zero, nearly every exact time can matter, even to confirm last year's plan. Running stops also take up to about 100 bytes for each pair of a stop and another site, so the last row needs 1 GB.
+With bounds of zero, nearly every exact time is asked for, even to confirm last year's plan. Running stops also take up to about 100 bytes for each pair of a stop and another site, so the last row needs 1 GB.
 
 ## What's proved
 These hold for requests of any size, with or without a goal and running stops. The claims are in clinics.stet and rerun.stet, and rules.stet says what the best step is.
