@@ -48,3 +48,24 @@ test "a stop may be closed even though that leaves its village unserved" {
   expect road.plan(none).unserved_residents == 100
   expect road.changes(none) == "open [200, 231], close [0]"
 }
+
+test "without a goal, a stop that later ones leave with no residents is still opened" {
+  road = Road { villages: [(0, 100), (100, 100)], sites: [50, 0, 100], budget: 3 }
+  expect road.steps(none) == ["add 50 (10000, 200)", "add 0 (5000, 100)", "add 100 (0, 0)"]
+  expect road.stops(none) == [(50, 0), (0, 100), (100, 100)]
+  expect road.changes(none) == "open [50, 0, 100], close []"
+}
+
+test "swaps and drops can come to the same changes, which are in order of site number" {
+  road = Road {
+    villages: [(0, 10), (200, 20)],
+    sites: [500, 200, 400, 0],
+    running: [400, 500],
+    budget: 2,
+  }
+
+  expect road.steps(none) == ["swap 500 for 200 (1200, 10)", "swap 400 for 0 (0, 0)"]
+  expect road.steps(0)
+    == ["drop 500 (3600, 30)", "add 200 (1200, 10)", "drop 400 (1200, 10)", "add 0 (0, 0)"]
+  expect road.changes(each(none, 0)) == "open [200, 0], close [500, 400]"
+}

@@ -1,5 +1,6 @@
 // Plans for a goal, for villages and sites along one road.
 
+import ./journeys { Assignment }
 import ./report { Plan }
 import ./roads { Road, describe, towns_and_hamlet, two_ends }
 
@@ -85,6 +86,21 @@ test "villages with no site within the target are out of reach, even if they're 
   expect remote_hamlets.outcome(7) == (:met, [131, 300])
   expect Plan { ..remote_hamlets.plan(7), outcome: none }
     == Plan { ..remote_hamlets.plan(6), outcome: none }
+}
+
+test "an empty village doesn't sway the steps, but is sent to its nearest stop or listed" {
+  road = Road {
+    villages: [(0, 10), (60, 10), (30, 0), (179, 0), (180, 0)],
+    sites: [60, 0, 180],
+    budget: 3,
+  }
+
+  expect road.steps(0) == ["add 60 (600, 10)", "add 0 (0, 0)"] and road.outcome(0) == (:met, [])
+
+  found = road.plan(0)
+  expect found.nearest[2] == Assignment { site: 0, seconds: 30 * 60 }
+  expect found.nearest[3] == Assignment { site: 0, seconds: 119 * 60 }
+  expect found.nearest[4] is none and found.villages_beyond_target == [3, 4]
 }
 
 test "the budget is only to blame if more stops would meet the goal" {

@@ -69,6 +69,37 @@ test "a required stop is there from the start, even if it isn't running" {
   expect road.steps(goal).is_empty() and road.stops(goal) == [(0, 1800), (70, 100)]
 }
 
+test "running stops that fill the budget may miss a goal that a fresh plan meets" {
+  fresh = Road { villages: [(0, 1000), (50, 10)], sites: [0, 25], budget: 1 }
+  expect fresh.steps(0) == ["add 25 (25250, 0)"] and fresh.outcome(0) == (:met, [])
+
+  full = Road { ..fresh, running: [0] }
+  expect full.steps(0).is_empty() and describe(full.plan(0).score) == "(500, 10)"
+  expect full.outcome(0) == (:budget_spent, [])
+
+  roomy = Road { ..full, budget: 2 }
+  expect roomy.steps(0) == ["add 25 (250, 0)", "drop 0 (25250, 0)"]
+  expect roomy.outcome(0) == (:met, [])
+}
+
+test "a drop may leave a village unserved, unless its stop is required" {
+  road = Road { villages: [(0, 1000), (200, 500)], sites: [0, 231], running: [0, 231], budget: 2 }
+  expect road.steps(0) == ["drop 231 (60000, 500)"] and road.plan(0).unserved_residents == 500
+  expect road.outcome(0) == (:out_of_reach, [200])
+
+  protected = Road { ..road, required: [231] }
+  expect protected.steps(0).is_empty() and describe(protected.plan(0).score) == "(15500, 500)"
+  expect protected.plan(0).unserved_residents == 0
+  expect protected.outcome(0) == (:out_of_reach, [200])
+}
+
+test "a tie between swaps goes to the first site and the first stop" {
+  road = Road { villages: [(100, 10)], sites: [400, 300, 110, 90], running: [300, 400], budget: 2 }
+  expect road.steps(none) == ["swap 400 for 110 (100, 0)"]
+  expect road.stops(none) == [(300, 0), (110, 10)]
+  expect road.changes(none) == "open [110], close [400]"
+}
+
 // The other site is enough to show that the village isn't out of reach.
 test "a running stop isn't asked about if the goal is met without any stop"
     with Travel = timetable([[20, 10]]) {
