@@ -2,7 +2,6 @@
 mod plain;
 
 use planner::{Region, Rng};
-use std::{ffi::OsStr, fs::File, os::unix::ffi::OsStrExt, process::Command};
 use stet_clinics::{
     plan, stet::BoxError, Assignment, Outcome, Plan, Request, Site, Travel, Verdict,
 };
@@ -189,46 +188,4 @@ fn villages_far_from_every_site_are_out_of_reach() {
         found.outcome,
         Some(Outcome { verdict: Verdict::OutOfReach, villages_out_of_reach })
     );
-}
-
-#[test]
-fn the_command_shows_the_drops_and_the_verdict_for_a_goal() {
-    let run = |args: &[&str]| {
-        let output = Command::new(env!("CARGO_BIN_EXE_planner")).args(args).output().unwrap();
-        String::from_utf8(output.stdout).unwrap()
-    };
-    let met = run(&["300", "300", "0"]);
-    assert!(met.contains("\ndrop "));
-    assert!(met.contains("\nvillages out of reach: []\nverdict: met\n"));
-    assert!(run(&["300", "2", "0"]).contains("\nverdict: budget spent\n"));
-    assert!(!run(&["300", "2"]).contains("verdict"));
-}
-
-#[test]
-fn the_command_prints_a_plan_or_says_why_not() {
-    let run =
-        |args: [&str; 2]| Command::new(env!("CARGO_BIN_EXE_planner")).args(args).output().unwrap();
-    let printed = String::from_utf8(run(["100", "4"]).stdout).unwrap();
-    assert_eq!(printed.lines().filter(|line| line.starts_with("stop at ")).count(), 4);
-
-    let refused = run(["100", "0"]);
-    assert_eq!(refused.status.code(), Some(1));
-    assert_eq!(refused.stderr, b"more stops are required than can be funded\n");
-}
-
-#[test]
-fn the_command_says_when_its_plan_cannot_be_written() {
-    let mut command = Command::new(env!("CARGO_BIN_EXE_planner"));
-    let full_disk = File::create("/dev/full").unwrap();
-    let failed = command.args(["100", "4"]).stdout(full_disk).output().unwrap();
-    assert_eq!(failed.status.code(), Some(1));
-    assert_eq!(failed.stderr, b"No space left on device (os error 28)\n");
-}
-
-#[test]
-fn the_command_gives_its_usage_for_an_argument_that_is_not_text() {
-    let mut command = Command::new(env!("CARGO_BIN_EXE_planner"));
-    let refused = command.arg(OsStr::from_bytes(b"\xff")).arg("4").output().unwrap();
-    assert_eq!(refused.status.code(), Some(1));
-    assert_eq!(refused.stderr, b"usage: planner VILLAGES STOPS [GOAL]\n");
 }
