@@ -1,7 +1,10 @@
 //! Times the library's own work, with travel models that cost next to nothing.
+mod timing;
+
 use planner::Rng;
-use std::time::{Duration, Instant};
-use stet_clinics::{plan, stet::BoxError, Request, Site, Travel};
+use std::{fmt::Debug, time::Duration};
+use stet_clinics::{stet::BoxError, Request, Site, Travel};
+use timing::{check_under, in_three_tries, timed_plan};
 
 /// Villages and sites on a square that takes about six hours to cross.
 #[derive(Clone)]
@@ -46,9 +49,7 @@ impl Plateau {
     }
 
     fn time_to_plan(&self) -> Duration {
-        let start = Instant::now();
-        plan(&self.request, self).unwrap();
-        start.elapsed()
+        timed_plan(&self.request, self).1
     }
 }
 
@@ -69,72 +70,74 @@ fn a_region_of_many_hamlets_is_planned_in_seconds() {
     assert!(took < Duration::from_secs(10), "it took {took:?}");
 }
 
+/// Checks each shape of region at each tightness, with more villages and then with more sites.
+///
 /// One region of 16 times the size should take about as long as 16 small ones, and would take 16
-/// times that if the work grew with the square. A busy machine can spoil a timing, so it has three
-/// tries to come within 4 times.
-fn grows_in_step(small: &Plateau, large: &Plateau) -> bool {
-    (0..3).any(|_| {
-        let separately: Duration = (0..16).map(|_| small.time_to_plan()).sum();
-        large.time_to_plan() < 4 * separately
-    })
+/// times that if the work grew with the square. It has to come within 4 times.
+fn assert_grows_in_step<Shape: Copy + Debug>(
+    mut rng: Rng,
+    tightnesses: &[f64],
+    shapes: &[Shape],
+    set_shape: impl Fn(&mut Request, Shape, &mut Rng),
+) {
+    let mut too_slow = Vec::new();
+    for &tightness in tightnesses {
+        for &shape in shapes {
+            let mut small = Plateau::generate(600, 20, tightness, &mut rng);
+            set_shape(&mut small.request, shape, &mut rng);
+            for (what, villages, sites) in [("villages", 16, 1), ("sites", 1, 16)] {
+                let large = small.repeated(villages, sites);
+                let timing = in_three_tries(|| {
+                    let separately: Duration = (0..16).map(|_| small.time_to_plan()).sum();
+                    check_under(4 * separately, large.time_to_plan())
+                });
+                if let Err(misses) = timing {
+                    too_slow.push(format!("{what}, for {shape:?} at {tightness}: {misses}"));
+                }
+            }
+        }
+    }
+    assert!(too_slow.is_empty(), "the work outgrew the {too_slow:#?}");
 }
 
 #[test]
 fn the_work_grows_in_step_with_the_villages_and_with_the_sites() {
-    let mut rng = Rng(2);
-    let mut too_slow = Vec::new();
-    for tightness in [0.0, 0.5, 0.75, 0.9, 1.0] {
-        for (required, max_stops) in [(0, 1), (0, 2), (1, 4), (0, 8)] {
-            let mut small = Plateau::generate(600, 20, tightness, &mut rng);
-            small.request.sites[..required].fill(Site::Required);
-            small.request.max_stops = max_stops;
-            small.request.cutoff = 7200 + (40_000.0 * rng.fraction()) as u32;
-            for (what, villages, sites) in [("villages", 16, 1), ("sites", 1, 16)] {
-                if !grows_in_step(&small, &small.repeated(villages, sites)) {
-                    too_slow.push(format!("{what}, for {max_stops} stops at {tightness}"));
-                }
-            }
-        }
-    }
-    assert!(too_slow.is_empty(), "the work outgrew the {too_slow:#?}");
+    assert_grows_in_step(
+        Rng(2),
+        &[0.0, 0.5, 0.75, 0.9, 1.0],
+        &[(0, 1), (0, 2), (1, 4), (0, 8)],
+        |request, (required, max_stops), rng| {
+            request.sites[..required].fill(Site::Required);
+            request.max_stops = max_stops;
+            request.cutoff = 7200 + (40_000.0 * rng.fraction()) as u32;
+        },
+    );
 }
 
 #[test]
 fn the_work_for_a_goal_grows_in_step_too() {
-    let mut rng = Rng(3);
-    let mut too_slow = Vec::new();
-    for tightness in [0.0, 0.5, 0.9, 1.0] {
-        for (minutes, goal, max_stops) in [(15, 0, 0), (45, 0, 4), (90, 5000, 20), (150, 0, 20)] {
-            let mut small = Plateau::generate(600, 20, tightness, &mut rng);
-            small.request.target = minutes * 60;
-            small.request.goal = Some(goal);
-            small.request.max_stops = max_stops;
-            for (what, villages, sites) in [("villages", 16, 1), ("sites", 1, 16)] {
-                if !grows_in_step(&small, &small.repeated(villages, sites)) {
-                    too_slow.push(format!("{what}, for {minutes} minutes at {tightness}"));
-                }
-            }
-        }
-    }
-    assert!(too_slow.is_empty(), "the work outgrew the {too_slow:#?}");
+    assert_grows_in_step(
+        Rng(3),
+        &[0.0, 0.5, 0.9, 1.0],
+        &[(15, 0, 0), (45, 0, 4), (90, 5000, 20), (150, 0, 20)],
+        |request, (minutes, goal, max_stops), _| {
+            request.target = minutes * 60;
+            request.goal = Some(goal);
+            request.max_stops = max_stops;
+        },
+    );
 }
 
 #[test]
 fn the_work_from_running_stops_grows_in_step_too() {
-    let mut rng = Rng(4);
-    let mut too_slow = Vec::new();
-    for tightness in [0.0, 0.5, 0.9, 1.0] {
-        for goal in [None, Some(0), Some(1_000_000)] {
-            let mut small = Plateau::generate(600, 20, tightness, &mut rng);
-            small.request.goal = goal;
-            small.request.max_stops = 6;
-            small.request.running = vec![0, 1, 2, 3];
-            for (what, villages, sites) in [("villages", 16, 1), ("sites", 1, 16)] {
-                if !grows_in_step(&small, &small.repeated(villages, sites)) {
-                    too_slow.push(format!("{what}, for a goal of {goal:?} at {tightness}"));
-                }
-            }
-        }
-    }
-    assert!(too_slow.is_empty(), "the work outgrew the {too_slow:#?}");
+    assert_grows_in_step(
+        Rng(4),
+        &[0.0, 0.5, 0.9, 1.0],
+        &[None, Some(0), Some(1_000_000)],
+        |request, goal, _| {
+            request.goal = goal;
+            request.max_stops = 6;
+            request.running = vec![0, 1, 2, 3];
+        },
+    );
 }

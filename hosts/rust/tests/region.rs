@@ -1,13 +1,15 @@
 //! Plans for generated regions, and checks the plans against the travel models themselves.
 mod plain;
+mod requests;
 
 use planner::{Region, Rng};
+use requests::{sites_of, with_goal};
 use stet_clinics::{
     plan, stet::BoxError, Assignment, Outcome, Plan, Request, Site, Travel, Verdict,
 };
 
 fn check(region: &Region, request: &Request, found: &Plan) {
-    let stops: Vec<usize> = found.stops.iter().map(|stop| stop.site).collect();
+    let stops = sites_of(found);
     let required = request.sites.iter().position(|site| *site == Site::Required).unwrap();
     assert!(stops.contains(&required));
     match found.outcome.as_ref().map(|outcome| &outcome.verdict) {
@@ -105,9 +107,7 @@ fn count_drops(found: &Plan) -> usize {
 /// Asks how many stops would bring some share of the people within the target.
 fn request_to_reach(percent: u64, region: &Region) -> Request {
     let request = region.request(0);
-    let everyone: u64 = request.residents.iter().map(|&count| u64::from(count)).sum();
-    let goal = Some(everyone * (100 - percent) / 100);
-    Request { goal, max_stops: request.sites.len(), ..request }
+    with_goal(percent, Request { max_stops: request.sites.len(), ..request })
 }
 
 #[test]
@@ -136,7 +136,7 @@ fn the_largest_region_gets_the_plain_plan_for_a_goal() {
 }
 
 fn starting_from(last_year: &Plan, request: &Request) -> Request {
-    Request { running: last_year.stops.iter().map(|stop| stop.site).collect(), ..request.clone() }
+    Request { running: sites_of(last_year), ..request.clone() }
 }
 
 #[test]

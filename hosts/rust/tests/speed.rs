@@ -1,10 +1,13 @@
 //! Times plans from running stops in the demo's regions. The exact times are worked out beforehand,
 //! so that only the library is timed.
+mod requests;
+mod timing;
+
 use planner::{Region, Rng};
-use std::cell::Cell;
-use std::cmp::Reverse;
-use std::time::{Duration, Instant};
-use stet_clinics::{plan, stet::BoxError, Plan, Request, Site, Travel};
+use requests::{sites_of, with_goal};
+use std::{cell::Cell, cmp::Reverse, time::Duration};
+use stet_clinics::{stet::BoxError, Plan, Request, Site, Travel};
+use timing::{check_under, in_three_tries, timed_plan};
 
 #[derive(Clone, Copy, Debug)]
 enum Bounds {
@@ -44,33 +47,28 @@ impl Timetable {
 
     fn timed_plan(&self, request: &Request) -> (Plan, Duration) {
         self.asked.set(0);
-        let start = Instant::now();
-        (plan(request, self).unwrap(), start.elapsed())
+        timed_plan(request, self)
     }
 
-    /// Plans from nothing, and then from some running stops, which may take three times as long. A
-    /// busy machine can spoil a timing, so it has three tries.
+    /// Plans from nothing, and then from some running stops, which may take three times as long.
     fn plan_both_ways(
         &self,
         request: &Request,
         running: impl Fn(&Plan) -> Vec<usize>,
     ) -> (Plan, Plan) {
-        let mut timings = Vec::new();
-        for _ in 0..3 {
+        in_three_tries(|| {
             let (fresh, from_nothing) = self.timed_plan(request);
             let (found, took) =
                 self.timed_plan(&Request { running: running(&fresh), ..request.clone() });
-            if took < 3 * from_nothing {
-                return (fresh, found);
-            }
-            timings.push((from_nothing, took));
-        }
-        panic!("from nothing and from running stops, it took {timings:.1?}");
+            check_under(3 * from_nothing, took)?;
+            Ok((fresh, found))
+        })
+        .unwrap()
     }
 
     /// Returns the plan from nothing, once its own stops have given it back in good time.
     fn plan_and_repeat(&self, request: &Request) -> Plan {
-        let (fresh, again) = self.plan_both_ways(request, |fresh| fresh.to_open.clone());
+        let (fresh, again) = self.plan_both_ways(request, sites_of);
         assert_eq!(again, Plan { steps: vec![], to_open: vec![], ..fresh.clone() });
         fresh
     }
@@ -90,11 +88,6 @@ impl Travel for Timetable {
         self.asked.set(self.asked.get() + 1);
         Ok(Some(self.by_site[site][village]).filter(|&seconds| seconds != NO_ROUTE))
     }
-}
-
-fn with_goal(percent: u64, request: Request) -> Request {
-    let everyone: u64 = request.residents.iter().map(|&count| u64::from(count)).sum();
-    Request { goal: Some(everyone * (100 - percent) / 100), ..request }
 }
 
 fn largest_first(request: &Request) -> Vec<usize> {
@@ -188,8 +181,7 @@ fn the_time_follows_the_exact_times_and_the_new_stops_whatever_is_running() {
         }
         let bounds = pick(&mut rng, &[ZERO, Bounds::PercentOfExact(25), Bounds::Demo, PERFECT]);
         let request = draw_request(&timetable.region, &mut rng);
-        let mut timings = Vec::new();
-        let is_quick = (0..3).any(|_| {
+        in_three_tries(|| {
             // Plans from nothing show what each costs on this machine, as busy as it is now.
             timetable.bounds = ZERO;
             let (_, per_look) = timetable.timed_plan(&timetable.region.request(1));
@@ -200,9 +192,8 @@ fn the_time_follows_the_exact_times_and_the_new_stops_whatever_is_running() {
             let (found, took) = timetable.timed_plan(&request);
             let new_stops = found.steps.iter().filter(|step| step.change.added.is_some()).count();
             let fair = per_exact_time * timetable.asked.get() + per_look * (1 + new_stops as u32);
-            timings.push((fair, took));
-            took < 5 * fair
-        });
-        assert!(is_quick, "round {round}: the fair and the real times were {timings:.1?}");
+            check_under(5 * fair, took)
+        })
+        .unwrap_or_else(|misses| panic!("round {round}: {misses}"));
     }
 }
