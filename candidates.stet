@@ -4,7 +4,8 @@
 part proofs/candidates
 
 import ./journeys { Journeys }
-import ./layout { Kind, Layout, Move }
+import ./layout { Layout }
+import ./moves { Kind, Move }
 import ./proofs/scores { settled_shortfall }
 import ./request { Request, Score }
 import ./rules { beyond, has_score, helps, is_allowed, kind_of, moved, reached, total }

@@ -3,12 +3,14 @@
 part proofs/clinics
 
 import ./journeys { BoundTooHigh, Journeys, Travel, no_bound_was_beaten, was_timed }
-import ./layout { Layout, Move }
+import ./layout { Layout }
+import ./lists { ascends_below }
+import ./moves { Move }
 import ./outcome { Outcome, every_site, is_sound_advice, residents_of }
 import ./proofs/scores {
   adding, addition_reaches, order_is_ignored, settled_score, slower_is_worse,
 }
-import ./report { Plan, ascends_below, report }
+import ./report { Plan, report }
 import ./request { BadRequest, Request }
 import ./rerun { is_plan_for }
 import ./rules {

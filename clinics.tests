@@ -1,6 +1,5 @@
 import ./helpers { Timetable, request_for, route, timetable }
-import ./journeys { Assignment, Seconds, Travel }
-import ./layout { Move }
+import ./journeys { Assignment, Seconds }
 import ./report { Stop }
 import ./request { Score, Site }
 

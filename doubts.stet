@@ -5,7 +5,8 @@
 // removes. Each serves other moves too.
 
 import ./journeys { Journeys }
-import ./layout { Layout, Move }
+import ./layout { Layout }
+import ./moves { Move }
 import ./request { Request }
 
 // It's for one layout, which each method has to be given.

@@ -2,10 +2,11 @@
 
 part proofs/layout
 
-import ./journeys { Estimate, Journeys, Seconds, Travel }
+import ./journeys { Estimate, Journeys, Travel }
+import ./moves { Kind, Move }
 import ./nearest { TwoNearest, Way }
 import ./request { Request, Score, person_seconds }
-import ./rules { beyond, is_allowed, moved, time_to }
+import ./rules { beyond, is_allowed, moved }
 
 // A set of stops, with each village's two nearest. Some of their times may be bounds, so the true
 // score may be worse than `score`, but never better. A layout is *settled* when every village with
@@ -64,11 +65,6 @@ pub fn Layout.new(take stops: List<Size>, request: Request, journeys: Journeys) 
 }
 
 pub fn Layout.time(self, village: Size) -> Estimate { @nearest[village].first.time }
-
-// An addition only adds a stop at a site, a drop only removes one, and a swap does both.
-pub data Move { added: Size?, removed: Size? }
-
-pub type Kind = addition | drop | swap
 
 // Says whether it's worth looking for a move of this kind.
 pub fn Layout.may_make(self, kind: Kind, request: Request) -> Bool {

@@ -1,5 +1,4 @@
 import ./helpers { Timetable, request_for, route, timetable }
-import ./journeys { Travel }
 import ./request { Site }
 
 const two_sites: List<Site> = [:candidate, :candidate]

@@ -5,11 +5,10 @@ import random
 import ./clinics
 import ./helpers { Route, Timetable }
 import ./journeys { Assignment, Travel }
-import ./layout { Move }
+import ./moves { Move, Step }
 import ./outcome { Outcome, Verdict }
 import ./report { Plan, Stop }
 import ./request { Request, Score, Site }
-import ./search { Step }
 
 data Region { request: Request, timetable: Timetable }
 

@@ -1,7 +1,7 @@
 // Says whether a plan meets its goal, and who can't be reached whatever is funded.
 
 import ./journeys { Journeys, Travel }
-import ./report { ascends_below }
+import ./lists { ascends_below }
 import ./request { Request }
 import ./rules { beyond }
 

@@ -7,7 +7,8 @@ part proofs/prospects
 
 import ./candidates { Candidate, is_best_for }
 import ./journeys { Journeys, Travel }
-import ./layout { Kind, Layout, Move }
+import ./layout { Layout }
+import ./moves { Kind, Move }
 import ./nearest { TwoNearest }
 import ./request { Request, Score }
 import ./tally { Reliance, Tally, offer, offer_of }

@@ -1,9 +1,10 @@
 // Works out what a set of stops means for each village.
 
 import ./journeys { Assignment, Journeys, Seconds, Travel, was_timed }
+import ./lists { ascends_below }
+import ./moves { Step }
 import ./outcome { Outcome }
 import ./request { Request, Score }
-import ./search { Step }
 
 // A stop, and how many residents have it as their nearest.
 pub data Stop { site: Size, residents: Int }
@@ -100,13 +101,6 @@ pub spec fn Plan.shows_exact_times(self) -> Bool {
 pub spec fn Plan.judges_goal(self, request: Request) -> Bool {
   outcome = @outcome else return request.goal is none
   outcome.is_fair(request, @score.beyond_target)
-}
-
-// The numbers are all under the limit, and are in order with no repeats.
-pub spec fn ascends_below(numbers: [Size], limit: Int) -> Bool {
-  every at, number in numbers {
-    number < limit and every earlier in 0..at { numbers[earlier] < number }
-  }
 }
 
 pub fn report(request: Request, edit journeys: Journeys, sites: [Size], steps: [Step]) -> Plan {

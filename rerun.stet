@@ -4,13 +4,12 @@
 part proofs/rerun
 
 import ./journeys { Journeys }
-import ./layout { Move }
+import ./lists { ascends_below }
+import ./moves { Move }
 import ./proofs/scores { order_is_ignored }
-import ./report { Plan, ascends_below }
+import ./report { Plan }
 import ./request { Request }
-import ./rules {
-  beyond, helps, is_next_step, is_plain_search, moved, starting_among, stops_after, total,
-}
+import ./rules { beyond, helps, is_plain_search, moved, starting_among, stops_after, total }
 
 // What `plan` claims of its result, if the table has the true times.
 pub spec fn is_plan_for(request: Request, truth: Journeys, found: Plan) -> Bool {

@@ -1,9 +1,8 @@
 // Says which steps the search has to take, in words that share no code with it.
 
 import ./journeys { Journeys, Seconds }
-import ./layout { Kind, Move }
+import ./moves { Kind, Move, Step }
 import ./request { Request, Score, Site }
-import ./search { Step }
 
 pub spec fn kind_of(move: Move) -> Kind {
   if move.removed is none { :addition } else if move.added is none { :drop } else { :swap }

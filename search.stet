@@ -6,20 +6,18 @@ part proofs/search
 import ./candidates { Candidate, best_covers_site, covers, is_best_for, is_covered, ranks_before }
 import ./doubts { Doubts }
 import ./journeys { Journeys, Travel }
-import ./layout { Kind, Layout, Move, shortfall_stays_known }
+import ./layout { Layout, shortfall_stays_known }
+import ./moves { Kind, Move, Step }
 import ./proofs/scores {
-  adding, addition_saves_time, hopes_only_fall, layout_score, returns_diminish, settled_score,
+  addition_saves_time, hopes_only_fall, layout_score, returns_diminish, settled_score,
   settled_shortfall, slower_is_worse, still_none_helps,
 }
 import ./prospects { Prospects }
 import ./request { Request, Score }
 import ./rules {
-  are_allowed, beyond, follow_the_rules, has_score, helps, is_allowed, is_best, is_next_step,
-  is_plain_search, is_preferred, kind_of, moved, none_helps, reached, saving, stops_after, total,
+  are_allowed, follow_the_rules, has_score, helps, is_allowed, is_best, is_plain_search,
+  is_preferred, kind_of, moved, none_helps, stops_after,
 }
-
-// A move that was made, and the score after it.
-pub data Step { change: Move, score: Score }
 
 // A layout, and the steps that led to it from the starting stops. It's settled once `start`
 // returns.

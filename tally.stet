@@ -6,8 +6,9 @@
 part proofs/tally
 
 import ./journeys { Journeys, Seconds }
-import ./layout { Kind, Layout, Move, time_after }
+import ./layout { Layout, time_after }
 import ./losses { Losses, nothing }
+import ./moves { Kind, Move }
 import ./nearest { TwoNearest }
 import ./request { Request, Score }
 import ./rules { beyond, moved, time_to, total }

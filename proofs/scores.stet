@@ -1,7 +1,8 @@
 // Lemmas on how a set of stops scores, by what's known now and by what may be learned later.
 
-import ../journeys { Journeys, Seconds }
-import ../layout { Kind, Layout, Move }
+import ../journeys { Journeys }
+import ../layout { Layout }
+import ../moves { Kind, Move }
 import ../request { Request }
 import ../rules {
   beyond, has_score, helps, kind_of, moved, none_helps, reached, saving, time_to, total,
@@ -109,49 +110,6 @@ proof fn time_after_adding(site: Size, journeys: Journeys, stops: [Size]) {
     time_to(journeys, village, moved(stops, adding(site)))
       == min(time_to(journeys, village, stops), journeys.known(village, site).seconds)
   }
-}
-
-// When one village's time rises from at most `was` to at least `now`, the score rises by at least
-// that village's share.
-pub proof fn score_rises(
-  village: Size,
-  was: Seconds,
-  now: Seconds,
-  request: Request,
-  journeys: Journeys,
-  later: Journeys,
-  stops: [Size],
-) {
-  require village < request.residents.size and later.refines(journeys)
-  require was == now
-    or (time_to(journeys, village, stops) <= was <= now <= time_to(later, village, stops))
-
-  spec residents = Int(request.residents[village])
-  spec newly_beyond = if was <= request.target < now { residents } else { 0 }
-  claim total(request, journeys, stops) - residents * was
-    <= total(request, later, stops) - residents * now
-  claim beyond(request, journeys, stops) + newly_beyond <= beyond(request, later, stops)
-
-  others = range_list(0, request.residents.size).without(village)
-
-  sum_le(
-    others,
-    other => request.residents[other] * time_to(journeys, other, stops),
-    other => request.residents[other] * time_to(later, other, stops),
-  )
-  sum_le(
-    others,
-    other => if time_to(journeys, other, stops) > request.target {
-      Int(request.residents[other])
-    } else {
-      0
-    },
-    other => if time_to(later, other, stops) > request.target {
-      Int(request.residents[other])
-    } else {
-      0
-    },
-  )
 }
 
 // The people that a site would bring within the target only get fewer as other stops are added.
