@@ -1,4 +1,4 @@
-import ./helpers { Timetable, request_for, route, timetable }
+import ./helpers { Timetable, request_for, route, sites_of, timetable }
 import ./journeys { Assignment, Seconds }
 import ./report { Stop }
 import ./request { Score, Site }
@@ -53,8 +53,6 @@ test "a village that's days away is listed once"
   found = plan(Request { ..request_for([1, 1, 1], [:required], 1), cutoff: most })
   expect found.villages_beyond_target == [0, 2]
 }
-
-fn sites_of(found: Plan) -> List<Size> { found.stops.map(stop => stop.site) }
 
 test "time saved is weighted by population" with Travel = timetable([[0, 90], [20, 0]]) {
   expect sites_of(plan(request_for([1, 4], [:candidate, :candidate], 1))) == [0]

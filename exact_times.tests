@@ -2,6 +2,7 @@
 
 import random
 import ./clinics
+import ./helpers { count_steps, sites_of }
 import ./journeys { Travel }
 import ./plain { Region, numbers_below }
 import ./regions {
@@ -24,7 +25,7 @@ test "no exact time is asked for twice, or when its bound makes it pointless" (s
       bound = region.timetable.routes[village][site].bound
       expect bound < request.cutoff
       if region.nearest(village, required) is some(way) { expect bound <= way.seconds }
-      if request.residents[village] == 0 { expect found.stops.any(stop => stop.site == site) }
+      if request.residents[village] == 0 { expect sites_of(found).has(site) }
     }
   }
 }
@@ -104,7 +105,7 @@ test "every exact time could have changed the plan for a goal, in regions that n
   for _ in 0..20 {
     region = random_county(edit rng, 20, 9)
     region.expect_every_time_matters()
-    drop_count += region.plain_plan().steps.count(step => step.change.added is none)
+    drop_count += count_steps(:drop, region.plain_plan())
   }
 
   expect drop_count >= 1

@@ -1,6 +1,8 @@
-// Travel models and requests for tests.
+// Travel models and requests for tests, and ways to read a plan.
 
 import ./journeys { Seconds, Travel }
+import ./moves { Kind }
+import ./report { Plan }
 import ./request { Request, Site }
 
 pub data Route { bound: Seconds, time: Seconds? }
@@ -24,3 +26,16 @@ pub fn timetable(times: [List<Seconds?>]) -> Timetable {
 pub fn request_for(residents: [u32], sites: [Site], max_stops: Size) -> Request {
   Request { residents, sites, max_stops, target: 30, cutoff: 100 }
 }
+
+pub fn sites_of(found: Plan) -> List<Size> { found.stops.map(stop => stop.site) }
+
+// Gives the kind of each step, in order.
+pub fn step_kinds(found: Plan) -> List<Kind> {
+  found.steps.map(step => match (step.change.added, step.change.removed) {
+    (_, none) => Kind.addition
+    (none, _) => :drop
+    else => :swap
+  })
+}
+
+pub fn count_steps(kind: Kind, found: Plan) -> Int { step_kinds(found).count(its => its == kind) }

@@ -127,11 +127,16 @@ test "a running stop isn't asked about if its bounds show that it reaches nobody
   expect Travel.exact_time(site: 0) never called
 }
 
-const three_sites = request_for([1000, 800, 100], [:required, :candidate, :candidate], 2)
+const one_required_of_three = request_for([1000, 800, 100], [:required, :candidate, :candidate], 2)
 
-test "a running stop that isn't a site is refused, after the older reasons"
+test "a running stop that isn't a site is refused, but a bad budget or cutoff is named first"
     with Travel = timetable([]) {
-  request = Request { ..three_sites, running: each([0, 3], [3, 2, 1, 0]), goal: each(none, 0) }
+  request = Request {
+    ..one_required_of_three,
+    running: each([0, 3], [3, 2, 1, 0]),
+    goal: each(none, 0),
+  }
+
   expect plan(request) fails BadRequest.unknown_running_site
   expect plan(Request { ..request, max_stops: 0 }) fails BadRequest.too_many_required
   expect plan(Request { ..request, cutoff: 30 }) fails BadRequest.cutoff_within_target
@@ -140,7 +145,12 @@ test "a running stop that isn't a site is refused, after the older reasons"
 
 test "running stops are refused if they don't fit the budget along with the required ones"
     with Travel = timetable([]) {
-  request = Request { ..three_sites, running: each([0, 1, 2], [1, 2]), goal: each(none, 0) }
+  request = Request {
+    ..one_required_of_three,
+    running: each([0, 1, 2], [1, 2]),
+    goal: each(none, 0),
+  }
+
   expect plan(request) fails BadRequest.too_many_running
   expect Travel.lower_bound never called and Travel.exact_time never called
 }
