@@ -1,15 +1,17 @@
-// Picks the next village to ask about for a move, during one choice.
+// Picks which village to ask about next. A village is *in doubt* if it has residents, and its time
+// is only a bound. The order changes how many exact times a plan costs, but never the plan.
+
+import ./journeys { Journeys, Seconds }
+import ./layout { Layout }
+import ./moves { Move }
+import ./request { Request, person_seconds }
+
+// The villages in doubt for each move, during one choice. It's for one layout, which each method
+// has to be given.
 //
 // The lead changes at almost every exact time, and a recheck costs a pass over the villages. So
 // what it finds is kept, in one list for the site that a move adds and another for the stop that it
 // removes. Each serves other moves too.
-
-import ./journeys { Journeys }
-import ./layout { Layout }
-import ./moves { Move }
-import ./request { Request }
-
-// It's for one layout, which each method has to be given.
 pub type Doubts {
   // Villages that are in doubt once a site is added, or none is, before any stop is removed.
   by_site: Map<Size?, Shortlist>,
@@ -48,8 +50,8 @@ pub fn Doubts.next(
   for_stop = @next_for_stop(move, layout, request, journeys)
   if for_site is some(first)
       and for_stop is some(second)
-      and layout.urgency(second, move, request, journeys)
-        > layout.urgency(first, move, request, journeys) {
+      and urgency(second, move, layout, request, journeys)
+        > urgency(first, move, layout, request, journeys) {
     return second
   }
 
@@ -58,7 +60,7 @@ pub fn Doubts.next(
 
 fn Shortlist.next(edit self, move: Move, layout: Layout, journeys: Journeys) -> Size? {
   while @villages.last() is some(village) {
-    if layout.is_in_doubt(village, move, journeys) { return village }
+    if is_in_doubt(village, move, layout, journeys) { return village }
     _ = @villages.pop()
   }
 
@@ -76,7 +78,7 @@ fn Doubts.next_for_stop(
   villages = @by_stop.get_or_insert_by(stop, () => villages_of(stop, layout, request))
   edit passed = @passed.get_or_insert(move, 0)
   while passed < villages.size {
-    if layout.is_in_doubt(villages[passed], move, journeys) { return villages[passed] }
+    if is_in_doubt(villages[passed], move, layout, journeys) { return villages[passed] }
     passed += 1
   }
 
@@ -93,11 +95,11 @@ fn Doubts.recheck(
   proved require layout.nearest.size == request.residents.size
   claim if result is none { layout.is_exact_but_for([], move, request, journeys) }
 
-  doubtful = layout.doubtful_villages(move, request, journeys)
+  doubtful = doubtful_villages(move, layout, request, journeys)
   first = try doubtful.first()
 
   shared = doubtful.filter(
-    village => layout.is_in_doubt(village, Move { ..move, removed: none }, journeys)
+    village => is_in_doubt(village, Move { ..move, removed: none }, layout, journeys)
   )
   places = request.residents.size.ceil_div(villages_per_place)
   @by_site[move.added] = Shortlist {
@@ -122,4 +124,67 @@ fn villages_of(stop: Size, layout: Layout, request: Request) -> List<Size> {
 
   villages.sort_by(village => -Int(request.residents[village]))
   villages
+}
+
+fn is_in_doubt(village: Size, move: Move, layout: Layout, journeys: Journeys) -> Bool {
+  not layout.way_after(village, move, journeys).time.is_exact
+}
+
+// Lists the villages that would be in doubt after a move, starting with those whose exact times are
+// likeliest to rule it out.
+fn doubtful_villages(
+  move: Move,
+  layout: Layout,
+  request: Request,
+  journeys: Journeys,
+) -> List<Size> {
+  proved require layout.nearest.size == request.residents.size
+  claim layout.is_exact_but_for(result, move, request, journeys)
+
+  var villages = List<Size>()
+  for village, residents in request.residents {
+    if residents > 0 and is_in_doubt(village, move, layout, journeys) { villages.push(village) }
+  }
+
+  villages.sort_by(village => -urgency(village, move, layout, request, journeys))
+  villages
+}
+
+// Lists the villages that are in doubt as the layout stands, starting with those whose exact times
+// are likely to add the most to its score.
+pub fn unsettled_villages(layout: Layout, request: Request) -> List<Size> {
+  proved require layout.nearest.size == request.residents.size
+  claim every village, two in layout.nearest {
+    two.first.time.is_exact or request.residents[village] == 0 or result.has(village)
+  }
+
+  var villages = List<Size>()
+  for village, residents in request.residents {
+    if residents > 0 and not layout.time(village).is_exact { villages.push(village) }
+  }
+
+  villages.sort_by(village => -likely_rise(village, layout.time(village).seconds, request))
+  villages
+}
+
+// Guesses how much a village's exact time will count against a move.
+fn urgency(
+  village: Size,
+  move: Move,
+  layout: Layout,
+  request: Request,
+  journeys: Journeys,
+) -> i128 {
+  bound = layout.way_after(village, move, journeys).time.seconds
+  rise = likely_rise(village, bound, request)
+
+  // With a goal, a move stands or falls by who it brings within the target. No rise is as large.
+  is_brought_within =
+    request.goal is not none and bound <= request.target < layout.time(village).seconds
+  if is_brought_within { rise + (1 << 64) } else { rise }
+}
+
+// A bound's error tends to grow with the journey, but can't take it past the cutoff.
+fn likely_rise(village: Size, bound: Seconds, request: Request) -> i128 {
+  person_seconds(request.residents[village], min(bound, request.cutoff - bound))
 }

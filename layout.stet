@@ -1,11 +1,9 @@
 // Scores a set of stops from what's known of the journeys.
 
-part proofs/layout
-
 import ./journeys { Estimate, Journeys, Travel }
 import ./moves { Kind, Move }
 import ./nearest { TwoNearest, Way }
-import ./request { Request, Score, person_seconds }
+import ./request { Request, Score }
 import ./rules { beyond, is_allowed, moved }
 
 // A set of stops, with each village's two nearest. Some of their times may be bounds, so the true
@@ -152,10 +150,6 @@ pub inline fn Layout.way_after(self, village: Size, move: Move, journeys: Journe
   if kept.time.beats(time) { kept } else { Way { stop: added, time } }
 }
 
-pub fn Layout.is_in_doubt(self, village: Size, move: Move, journeys: Journeys) -> Bool {
-  not @way_after(village, move, journeys).time.is_exact
-}
-
 // Asks for the exact time from a village to one of the stops.
 pub fn Layout.ask(edit self, village: Size, stop: Size, request: Request, edit journeys: Journeys) {
   proved require @is_sound(request, journeys)
@@ -180,88 +174,6 @@ pub fn Layout.ask(edit self, village: Size, stop: Size, request: Request, edit j
   @set_nearest(village, @nearest[village].refreshed(@stops, village, journeys), request)
 }
 
-// Asks for exact times until the layout is settled.
-pub fn Layout.settle(edit self, request: Request, edit journeys: Journeys) {
-  proved require @is_sound(request, journeys)
-  claim @stops == old @stops and journeys.refines(old journeys)
-  claim if succeeds { journeys.records_answers(old journeys) }
-  claim if fails wrong { journeys.confirms(wrong) }
-  claim before Travel.exact_time(from, to) { (old journeys).may_ask(from, to) }
-  claim if succeeds { @is_sound(request, journeys) and @is_settled(request) }
-
-  doubtful = @doubtful_villages(Move { added: none, removed: none }, request, journeys)
-  for at, village in doubtful {
-    while not @time(village).is_exact {
-      decreases journeys.bounds_left()
-      invariant @is_sound(request, journeys) and journeys.refines(old journeys)
-      invariant every other, two in @nearest {
-        two.first.time.is_exact or request.residents[other] == 0 or doubtful[at..].has(other)
-      }
-
-      @ask(village, @nearest[village].first.doubtful_stop(), request, edit journeys)
-    }
-  }
-}
-
-// Asks for exact times until it's known that the goal is met, or else by how many people it's
-// missed.
-pub fn Layout.settle_shortfall(edit self, request: Request, edit journeys: Journeys) {
-  proved require @is_sound(request, journeys) and request.goal is not none
-  proved require request.target < journeys.cutoff
-  claim @stops == old @stops and journeys.refines(old journeys)
-  claim if succeeds { journeys.records_answers(old journeys) }
-  claim if fails wrong { journeys.confirms(wrong) }
-  claim before Travel.exact_time(from, to) { (old journeys).may_ask(from, to) }
-  claim if succeeds {
-    @is_sound(request, journeys) and @knows_shortfall(request, journeys)
-  }
-
-  var at_risk = request.residents.sum(count => Int(count))
-  for village, residents in request.residents {
-    invariant journeys.refines(old journeys) and journeys.records_answers(old journeys)
-    invariant @stops == old @stops and @is_sound(request, journeys)
-    invariant @knows_reach(village, request, journeys)
-    invariant at_risk == @most_beyond(village, request)
-
-    proof shortfall_is_known(self, village, request, journeys)
-    if request.is_goal_met(at_risk) { return }
-    spec earlier = self
-    if residents > 0 and @reaches(village, request, edit journeys) { at_risk -= residents }
-    proof one_more_is_checked(earlier, self, village, request)
-  }
-
-  proof shortfall_is_known(self, request.residents.size, request, journeys)
-}
-
-// Returns whether a village has a stop within the target. It asks for no exact time once one is
-// known to be, even if another may be nearer.
-fn Layout.reaches(edit self, village: Size, request: Request, edit journeys: Journeys) -> Bool {
-  proved require @is_sound(request, journeys) and village < @nearest.size
-  proved require request.target < journeys.cutoff
-  claim @stops == old @stops and journeys.refines(old journeys)
-  claim if succeeds { journeys.records_answers(old journeys) }
-  claim if fails wrong { journeys.confirms(wrong) }
-  claim before Travel.exact_time(from, to) { (old journeys).may_ask(from, to) }
-  claim if succeeds {
-    @is_sound(request, journeys)
-      and (every other, two in @nearest { other == village or two == (old @nearest)[other] })
-      and result == (@time(village).seconds <= request.target)
-      and (not result or @surely_reaches(village, request, journeys))
-  }
-
-  while not request.is_beyond_target(@time(village).seconds) {
-    decreases journeys.bounds_left()
-    invariant journeys.refines(old journeys) and journeys.records_answers(old journeys)
-
-    if @time(village).is_exact { return true }
-    stop = @nearest[village].first.doubtful_stop()
-    @ask(village, stop, request, edit journeys)
-    if not request.is_beyond_target(journeys.get(village, stop).seconds) { return true }
-  }
-
-  false
-}
-
 // After the move, every other village with residents would have an exact time.
 pub spec fn Layout.is_exact_but_for(
   self,
@@ -275,43 +187,6 @@ pub spec fn Layout.is_exact_but_for(
       or request.residents[village] == 0
       or villages.has(village)
   }
-}
-
-// Lists the villages whose bounds would count toward the score after a move, starting with those
-// whose exact times are likeliest to rule it out.
-pub fn Layout.doubtful_villages(
-  self,
-  move: Move,
-  request: Request,
-  journeys: Journeys,
-) -> List<Size> {
-  proved require @nearest.size == request.residents.size
-  claim @is_exact_but_for(result, move, request, journeys)
-
-  var villages = List<Size>()
-  for village, residents in request.residents {
-    if residents > 0 and @is_in_doubt(village, move, journeys) { villages.push(village) }
-  }
-
-  villages.sort_by(village => -@urgency(village, move, request, journeys))
-  villages
-}
-
-// Guesses how much a village's exact time will count against a move. A bound's error tends to grow
-// with the journey, but can't take it past the cutoff.
-pub fn Layout.urgency(
-  self,
-  village: Size,
-  move: Move,
-  request: Request,
-  journeys: Journeys,
-) -> i128 {
-  bound = @way_after(village, move, journeys).time.seconds
-  likely_rise = person_seconds(request.residents[village], min(bound, request.cutoff - bound))
-
-  // With a goal, a move stands or falls by who it brings within the target. No rise is as large.
-  is_brought_within = request.goal is not none and bound <= request.target < @time(village).seconds
-  if is_brought_within { likely_rise + (1 << 64) } else { likely_rise }
 }
 
 fn Layout.set_nearest(edit self, village: Size, two: TwoNearest, request: Request) {

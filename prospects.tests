@@ -2,6 +2,7 @@ import random
 import ./doubts { Doubts }
 import ./helpers { Timetable, request_for, route }
 import ./request { Site }
+import ./settle { settle }
 
 // The proofs only say that a kept score is never too bad. One that's too good would have the search
 // pay for exact times for a move that has already lost.
@@ -25,7 +26,7 @@ test "each kept score is what a recheck would find, after any exact times" (seed
     var layout = Layout.new([4, 0, 2], request, journeys)
 
     // The search only tries swaps on a settled layout.
-    if kind is :swap or each(true, false) { layout.settle(request, edit journeys) }
+    if kind is :swap or each(true, false) { settle(edit layout, request, edit journeys) }
 
     var prospects = Prospects.new(kind, layout, request, journeys), doubts = Doubts.new()
     for site in additions.filter_map(added => added) {

@@ -6,11 +6,11 @@ part proofs/search
 import ./candidates { Candidate, best_covers_site, covers, is_best_for, is_covered, ranks_before }
 import ./doubts { Doubts }
 import ./journeys { Journeys, Travel }
-import ./layout { Layout, shortfall_stays_known }
+import ./layout { Layout }
 import ./moves { Kind, Move, Step }
 import ./proofs/scores {
   addition_saves_time, hopes_only_fall, layout_score, returns_diminish, settled_score,
-  settled_shortfall, slower_is_worse, still_none_helps,
+  settled_shortfall, shortfall_stays_known, slower_is_worse, still_none_helps,
 }
 import ./prospects { Prospects }
 import ./request { Request, Score }
@@ -18,6 +18,7 @@ import ./rules {
   are_allowed, follow_the_rules, has_score, helps, is_allowed, is_best, is_plain_search,
   is_preferred, kind_of, moved, none_helps, stops_after,
 }
+import ./settle { settle, settle_shortfall }
 
 // A layout, and the steps that led to it from the starting stops. It's settled once `start`
 // returns.
@@ -78,7 +79,7 @@ pub fn Search.start(request: Request, edit journeys: Journeys) -> Search {
   may_drop =
     request.goal is not none and request.running.any(site => request.sites[site] is :candidate)
   if may_drop { search.add_or_drop(request, edit journeys) }
-  search.layout.settle(request, edit journeys)
+  settle(edit search.layout, request, edit journeys)
   proof layout_score(search.layout, request, journeys)
   search
 }
@@ -96,7 +97,7 @@ fn Search.add_or_drop(edit self, request: Request, edit journeys: Journeys) {
   claim before Travel.exact_time(from, to) { (old journeys).may_ask(from, to) }
   claim if succeeds { @is_on_course(request, journeys) }
 
-  @layout.settle_shortfall(request, edit journeys)
+  settle_shortfall(edit @layout, request, edit journeys)
   if @make_best(:addition, request, edit journeys) { return }
   _ = @make_best(:drop, request, edit journeys)
 }

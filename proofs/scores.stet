@@ -58,6 +58,17 @@ pub proof fn order_is_ignored(stops: [Size], others: [Size], request: Request, t
   slower_is_worse(request, table, others, table, stops)
 }
 
+pub proof fn shortfall_stays_known(
+  earlier: Layout,
+  layout: Layout,
+  request: Request,
+  journeys: Journeys,
+  later: Journeys,
+) {
+  require layout.updates(earlier, request) and later.refines(journeys)
+  claim if earlier.knows_shortfall(request, journeys) { layout.knows_shortfall(request, later) }
+}
+
 // Once a layout can judge moves, nothing that's learned later changes how far it is from the goal.
 pub proof fn settled_shortfall(
   kind: Kind,

@@ -1,5 +1,7 @@
 import ./helpers { Timetable, request_for, route, timetable }
-import ./request { Site }
+import ./journeys { Estimate }
+import ./moves { Move }
+import ./request { Score, Site }
 
 const two_sites: List<Site> = [:candidate, :candidate]
 
@@ -14,7 +16,7 @@ test "a layout is scored by bounds until it's settled"
   var layout = Layout.new([0, 1], request, journeys)
   expect layout.score == Score { total_seconds: 210, beyond_target: 0 } and asked().is_empty()
 
-  layout.settle(request, edit journeys)
+  settle(edit layout, request, edit journeys)
   expect layout.score == Score { total_seconds: 420, beyond_target: 10 }
   expect asked() == [(1, 0), (0, 0)]
 }
@@ -30,11 +32,11 @@ test "a new stop is only asked about where it could shorten someone's journey"
   request = request_for([1, 1, 0], two_sites, 2)
   var journeys = Journeys.new(3, 2, 100)
   var first = Layout.new([0], request, journeys)
-  first.settle(request, edit journeys)
+  settle(edit first, request, edit journeys)
 
   var second = first.after(Move { added: 1, removed: none }, request, journeys)
   expect second.score.total_seconds == 39
-  second.settle(request, edit journeys)
+  settle(edit second, request, edit journeys)
   expect second.score.total_seconds == 40
   expect asked() == [(0, 0), (1, 0), (0, 1)]
 }
@@ -45,7 +47,7 @@ test "a bound that only ties with an exact time can't shorten the journey, so is
   var journeys = Journeys.new(1, 2, 100)
   journeys.make_exact(0, 1)
   var layout = Layout.new(each([0, 1], [1, 0]), request, journeys)
-  layout.settle(request, edit journeys)
+  settle(edit layout, request, edit journeys)
   expect layout.time(0) == Estimate { seconds: 20, is_exact: true }
   expect Travel.exact_time(site: 0) never called
 }
