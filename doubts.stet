@@ -16,6 +16,7 @@ pub type Doubts {
   // Villages that are in doubt once a site is added, or none is, before any stop is removed.
   by_site: Map<Size?, Shortlist>,
   // The villages with residents that have each stop as their nearest, from the largest down.
+  // They can change until the layout is settled.
   by_stop: Map<Size, List<Size>>,
   // How many of its stop's villages each move has passed as exact.
   passed: Map<Move, Size>,
@@ -41,21 +42,28 @@ pub fn Doubts.next(
   proved require layout.nearest.size == request.residents.size
   claim if result is none { layout.is_exact_but_for([], move, request, journeys) }
 
-  edit shortlist = @by_site.get(move.added) else return @recheck(move, layout, request, journeys)
+  @next_listed(move, layout, request, journeys) else @recheck(move, layout, request, journeys)
+}
+
+// Returns the more urgent of the site's next village and the stop's, or none if the lists have run
+// out. They can miss a village, so only a recheck can say that none is left.
+fn Doubts.next_listed(
+  edit self,
+  move: Move,
+  layout: Layout,
+  request: Request,
+  journeys: Journeys,
+) -> Size? {
+  edit shortlist = try @by_site.get(move.added)
   for_site = shortlist.next(move, layout, journeys)
-  if for_site is none and not shortlist.is_whole {
-    return @recheck(move, layout, request, journeys)
-  }
+  if for_site is none and not shortlist.is_whole { return none }
 
   for_stop = @next_for_stop(move, layout, request, journeys)
-  if for_site is some(first)
-      and for_stop is some(second)
-      and urgency(second, move, layout, request, journeys)
-        > urgency(first, move, layout, request, journeys) {
-    return second
-  }
-
-  for_site else for_stop else @recheck(move, layout, request, journeys)
+  first = for_site else return for_stop
+  second = for_stop else return first
+  is_second_more_urgent = urgency(second, move, layout, request, journeys)
+    > urgency(first, move, layout, request, journeys)
+  if is_second_more_urgent { second } else { first }
 }
 
 fn Shortlist.next(edit self, move: Move, layout: Layout, journeys: Journeys) -> Size? {
@@ -85,6 +93,7 @@ fn Doubts.next_for_stop(
   none
 }
 
+// Looks at every village, and starts both of the move's lists afresh.
 fn Doubts.recheck(
   edit self,
   move: Move,
@@ -107,12 +116,8 @@ fn Doubts.recheck(
     is_whole: shared.size <= places,
   }
 
-  // A drop may be tried before the layout is settled, when a stop's villages can still change.
-  if move.added is none and move.removed is some(stop) {
-    _ = @by_stop.swap_remove(stop)
-    _ = @passed.swap_remove(move)
-  }
-
+  if move.removed is some(stop) { _ = @by_stop.swap_remove(stop) }
+  _ = @passed.swap_remove(move)
   first
 }
 
