@@ -16,53 +16,52 @@ import ./tally { Tally, tally_rates }
 // is 0 for any other move.
 pub data Candidate { move: Move, reached: Int, saving: i128 }
 
-// Returns what a move does if it takes the score from `now` to `next`, or none if that's no help.
-fn Candidate.of(move: Move, now: Score, next: Score, request: Request) -> Candidate? {
-  gain = now.minus(next)
-  if request.goal is not none and move.removed is none {
-    if gain.beyond_target <= 0 { return none }
-    return Candidate { move, reached: gain.beyond_target, saving: gain.total_seconds }
-  }
-
-  is_worthwhile = if move.added is none {
-    gain.beyond_target >= 0 or request.is_goal_met(next.beyond_target)
-  } else {
-    gain.beyond_target >= 0 and gain.total_seconds > 0
-  }
-
-  if not is_worthwhile { return none }
-  Candidate { move, reached: 0, saving: gain.total_seconds }
-}
-
 // Returns the move that looks best in a tally, if any may improve on `now`.
 pub fn Candidate.best(
-  added: Size?,
-  kind: Kind,
   edit tally: Tally,
   now: Score,
   layout: ProofOnly<Layout>,
   request: Request,
   journeys: ProofOnly<Journeys>,
 ) -> Candidate? {
-  proved require layout.is_sound(request, journeys)
-    and tally.is_for(added, kind, layout, request, journeys)
-  claim tally.is_for(added, kind, layout, request, journeys)
-  claim if result is some(best) { best.is_among(added, kind) }
-  claim is_best_for(added, kind, result, now, layout, request, journeys)
+  proved require layout.is_sound(request, journeys) and tally.is_for(layout, request, journeys)
+  claim tally.is_like(old tally) and tally.is_for(layout, request, journeys)
+  claim if result is some(best) { best.is_among(tally.added, tally.kind) }
+  claim is_best_for(tally.added, tally.kind, result, now, layout, request, journeys)
 
   prove every move: Move {
-    if move.added == added { tally.rates(move, layout, request, journeys) }
+    if move.added == tally.added { tally.rates(move, layout, request, journeys) }
   } by {
-    tally_rates(tally, move, kind, layout, request, journeys)
+    tally_rates(tally, move, layout, request, journeys)
   }
 
-  removed: Size? = match kind {
+  // A drop takes a spare stop, and a swap leaves no more people beyond the target.
+  removed: Size? = match tally.kind {
     :addition => none
     :drop => try tally.cheapest(max(i128(now.beyond_target), i128(try request.goal)))
     :swap => try tally.cheapest(now.beyond_target)
   }
 
-  Candidate.of(Move { added, removed }, now, tally.score_without(removed), request)
+  gain = now.minus(tally.score_without(removed))
+  best = Candidate {
+    move: Move { added: tally.added, removed },
+    reached: 0,
+    saving: gain.total_seconds,
+  }
+
+  match tally.kind {
+    :addition if request.goal is not none => if gain.beyond_target > 0 {
+      Candidate { ..best, reached: gain.beyond_target }
+    } else {
+      none
+    }
+    :addition | :swap => if gain.beyond_target >= 0 and gain.total_seconds > 0 {
+      best
+    } else {
+      none
+    }
+    :drop => best
+  }
 }
 
 pub spec fn Candidate.is_among(self, added: Size?, kind: Kind) -> Bool {
@@ -168,15 +167,8 @@ pub fn list(kind: Kind, layout: Layout, request: Request, journeys: Journeys) ->
 
   var base = Tally.new(kind, layout, request, journeys)
   if kind is :drop {
-    best = Candidate.best(
-      none,
-      kind,
-      edit base,
-      layout.score,
-      proof_only(layout),
-      request,
-      proof_only(journeys),
-    )
+    best =
+      Candidate.best(edit base, layout.score, proof_only(layout), request, proof_only(journeys))
     if best is some(candidate) { found.push(candidate) }
     proof best_covers_site(none, kind, best, found, layout, layout, request, journeys)
     return found
@@ -191,16 +183,9 @@ pub fn list(kind: Kind, layout: Layout, request: Request, journeys: Journeys) ->
     }
 
     if layout.stops.has(site) { continue }
-    var tally = base.with_site(site, proof_only(kind), layout, request, journeys)
-    best = Candidate.best(
-      site,
-      kind,
-      edit tally,
-      layout.score,
-      proof_only(layout),
-      request,
-      proof_only(journeys),
-    )
+    var tally = base.with_site(site, layout, request, journeys)
+    best =
+      Candidate.best(edit tally, layout.score, proof_only(layout), request, proof_only(journeys))
     if best is some(candidate) { found.push(candidate) }
     proof best_covers_site(site, kind, best, found, layout, layout, request, journeys)
   }

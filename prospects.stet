@@ -11,20 +11,36 @@ import ./layout { Layout }
 import ./moves { Kind, Move }
 import ./nearest { TwoNearest }
 import ./request { Request, Score }
-import ./tally { Reliance, Tally, offer, offer_of }
+import ./tally { Reliance, Tally }
 
 // It's for one layout, which each method has to be given.
-pub type Prospects { pub readonly kind: Kind, by_site: Map<Size?, Tally> }
+pub type Prospects {
+  // The layout's score when the choice began. That may rise if it isn't settled, but every rank has
+  // to be measured from the same one.
+  pub readonly now: Score,
+  // The tally with no site added. It scores the drops, and each site's tally starts as a copy of
+  // it.
+  pub readonly base: Tally,
+  by_site: Map<Size, Tally>,
+}
 
 pub spec fn Prospects.is_sound(self, layout: Layout, request: Request, journeys: Journeys) -> Bool {
   opaque
-  every added, tally in @by_site {
-    tally.is_for(added, @kind, layout, request, journeys) and is_new(added, layout)
+  @is_filed(layout)
+    and @base.is_for(layout, request, journeys)
+    and every _, tally in @by_site { tally.is_for(layout, request, journeys) }
+}
+
+// The tallies are all of one kind, and each is kept under its own site, which isn't a stop.
+spec fn Prospects.is_filed(self, layout: Layout) -> Bool {
+  @base.added is none and every site, tally in @by_site {
+    tally.kind == @base.kind and tally.added == site and not layout.stops.has(site)
   }
 }
 
-spec fn is_new(added: Size?, layout: Layout) -> Bool {
-  if added is some(site) { not layout.stops.has(site) }
+// It's for the same choice.
+pub spec fn Prospects.is_like(self, other: Prospects) -> Bool {
+  @now == other.now and @base.kind == other.base.kind
 }
 
 pub fn Prospects.new(
@@ -34,44 +50,36 @@ pub fn Prospects.new(
   journeys: Journeys,
 ) -> Prospects {
   proved require layout.is_sound(request, journeys)
-  claim result.kind == kind and result.is_sound(layout, request, journeys)
+  claim result.now == layout.score and result.base.kind == kind
+  claim result.is_sound(layout, request, journeys)
 
-  var by_site = Map<Size?, Tally>()
-  by_site[none] = Tally.new(kind, layout, request, journeys)
-  Prospects { kind, by_site }
+  Prospects { now: layout.score, base: Tally.new(kind, layout, request, journeys), by_site: Map() }
 }
 
-// Returns the move that looks best among those that add this site, if any may improve on `now`.
+// Returns the move that looks best among those that add this site, or that add none, if any may
+// help.
 pub fn Prospects.best(
   edit self,
   added: Size?,
-  now: Score,
   layout: Layout,
   request: Request,
   journeys: Journeys,
 ) -> Candidate? {
   proved require layout.is_sound(request, journeys) and @is_sound(layout, request, journeys)
-  claim @kind == old @kind and @is_sound(layout, request, journeys)
-  claim if result is some(best) { best.is_among(added, @kind) }
-  claim is_best_for(added, @kind, result, now, layout, request, journeys)
+  claim @is_like(old self) and @is_sound(layout, request, journeys)
+  claim if result is some(best) { best.is_among(added, @base.kind) }
+  claim is_best_for(added, @base.kind, result, @now, layout, request, journeys)
 
-  if added is some(site) and not @by_site.has(added) {
+  if added is some(site) and not @by_site.has(site) {
     if layout.stops.has(site) { return none }
-    @by_site[added] = @by_site[none].with_site(site, proof_only(@kind), layout, request, journeys)
+    @by_site[site] = @base.with_site(site, layout, request, journeys)
   }
 
-  best = Candidate.best(
-    added,
-    @kind,
-    edit @by_site[added],
-    now,
-    proof_only(layout),
-    request,
-    proof_only(journeys),
-  )
+  edit tally = if added is some(site) { @by_site[site] } else { @base }
+  best = Candidate.best(edit tally, @now, proof_only(layout), request, proof_only(journeys))
 
   // A site that's been ruled out isn't worth correcting.
-  if best is none and added is not none { _ = @by_site.swap_remove(added) }
+  if best is none and added is some(site) { _ = @by_site.swap_remove(site) }
   best
 }
 
@@ -86,7 +94,7 @@ pub fn Prospects.ask(
   edit journeys: Journeys,
 ) {
   proved require layout.is_sound(request, journeys) and @is_sound(layout, request, journeys)
-  claim @kind == old @kind and journeys.refines(old journeys)
+  claim @is_like(old self) and journeys.refines(old journeys)
   claim if succeeds { journeys.records_answers(old journeys) }
   claim if fails wrong { journeys.confirms(wrong) }
   claim before Travel.exact_time(from, to) { (old journeys).may_ask(from, to) }
@@ -103,7 +111,7 @@ pub fn Prospects.ask(
     was = Reliance.of(two, journeys.get(village, site).seconds)
     journeys.make_exact(village, site)
     proof all_lag(self, village, layout, layout, request, old journeys, journeys)
-    @by_site[site].catch_up(village, was, site, proof_only(@kind), layout, request, journeys)
+    @by_site[site].catch_up(village, was, layout, request, journeys)
     return
   }
 
@@ -121,28 +129,17 @@ fn Prospects.catch_up(
   request: Request,
   journeys: Journeys,
 ) {
-  proved require every added, tally in @by_site {
-    tally.lags(
-      village,
-      Reliance.of(was, offer_of(added, village, journeys)),
-      added,
-      @kind,
-      layout,
-      request,
-      journeys,
-    ) and is_new(added, layout)
-  }
-
-  claim @kind == old @kind and @is_sound(layout, request, journeys)
+  proved require @lags(village, was, layout, request, journeys)
+  claim @is_like(old self) and @is_sound(layout, request, journeys)
 
   // With poor bounds, most answers leave two other stops that look just as near.
   if Reliance.of(layout.nearest[village], journeys.cutoff) == Reliance.of(was, journeys.cutoff) {
     return
   }
 
-  kind = @kind
-  for added, edit tally in @by_site {
-    counted = Reliance.of(was, offer(added, village, journeys))
-    tally.catch_up(village, counted, added, proof_only(kind), layout, request, journeys)
+  @base.catch_up(village, Reliance.of(was, journeys.cutoff), layout, request, journeys)
+  for site, edit tally in @by_site {
+    counted = Reliance.of(was, journeys.get(village, site).seconds)
+    tally.catch_up(village, counted, layout, request, journeys)
   }
 }

@@ -30,8 +30,7 @@ test "each kept score is what a recheck would find, after any exact times" (seed
 
     var prospects = Prospects.new(kind, layout, request, journeys), doubts = Doubts.new()
     for site in additions.filter_map(added => added) {
-      prospects.by_site[site] =
-        prospects.by_site[none].with_site(site, proof_only(kind), layout, request, journeys)
+      prospects.by_site[site] = prospects.base.with_site(site, layout, request, journeys)
     }
 
     for _ in 0..40 {
@@ -41,8 +40,8 @@ test "each kept score is what a recheck would find, after any exact times" (seed
       expect layout.score == Layout.new(layout.stops, request, journeys).score
       for other in moves {
         stops = layout.after(other, request, journeys).stops
-        expect prospects.by_site[other.added].score_without(other.removed)
-          == Layout.new(stops, request, journeys).score
+        tally = if other.added is some(site) { prospects.by_site[site] } else { prospects.base }
+        expect tally.score_without(other.removed) == Layout.new(stops, request, journeys).score
       }
     }
   }

@@ -302,8 +302,6 @@ fn choose(
     }
   }
 
-  // The layout's score may rise if it isn't settled, but every rank has to be measured from one.
-  now = layout.score
   spec start = layout
   var prospects = Prospects.new(kind, layout, request, journeys), doubts = Doubts.new()
   loop {
@@ -316,16 +314,18 @@ fn choose(
     invariant is_ready(queue, kind, start, request, journeys)
     invariant queue.items().is_empty()
       or kind != :addition
-      or not request.is_goal_met(now.beyond_target)
+      or not request.is_goal_met(start.score.beyond_target)
 
     // The kept tallies follow the layout as it is now.
-    invariant prospects.kind == kind and prospects.is_sound(layout, request, journeys)
+    invariant prospects.now == start.score
+      and prospects.base.kind == kind
+      and prospects.is_sound(layout, request, journeys)
 
     spec waiting = queue.items()
     spec earlier = journeys
     candidate = try queue.pop(ranks_before)
     added = candidate.move.added
-    var best = prospects.best(added, now, layout, request, journeys)
+    var best = prospects.best(added, layout, request, journeys)
     if best is some(leader) and is_leader(leader, queue) {
       move = leader.move
       village = doubts.next(move, layout, request, journeys) else {
@@ -344,7 +344,7 @@ fn choose(
       }
 
       prospects.ask(move, village, edit layout, request, edit journeys)
-      best = prospects.best(added, now, layout, request, journeys)
+      best = prospects.best(added, layout, request, journeys)
     }
 
     if best is some(rechecked) {

@@ -1,4 +1,4 @@
-// Scores at once all the moves that add the same site, or that add none.
+// Scores at once all the moves of one kind that add the same site, or that add none.
 //
 // A village relies on one stop at most. So a move's score is the score with the site added, plus a
 // loss for the stop that it removes, and news of one village changes few of those losses.
@@ -25,9 +25,16 @@ pub fn Reliance.of(two: TwoNearest, offered: Seconds) -> Reliance {
 }
 
 pub type Tally {
+  pub readonly kind: Kind,
+  pub readonly added: Size?,
   pub readonly score: Score,
   pub readonly losses: Losses,
   pub readonly villages: ProofOnly<List<Reliance>>,
+}
+
+// It's about the same moves.
+pub spec fn Tally.is_like(self, other: Tally) -> Bool {
+  @kind == other.kind and @added == other.added
 }
 
 // The score is right for the villages, and so is the score without each stop.
@@ -43,22 +50,15 @@ pub spec fn Tally.adds_up(self, request: Request) -> Bool {
 
 // It counts each village as the layout would serve it with the site added, and has a loss for just
 // the stops that this kind of move may remove.
-pub spec fn Tally.is_for(
-  self,
-  added: Size?,
-  kind: Kind,
-  layout: Layout,
-  request: Request,
-  journeys: Journeys,
-) -> Bool {
+pub spec fn Tally.is_for(self, layout: Layout, request: Request, journeys: Journeys) -> Bool {
   opaque
   @adds_up(request)
     and @villages.size == layout.nearest.size
     and (every village, two in layout.nearest {
-      @villages[village] == Reliance.of(two, offer_of(added, village, journeys))
+      @villages[village] == Reliance.of(two, offer_of(@added, village, journeys))
     })
     and every stop: Size {
-      @losses.by_stop.has(stop) == is_removable(stop, kind, layout.stops, request)
+      @losses.by_stop.has(stop) == is_removable(stop, @kind, layout.stops, request)
     }
 }
 
@@ -67,8 +67,6 @@ pub spec fn Tally.lags(
   self,
   village: Size,
   was: Reliance,
-  added: Size?,
-  kind: Kind,
   layout: Layout,
   request: Request,
   journeys: Journeys,
@@ -77,8 +75,8 @@ pub spec fn Tally.lags(
 
   claim if result
       and village < layout.nearest.size
-      and was == Reliance.of(layout.nearest[village], offer_of(added, village, journeys)) {
-    @is_for(added, kind, layout, request, journeys)
+      and was == Reliance.of(layout.nearest[village], offer_of(@added, village, journeys)) {
+    @is_for(layout, request, journeys)
   }
 
   @adds_up(request)
@@ -86,15 +84,15 @@ pub spec fn Tally.lags(
     and @villages.size == layout.nearest.size
     and (every other, two in layout.nearest {
       @villages[other]
-        == if other == village { was } else { Reliance.of(two, offer_of(added, other, journeys)) }
+        == if other == village { was } else { Reliance.of(two, offer_of(@added, other, journeys)) }
     })
     and every stop: Size {
-      @losses.by_stop.has(stop) == is_removable(stop, kind, layout.stops, request)
+      @losses.by_stop.has(stop) == is_removable(stop, @kind, layout.stops, request)
     }
 }
 
 // Returns what's known of a village's time to the site that's added, or the cutoff if there's none.
-pub fn offer(added: Size?, village: Size, journeys: Journeys) -> Seconds {
+fn offer(added: Size?, village: Size, journeys: Journeys) -> Seconds {
   if added is some(site) { journeys.get(village, site).seconds } else { journeys.cutoff }
 }
 
@@ -110,12 +108,14 @@ pub spec fn is_removable(stop: Size, kind: Kind, stops: [Size], request: Request
 // Tallies a layout with no site added.
 pub fn Tally.new(kind: Kind, layout: Layout, request: Request, journeys: Journeys) -> Tally {
   proved require layout.is_sound(request, journeys)
-  claim result.is_for(none, kind, layout, request, journeys)
+  claim result.kind == kind and result.added is none and result.is_for(layout, request, journeys)
 
   removable =
     layout.stops.filter(stop => kind is not :addition and request.sites[stop] is :candidate)
   uncounted = Reliance { stop: none, seconds: 0, fallback: 0 }
   var tally = Tally {
+    kind,
+    added: none,
     score: nothing,
     losses: Losses.new(removable),
     villages: proof_only(layout.nearest.map(_ => uncounted)),
@@ -142,17 +142,17 @@ pub fn Tally.new(kind: Kind, layout: Layout, request: Request, journeys: Journey
 pub fn Tally.with_site(
   self,
   site: Size,
-  kind: ProofOnly<Kind>,
   layout: Layout,
   request: Request,
   journeys: Journeys,
 ) -> Tally {
   proved require layout.is_sound(request, journeys)
-    and @is_for(none, kind, layout, request, journeys)
-  claim result.is_for(site, kind, layout, request, journeys)
+    and @added is none
+    and @is_for(layout, request, journeys)
+  claim result.kind == @kind and result.added == site and result.is_for(layout, request, journeys)
 
   row = journeys.by_site[site]
-  var tally = copy self
+  var tally = Tally { ..self, added: site }
   for village, two in layout.nearest {
     invariant every other, counted in tally.villages {
       counted
@@ -177,16 +177,14 @@ pub inline fn Tally.catch_up(
   edit self,
   village: Size,
   was: Reliance,
-  added: Size?,
-  kind: ProofOnly<Kind>,
   layout: Layout,
   request: Request,
   journeys: Journeys,
 ) {
-  proved require @lags(village, was, added, kind, layout, request, journeys)
-  claim @is_for(added, kind, layout, request, journeys)
+  proved require @lags(village, was, layout, request, journeys)
+  claim @is_like(old self) and @is_for(layout, request, journeys)
 
-  now = Reliance.of(layout.nearest[village], offer(added, village, journeys))
+  now = Reliance.of(layout.nearest[village], offer(@added, village, journeys))
   @recount(village, was, now, request)
 }
 

@@ -18,7 +18,7 @@ test "a tally gives each move the score of the stops that it leads to" (seed: u3
     var tally = Tally.new(:swap, layout, request, journeys)
     if move.added is some(site) {
       stops.push(site)
-      tally = tally.with_site(site, proof_only(:swap), layout, request, journeys)
+      tally = tally.with_site(site, layout, request, journeys)
     }
 
     expect tally.score_without(move.removed) == Layout.new(stops, request, journeys).score

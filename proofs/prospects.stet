@@ -2,6 +2,23 @@
 
 part of prospects
 
+// The tallies are sound, except that they count one village as if its nearest stops were `was`.
+spec fn Prospects.lags(
+  self,
+  village: Size,
+  was: TwoNearest,
+  layout: Layout,
+  request: Request,
+  journeys: Journeys,
+) -> Bool {
+  @is_filed(layout)
+    and @base.lags(village, Reliance.of(was, journeys.cutoff), layout, request, journeys)
+    and every site, tally in @by_site {
+      counted = Reliance.of(was, journeys.known(village, site).seconds)
+      tally.lags(village, counted, layout, request, journeys)
+    }
+}
+
 // News of one village leaves each tally right for all the others.
 proof fn all_lag(
   prospects: Prospects,
@@ -21,9 +38,16 @@ proof fn all_lag(
     other == village or later.known(other, site) == journeys.known(other, site)
   }
 
-  claim every added, tally in prospects.by_site {
-    was = Reliance.of(earlier.nearest[village], offer_of(added, village, journeys))
-    tally.lags(village, was, added, prospects.kind, layout, request, later)
-      and is_new(added, layout)
+  claim prospects.is_filed(layout)
+  claim prospects.base.lags(
+    village,
+    Reliance.of(earlier.nearest[village], journeys.cutoff),
+    layout,
+    request,
+    later,
+  )
+  claim every site, tally in prospects.by_site {
+    was = Reliance.of(earlier.nearest[village], journeys.known(village, site).seconds)
+    tally.lags(village, was, layout, request, later)
   }
 }

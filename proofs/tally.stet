@@ -88,13 +88,13 @@ pub spec fn Tally.rates(
 pub proof fn tally_rates(
   tally: Tally,
   move: Move,
-  kind: Kind,
   layout: Layout,
   request: Request,
   journeys: Journeys,
 ) {
   require layout.is_sound(request, journeys)
-    and tally.is_for(move.added, kind, layout, request, journeys)
+    and tally.added == move.added
+    and tally.is_for(layout, request, journeys)
   claim tally.rates(move, layout, request, journeys)
 
   stops = moved(layout.stops, move)
