@@ -1,12 +1,9 @@
-// Lists the moves that are worth a look, each with the most that it could do. Of the moves that add
-// the same site, or that add none, the one that looks best stands for them all.
-
-part proofs/candidates
+// Ranks moves by the most that they could do. Of the moves that add the same site, or that add
+// none, the one that looks best stands for them all.
 
 import ./journeys { Journeys }
 import ./layout { Layout }
 import ./moves { Kind, Move }
-import ./proofs/scores { settled_shortfall }
 import ./request { Request, Score }
 import ./rules { beyond, has_score, helps, is_allowed, kind_of, moved, reached, total }
 import ./tally { Tally, tally_rates }
@@ -121,74 +118,8 @@ pub spec fn is_yardstick(
   }
 }
 
-// The candidates are all of one kind, and no move of that kind is missing or underrated.
-pub spec fn covers(
-  candidates: [Candidate],
-  kind: Kind,
-  layout: Layout,
-  request: Request,
-  journeys: Journeys,
-) -> Bool {
-  (every candidate in candidates { kind_of(candidate.move) == kind }) and every move: Move {
-    if kind_of(move) == kind { is_covered(move, candidates, layout, request, journeys) }
-  }
-}
-
-// If the move may help, a candidate stands for it, and is ranked no lower than it may deserve. Its
-// saving is measured from the layout's score.
-pub spec fn is_covered(
-  move: Move,
-  candidates: [Candidate],
-  layout: Layout,
-  request: Request,
-  journeys: Journeys,
-) -> Bool {
-  saved = layout.score.total_seconds - total(request, journeys, moved(layout.stops, move))
-  not helps(request, journeys, layout.stops, move) or any candidate in candidates {
-    candidate.move.added == move.added
-      and (candidate.reached, candidate.saving)
-        >= (reached(request, journeys, layout.stops, move), saved)
-  }
-}
-
 pub fn ranks_before(a: Candidate, b: Candidate) -> Bool {
   if a.reached != b.reached { return a.reached > b.reached }
   if a.saving != b.saving { return a.saving > b.saving }
   (a.move.added else 0) < (b.move.added else 0)
-}
-
-// Lists the moves of one kind that may help, without asking for any exact time.
-pub fn list(kind: Kind, layout: Layout, request: Request, journeys: Journeys) -> List<Candidate> {
-  proved require layout.is_sound(request, journeys) and layout.can_judge(kind, request, journeys)
-  claim covers(result, kind, layout, request, journeys)
-
-  var found = List<Candidate>()
-  if not layout.may_make(kind, request) { return found }
-
-  var base = Tally.new(kind, layout, request, journeys)
-  if kind is :drop {
-    best =
-      Candidate.best(edit base, layout.score, proof_only(layout), request, proof_only(journeys))
-    if best is some(candidate) { found.push(candidate) }
-    proof best_covers_site(none, kind, best, found, layout, layout, request, journeys)
-    return found
-  }
-
-  for site in 0..request.sites.size {
-    invariant every candidate in found { kind_of(candidate.move) == kind }
-    invariant every move: Move {
-      if kind_of(move) == kind and (move.added else 0) < site {
-        is_covered(move, found, layout, request, journeys)
-      }
-    }
-
-    if layout.stops.has(site) { continue }
-    var tally = base.with_site(site, layout, request, journeys)
-    best =
-      Candidate.best(edit tally, layout.score, proof_only(layout), request, proof_only(journeys))
-    if best is some(candidate) { found.push(candidate) }
-    proof best_covers_site(site, kind, best, found, layout, layout, request, journeys)
-  }
-
-  found
 }

@@ -79,8 +79,18 @@ pub fn Prospects.best(
   best = Candidate.best(edit tally, @now, proof_only(layout), request, proof_only(journeys))
 
   // A site that's been ruled out isn't worth correcting.
-  if best is none and added is some(site) { _ = @by_site.swap_remove(site) }
+  if best is none and added is some(site) { @forget(site) }
   best
+}
+
+// Stops keeping a site's tally.
+pub fn Prospects.forget(edit self, site: Size) {
+  claim @is_like(old self)
+  claim every layout: Layout, request: Request, journeys: Journeys {
+    if (old self).is_sound(layout, request, journeys) { @is_sound(layout, request, journeys) }
+  }
+
+  _ = @by_site.swap_remove(site)
 }
 
 // Asks for one exact time for a village that a move leaves in doubt, and corrects every score that

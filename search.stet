@@ -3,20 +3,18 @@
 
 part proofs/search
 
-import ./candidates { Candidate, best_covers_site, covers, is_best_for, is_covered, ranks_before }
-import ./doubts { Doubts }
 import ./journeys { Journeys, Travel }
 import ./layout { Layout }
 import ./moves { Kind, Move, Step }
 import ./proofs/scores {
-  addition_saves_time, hopes_only_fall, layout_score, returns_diminish, settled_score,
-  settled_shortfall, shortfall_stays_known, slower_is_worse, still_none_helps,
+  addition_saves_time, hopes_only_fall, layout_score, settled_score, settled_shortfall,
+  shortfall_stays_known, slower_is_worse, still_none_helps,
 }
-import ./prospects { Prospects }
+import ./queue { Choice, Queue, additions_stay_covered }
 import ./request { Request, Score }
 import ./rules {
-  are_allowed, follow_the_rules, has_score, helps, is_allowed, is_best, is_plain_search,
-  is_preferred, kind_of, moved, none_helps, stops_after,
+  are_allowed, follow_the_rules, helps, is_best, is_plain_search, is_preferred, kind_of, moved,
+  none_helps, stops_after,
 }
 import ./settle { settle, settle_shortfall }
 
@@ -146,18 +144,20 @@ fn Search.add_stops(edit self, request: Request, edit journeys: Journeys) {
 
   // One queue serves every round. What a site would do only shrinks as other stops are added, so
   // its old figures are still upper bounds.
-  var queue = Heap.of(candidates.list(:addition, @layout, request, journeys), ranks_before)
+  if not @layout.may_make(:addition, request) { return }
+  var queue = Queue.new(:addition, @layout, request, journeys)
   while @layout.may_make(:addition, request) {
     decreases request.max_stops - @layout.stops.size
     invariant journeys.refines(old journeys) and journeys.records_answers(old journeys)
     invariant @is_sound(request, journeys)
-      and is_ready(queue, :addition, @layout, request, journeys)
+      and queue.kind is :addition
+      and queue.is_ready(@layout.score, @layout.stops, request, journeys)
     invariant work_left(@layout, request) <= work_left((old self).layout, request)
 
-    choice = choose(edit queue, :addition, edit @layout, request, edit journeys) else return
+    choice = queue.choose(edit @layout, request, edit journeys) else return
     proof layout_score(@layout, request, journeys)
     proof layout_score(choice.layout, request, journeys)
-    proof additions_stay_covered(choice, queue.items(), @layout, request, journeys)
+    proof additions_stay_covered(queue, choice.move, @layout, choice.layout, request, journeys)
     prove choice.layout.stops == @layout.stops + [choice.move.added else 0]
     @accept(choice, request, journeys)
   }
@@ -215,10 +215,11 @@ fn Search.make_best(edit self, kind: Kind, request: Request, edit journeys: Jour
     }
   }
 
-  var queue = Heap.of(candidates.list(kind, @layout, request, journeys), ranks_before)
+  if not @layout.may_make(kind, request) { return false }
+  var queue = Queue.new(kind, @layout, request, journeys)
   spec earlier = journeys
   spec start = @layout
-  best = choose(edit queue, kind, edit @layout, request, edit journeys)
+  best = queue.choose(edit @layout, request, edit journeys)
   proof still_none_before(kind, start, request, earlier, journeys)
   proof shortfall_stays_known(start, @layout, request, earlier, journeys)
   choice = best else return false
@@ -238,126 +239,4 @@ fn Search.accept(edit self, take choice: Choice, request: Request, journeys: Jou
   proof best_step_is_certain(self, choice, request, journeys)
   @steps.push(Step { change: choice.move, score: choice.layout.score })
   @layout = choice.layout
-}
-
-// A move, and the settled layout that it leads to.
-data Choice { move: Move, layout: Layout }
-
-spec fn Choice.can_follow(self, layout: Layout, request: Request, journeys: Journeys) -> Bool {
-  request.permits(@layout.stops)
-    and @layout.is_sound(request, journeys)
-    and @layout.is_settled(request)
-    and is_allowed(request, layout.stops, @move)
-    and @layout.stops == moved(layout.stops, @move)
-}
-
-spec fn is_best_of_kind(move: Move, request: Request, journeys: Journeys, stops: [Size]) -> Bool {
-  helps(request, journeys, stops, move) and every other: Move {
-    if kind_of(other) == kind_of(move) and helps(request, journeys, stops, other) {
-      is_preferred(move, other, request, journeys, stops)
-    }
-  }
-}
-
-fn is_leader(candidate: Candidate, queue: Heap<Candidate>) -> Bool {
-  rival = queue.peek() else return true
-  not ranks_before(rival, candidate)
-}
-
-// Returns the best of the candidates that help, or none if none does.
-//
-// It only asks about the candidate that would win if every bound were exact, since any other may
-// already be sure to lose. One that loses the lead goes back in the queue with a tighter bound.
-fn choose(
-  edit queue: Heap<Candidate>,
-  kind: Kind,
-  edit layout: Layout,
-  request: Request,
-  edit journeys: Journeys,
-) -> Choice? {
-  proved require request.permits(layout.stops) and layout.is_sound(request, journeys)
-  proved require layout.can_judge(kind, request, journeys)
-    and is_ready(queue, kind, layout, request, journeys)
-  proved require queue.items().is_empty()
-    or kind != :addition
-    or not request.is_goal_met(layout.score.beyond_target)
-  claim journeys.refines(old journeys)
-  claim if succeeds { journeys.records_answers(old journeys) }
-  claim if fails wrong { journeys.confirms(wrong) }
-  claim before Travel.exact_time(from, to) { (old journeys).may_ask(from, to) }
-  claim if succeeds {
-    layout.is_sound(request, journeys) and layout.updates(old layout, request)
-  }
-
-  claim if succeeds {
-    if result is some(choice) {
-      choice.can_follow(layout, request, journeys)
-        and kind_of(choice.move) == kind
-        and is_best_of_kind(choice.move, request, journeys, layout.stops)
-        and is_heap(queue.items(), ranks_before)
-        and covers_all_but(choice.move, queue.items(), old layout, request, journeys)
-        and every candidate in queue.items() { kind_of(candidate.move) == kind }
-    } else {
-      none_helps(kind, request, journeys, layout.stops)
-    }
-  }
-
-  spec start = layout
-  var prospects = Prospects.new(kind, layout, request, journeys), doubts = Doubts.new()
-  loop {
-    // A pass that asks for nothing discards its candidate, or puts it back with a lower rank.
-    decreases (journeys.bounds_left(), queue.items().sum(queued => height(queued)))
-    invariant journeys.refines(old journeys) and journeys.records_answers(old journeys)
-
-    // The queue is ranked against the layout as it was at the start.
-    invariant layout.is_sound(request, journeys) and layout.updates(start, request)
-    invariant is_ready(queue, kind, start, request, journeys)
-    invariant queue.items().is_empty()
-      or kind != :addition
-      or not request.is_goal_met(start.score.beyond_target)
-
-    // The kept tallies follow the layout as it is now.
-    invariant prospects.now == start.score
-      and prospects.base.kind == kind
-      and prospects.is_sound(layout, request, journeys)
-
-    spec waiting = queue.items()
-    spec earlier = journeys
-    candidate = try queue.pop(ranks_before)
-    added = candidate.move.added
-    var best = prospects.best(added, layout, request, journeys)
-    if best is some(leader) and is_leader(leader, queue) {
-      move = leader.move
-      village = doubts.next(move, layout, request, journeys) else {
-        choice = Choice { move, layout: layout.after(move, request, journeys) }
-        proof others_stay_covered(
-          candidate,
-          waiting,
-          queue.items(),
-          start,
-          request,
-          earlier,
-          journeys,
-        )
-        proof leader_is_best(leader, kind, queue.items(), start, layout, request, journeys)
-        return choice
-      }
-
-      prospects.ask(move, village, edit layout, request, edit journeys)
-      best = prospects.best(added, layout, request, journeys)
-    }
-
-    if best is some(rechecked) {
-      prove journeys.bounds_left() < earlier.bounds_left()
-          or (journeys == earlier and height(rechecked) < height(candidate)) by {
-        height_follows_rank(rechecked, candidate)
-      }
-
-      queue.push(rechecked, ranks_before)
-    }
-
-    proof shortfall_stays_known(start, start, request, earlier, journeys)
-    proof others_stay_covered(candidate, waiting, queue.items(), start, request, earlier, journeys)
-    proof best_covers_site(added, kind, best, queue.items(), start, layout, request, journeys)
-  }
 }

@@ -1,4 +1,4 @@
-// Lemmas on the queue of candidates, and on why its leader is the best move.
+// Lemmas on why each step is the right one, and why the steps come to an end.
 
 part of search
 
@@ -11,102 +11,6 @@ pub proof fn steps_stay_certain(
   about are_certain(steps, request, earlier), journeys.refines(earlier)
   claim if are_certain(steps, request, earlier) and journeys.refines(earlier) {
     are_certain(steps, request, journeys) and follow_the_rules(request, journeys, steps)
-  }
-}
-
-// The queue is in order, and has every move of its kind that may help.
-spec fn is_ready(
-  queue: Heap<Candidate>,
-  kind: Kind,
-  layout: Layout,
-  request: Request,
-  journeys: Journeys,
-) -> Bool {
-  is_heap(queue.items(), ranks_before) and covers(queue.items(), kind, layout, request, journeys)
-}
-
-spec fn covers_all_but(
-  taken: Move,
-  candidates: [Candidate],
-  layout: Layout,
-  request: Request,
-  journeys: Journeys,
-) -> Bool {
-  every move: Move {
-    if kind_of(move) == kind_of(taken) and move.added != taken.added {
-      is_covered(move, candidates, layout, request, journeys)
-    }
-  }
-}
-
-// The candidates that stay in the queue are still upper bounds, whatever is learned.
-proof fn others_stay_covered(
-  taken: Candidate,
-  was: [Candidate],
-  now: [Candidate],
-  layout: Layout,
-  request: Request,
-  earlier: Journeys,
-  journeys: Journeys,
-) {
-  require layout.is_sound(request, earlier)
-    and layout.can_judge(kind_of(taken.move), request, earlier)
-    and journeys.refines(earlier)
-  require covers(was, kind_of(taken.move), layout, request, earlier)
-  require every candidate in was { candidate == taken or now.has(candidate) }
-  claim covers_all_but(taken.move, now, layout, request, journeys)
-
-  prove every move: Move {
-    if kind_of(move) == kind_of(taken.move) and move.added != taken.move.added {
-      is_covered(move, now, layout, request, journeys)
-    }
-  } by {
-    hopes_only_fall(move, layout, request, earlier, journeys)
-  }
-}
-
-// A site's best move is the best of its kind, if it's rated exactly and leads every other site.
-proof fn leader_is_best(
-  leader: Candidate,
-  kind: Kind,
-  rest: [Candidate],
-  start: Layout,
-  layout: Layout,
-  request: Request,
-  journeys: Journeys,
-) {
-  require start.is_sound(request, journeys) and start.can_judge(kind, request, journeys)
-  require kind != :addition or not request.is_goal_met(start.score.beyond_target)
-  require layout.stops == start.stops and kind_of(leader.move) == kind
-  require is_best_for(leader.move.added, kind, leader, start.score, layout, request, journeys)
-  require is_allowed(request, layout.stops, leader.move)
-    and layout.is_exact_but_for([], leader.move, request, journeys)
-  require covers_all_but(leader.move, rest, start, request, journeys)
-  require every rival in rest { not ranks_before(rival, leader) }
-  claim is_best_of_kind(leader.move, request, journeys, layout.stops)
-
-  settled_shortfall(kind, start, request, journeys, journeys)
-}
-
-// One queue of additions serves every round.
-proof fn additions_stay_covered(
-  choice: Choice,
-  rest: [Candidate],
-  layout: Layout,
-  request: Request,
-  journeys: Journeys,
-) {
-  require choice.move.removed is none and choice.layout.stops == moved(layout.stops, choice.move)
-  require has_score(request, journeys, layout.stops, layout.score)
-    and has_score(request, journeys, choice.layout.stops, choice.layout.score)
-  require covers_all_but(choice.move, rest, layout, request, journeys)
-  require every candidate in rest { candidate.move.removed is none }
-  claim covers(rest, :addition, choice.layout, request, journeys)
-
-  prove every move: Move {
-    if move.removed is none { is_covered(move, rest, choice.layout, request, journeys) }
-  } by {
-    returns_diminish(move.added else 0, choice.move.added else 0, request, journeys, layout.stops)
   }
 }
 
@@ -243,19 +147,4 @@ pub proof fn search_is_plain(
   still_none_helps(:addition, search.layout, request, journeys, truth)
   still_none_helps(:drop, search.layout, request, journeys, truth)
   still_none_helps(:swap, search.layout, request, journeys, truth)
-}
-
-// A candidate's rank as one number. A saving fits in 128 bits, so the people reached come first.
-spec fn height(candidate: Candidate) -> Int {
-  opaque
-
-  claim result >= 1
-
-  1 + max(candidate.reached * (1 << 128) + candidate.saving + (1 << 127), 0)
-}
-
-proof fn height_follows_rank(lower: Candidate, higher: Candidate) {
-  claim if lower.reached >= 0 and (lower.reached, lower.saving) < (higher.reached, higher.saving) {
-    height(lower) < height(higher)
-  }
 }
