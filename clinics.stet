@@ -99,8 +99,7 @@ export fn plan(request: Request) -> Plan fails BadRequest | BoundTooHigh {
   request.validate()
   var journeys = Journeys.new(request.residents.size, request.sites.size, request.cutoff)
   spec bounds = journeys
-  var search = Search.start(request, edit journeys)
-  search.run(request, edit journeys)
+  search = Search.run(request, edit journeys)
   spec chosen = search
   spec searched = journeys
   found = report(request, edit journeys, search.layout.stops.sorted(), search.steps)

@@ -1,8 +1,9 @@
-// Chooses the stops, by making the best addition if one helps, else the best drop, and else the
-// best swap, until none does.
+// Chooses the stops by one rule: add, else drop, else swap. queue.stet finds the best move of a
+// kind.
 
 part proofs/search
 
+import ./doubts { unsettled_villages }
 import ./journeys { Journeys, Travel }
 import ./layout { Layout }
 import ./moves { Kind, Move, Step }
@@ -18,8 +19,7 @@ import ./rules {
 }
 import ./settle { settle, settle_shortfall }
 
-// A layout, and the steps that led to it from the starting stops. It's settled once `start`
-// returns.
+// A layout, and the steps that led to it from the starting stops.
 pub type Search { pub readonly layout: Layout, pub readonly steps: List<Step> }
 
 // The search is on course, and the score is the stops' true one.
@@ -28,10 +28,11 @@ pub spec fn Search.is_sound(self, request: Request, journeys: Journeys) -> Bool 
 }
 
 // The stops are permitted, every step but a drop improved on the one before, and the last of them
-// led here.
+// led here. Enough is known to judge an addition or a drop.
 spec fn Search.is_on_course(self, request: Request, journeys: Journeys) -> Bool {
   request.permits(@layout.stops)
     and @layout.is_sound(request, journeys)
+    and @layout.can_judge(:drop, request, journeys)
     and (@steps.is_empty() or @layout.is_settled(request))
     and @layout.stops == stops_after(request, @steps)
     and are_allowed(request, @steps)
@@ -64,168 +65,176 @@ pub spec fn improves(score: Score, earlier: Score) -> Bool {
   score.total_seconds < earlier.total_seconds and score.beyond_target <= earlier.beyond_target
 }
 
-// Starts from the required and the running stops, and may have to take the first step.
-pub fn Search.start(request: Request, edit journeys: Journeys) -> Search {
+// Takes steps from the starting stops, until none is possible.
+pub fn Search.run(request: Request, edit journeys: Journeys) -> Search {
   proved require request.is_valid() and journeys.cutoff == request.cutoff
   claim journeys.refines(old journeys)
   claim if succeeds { journeys.records_answers(old journeys) }
   claim if fails wrong { journeys.confirms(wrong) }
   claim before Travel.exact_time(from, to) { (old journeys).may_ask(from, to) }
-  claim if succeeds { result.is_sound(request, journeys) }
+  claim if succeeds {
+    result.is_sound(request, journeys) and result.is_finished(request, journeys)
+  }
 
-  var search = Search { layout: Layout.new(request.starting_stops(), request, journeys), steps: [] }
-  may_drop =
-    request.goal is not none and request.running.any(site => request.sites[site] is :candidate)
-  if may_drop { search.add_or_drop(request, edit journeys) }
-  settle(edit search.layout, request, edit journeys)
-  proof layout_score(search.layout, request, journeys)
-  search
-}
+  var search = Search.start(request, edit journeys)
 
-// Makes the first step toward a goal, unless it's a swap, without settling the starting stops.
-//
-// One of them may be sure to be dropped, and their score isn't reported, so some of their times
-// couldn't matter. An addition or a drop only depends on how far they miss the goal.
-fn Search.add_or_drop(edit self, request: Request, edit journeys: Journeys) {
-  proved require @is_on_course(request, journeys) and @steps.is_empty()
-  proved require request.goal is not none and request.target < journeys.cutoff
-  claim journeys.refines(old journeys)
-  claim if succeeds { journeys.records_answers(old journeys) }
-  claim if fails wrong { journeys.confirms(wrong) }
-  claim before Travel.exact_time(from, to) { (old journeys).may_ask(from, to) }
-  claim if succeeds { @is_on_course(request, journeys) }
-
-  settle_shortfall(edit @layout, request, edit journeys)
-  if @make_best(:addition, request, edit journeys) { return }
-  _ = @make_best(:drop, request, edit journeys)
-}
-
-// Takes steps until none is possible.
-pub fn Search.run(edit self, request: Request, edit journeys: Journeys) {
-  proved require @is_sound(request, journeys)
-  claim journeys.refines(old journeys)
-  claim if succeeds { journeys.records_answers(old journeys) }
-  claim if fails wrong { journeys.confirms(wrong) }
-  claim before Travel.exact_time(from, to) { (old journeys).may_ask(from, to) }
-  claim if succeeds { @is_sound(request, journeys) }
-  claim if succeeds { @is_finished(request, journeys) }
-
+  // It's slow to rank every site, so the queue of additions is kept until a swap. An addition only
+  // lowers what the other sites would do, and a drop can't make one help if none did before.
+  var additions: Queue? = none
   loop {
     decreases (
-      work_left(@layout, request).0,
-      work_left(@layout, request).1,
-      work_left(@layout, request).2,
+      if search.steps.is_empty() { 1 } else { 0 },
+      work_left(search.layout, request).0,
+      work_left(search.layout, request).1,
+      work_left(search.layout, request).2,
     )
     invariant journeys.refines(old journeys) and journeys.records_answers(old journeys)
+    invariant search.is_on_course(request, journeys)
+      and search.may_reuse(additions, request, journeys)
 
-    @add_stops(request, edit journeys)
-    if @layout.stops.size < request.max_stops {
-      @drop_stops(request, edit journeys)
-    } else if @make_best(:drop, request, edit journeys) {
-      continue
-    }
-
-    if not @make_best(:swap, request, edit journeys) { return }
+    if search.add(edit additions, request, edit journeys) { continue }
+    if search.drop(request, edit journeys) { continue }
+    if not search.swap(request, edit journeys) { return search }
+    additions = none
   }
 }
 
-// Adds stops until the budget is spent, the goal is met, or no site would help.
-fn Search.add_stops(edit self, request: Request, edit journeys: Journeys) {
-  proved require @is_sound(request, journeys)
+// Starts from the required and the running stops.
+fn Search.start(request: Request, edit journeys: Journeys) -> Search {
+  proved require request.is_valid() and journeys.cutoff == request.cutoff
   claim journeys.refines(old journeys)
   claim if succeeds { journeys.records_answers(old journeys) }
   claim if fails wrong { journeys.confirms(wrong) }
   claim before Travel.exact_time(from, to) { (old journeys).may_ask(from, to) }
-  claim if succeeds { @is_sound(request, journeys) }
-  claim if succeeds { none_helps(:addition, request, journeys, @layout.stops) }
-  claim if succeeds {
-    work_left(@layout, request) <= work_left((old self).layout, request)
+  claim if succeeds { result.is_on_course(request, journeys) }
+
+  var layout = Layout.new(request.starting_stops(), request, journeys)
+
+  // A running stop may be sure to be dropped, and the starting score isn't reported, so some of its
+  // times couldn't matter. An addition or a drop only depends on how far the goal is missed.
+  if layout.may_make(:drop, request) {
+    settle_shortfall(edit layout, request, edit journeys)
+  } else {
+    settle(edit layout, request, edit journeys)
   }
 
-  // One queue serves every round. What a site would do only shrinks as other stops are added, so
-  // its old figures are still upper bounds.
-  if not @layout.may_make(:addition, request) { return }
-  var queue = Queue.new(:addition, @layout, request, journeys)
-  while @layout.may_make(:addition, request) {
-    decreases request.max_stops - @layout.stops.size
-    invariant journeys.refines(old journeys) and journeys.records_answers(old journeys)
-    invariant @is_sound(request, journeys)
-      and queue.kind is :addition
-      and queue.is_ready(@layout.score, @layout.stops, request, journeys)
-    invariant work_left(@layout, request) <= work_left((old self).layout, request)
+  Search { layout, steps: [] }
+}
 
-    choice = queue.choose(edit @layout, request, edit journeys) else return
+// Makes the best addition, and returns whether there was one. It goes on with the queue in `kept`,
+// and leaves it there if it can serve again.
+fn Search.add(edit self, edit kept: Queue?, request: Request, edit journeys: Journeys) -> Bool {
+  proved require @is_on_course(request, journeys) and @may_reuse(kept, request, journeys)
+  claim journeys.refines(old journeys)
+  claim if succeeds { journeys.records_answers(old journeys) }
+  claim if fails wrong { journeys.confirms(wrong) }
+  claim before Travel.exact_time(from, to) { (old journeys).may_ask(from, to) }
+  claim if succeeds { @has_tried(:addition, result, old self, request, journeys) }
+  claim if succeeds { @may_reuse(kept, request, journeys) }
+  claim if succeeds and not result and kept is not none { @layout.stops.size < request.max_stops }
+
+  // A queue that's ranked with the budget spent or the goal met would be out of date after a drop.
+  if not @layout.may_make(:addition, request) {
+    kept = none
     proof layout_score(@layout, request, journeys)
-    proof layout_score(choice.layout, request, journeys)
-    proof additions_stay_covered(queue, choice.move, @layout, choice.layout, request, journeys)
-    prove choice.layout.stops == @layout.stops + [choice.move.added else 0]
-    @accept(choice, request, journeys)
+    proof settled_shortfall(:addition, @layout, request, journeys, journeys)
+    return false
   }
 
-  proof layout_score(@layout, request, journeys)
-}
-
-// Drops stops until none is spare. The budget already has room, so no drop can make an addition
-// possible, and it would be slow to try every site after each.
-fn Search.drop_stops(edit self, request: Request, edit journeys: Journeys) {
-  proved require @is_sound(request, journeys) and has_idle_funds(request, journeys, @layout.stops)
-  claim journeys.refines(old journeys)
-  claim if succeeds { journeys.records_answers(old journeys) }
-  claim if fails wrong { journeys.confirms(wrong) }
-  claim before Travel.exact_time(from, to) { (old journeys).may_ask(from, to) }
-  claim if succeeds { @is_sound(request, journeys) }
-  claim if succeeds { none_helps_before(:swap, request, journeys, @layout.stops) }
-  claim if succeeds {
-    work_left(@layout, request) <= work_left((old self).layout, request)
-  }
-
-  loop {
-    decreases @layout.stops.size
-    invariant journeys.refines(old journeys) and journeys.records_answers(old journeys)
-    invariant @is_sound(request, journeys) and has_idle_funds(request, journeys, @layout.stops)
-
-    if not @make_best(:drop, request, edit journeys) { return }
-  }
-}
-
-// Makes the best move of one kind, if any helps, and returns whether it did.
-fn Search.make_best(edit self, kind: Kind, request: Request, edit journeys: Journeys) -> Bool {
-  proved require @is_on_course(request, journeys) and @layout.can_judge(kind, request, journeys)
-  proved require none_helps_before(kind, request, journeys, @layout.stops)
-  claim journeys.refines(old journeys)
-  claim if succeeds { journeys.records_answers(old journeys) }
-  claim if fails wrong { journeys.confirms(wrong) }
-  claim before Travel.exact_time(from, to) { (old journeys).may_ask(from, to) }
-  claim if succeeds { @is_on_course(request, journeys) }
-  claim if succeeds {
-    if result {
-      @layout.is_settled(request) and is_progress(@layout, (old self).layout, request)
-    } else {
-      @layout.updates((old self).layout, request)
-        and @layout.can_judge(kind, request, journeys)
-        and none_helps_before(kind, request, journeys, @layout.stops)
-        and none_helps(kind, request, journeys, @layout.stops)
-    }
-  }
-
-  claim if succeeds {
-    if result and kind is :drop and (old self).layout.stops.size < request.max_stops {
-      @layout.stops.size < (old self).layout.stops.size
-        and has_idle_funds(request, journeys, @layout.stops)
-    }
-  }
-
-  if not @layout.may_make(kind, request) { return false }
-  var queue = Queue.new(kind, @layout, request, journeys)
+  // Savings that are measured from an unsettled score may be too low for a later round.
+  is_settled = unsettled_villages(@layout, request).is_empty()
+  var queue = kept.take() else Queue.new(:addition, @layout, request, journeys)
   spec earlier = journeys
-  spec start = @layout
-  best = queue.choose(edit @layout, request, edit journeys)
-  proof still_none_before(kind, start, request, earlier, journeys)
-  proof shortfall_stays_known(start, @layout, request, earlier, journeys)
-  choice = best else return false
-  proof funds_stay_idle(choice.move, request, journeys, @layout.stops)
-  @accept(choice, request, journeys)
+  made = @make_best(edit queue, request, edit journeys)
+  if is_settled {
+    proof settled_score((old self).layout, request, earlier, journeys)
+    proof layout_score(@layout, request, journeys)
+    if made is some(move) {
+      proof additions_stay_covered(queue, move, (old self).layout, @layout, request, journeys)
+    }
+
+    kept = queue
+  }
+
+  made is not none
+}
+
+// Makes the best drop, and returns whether there was one.
+fn Search.drop(edit self, request: Request, edit journeys: Journeys) -> Bool {
+  proved require @is_on_course(request, journeys)
+  proved require none_helps_before(:drop, request, journeys, @layout.stops)
+  claim journeys.refines(old journeys)
+  claim if succeeds { journeys.records_answers(old journeys) }
+  claim if fails wrong { journeys.confirms(wrong) }
+  claim before Travel.exact_time(from, to) { (old journeys).may_ask(from, to) }
+  claim if succeeds { @has_tried(:drop, result, old self, request, journeys) }
+  claim if succeeds and (old self).layout.stops.size < request.max_stops {
+    none_helps(:addition, request, journeys, @layout.stops)
+  }
+
+  if not @layout.may_make(:drop, request) { return false }
+  var queue = Queue.new(:drop, @layout, request, journeys)
+  move = @make_best(edit queue, request, edit journeys) else return false
+  proof funds_stay_idle(move, request, journeys, (old self).layout.stops)
   true
+}
+
+// Makes the best swap, and returns whether there was one.
+fn Search.swap(edit self, request: Request, edit journeys: Journeys) -> Bool {
+  proved require @is_on_course(request, journeys)
+  proved require none_helps_before(:swap, request, journeys, @layout.stops)
+  claim journeys.refines(old journeys)
+  claim if succeeds { journeys.records_answers(old journeys) }
+  claim if fails wrong { journeys.confirms(wrong) }
+  claim before Travel.exact_time(from, to) { (old journeys).may_ask(from, to) }
+  claim if succeeds { @has_tried(:swap, result, old self, request, journeys) }
+  claim if succeeds { @layout.is_settled(request) }
+
+  // A swap is judged by the whole score, which may not be known before the first step.
+  settle(edit @layout, request, edit journeys)
+  proof still_none_before(:swap, (old self).layout, request, old journeys, journeys)
+  if not @layout.may_make(:swap, request) { return false }
+  var queue = Queue.new(:swap, @layout, request, journeys)
+  @make_best(edit queue, request, edit journeys) is not none
+}
+
+// Makes the best move in a queue, if any helps, and returns it.
+fn Search.make_best(
+  edit self,
+  edit queue: Queue,
+  request: Request,
+  edit journeys: Journeys,
+) -> Move? {
+  proved require @is_on_course(request, journeys)
+    and @layout.can_judge(queue.kind, request, journeys)
+  proved require @layout.may_make(queue.kind, request)
+    and queue.is_ready(@layout.score, @layout.stops, request, journeys)
+  proved require none_helps_before(queue.kind, request, journeys, @layout.stops)
+  claim journeys.refines(old journeys)
+  claim if succeeds { journeys.records_answers(old journeys) }
+  claim if fails wrong { journeys.confirms(wrong) }
+  claim before Travel.exact_time(from, to) { (old journeys).may_ask(from, to) }
+  claim queue.kind == (old queue).kind
+  claim if succeeds {
+    @has_tried(queue.kind, result is not none, old self, request, journeys)
+  }
+
+  claim if succeeds and result is some(move) {
+    was = (old self).layout
+    kind_of(move) == queue.kind
+      and is_best(move, request, journeys, was.stops)
+      and none_helps_before(queue.kind, request, journeys, was.stops)
+      and @layout.stops == moved(was.stops, move)
+      and queue.is_ready_but_for(move.added, was.score, was.stops, request, journeys)
+  }
+
+  best = queue.choose(edit @layout, request, edit journeys)
+  proof still_none_before(queue.kind, (old self).layout, request, old journeys, journeys)
+  proof shortfall_stays_known((old self).layout, @layout, request, old journeys, journeys)
+  choice = try best
+  move = choice.move
+  @accept(choice, request, journeys)
+  move
 }
 
 fn Search.accept(edit self, take choice: Choice, request: Request, journeys: Journeys) {
@@ -233,7 +242,7 @@ fn Search.accept(edit self, take choice: Choice, request: Request, journeys: Jou
   proved require @layout.can_judge(kind_of(choice.move), request, journeys)
   proved require is_best(choice.move, request, journeys, @layout.stops)
   claim @is_sound(request, journeys) and @layout == choice.layout
-  claim is_progress(@layout, (old self).layout, request)
+  claim not @steps.is_empty() and is_progress(@layout, (old self).layout, request)
 
   proof step_makes_progress(choice, @layout, request, journeys)
   proof best_step_is_certain(self, choice, request, journeys)

@@ -16,7 +16,9 @@ pub fn settle(edit layout: Layout, request: Request, edit journeys: Journeys) {
   claim if fails wrong { journeys.confirms(wrong) }
   claim before Travel.exact_time(from, to) { (old journeys).may_ask(from, to) }
   claim if succeeds {
-    layout.is_sound(request, journeys) and layout.is_settled(request)
+    layout.is_sound(request, journeys)
+      and layout.is_settled(request)
+      and layout.updates(old layout, request)
   }
 
   doubtful = unsettled_villages(layout, request)

@@ -50,6 +50,33 @@ proof fn best_step_is_certain(
   }
 }
 
+// Since `earlier`, the search has either taken a step, or found that no move of this kind or of an
+// earlier one helps.
+spec fn Search.has_tried(
+  self,
+  kind: Kind,
+  has_moved: Bool,
+  earlier: Search,
+  request: Request,
+  journeys: Journeys,
+) -> Bool {
+  @is_on_course(request, journeys)
+    and if has_moved {
+      not @steps.is_empty() and is_progress(@layout, earlier.layout, request)
+    } else {
+      @steps == earlier.steps
+        and @layout.updates(earlier.layout, request)
+        and none_helps_before(kind, request, journeys, @layout.stops)
+        and none_helps(kind, request, journeys, @layout.stops)
+    }
+}
+
+// If a queue of additions has been kept, it's as good as a new one.
+spec fn Search.may_reuse(self, kept: Queue?, request: Request, journeys: Journeys) -> Bool {
+  queue = kept else return true
+  queue.kind is :addition and queue.is_ready(@layout.score, @layout.stops, request, journeys)
+}
+
 // No move of an earlier kind helps.
 spec fn none_helps_before(kind: Kind, request: Request, journeys: Journeys, stops: [Size]) -> Bool {
   (kind is :addition or none_helps(:addition, request, journeys, stops))
@@ -64,7 +91,7 @@ proof fn still_none_before(
   later: Journeys,
 ) {
   require layout.is_sound(request, journeys)
-    and layout.can_judge(kind, request, journeys)
+    and layout.can_judge(:drop, request, journeys)
     and later.refines(journeys)
   require none_helps_before(kind, request, journeys, layout.stops)
   claim none_helps_before(kind, request, later, layout.stops)
