@@ -7,6 +7,7 @@ part proofs/tally
 
 import ./journeys { Journeys, Seconds }
 import ./layout { Layout, time_after }
+import ./lists { ascends_below }
 import ./losses { Losses, nothing }
 import ./moves { Kind, Move }
 import ./nearest { TwoNearest }
@@ -152,24 +153,70 @@ pub fn Tally.with_site(
   claim result.kind == @kind and result.added == site and result.is_for(layout, request, journeys)
 
   row = journeys.by_site[site]
+  near = villages_near(site, layout, journeys)
   var tally = Tally { ..self, added: site }
-  for village, two in layout.nearest {
+  for at, village in near {
+    invariant tally.adds_up(request) and tally.kind == @kind and tally.added == site
+    invariant every stop: Size { tally.losses.by_stop.has(stop) == @losses.by_stop.has(stop) }
     invariant every other, counted in tally.villages {
       counted
-        == if other < village {
+        == if near[..at].has(other) {
           Reliance.of(layout.nearest[other], journeys.known(other, site).seconds)
         } else {
           @villages[other]
         }
     }
 
-    offered = row[village].seconds
-    if offered < two.second.time.seconds {
-      tally.recount(village, Reliance.of(two, journeys.cutoff), Reliance.of(two, offered), request)
-    }
+    tally.count_offer(village, layout.nearest[village], row[village].seconds, request)
   }
 
   tally
+}
+
+// Lists the villages for which a site looks nearer than their second stop. It's no use to the rest.
+fn villages_near(site: Size, layout: Layout, journeys: Journeys) -> List<Size> {
+  claim ascends_below(result, layout.nearest.size)
+  claim every village, two in layout.nearest {
+    result.has(village) == (journeys.known(village, site).seconds < two.second.time.seconds)
+  }
+
+  // With few stops, the processor can't predict which those are, so an `if` would be slow.
+  row = journeys.by_site[site]
+  var villages = List.filled(layout.nearest.size, Size(0)), count = 0
+  for village, two in layout.nearest {
+    villages[count] = village
+    count += Int(row[village].seconds < two.second.time.seconds)
+  }
+
+  villages.truncate(count)
+  villages
+}
+
+// Counts a site that beats a village's second stop. The village goes there if it beats the first
+// too, and otherwise falls back on it.
+inline fn Tally.count_offer(
+  edit self,
+  village: Size,
+  two: TwoNearest,
+  offered: Seconds,
+  request: Request,
+) {
+  proved require @adds_up(request)
+    and village < @villages.size
+    and offered < two.second.time.seconds
+  proved require two.first.time.seconds <= two.second.time.seconds
+  proved require @villages[village] == Reliance.of(two, two.second.time.seconds)
+  claim @is_like(old self) and @adds_up(request)
+  claim @villages == (old @villages).with_item_at(village, Reliance.of(two, offered))
+  claim every stop: Size { @losses.by_stop.has(stop) == (old @losses).by_stop.has(stop) }
+
+  proof one_village_changes(village, Reliance.of(two, offered), @villages, request)
+  @villages = proof_only(@villages.with_item_at(village, Reliance.of(two, offered)))
+  (first, second) = (two.first.time.seconds, two.second.time.seconds)
+  @score = @score.plus(request.rise(village, first, min(first, offered)))
+  if two.first.stop is some(stop) {
+    @losses.add(stop, request.rise(village, second, max(first, offered)))
+  }
 }
 
 // Corrects the tally for news of a village that it counts as `was`.
