@@ -215,6 +215,7 @@ fn Queue.pop_leader(
 ) -> Candidate? {
   proved require @can_rank(prospects, layout, request, journeys)
   proved require @is_ready(prospects.now, layout.stops, request, journeys)
+  claim terminates
   claim @kind == old @kind
     and prospects.is_like(old prospects)
     and prospects.is_sound(layout, request, journeys)
@@ -232,15 +233,19 @@ fn Queue.pop_leader(
       and prospects.is_sound(layout, request, journeys)
     invariant @is_ready(prospects.now, layout.stops, request, journeys)
 
+    spec waiting = @heap.items()
     queued = try @heap.pop(ranks_before)
+    prove @heap.items().sum(other => height(other)) + height(queued)
+      == waiting.sum(other => height(other))
     added = queued.move.added
     best = prospects.best(added, layout, request, journeys)
     if best is some(fresh) {
       if @is_behind(fresh) { return fresh }
-      proof height_follows_rank(fresh, queued)
+      prove height(fresh) < height(queued) by { height_follows_rank(fresh, queued) }
       @heap.push(fresh, ranks_before)
     }
 
+    prove 0 <= @heap.items().sum(other => height(other)) < waiting.sum(other => height(other))
     proof best_covers_site(added, best, self, prospects.now, layout, request, journeys)
   }
 }
