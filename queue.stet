@@ -97,9 +97,6 @@ pub fn Queue.new(kind: Kind, layout: Layout, request: Request, journeys: Journey
   }
 
   for site in 0..request.sites.size {
-    invariant queue.kind == kind
-      and prospects.now == layout.score
-      and queue.can_rank(prospects, layout, request, journeys)
     invariant every move: Move {
       if kind_of(move) == kind and (move.added else 0) < site {
         is_covered(move, queue.heap.items(), layout.score, layout.stops, request, journeys)
@@ -183,14 +180,17 @@ pub fn Queue.choose(
   loop {
     decreases journeys.bounds_left()
     invariant journeys.refines(old journeys) and journeys.records_answers(old journeys)
-    invariant @kind == old @kind and layout.updates(start, request) and prospects.now == start.score
+
+    // The prospects follow the layout as it is now, but ranks are measured from how it started.
     invariant @can_rank(prospects, layout, request, journeys)
-    invariant @is_ready(start.score, start.stops, request, journeys)
+      and @is_ready(start.score, start.stops, request, journeys)
 
     leader = try @pop_leader(edit prospects, layout, request, journeys)
     move = leader.move
     village = doubts.next(move, layout, request, journeys) else {
       choice = Choice { move, layout: layout.after(move, request, journeys) }
+
+      // Its rank is now exact, and every other is an upper bound.
       proof leader_is_best(leader, self, start.score, layout, request, journeys)
       return choice
     }
@@ -280,5 +280,4 @@ fn Queue.rank(
 
   best = prospects.best(added, layout, request, journeys)
   if best is some(candidate) { @heap.push(candidate, ranks_before) }
-  proof best_covers_site(added, best, self, prospects.now, layout, request, journeys)
 }

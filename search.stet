@@ -89,8 +89,6 @@ pub fn Search.run(request: Request, edit journeys: Journeys) -> Search {
       work_left(search.layout, request).2,
     )
     invariant journeys.refines(old journeys) and journeys.records_answers(old journeys)
-    invariant search.is_on_course(request, journeys)
-      and search.may_reuse(additions, request, journeys)
 
     if search.add(edit additions, request, edit journeys) { continue }
     if search.drop(request, edit journeys) { continue }
@@ -136,7 +134,6 @@ fn Search.add(edit self, edit kept: Queue?, request: Request, edit journeys: Jou
   // A queue that's ranked with the budget spent or the goal met would be out of date after a drop.
   if not @layout.may_make(:addition, request) {
     kept = none
-    proof layout_score(@layout, request, journeys)
     proof settled_shortfall(:addition, @layout, request, journeys, journeys)
     return false
   }

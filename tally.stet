@@ -157,7 +157,6 @@ pub fn Tally.with_site(
   var tally = Tally { ..self, added: site }
   for at, village in near {
     invariant tally.adds_up(request) and tally.kind == @kind and tally.added == site
-    invariant every stop: Size { tally.losses.by_stop.has(stop) == @losses.by_stop.has(stop) }
     invariant every other, counted in tally.villages {
       counted
         == if near[..at].has(other) {
