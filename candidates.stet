@@ -40,25 +40,15 @@ pub fn Candidate.best(
   }
 
   gain = now.minus(tally.score_without(removed))
-  best = Candidate {
-    move: Move { added: tally.added, removed },
-    reached: 0,
-    saving: gain.total_seconds,
+  (may_help, people) = match tally.kind {
+    :addition if request.goal is not none => (gain.beyond_target > 0, gain.beyond_target)
+    :addition | :swap => (gain.beyond_target >= 0 and gain.total_seconds > 0, 0)
+    :drop => (true, 0)
   }
 
-  match tally.kind {
-    :addition if request.goal is not none => if gain.beyond_target > 0 {
-      Candidate { ..best, reached: gain.beyond_target }
-    } else {
-      none
-    }
-    :addition | :swap => if gain.beyond_target >= 0 and gain.total_seconds > 0 {
-      best
-    } else {
-      none
-    }
-    :drop => best
-  }
+  if not may_help { return none }
+  move = Move { added: tally.added, removed }
+  Candidate { move, reached: people, saving: gain.total_seconds }
 }
 
 pub spec fn Candidate.is_among(self, added: Size?, kind: Kind) -> Bool {

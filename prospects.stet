@@ -18,8 +18,7 @@ pub type Prospects {
   // The layout's score when the choice began. That may rise if it isn't settled, but every rank has
   // to be measured from the same one.
   pub readonly now: Score,
-  // The tally with no site added. It scores the drops, and each site's tally starts as a copy of
-  // it.
+  // The tally with no site added. It scores the drops, and each site's tally is made from it.
   pub readonly base: Tally,
   by_site: Map<Size, Tally>,
 }

@@ -1,18 +1,17 @@
-// Finds the best move of one kind, asking for an exact time only while it could change which that
-// is.
+// Finds the best move of one kind, and asks for an exact time only while that could change it.
 //
-// These parts say what a move would do, so a slip in any of them could change the plan:
+// These parts say what a move would do, so they decide the plan:
 // - A *layout* is a set of stops, with each village's two nearest.
-// - A *tally* scores all the moves from a layout that add one site. Its *losses* say what removing
-//   each stop would add to that score.
-// - A *candidate* is the move that looks best in a tally, and the *queue* has one for each site.
+// - A *tally* scores all the moves from a layout that add one site, or the drops, which add none.
+//   Its *losses* say what removing each stop would add to its score.
+// - A *candidate* is the move that looks best in a tally, and the *queue* keeps them in order.
 //   They're rated as if every bound were exact, so an exact time can only lower a candidate's rank.
 //
 // These are there to save work, and only change the cost:
 // - The *prospects* keep the tallies that have been made, and correct them as exact times come in.
 //   They're proved to give what a fresh tally would.
-// - The *doubts* pick which village to ask about next. All that the plan relies on is their proved
-//   word that none is left.
+// - The *doubts* pick which village to ask about next. The plan only relies on them to say that no
+//   village is left in doubt, which is proved too.
 
 part proofs/queue
 
@@ -82,7 +81,7 @@ spec fn is_covered(
   }
 }
 
-// Ranks every site, without asking for any exact time.
+// Ranks the drops, or else every site, without asking for any exact time.
 pub fn Queue.new(kind: Kind, layout: Layout, request: Request, journeys: Journeys) -> Queue {
   proved require layout.is_sound(request, journeys) and layout.can_judge(kind, request, journeys)
   proved require layout.may_make(kind, request)

@@ -1,5 +1,6 @@
-// Chooses the stops by one rule: add, else drop, else swap. queue.stet finds the best move of a
-// kind.
+// Chooses the stops by one rule: add, else drop, else swap.
+//
+// queue.stet finds the best move of each kind, and begins with a guide to the parts that it uses.
 
 part proofs/search
 
@@ -131,7 +132,7 @@ fn Search.add(edit self, edit kept: Queue?, request: Request, edit journeys: Jou
   claim if succeeds { @may_reuse(kept, request, journeys) }
   claim if succeeds and not result and kept is not none { @layout.stops.size < request.max_stops }
 
-  // A queue that's ranked with the budget spent or the goal met would be out of date after a drop.
+  // If the budget is spent, a drop may make room again, and would leave the queue out of date.
   if not @layout.may_make(:addition, request) {
     kept = none
     proof settled_shortfall(:addition, @layout, request, journeys, journeys)

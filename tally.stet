@@ -25,6 +25,7 @@ pub fn Reliance.of(two: TwoNearest, offered: Seconds) -> Reliance {
   Reliance { stop: if seconds < fallback { two.first.stop } else { none }, seconds, fallback }
 }
 
+// `score` is the score with the site added, and no stop removed.
 pub type Tally {
   pub readonly kind: Kind,
   pub readonly added: Size?,

@@ -1,4 +1,4 @@
-// A lemma on the tallies that are kept.
+// What news of one village does to the tallies that are kept.
 
 part of prospects
 
