@@ -1,5 +1,5 @@
 //! A plain planner that works out every time first and tries every move, for regions that are too
-//! large for the one in model.tests.
+//! large for the one in plain.tests.
 use planner::Region;
 use stet_clinics::{Move, Request, Score, Site, Step};
 
